@@ -1,0 +1,45 @@
+# Notes
+
+## Open questions
+The brief leaves these open. Each says what the app does today.
+
+- **What if a passed prize reaches an alternate who is already at the limit?** They keep their favorites, just as at closing, so a prize that they hadn't collected may pass down its own list. A prize that they have collected stays theirs, and counts toward the limit.
+- **Does a prize ever come back to someone it has passed?** No. A list is only read downward, even if that guest has room again later.
+- **Does a guest with several entries in a basket get several turns?** No. More entries give a better chance of an early place, and a guest's place is that of their first entry out.
+- **May volunteers take part?** Yes, but another volunteer has to give them their entries. They may hand over their own prize.
+- **What about entries given by mistake?** Until the draw, a volunteer can void a whole batch, even if its entries are in baskets. Refusing would tell the volunteer that they'd been used.
+- **What about a guest with no email address or phone?** They can't take part, since only a guest can place their entries. The win limit is per account, in each drawing.
+
+## Rules that must always hold
+
+### Who may see and do what
+- A **visitor** can only sign in, create an account or reset a password.
+- A **guest** sees every drawing and its prizes, and their own entries and ranking. After the draw they see each basket's size and winning number, and their own place on its list. They never see another guest's name.
+- A **volunteer** also sets up drawings, lists prizes, invites guests, gives and voids entries, closes a drawing, and marks each prize collected or passes it on.
+- An **organizer** is a volunteer who also gives out roles.
+- Before the draw, nobody but you can tell where your entries are, or whether you've used them. That goes for volunteers and organizers too.
+- After the draw, volunteers see who holds each prize, whom it has passed, and its next three alternates. Nobody is shown your ranking, though which prizes you keep says something about it.
+
+### Entries
+- Every entry is unused or in exactly one basket.
+- No entry number is given out twice in a drawing, and an entry never changes hands.
+- Only volunteers give or void entries, and nobody gives entries to themselves.
+- You can move only your own entries, and change only your own ranking.
+- Nobody moves an entry or changes a ranking once the baskets are locked or drawn.
+
+### The draw
+- A drawing is drawn once. After that, its prizes, its entries and its win limit don't change.
+- Every entry in a basket has the same chance. An unused or voided entry never wins.
+- Nobody holds more prizes than the win limit, counting those that they've collected.
+- Anyone drawn too often keeps their favorites, and the rest pass down the lists.
+- Passing a prize never reshuffles its basket.
+- A collected prize is never taken back.
+
+## Other rules that a user would notice
+- A drawing may have a time at which its baskets lock. The draw itself waits for a volunteer, who can move that time until then. No entries are given while the baskets are locked.
+- A basket that you enter for the first time goes to the bottom of your ranking. One that you empty and fill again keeps its place.
+- If a prize is removed, the entries in its basket become unused.
+- A voided batch stays in the volunteers' record, its guest is told, and its numbers aren't used again.
+- A prize whose list runs out stays unclaimed. Neither a pass nor a collection can be undone.
+- A drawing can be deleted only until its first entry is given, and can be closed only once it has a prize and an entry has been given.
+- A drawing has at most 200 prizes, a win limit is from 1 to 20, and a batch has at most 500 entries.
