@@ -1,0 +1,17 @@
+// The rows that the server saves. A form shows the message that follows each `where`.
+
+pub type Title = Text
+  where not it.is_blank() and it.char_count() <= 80, "Enter a name of up to 80 characters."
+
+pub type Description = Text where it.char_count() <= 400, "Keep this to 400 characters."
+pub type WinLimit = Int where 1 <= it <= 20, "Choose a number from 1 to 20."
+
+// What volunteers choose about a drawing.
+pub data Settings {
+  name: Title,
+  note: Description = "",
+  win_limit: WinLimit = 1,
+  locks_at: Moment? = none,
+}
+
+pub data Drawing { settings: Settings }
