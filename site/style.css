@@ -27,6 +27,49 @@ h1, h2, h3, p { overflow-wrap: anywhere }
 .facts { display: flex; flex-wrap: wrap; gap: 0.25rem 1.25rem; margin: 0; padding: 0; list-style: none }
 .facts li { display: flex; align-items: center; gap: 0.4rem; margin: 0; color: var(--muted-foreground); font-size: 0.875rem }
 
+/* A drawing's link covers its whole card. */
+.drawing a { color: inherit; text-decoration: none }
+.drawing a::after { content: ""; position: absolute; inset: 0 }
+.drawing:hover { border-color: var(--primary) }
+.banner { --gap: 0.4rem }
+
+.screens { display: flex; gap: clamp(0.9rem, 3vw, 1.75rem); overflow-x: auto; border-bottom: 1px solid var(--border) }
+.screens a {
+  padding: 0.6rem 0; white-space: nowrap; font-weight: 500; text-decoration: none;
+  color: var(--muted-foreground); border-bottom: 2px solid transparent;
+}
+.screens a[aria-current] { color: var(--foreground); border-color: var(--primary) }
+
+/* A prize's picture is its theme's icon on a gingham cloth. */
+.picture {
+  --tint: oklch(0.7 0.15 var(--hue));
+  --check: color-mix(in oklab, var(--tint) 16%, transparent);
+  display: grid; place-items: center; flex: none; width: 2.5rem; height: 2.5rem; border-radius: 0.6rem;
+  color: color-mix(in oklab, var(--tint) 55%, var(--foreground));
+  background-color: color-mix(in oklab, var(--tint) 16%, var(--card));
+}
+.picture svg { width: 1.4rem; height: 1.4rem }
+.prize { display: grid; grid-template-rows: auto 1fr auto; gap: 0; padding: 0; overflow: hidden }
+.prize > .picture {
+  width: auto; height: 7rem; border-radius: 0; background-size: 28px 28px;
+  background-image: linear-gradient(var(--check) 50%, transparent 0), linear-gradient(90deg, var(--check) 50%, transparent 0);
+}
+.prize > .picture svg {
+  box-sizing: content-box; width: 2.5rem; height: 2.5rem; padding: 1rem; stroke-width: 1.5;
+  border-radius: 50%; background: var(--card);
+}
+.prize .about { display: grid; align-content: start; gap: 0.25rem; padding: 0.9rem 1rem 0 }
+.prize h3 { font-size: 1.15rem }
+.prize .about p { font-size: 0.875rem }
+.prize .controls { display: grid; gap: 0.6rem; padding: 0.75rem 1rem 1rem }
+
+/* On a phone the picture goes beside the words, so that more baskets fit on the screen. */
+@media (max-width: 34rem) {
+  .prize { grid-template: 1fr auto / 4.5rem minmax(0, 1fr) }
+  .prize > .picture { grid-row: span 2; height: auto }
+  .prize > .picture svg { width: 1.75rem; height: 1.75rem; padding: 0.7rem }
+}
+
 /* Signing in */
 .sign-in { width: 100%; max-width: 24rem; margin-inline: auto }
 .signed-out { visibility: hidden }

@@ -1,10 +1,27 @@
 // Who may see what. Queries and mutations get their rows from these functions. Those that are only
 // for volunteers take a `Staff`, which the server supplies for nobody else.
+import calls
 import server/backend { User }
-import ./records { Drawing }
+import ./records { Drawing, Prize }
 import ./state { State }
 
 // Everyone who is signed in may see every drawing. The newest comes first.
 pub fn drawings(db: State, _user: User) -> List<(Text, Drawing)> {
   db.drawings.all().reversed().to_list()
+}
+
+pub fn drawing(db: State, id: Str) -> Drawing {
+  db.drawings.get(id)
+    else fail calls.not_found("That drawing isn't here. It may have been deleted.")
+}
+
+pub fn check_not_drawn(db: State, drawing_id: Str) { _ = drawing(db, drawing_id) }
+
+// Everyone who is signed in may see the prizes. They come with their ids, in the order of listing.
+pub fn prizes(db: State, _user: User, drawing_id: Str) -> List<(Text, Prize)> {
+  db.prizes.all().under(drawing_id).map(row => (row.key().1, row.value()))
+}
+
+pub fn prize(db: State, drawing_id: Str, id: Str) -> Prize {
+  db.prizes.get((drawing_id, id)) else fail calls.not_found("That prize has been removed.")
 }

@@ -14,6 +14,8 @@ test "each route keeps users apart" with scenarios {
     :shared("/_calls/account/join"),
     :shared("/_calls/reset/*"),
     :shared("/_calls/drawings/list"),
+    :shared("/_calls/drawings/one"),
+    :shared("/_calls/prizes/list"),
   ])
 }
 
@@ -49,7 +51,11 @@ fn set_up_users(name: Str) -> Customer {
   Customer {
     people: [user],
     staff: [copy admin, copy clerk],  // They may see every user's data.
-    staff_only: ["/_calls/people/*", "/_calls/drawings/create"],
+    staff_only: [
+      "/_calls/people/*", "/_calls/drawings/create", "/_calls/drawings/update",
+      "/_calls/drawings/delete", "/_calls/prizes/add", "/_calls/prizes/update",
+      "/_calls/prizes/remove",
+    ],
     refused: [(signed_out, "/_calls/account/my_name"), (clerk, only_for_admins)],
     leavers: [(leaver, admin.new_call(Server.people.set_disabled(leaver_id, true)))],
   }

@@ -1,5 +1,5 @@
 // Listing drawings, and setting them up.
-import calls
+import calls { Edit }
 import server/backend { Now, Staff, Tx, User }
 import ./access
 import ./records { Drawing }
@@ -20,11 +20,36 @@ export query list(user: User, db: State, now: Now) -> List<Overview> {
   access.drawings(db, user).map(((id, drawing)) => overview(db, id, drawing, now))
 }
 
+export query one(_user: User, db: State, now: Now, id: Text) -> Overview {
+  overview(db, id, access.drawing(db, id), now)
+}
+
 export mutation create(_staff: Staff, edit db: State, edit tx: Tx, settings: Settings) -> Text {
   check_lock_time(settings, tx.now)
   id = tx.new_id()
   db.drawings.insert(id, Drawing { settings })
   id
+}
+
+export mutation update(
+  _staff: Staff,
+  edit db: State,
+  edit tx: Tx,
+  id: Text,
+  change: Edit<Settings>,
+) -> Settings {
+  var drawing = access.drawing(db, id)
+  settings = change.over(drawing.settings)
+  if settings.locks_at != drawing.settings.locks_at { check_lock_time(settings, tx.now) }
+  drawing.settings = settings
+  db.drawings.put(id, drawing)
+  settings
+}
+
+export mutation delete(_staff: Staff, edit db: State, id: Text) {
+  access.check_not_drawn(db, id)
+  _ = db.prizes.remove_range(:under(id))
+  db.drawings.remove(id)
 }
 
 fn check_lock_time(settings: Settings, now: Moment) {

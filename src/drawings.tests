@@ -1,7 +1,9 @@
 import test_tabs { css }
 import server/scenarios { anonymous, wait }
 import ./account { joined, signed_in }
+import ./fair { Fair }
 import ./main { play }
+import ./prizes
 
 with scenarios
 
@@ -34,5 +36,22 @@ test "a guest can't start a drawing, and a visitor can't see one" {
     expect joined("ann").send(Server.drawings.create(Settings { name: "Mine" })) fails e
       and e.kind is :forbidden
     expect anonymous().send(Server.drawings.list()) fails e and e.kind is :signed_out
+  })
+}
+
+test "a volunteer changes a drawing's settings, and deletes it" with test_tabs {
+  play(() => {
+    fair = Fair()
+    tab = fair.open("prizes")
+    tab.click("Settings")
+    tab.type("Most prizes one guest can win", "3")
+    tab.click("Save")
+    expect tab.is_visible("Up to 3 wins per guest")
+
+    tab.click("Settings")
+    tab.click("Delete drawing")
+    tab.click("Delete")
+    expect tab.address() == "/" and tab.has_text(css(".empty"), "No drawings yet")
+    expect fair.val.send(Server.prizes.list(fair.id)).is_empty()
   })
 }

@@ -3,7 +3,7 @@
 import server/members
 import server/saved_state
 import server/store
-import ./records { Drawing }
+import ./records { Drawing, Prize }
 import ./roles { Role }
 
 // A form shows the message that follows each `where`.
@@ -13,7 +13,8 @@ pub type UserName = Text
 pub type State {
   // By user id. Show these to others, and not email addresses.
   pub names: store.Table<Text, UserName> = store.Table(),
-  pub drawings: store.Table<Text, Drawing> = store.Table(),  // by id
+  pub drawings: store.Table<Text, Drawing> = store.Table(),      // by id
+  pub prizes: store.Table<(Text, Text), Prize> = store.Table(),  // by drawing and id
 }
 
 pub State is store.Tables
@@ -40,13 +41,14 @@ pub State is saved_state.Stored {
   // no mutation breaks one that has a `proved require`.
   fn rules(before: State, after: State, edit tx: saved_state.Tx) {
     // A new table won't compile until it's listed here.
-    State { names, drawings } = after
+    State { names, drawings, prizes } = after
     is_volunteer = tx.role >= Role.volunteer.rank()
 
     only_own_name = names.all_changes(before.names, (member_id, _, _) => member_id == tx.user_id)
     tx.guard_rule("only a volunteer can set someone else's name", only_own_name or is_volunteer)
 
     only_volunteers = drawings.all_changes(before.drawings, (_, _, _) => is_volunteer)
+      and prizes.all_changes(before.prizes, (_, _, _) => is_volunteer)
     kept_only_volunteers = tx.keeps_rule("only volunteers run a drawing", only_volunteers)
     proved require kept_only_volunteers
   }

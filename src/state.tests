@@ -37,3 +37,8 @@ test "only volunteers set up drawings" {
   expect is_allowed("val", db => db.drawings.put("gala", gala))
   expect not is_allowed("ann", db => db.drawings.put("gala", gala))
 }
+
+test "only volunteers list prizes" {
+  expect is_allowed("val", db => db.prizes.put(("fair", "pie"), Prize { name: "Pie" }))
+  expect not is_allowed("ann", db => db.prizes.put(("fair", "pie"), Prize { name: "Pie" }))
+}

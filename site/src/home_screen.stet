@@ -1,6 +1,7 @@
 // The first screen lists every drawing.
 import editing { Draft }
 import icons { Icon }
+import router
 import widgets/dialog
 import ../../src/account
 import ../../src/drawings { Overview, Settings }
@@ -36,7 +37,7 @@ view HomeScreen() at "/" in Shell {
 view DrawingCard(drawing: Overview) {
   <article class="card stack drawing awning">
     <div><PhaseBadge phase={drawing.phase}/></div>
-    <h2>{drawing.settings.name}</h2>
+    <h2><a href="/drawings/{drawing.id}/prizes">{drawing.settings.name}</a></h2>
     <p class="muted">{drawing.settings.note}</p>
     <DrawingFacts drawing={drawing}/>
   </article>
@@ -50,8 +51,8 @@ view NewDrawingDialog(on.close) {
       edits={edit @draft}
       key={1}
       on.submit={
-        _ = await Server.drawings.create(form)
-        on.close()
+        id = await Server.drawings.create(form)
+        router.push("/drawings/{id}/prizes")
       }
     >
       <h2>"Start a drawing"</h2>

@@ -1,0 +1,24 @@
+// The fundraiser that most scenes begin with.
+import test_tabs { BrowserTab }
+import server/scenarios { TestClient }
+import ./drawings { Settings }
+import ./people { invited }
+import ./prizes { Prize }
+
+// Val is the volunteer who runs it.
+pub data Fair { id: Text, val: TestClient }
+
+pub fn Fair.new(win_limit: Int = 1, locks_at: Moment? = none) -> Fair {
+  (val, _) = invited("val", :volunteer)
+  id = val.send(Server.drawings.create(Settings { name: "Spring Fair", win_limit, locks_at }))
+  for name in ["Bike", "Books", "Cake"] { _ = val.send(Server.prizes.add(id, Prize { name })) }
+  Fair { id, val }
+}
+
+pub fn Fair.prize(self, name: Str) -> prizes.ListedPrize {
+  listing = @val.send(Server.prizes.list(@id))
+  listing.first_where(listed => listed.prize.name == name) else panic("there's no such prize")
+}
+
+// Opens one of the volunteers' screens as Val.
+pub fn Fair.open(self, screen: Str) -> BrowserTab { @val.open_tab("/drawings/{@id}/{screen}") }
