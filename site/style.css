@@ -11,6 +11,11 @@
 
 h1, h2, h3, p { overflow-wrap: anywhere }
 .short-form { max-width: 32rem }
+.inline-fields { display: flex; flex-wrap: wrap; align-items: start; gap: 0.75rem 1rem }
+.inline-fields > div { flex: 1 1 7rem }
+.inline-fields > .long { flex: 3 1 15rem }
+.inline-fields > button { margin-top: 1.6rem; min-width: 6rem }
+form [role=status]:empty { position: absolute }
 .tiles { display: grid; gap: 1rem; grid-template-columns: repeat(auto-fill, minmax(min(15rem, 100%), 1fr)) }
 
 /* A fairground stall's striped and scalloped edge. */

@@ -1,8 +1,8 @@
 // Who may see what. Queries and mutations get their rows from these functions. Those that are only
 // for volunteers take a `Staff`, which the server supplies for nobody else.
 import calls
-import server/backend { User }
-import ./records { Drawing, Prize }
+import server/backend { Staff, User }
+import ./records { Batch, Drawing, Prize }
 import ./state { State }
 
 // Everyone who is signed in may see every drawing. The newest comes first.
@@ -17,6 +17,13 @@ pub fn drawing(db: State, id: Str) -> Drawing {
 
 pub fn check_not_drawn(db: State, drawing_id: Str) { _ = drawing(db, drawing_id) }
 
+pub fn check_open(db: State, drawing_id: Str, now: Moment) {
+  check_not_drawn(db, drawing_id)
+  if not db.is_open(drawing_id, now) {
+    fail calls.invalid("It's too late for that. The baskets are locked for the draw.")
+  }
+}
+
 // Everyone who is signed in may see the prizes. They come with their ids, in the order of listing.
 pub fn prizes(db: State, _user: User, drawing_id: Str) -> List<(Text, Prize)> {
   db.prizes.all().under(drawing_id).map(row => (row.key().1, row.value()))
@@ -24,4 +31,13 @@ pub fn prizes(db: State, _user: User, drawing_id: Str) -> List<(Text, Prize)> {
 
 pub fn prize(db: State, drawing_id: Str, id: Str) -> Prize {
   db.prizes.get((drawing_id, id)) else fail calls.not_found("That prize has been removed.")
+}
+
+pub fn batches(db: State, _staff: Staff, drawing_id: Str) -> List<Batch> {
+  db.batches.all().under(drawing_id).values()
+}
+
+pub fn batch(db: State, _staff: Staff, drawing_id: Str, first: Int) -> Batch {
+  db.batches.get((drawing_id, first))
+    else fail calls.not_found("Those entries were never given out.")
 }

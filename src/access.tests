@@ -52,7 +52,7 @@ fn set_up_users(name: Str) -> Customer {
     people: [user],
     staff: [copy admin, copy clerk],  // They may see every user's data.
     staff_only: [
-      "/_calls/people/*", "/_calls/drawings/create", "/_calls/drawings/update",
+      "/_calls/people/*", "/_calls/entries/*", "/_calls/drawings/create", "/_calls/drawings/update",
       "/_calls/drawings/delete", "/_calls/prizes/add", "/_calls/prizes/update",
       "/_calls/prizes/remove",
     ],

@@ -48,6 +48,10 @@ export mutation update(
 
 export mutation delete(_staff: Staff, edit db: State, id: Text) {
   access.check_not_drawn(db, id)
+  if access.drawing(db, id).last_number > 0 {
+    fail calls.invalid("Entries have been given out, so this drawing can't be deleted.")
+  }
+
   _ = db.prizes.remove_range(:under(id))
   db.drawings.remove(id)
 }

@@ -1,5 +1,6 @@
 // The rows that the server saves. A form shows the message that follows each `where`.
 import json { Json }
+import server/store
 import ../share/themes { Theme }
 
 pub type Title = Text
@@ -17,7 +18,8 @@ pub data Settings {
   locks_at: Moment? = none,
 }
 
-pub data Drawing { settings: Settings }
+// `last_number` is that of the latest entry to be given out. They start at 1.
+pub data Drawing { settings: Settings, last_number: Int = 0 }
 
 // Volunteers write all of a Prize and guests read all of it, so keep anything else out of it.
 pub data Prize {
@@ -28,3 +30,23 @@ pub data Prize {
 }
 
 pub Prize is Json
+
+pub type BatchSize = Int where 1 <= it <= 500, "Give from 1 to 500 entries at a time."
+
+// A run of consecutive entries that a volunteer gave to one guest.
+pub data Batch {
+  first: Int,
+  count: BatchSize,
+  guest_id: Text,
+  given_by: Text,
+  given_at: Moment,
+  voided_by: Text? = none,
+}
+
+pub data BatchIndexes { drawing_and_guest: store.Index<(Text, Text)> }
+
+pub BatchIndexes is store.Indexes<(Text, Int), Batch> {
+  fn add_keys(edit self, key: (Text, Int), batch: Batch) {
+    @drawing_and_guest.add((key.0, batch.guest_id))
+  }
+}

@@ -3,8 +3,9 @@
 import server/members
 import server/saved_state
 import server/store
-import ./records { Drawing, Prize }
+import ./records { Batch, BatchIndexes, Drawing, Prize }
 import ./roles { Role }
+import ./rules
 
 // A form shows the message that follows each `where`.
 pub type UserName = Text
@@ -15,6 +16,9 @@ pub type State {
   pub names: store.Table<Text, UserName> = store.Table(),
   pub drawings: store.Table<Text, Drawing> = store.Table(),      // by id
   pub prizes: store.Table<(Text, Text), Prize> = store.Table(),  // by drawing and id
+
+  // By drawing and first number.
+  pub batches: store.Table<(Text, Int), Batch, store.InMemory, BatchIndexes> = store.Table(),
 }
 
 pub State is store.Tables
@@ -41,7 +45,7 @@ pub State is saved_state.Stored {
   // no mutation breaks one that has a `proved require`.
   fn rules(before: State, after: State, edit tx: saved_state.Tx) {
     // A new table won't compile until it's listed here.
-    State { names, drawings, prizes } = after
+    State { names, drawings, prizes, batches } = after
     is_volunteer = tx.role >= Role.volunteer.rank()
 
     only_own_name = names.all_changes(before.names, (member_id, _, _) => member_id == tx.user_id)
@@ -49,8 +53,19 @@ pub State is saved_state.Stored {
 
     only_volunteers = drawings.all_changes(before.drawings, (_, _, _) => is_volunteer)
       and prizes.all_changes(before.prizes, (_, _, _) => is_volunteer)
+      and batches.all_changes(before.batches, (_, _, _) => is_volunteer)
     kept_only_volunteers = tx.keeps_rule("only volunteers run a drawing", only_volunteers)
     proved require kept_only_volunteers
+
+    kept_numbers =
+      tx.keeps_rule("no number is given out twice", rules.numbers_are_new(before, after))
+    proved require kept_numbers
+
+    kept_batches = tx.keeps_rule(
+      "entries never change hands, and nobody gives them to themselves",
+      rules.entries_stay_with_their_guest(before, after, tx.user_id),
+    )
+    proved require kept_batches
   }
 }
 

@@ -10,7 +10,15 @@ fn sample_state() -> State {
     settings: Settings { name: "Fair", locks_at: lock_time },
   })
 
+  give(edit sample, "ann", first: 1, count: 3)
+  give(edit sample, "bo", first: 4, count: 3)
   sample
+}
+
+fn give(edit db: State, guest_id: Str, first: Int = 7, count: Int = 2) {
+  batch = Batch { first, count, guest_id, given_by: "val", given_at: Moment.epoch() }
+  db.batches.put(("fair", first), batch)
+  _ = db.drawings.update("fair", drawing => { drawing.last_number = first + count - 1 })
 }
 
 // Val and Vic are volunteers, and everyone else is a guest.
@@ -41,4 +49,35 @@ test "only volunteers set up drawings" {
 test "only volunteers list prizes" {
   expect is_allowed("val", db => db.prizes.put(("fair", "pie"), Prize { name: "Pie" }))
   expect not is_allowed("ann", db => db.prizes.put(("fair", "pie"), Prize { name: "Pie" }))
+}
+
+test "only a volunteer gives entries, and never to themselves" {
+  expect is_allowed("val", db => give(edit db, each("ann", "vic")))
+  expect not is_allowed("val", db => give(edit db, "val"))
+  expect not is_allowed("bo", db => give(edit db, "ann"))
+}
+
+test "no number is given out twice" {
+  expect not is_allowed("val", db => give(edit db, "cy", first: 6))
+  expect not is_allowed("val", db => {
+    _ = db.drawings.update("fair", it => { it.last_number = 3 })
+  })
+
+  expect not is_allowed("val", db => db.drawings.remove("fair"))
+}
+
+test "a batch can be voided, but not handed on, enlarged or erased" {
+  expect is_allowed("val", db => {
+    _ = db.batches.update(("fair", 1), it => { it.voided_by = "val" })
+  })
+
+  expect not is_allowed("val", db => {
+    _ = db.batches.update(("fair", 1), it => { it.guest_id = "bo" })
+  })
+
+  expect not is_allowed("val", db => {
+    _ = db.batches.update(("fair", 1), it => { it.count = 4 })
+  })
+
+  expect not is_allowed("val", db => db.batches.remove(("fair", 1)))
 }

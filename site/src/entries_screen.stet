@@ -1,0 +1,126 @@
+// The front table, where volunteers give guests their entries.
+import locale
+import text_search
+import extra/data_table { DataTable }
+import widgets/combobox
+import widgets/dialog
+import ../../src/entries { GivenBatch }
+import ../../src/people { Person }
+import ./drawing_layout { DrawingLayout }
+import ./layout { Field }
+import ./wording { entry_count, number_range }
+import ../../src/drawings
+
+view EntriesScreen(id: Text) at "/drawings/{id}/entries" in DrawingLayout {
+  live drawing = await Server.drawings.one(id)
+  live batches = await Server.entries.list(id)
+  live everyone = await Server.people.list()
+  live valid = @batches.filter(batch => batch.voided_by is none)
+  live in_play = @valid.sum(batch => batch.count)
+
+  if @drawing.phase is :open {
+    <GiveForm drawing_id={id} everyone={@everyone}/>
+  } else {
+    <p class="alert">"Entries can only be given while the baskets are open."</p>
+  }
+  <dl class="stats">
+    <div><dt>"Entries with guests"</dt><dd>{@in_play.with_commas()}</dd></div>
+    <div><dt>"Guests"</dt><dd>{Set.of(@valid.map(batch => batch.guest_id)).size}</dd></div>
+    <div><dt>"Entries voided"</dt><dd>{@batches.sum(batch => batch.count) - @in_play}</dd></div>
+  </dl>
+  <BatchTable drawing_id={id} batches={@batches}/>
+}
+
+view GiveForm(drawing_id: Text, everyone: List<Person>) {
+  var search = ""
+  var receipt = ""
+  live matches = everyone
+    .filter(person => not person.is_disabled)
+    .map(person => combobox.Option { value: person.id, label: "{person.name} ({person.email})" })
+    .filter(option => text_search.contains(option.label, @search))
+
+  <form
+    class="card"
+    on.submit={
+      @receipt = ""
+      // allow(unchecked-edit): ten is only a suggestion, and this replaces nothing
+      given = await Server.entries.give(drawing_id, form)
+      form.reset()
+      @receipt = "Gave {number_range(given.first, given.last)} to {given.guest}."
+    }
+  >
+    <h2>"Give entries"</h2>
+    <div class="inline-fields">
+      <div class="long">
+        <label>
+          "Guest"
+          <combobox.SearchableSelect
+            name="guest_id"
+            options={@matches}
+            on.search={@search = value}
+            no_options="Nobody has that name or email."
+            placeholder="Search by name or email"
+            required
+          />
+        </label>
+      </div>
+      <Field label="How many" name="count" type="number" value="10" required/>
+      <button class="primary">"Give"</button>
+    </div>
+    <p role="status" class="success">{@receipt}</p>
+    <small class="muted">
+      "Not listed? Guests can create an account on their own phone, or you can "
+      <a href="/people">"invite them"</a> "."
+    </small>
+  </form>
+}
+
+view BatchTable(drawing_id: Text, batches: List<GivenBatch>) {
+  live columns = [
+    data_table.column("guest", "Given to"),
+    data_table.column("first", "Numbers"),
+    data_table.column("count", "Count"),
+    data_table.column("given_by", "Given by"),
+    data_table.column("given_at", "When"),
+    data_table.actions_column("Voiding", width: 180),
+  ]
+  live table = data_table.table(batches, batch => "{batch.first}", @columns, default_sort: "-first")
+
+  <DataTable table={@table} label="Entries given" empty="No entries have been given yet.">
+    view cell(batch, field) {
+      match field {
+        "first" => "{numbers_of(batch)}"
+        "given_at" => "{locale.date_time(batch.given_at, :month_and_day)}"
+        "actions" => <Voiding drawing_id={drawing_id} batch={batch}/>
+        else => "{@table.cell_text(batch, field)}"
+      }
+    }
+  </DataTable>
+}
+
+fn numbers_of(batch: GivenBatch) -> Text {
+  number_range(batch.first, batch.first + batch.count - 1)
+}
+
+view Voiding(drawing_id: Text, batch: GivenBatch) {
+  action void() {
+    skip if running
+
+    first = batch.first
+    is_sure = await dialog.confirm(
+      "Void {entry_count(batch.count)} given to {batch.guest}?",
+      detail: "This takes {numbers_of(batch)} out of the drawing for good, even from a basket.",
+      accept: "Void entries",
+      is_destructive: true,
+    )
+    if is_sure { await Server.entries.void(drawing_id, first) }
+  }
+
+  if batch.voided_by is some(name) {
+    <span class="badge danger">"Voided by {name}"</span>
+  } else {
+    <button class="ghost small" aria-label="Void {numbers_of(batch)}" on.click={void()}>
+      "Void"
+    </button>
+  }
+}

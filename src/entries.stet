@@ -1,0 +1,75 @@
+// Giving guests their numbered entries, and voiding those that were given by mistake.
+import calls
+import fields
+import server/backend { Staff, Tx }
+import ./access
+import ./account
+import ./records { Batch }
+import ./state { State }
+
+pub type BatchSize = records.BatchSize
+
+pub data Receipt { guest: Text, first: Int, last: Int }
+
+// A line of the volunteers' record. It says nothing of where the entries are.
+pub data GivenBatch {
+  first: Int,
+  count: Int,
+  guest_id: Text,
+  guest: Text,
+  given_by: Text,
+  given_at: Moment,
+  voided_by: Text?,
+}
+
+pub GivenBatch is fields.Fields
+
+export query list(staff: Staff, db: State, drawing_id: Text) -> List<GivenBatch> {
+  access.batches(db, staff, drawing_id).map(batch => GivenBatch {
+    first: batch.first,
+    count: batch.count,
+    guest_id: batch.guest_id,
+    guest: account.name_of(db, batch.guest_id),
+    given_by: account.name_of(db, batch.given_by),
+    given_at: batch.given_at,
+    voided_by: batch.voided_by.map(id => account.name_of(db, id)),
+  })
+}
+
+export mutation give(
+  _staff: Staff,
+  edit db: State,
+  edit tx: Tx,
+  drawing_id: Text,
+  guest_id: Text,
+  count: BatchSize,
+) -> Receipt {
+  access.check_open(db, drawing_id, tx.now)
+  if guest_id == tx.user_id {
+    fail calls.invalid("Ask another volunteer to give you your entries.", field: "guest_id")
+  }
+
+  if tx.members.get(guest_id)?.disabled != false {
+    fail calls.invalid("That guest's account has been disabled or removed.", field: "guest_id")
+  }
+
+  var drawing = access.drawing(db, drawing_id)
+  first = drawing.last_number + 1
+  batch = Batch { first, count, guest_id, given_by: tx.user_id, given_at: tx.now }
+  drawing.last_number += count
+  db.batches.insert((drawing_id, first), batch)
+  db.drawings.put(drawing_id, drawing)
+  Receipt { guest: account.name_of(db, guest_id), first, last: first + count - 1 }
+}
+
+// A batch's guest and numbers never change, so its first number is all that has to be sent.
+export mutation void(staff: Staff, edit db: State, drawing_id: Text, first: Int) {
+  access.check_not_drawn(db, drawing_id)
+  var batch = access.batch(db, staff, drawing_id, first)
+  if batch.voided_by is not none {
+    fail calls.invalid("Those entries have already been voided.")
+  }
+
+  batch.voided_by = staff.id
+  db.batches.put((drawing_id, first), batch)
+}

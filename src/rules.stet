@@ -1,0 +1,31 @@
+// The tests that `State.rules` makes of every change. Each compares the saved data before the
+// change with the data after it, and looks only at the rows that differ.
+import ./records { Batch }
+import ./state { State }
+
+// A new batch takes exactly the numbers by which its drawing's counter went up, and a counter never
+// goes down.
+pub fn numbers_are_new(before: State, after: State) -> Bool {
+  counters_rise = after.drawings.all_changes(before.drawings, (_, was, is_now) => {
+    (was?.last_number else 0) <= (is_now?.last_number else 0)
+  })
+
+  counters_rise and after.batches.all_changes(before.batches, (key, was, is_now) => {
+    if was is not none { return true }
+    batch = is_now else return true
+    batch.first - 1 == last_number(before, key.0)
+      and batch.first - 1 + batch.count == last_number(after, key.0)
+  })
+}
+
+fn last_number(db: State, drawing_id: Str) -> Int {
+  db.drawings.get(drawing_id)?.last_number else 0
+}
+
+// All that can happen to a batch once it's given is that it's voided.
+pub fn entries_stay_with_their_guest(before: State, after: State, user_id: Str) -> Bool {
+  after.batches.all_changes(before.batches, (_, was, is_now) => {
+    batch = is_now else return false
+    if was is none { batch.guest_id != user_id } else { was == Batch { ..batch, voided_by: none } }
+  })
+}
