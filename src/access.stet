@@ -2,6 +2,8 @@
 // for volunteers take a `Staff`, which the server supplies for nobody else.
 import calls
 import server/backend { Staff, User }
+import server/private_rows
+import ../share/picks { Picks }
 import ./records { Batch, Drawing, Prize }
 import ./state { State }
 
@@ -40,4 +42,14 @@ pub fn batches(db: State, _staff: Staff, drawing_id: Str) -> List<Batch> {
 pub fn batch(db: State, _staff: Staff, drawing_id: Str, first: Int) -> Batch {
   db.batches.get((drawing_id, first))
     else fail calls.not_found("Those entries were never given out.")
+}
+
+// This reads as the user, so it couldn't open another guest's row even if it were given one.
+pub fn own_picks(db: State, user: User, drawing_id: Str) -> Picks {
+  claim if db.picks.row((drawing_id, user.id))?.owner != user.id {
+    result.placed.size == 0 and result.ranking.is_empty()
+  }
+
+  stored = db.picks.get((drawing_id, user.id)) else return Picks {}
+  stored.read(private_rows.read_as(user.id)) else Picks {}
 }

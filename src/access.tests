@@ -1,9 +1,14 @@
 import server/access_test { Customer }
-import server/scenarios { anonymous }
+import server/scenarios { TestClient, anonymous }
 import server/two_worlds
 import ./account { joined, signed_in }
+import ./choosing
+import ./fair { Fair }
 import ./main { play }
-import ./people { invited }
+import ./people { id_of, invited }
+import ./drawings
+import ./prizes
+import ./entries
 
 // This fails if a user can see or change what's another's, or use what's only for staff. It finds
 // each export by itself, so keep it when you replace the example. If the app is meant to share
@@ -35,6 +40,25 @@ test "only staff can tell what a member's email address is" with scenarios {
   })
 }
 
+test "before the draw, nobody else can tell whether a guest has placed or ranked anything"
+    with scenarios {
+  set_time_limit(5m)
+  two_worlds.run(play, worlds => {
+    fair = Fair()
+    (ann, bo) = (fair.guest("ann", 3), fair.guest("bo", 3))
+    bo.send(fair.drop([4], "Bike"))
+    _ = worlds.secretly(
+      owner: ann,
+      outsiders: [bo, copy fair.val, signed_in("admin"), anonymous()],
+      () => {
+        ann.send(fair.drop([1, 2], "Bike"))
+        ann.send(fair.drop([3], "Cake"))
+        ann.post_call(Server.choosing.rank(fair.id, fair.prize("Bike").id, none))
+      },
+    )
+  })
+}
+
 // List what a lower role may use after `except`, so that a route that's added later is refused too.
 const only_for_admins = """
   /_calls/people/* except /_calls/people/list /_calls/people/invite /_calls/people/withdraw
@@ -48,6 +72,7 @@ fn set_up_users(name: Str) -> Customer {
   expect signed_out.post("/_calls/sign_out", "").status() == 204
   ((clerk, _), (leaver, leaver_id)) =
     (invited("clerk-{name}", :volunteer), invited("left-{name}", :volunteer))
+  take_part(user, name, admin)
   Customer {
     people: [user],
     staff: [copy admin, copy clerk],  // They may see every user's data.
@@ -59,4 +84,14 @@ fn set_up_users(name: Str) -> Customer {
     refused: [(signed_out, "/_calls/account/my_name"), (clerk, only_for_admins)],
     leavers: [(leaver, admin.new_call(Server.people.set_disabled(leaver_id, true)))],
   }
+}
+
+fn take_part(guest: TestClient, name: Str, volunteer: TestClient) {
+  id = volunteer.send(Server.drawings.create(drawings.Settings { name: "Fair" }))
+  bike = prizes.Prize { name: "Bike" }
+  prize_id = volunteer.send(Server.prizes.add(id, bike))
+  _ = volunteer.send(Server.prizes.update(id, prize_id, calls.Edit.of(bike, bike)))
+  _ = volunteer.send(Server.entries.give(id, id_of(volunteer, name), 2))
+  guest.send(Server.choosing.move(id, [1], none, prize_id))
+  guest.send(Server.choosing.rank(id, prize_id, none))
 }

@@ -1,7 +1,10 @@
 // The fundraiser that most scenes begin with.
+import calls { ExportCall }
 import test_tabs { BrowserTab }
 import server/scenarios { TestClient }
+import ./choosing
 import ./drawings { Settings }
+import ./entries
 import ./people { invited }
 import ./prizes { Prize }
 
@@ -22,3 +25,15 @@ pub fn Fair.prize(self, name: Str) -> prizes.ListedPrize {
 
 // Opens one of the volunteers' screens as Val.
 pub fn Fair.open(self, screen: Str) -> BrowserTab { @val.open_tab("/drawings/{@id}/{screen}") }
+
+// Adds a guest, and gives them the next `count` entries.
+pub fn Fair.guest(self, name: Str, count: Int) -> TestClient {
+  (guest, guest_id) = invited(name)
+  _ = @val.send(Server.entries.give(@id, guest_id, count))
+  guest
+}
+
+// The call that drops unused entries in a prize's basket.
+pub fn Fair.drop(self, numbers: [Int], name: Str) -> ExportCall<()> {
+  Server.choosing.move(@id, numbers, none, @prize(name).id)
+}

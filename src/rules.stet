@@ -1,5 +1,6 @@
 // The tests that `State.rules` makes of every change. Each compares the saved data before the
 // change with the data after it, and looks only at the rows that differ.
+import ../share/picks { Picks }
 import ./records { Batch }
 import ./state { State }
 
@@ -28,4 +29,15 @@ pub fn entries_stay_with_their_guest(before: State, after: State, user_id: Str) 
     batch = is_now else return false
     if was is none { batch.guest_id != user_id } else { was == Batch { ..batch, voided_by: none } }
   })
+}
+
+pub fn picks_are_own_and_in_time(before: State, after: State, user_id: Str, now: Moment) -> Bool {
+  after.picks.all_changes(before.picks, (key, _, is_now) => {
+    key.1 == user_id and is_now?.owner == user_id and before.is_open(key.0, now)
+  })
+}
+
+pub fn places_own_entries(db: State, drawing_id: Str, guest_id: Str, chosen: Picks) -> Bool {
+  (held, prize_ids) = (db.numbers_held(drawing_id, guest_id), db.prize_ids(drawing_id))
+  chosen.placed.all((number, prize_id) => held.has(number) and prize_ids.has(prize_id))
 }

@@ -1,8 +1,10 @@
 // What the server saves, and the rules that it follows. Rows are held in memory, and each change is
 // synced to a log on disk before the reply is sent.
 import server/members
+import server/private_rows { Private }
 import server/saved_state
 import server/store
+import ../share/picks { Picks }
 import ./records { Batch, BatchIndexes, Drawing, Prize }
 import ./roles { Role }
 import ./rules
@@ -19,6 +21,9 @@ pub type State {
 
   // By drawing and first number.
   pub batches: store.Table<(Text, Int), Batch, store.InMemory, BatchIndexes> = store.Table(),
+
+  // By drawing and guest.
+  pub picks: store.Table<(Text, Text), Private<Picks>> = store.Table(),
 }
 
 pub State is store.Tables
@@ -45,7 +50,7 @@ pub State is saved_state.Stored {
   // no mutation breaks one that has a `proved require`.
   fn rules(before: State, after: State, edit tx: saved_state.Tx) {
     // A new table won't compile until it's listed here.
-    State { names, drawings, prizes, batches } = after
+    State { names, drawings, prizes, batches, picks } = after
     is_volunteer = tx.role >= Role.volunteer.rank()
 
     only_own_name = names.all_changes(before.names, (member_id, _, _) => member_id == tx.user_id)
@@ -66,6 +71,22 @@ pub State is saved_state.Stored {
       rules.entries_stay_with_their_guest(before, after, tx.user_id),
     )
     proved require kept_batches
+
+    kept_own_picks = tx.keeps_rule(
+      "a guest changes only their own picks, and only while the baskets are open",
+      rules.picks_are_own_and_in_time(before, after, tx.user_id, tx.now),
+    )
+    proved require kept_own_picks
+
+    only_own_entries = picks.all_changes(before.picks, (key, _, row) => {
+      stored = row else return true
+      chosen = stored.read(private_rows.read_as(stored.owner)) else return false
+      rules.places_own_entries(before, key.0, stored.owner, chosen)
+    })
+
+    kept_own_entries =
+      tx.keeps_rule("a guest places only their own entries, in real baskets", only_own_entries)
+    proved require kept_own_entries
   }
 }
 
@@ -73,4 +94,18 @@ pub State is saved_state.Stored {
 pub fn State.is_open(self, drawing_id: Str, now: Moment) -> Bool {
   drawing = @drawings.get(drawing_id) else return false
   if drawing.settings.locks_at is some(time) { now < time } else { true }
+}
+
+pub fn State.prize_ids(self, drawing_id: Str) -> List<Text> {
+  @prizes.all().under(drawing_id).keys().map(key => key.1)
+}
+
+pub fn State.batches_of(self, drawing_id: Str, guest_id: Str) -> List<Batch> {
+  @batches.all_with_key(it => it.drawing_and_guest, (drawing_id, guest_id)).values()
+}
+
+// A guest's entry numbers in rising order, without those that were voided.
+pub fn State.numbers_held(self, drawing_id: Str, guest_id: Str) -> List<Int> {
+  valid = @batches_of(drawing_id, guest_id).filter(batch => batch.voided_by is none)
+  valid.flat_map(batch => List.filled_by(batch.count, i => batch.first + i))
 }

@@ -10,6 +10,7 @@ fn sample_state() -> State {
     settings: Settings { name: "Fair", locks_at: lock_time },
   })
 
+  for id in ["bike", "cake"] { sample.prizes.insert(("fair", id), Prize { name: id }) }
   give(edit sample, "ann", first: 1, count: 3)
   give(edit sample, "bo", first: 4, count: 3)
   sample
@@ -80,4 +81,22 @@ test "a batch can be voided, but not handed on, enlarged or erased" {
   })
 
   expect not is_allowed("val", db => db.batches.remove(("fair", 1)))
+}
+
+fn place(edit db: State, guest_id: Str, number: Int, prize_id: Text = "bike") {
+  var chosen = Picks {}
+  chosen.move([number], prize_id)
+  db.picks.put(("fair", guest_id), Private(guest_id, chosen))
+}
+
+test "a guest changes only their own picks, and only while the baskets are open" {
+  expect is_allowed("ann", now: lock_time - 1ms, db => place(edit db, "ann", 1))
+  expect not is_allowed("ann", now: lock_time, db => place(edit db, "ann", 1))
+  expect not is_allowed(each("bo", "val"), db => place(edit db, "ann", 1))
+}
+
+test "a guest places only their own entries, in real baskets" {
+  number = each(0..9)
+  expect is_allowed("bo", db => place(edit db, "bo", number)) == (4 <= number <= 6)
+  expect not is_allowed("bo", db => place(edit db, "bo", 4, "pony"))
 }

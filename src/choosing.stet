@@ -1,0 +1,90 @@
+// A guest's own entries: seeing them, moving them and ranking the prizes. No call here names a
+// guest, so there's no way to ask for someone else's.
+import calls
+import server/backend { Tx, User }
+import server/private_rows { Private }
+import ../share/picks { Picks }
+import ./access
+import ./rules
+import ./state { State }
+
+// `returned` counts the entries that were in the basket of a prize that has been removed.
+pub data Hand { numbers: List<Int>, picks: Picks, voided: Int, returned: Int }
+
+export query hand(user: User, db: State, drawing_id: Text) -> Hand {
+  (numbers, prize_ids) = (db.numbers_held(drawing_id, user.id), db.prize_ids(drawing_id))
+  var picks = access.own_picks(db, user, drawing_id)
+  returned = picks.placed.count((number, id) => numbers.has(number) and not prize_ids.has(id))
+  picks.limit_to(numbers, prize_ids)
+  given = db.batches_of(drawing_id, user.id).sum(batch => batch.count)
+  Hand { voided: given - numbers.size, numbers, picks, returned }
+}
+
+// `from` and `to` are prizes' ids, or none for the unused entries. `from` is where the guest saw
+// these entries, so that a screen that's behind can't take them out of some other basket.
+export mutation move(
+  user: User,
+  edit db: State,
+  edit tx: Tx,
+  drawing_id: Text,
+  numbers: List<Int>,
+  from: Text?,
+  to: Text?,
+) {
+  access.check_open(db, drawing_id, tx.now)
+  (held, prize_ids) = (db.numbers_held(drawing_id, user.id), db.prize_ids(drawing_id))
+  check_move(numbers, to, held, prize_ids)
+
+  var picks = current_picks(db, user, drawing_id)
+  if numbers.first_where(number => picks.placed.get(number) != from) is some(moved) {
+    fail calls.invalid("Entry #{moved} has moved since you saw it. Please try again.")
+  }
+
+  picks.move(numbers, to)
+  prove rules.places_own_entries(db, drawing_id, user.id, picks)
+  db.picks.put((drawing_id, user.id), Private(user.id, picks))
+}
+
+fn check_move(numbers: [Int], to: Text?, held: [Int], prize_ids: [Text]) {
+  claim if succeeds {
+    every number in numbers { held.has(number) }
+  }
+
+  claim if succeeds and to is some(prize_id) { prize_ids.has(prize_id) }
+
+  if numbers.is_empty() { fail calls.invalid("There are no entries to move.") }
+  if numbers.first_where(number => not held.has(number)) is some(other) {
+    fail calls.forbidden("Entry #{other} isn't one of yours.")
+  }
+
+  if to is some(prize_id) and not prize_ids.has(prize_id) {
+    fail calls.not_found("That prize has been removed.")
+  }
+}
+
+export mutation rank(
+  user: User,
+  edit db: State,
+  edit tx: Tx,
+  drawing_id: Text,
+  prize_id: Text,
+  above: Text?,
+) {
+  access.check_open(db, drawing_id, tx.now)
+  _ = access.prize(db, drawing_id, prize_id)
+  var picks = current_picks(db, user, drawing_id)
+  if not picks.ranking.has(prize_id) {
+    fail calls.invalid("Drop an entry in that basket before you rank it.")
+  }
+
+  picks.rank(prize_id, above)
+  prove rules.places_own_entries(db, drawing_id, user.id, picks)
+  db.picks.put((drawing_id, user.id), Private(user.id, picks))
+}
+
+// Volunteers never edit a guest's picks, so what they've voided or removed is dropped here.
+fn current_picks(db: State, user: User, drawing_id: Str) -> Picks {
+  var picks = access.own_picks(db, user, drawing_id)
+  picks.limit_to(db.numbers_held(drawing_id, user.id), db.prize_ids(drawing_id))
+  picks
+}
