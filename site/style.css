@@ -68,6 +68,42 @@ form [role=status]:empty { position: absolute }
 .prize .about p { font-size: 0.875rem }
 .prize .controls { display: grid; gap: 0.6rem; padding: 0.75rem 1rem 1rem }
 
+.tickets { display: flex; flex-wrap: wrap; gap: 0.3rem }
+.tickets:not(:has(.ticket)) { display: none }
+.ticket {
+  display: inline-block; flex: none; min-width: 3.4em; padding: 0.25em 0.75em; border-radius: 0.2em;
+  font: 700 0.8125rem/1.4 ui-monospace, monospace; text-align: center; white-space: nowrap;
+  color: var(--ticket-ink);
+  background:
+    radial-gradient(circle at 0 50%, transparent 0.24em, var(--ticket) 0.27em) left / 51% 100% no-repeat,
+    radial-gradient(circle at 100% 50%, transparent 0.24em, var(--ticket) 0.27em) right / 51% 100% no-repeat;
+}
+@media (prefers-reduced-motion: no-preference) { .prize .ticket { animation: drop 0.25s ease-out } }
+@keyframes drop { from { opacity: 0; transform: translateY(-1.5rem) rotate(-12deg) } }
+
+.choosing { display: grid; gap: 1rem; grid-template-columns: minmax(0, 1fr) }
+.stepper { display: flex; align-items: center; gap: 0.25rem }
+.stepper .icon { border-radius: 50% }
+.stepper output { min-width: 2.25rem; font-size: 1.15rem; font-weight: 700; text-align: center }
+.stepper .ghost { margin-inline-start: auto }
+.favorite { display: flex; align-items: center; gap: 0.6rem; overflow-wrap: anywhere }
+.favorite b { flex: none; color: var(--primary-text) }
+
+/* On a narrow screen the wallet scrolls away, so a tally of the unused entries stays in view. */
+.tally {
+  position: sticky; top: 0; z-index: 1; order: -1; display: flex; justify-content: space-between;
+  padding: 0.6rem 1rem; border-radius: var(--radius); color: var(--ticket-ink); background: var(--ticket);
+}
+.tally a { color: inherit }
+.wallet { order: -2 }
+.ranking { scroll-margin-top: 7rem }
+
+@media (min-width: 56rem) {
+  .choosing { grid-template: auto 1fr / minmax(0, 1fr) 20rem; align-items: start }
+  .choosing > .tiles { grid-area: 1 / 1 / 3 }
+  .tally { display: none }
+}
+
 /* On a phone the picture goes beside the words, so that more baskets fit on the screen. */
 @media (max-width: 34rem) {
   .prize { grid-template: 1fr auto / 4.5rem minmax(0, 1fr) }

@@ -1,4 +1,5 @@
 import tasks
+import test_tabs { css }
 import server/scenarios { kill, start, wait }
 import ./entries
 import ./fair { Fair }
@@ -66,5 +67,81 @@ test "a removed prize's entries can be used again, and voided ones can't" {
     fair.val.send(Server.entries.void(fair.id, 1))
     expect ann.send(Server.choosing.hand(fair.id)).picks.placed.size == 0
     expect ann.send(fair.drop([2], "Cake")) fails e and e.kind is :forbidden
+  })
+}
+
+// ## Through the page
+
+test "a guest spreads their entries, and sees each one in just one place" with test_tabs {
+  play(() => {
+    fair = Fair()
+    (_, tab) = (fair.guest("bo", 2), fair.guest("ann", 5).open_tab("/"))
+    tab.click("Spring Fair")
+    for name in ["Cake", "Bike", "Cake"] { tab.click("Drop an entry in {name}") }
+    expect tab.texts(css(".stepper output")) == ["1", "0", "2"]
+    expect tab.texts(css(".prize .ticket")) == ["#4", "#3", "#5"]
+    expect tab.texts(css(".wallet .ticket")) == ["#6", "#7"]
+    expect tab.has_text(css(".wallet"), "2 of 5 still unused")
+    expect tab.texts(css(".favorite .name")) == ["Cake", "Bike"]
+
+    tab.click("Take an entry out of Bike")
+    tab.click("Add all 3 to Books")
+    tab.reload()
+    expect tab.texts(css(".stepper output")) == ["0", "3", "2"]
+    expect tab.texts(css(".favorite .name")) == ["Cake", "Books"]
+    expect tab.is_disabled("Drop an entry in Bike")
+  })
+}
+
+test "quick taps on a slow network all count, and one that can't be saved goes back"
+    with test_tabs {
+  play(() => {
+    fair = Fair()
+    ann = fair.guest("ann", 5)
+    tab = ann.open_tab("/drawings/{fair.id}")
+    tab.set_network(:late_request(2s))
+    for _ in 0..3 { tab.click("Drop an entry in Bike") }
+    expect tab.texts(css(".stepper output")) == ["3", "0", "0"]
+    wait(20s)
+    expect ann.send(Server.choosing.hand(fair.id)).picks.placed.keys() == [1, 2, 3]
+
+    tab.set_network(:offline)
+    tab.click("Drop an entry in Cake")
+    wait(1m)
+    expect tab.texts(css(".stepper output")) == ["3", "0", "0"]
+    expect tab.has_text(css("body"), "The server can't be reached")
+  })
+}
+
+test "a guest reorders their favorites, which stay as they are after the lock" with test_tabs {
+  play(() => {
+    fair = Fair(locks_at: Clock.now() + 3m)
+    tab = fair.guest("ann", 3).open_tab("/drawings/{fair.id}")
+    for name in ["Bike", "Books", "Cake"] { tab.click("Drop an entry in {name}") }
+    tab.press_in(css(".ranking li:last-of-type button"), "space")
+    for key in ["arrowup", "arrowup", "space"] { tab.press(key) }
+    expect tab.texts(css(".favorite .name")) == ["Cake", "Bike", "Books"]
+
+    wait(3m)
+    expect tab.has_text(css(".alert"), "The baskets are locked") and tab.count(css(".stepper")) == 0
+    tab.reload()
+    expect tab.texts(css(".favorite .name")) == ["Cake", "Bike", "Books"]
+    expect tab.texts(css(".favorite b")) == ["1", "2", "3"]
+  })
+}
+
+test "a guest is told when a prize is removed or their entries are voided" with test_tabs {
+  play(() => {
+    fair = Fair()
+    ann = fair.guest("ann", 3)
+    ann.send(fair.drop([1, 2], "Bike"))
+    tab = ann.open_tab("/drawings/{fair.id}")
+    fair.val.send(Server.prizes.remove(fair.id, calls.Seen.of(fair.prize("Bike"))))
+    wait(5s)
+    expect tab.texts(css(".alert")) == ["A prize was removed, so you have 2 entries back."]
+    expect tab.texts(css(".wallet .ticket")) == ["#1", "#2", "#3"]
+    fair.val.send(Server.entries.void(fair.id, 1))
+    wait(5s)
+    expect tab.texts(css(".alert")) == ["A volunteer voided 3 of your entries."]
   })
 }

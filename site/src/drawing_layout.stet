@@ -38,6 +38,9 @@ view VolunteerLinks(id: Str) {
   live screen = router.segments().get(2) else ""
 
   <nav class="screens" aria-label="This drawing">
+    <a href="/drawings/{id}" aria-current={if @screen == "" { "page" }}>
+      "Baskets"
+    </a>
     for (path, label) in [("prizes", "Prizes"), ("entries", "Entries")] key path {
       <a href="/drawings/{id}/{path}" aria-current={if @screen == path { "page" }}>
         {label}

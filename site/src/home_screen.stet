@@ -37,7 +37,7 @@ view HomeScreen() at "/" in Shell {
 view DrawingCard(drawing: Overview) {
   <article class="card stack drawing awning">
     <div><PhaseBadge phase={drawing.phase}/></div>
-    <h2><a href="/drawings/{drawing.id}/prizes">{drawing.settings.name}</a></h2>
+    <h2><a href="/drawings/{drawing.id}">{drawing.settings.name}</a></h2>
     <p class="muted">{drawing.settings.note}</p>
     <DrawingFacts drawing={drawing}/>
   </article>
