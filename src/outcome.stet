@@ -1,0 +1,170 @@
+// Who holds each prize after the shuffle. Whenever a guest holds too many, the one that they like
+// least moves down its list, until nobody does. This is deferred acceptance, so the result doesn't
+// depend on the order of the baskets.
+import ./basket { Basket, Pickup }
+import ./records { WinLimit }
+
+pub data Outcome { win_limit: WinLimit, baskets: List<Basket> }
+  where is_within_limit(baskets, win_limit)
+
+pub fn wins(baskets: [Basket], guest_id: Str) -> Int {
+  baskets.count(basket => basket.is_held_by(guest_id))
+}
+
+pub fn is_within_limit(baskets: [Basket], limit: Int) -> Bool {
+  baskets.all(basket => {
+    if basket.holder() is some(place) { wins(baskets, place.guest_id) <= limit } else { true }
+  })
+}
+
+pub fn all_follow(later: [Basket], earlier: [Basket]) -> Bool {
+  claim result
+    == (later.size == earlier.size and every i in 0..later.size { later[i].follows(earlier[i]) })
+
+  if later.size != earlier.size { return false }
+  for i, basket in later {
+    if not basket.follows(earlier[i]) { return false }
+  }
+
+  true
+}
+
+pub fn Outcome.new(shuffled: [Basket], win_limit: WinLimit) -> Outcome {
+  require shuffled.all(basket => basket.pickup is none)
+  claim result.win_limit == win_limit and is_within_limit(result.baskets, win_limit)
+  claim all_follow(result.baskets, shuffled)
+  claim skips_only_the_full(result.baskets, shuffled, win_limit)
+
+  var baskets: List<Basket> = shuffled
+  settle(edit baskets, win_limit)
+  Outcome { win_limit, baskets }
+}
+
+// Takes an unclaimed prize from its holder, and offers it to the next on its list.
+pub fn Outcome.after_pass(self, index: Size, volunteer_id: Str) -> Outcome {
+  require index < @baskets.size and @baskets[index].pickup is none
+  claim result.win_limit == @win_limit and all_follow(result.baskets, @baskets)
+  claim result.baskets[index].exits.size > @baskets[index].exits.size
+
+  // Nobody else is left with fewer prizes.
+  claim every guest_id: Text {
+    @baskets[index].is_held_by(guest_id)
+      or wins(result.baskets, guest_id) >= wins(@baskets, guest_id)
+  }
+
+  var baskets = copy @baskets
+  baskets[index].exits.push(:passed(volunteer_id))
+  settle(edit baskets, @win_limit)
+  Outcome { win_limit: @win_limit, baskets }
+}
+
+pub fn Outcome.after_pickup(self, index: Size, pickup: Pickup) -> Outcome {
+  require index < @baskets.size and @baskets[index].pickup is none
+  claim result.win_limit == @win_limit and all_follow(result.baskets, @baskets)
+
+  var baskets = copy @baskets
+  baskets[index].pickup = pickup
+  Outcome { win_limit: @win_limit, baskets }
+}
+
+spec fn collected(baskets: [Basket], guest_id: Str) -> Int {
+  baskets.count(basket => basket.is_held_by(guest_id) and basket.pickup is not none)
+}
+
+// Every guest whom a prize has left behind since `earlier` has as many as they may win.
+spec fn skips_only_the_full(later: [Basket], earlier: [Basket], limit: Int) -> Bool {
+  later.size == earlier.size and every i, basket in later {
+    every position, place in basket.line {
+      if earlier[i].exits.size <= position < basket.exits.size {
+        wins(later, place.guest_id) >= limit
+      }
+    }
+  }
+}
+
+// This ends, since each step uses up a place on some list.
+fn settle(edit baskets: List<Basket>, limit: WinLimit) {
+  proved require every guest_id: Text { collected(baskets, guest_id) <= limit }
+  claim is_within_limit(baskets, limit) and all_follow(baskets, old baskets)
+  claim skips_only_the_full(baskets, old baskets, limit)
+
+  // The limit costs a guest only the prizes that they have too many of.
+  claim every guest_id: Text {
+    wins(baskets, guest_id) >= min(wins(old baskets, guest_id), limit)
+  }
+
+  while surplus(baskets, limit) is some(index) {
+    invariant all_follow(baskets, old baskets)
+    invariant every guest_id: Text { collected(baskets, guest_id) <= limit }
+    invariant every guest_id: Text {
+      wins(baskets, guest_id) >= min(wins(old baskets, guest_id), limit)
+    }
+
+    invariant skips_only_the_full(baskets, old baskets, limit)
+
+    baskets[index].exits.push(:at_limit)
+  }
+
+  prove every guest_id: Text { wins(baskets, guest_id) <= limit } by {
+    all_collected(baskets, guest_id)
+  }
+}
+
+proof fn all_collected(baskets: [Basket], guest_id: Str) {
+  claim baskets.any(basket => basket.is_waiting_for(guest_id))
+    or wins(baskets, guest_id) == collected(baskets, guest_id)
+}
+
+// Finds a prize that has to move on because its holder has too many.
+fn surplus(baskets: [Basket], limit: WinLimit) -> Size? {
+  claim if result is some(index) {
+    index < baskets.size
+      and baskets[index].pickup is none
+      and baskets[index].holder() is some(place)
+      and wins(baskets, place.guest_id) > limit
+      and every other in baskets {
+        if other.is_waiting_for(place.guest_id) { rank(other) <= place.rank }
+      }
+  }
+
+  claim if result is none {
+    every basket in baskets {
+      if basket.pickup is none and basket.holder() is some(place) {
+        wins(baskets, place.guest_id) <= limit
+      }
+    }
+  }
+
+  for basket in baskets {
+    place = basket.holder() else continue
+    if basket.pickup is none and wins(baskets, place.guest_id) > limit {
+      return least_favorite(baskets, place.guest_id)
+    }
+  }
+
+  none
+}
+
+// Of the prizes that a guest holds and hasn't collected, finds the one that they ranked lowest.
+fn least_favorite(baskets: [Basket], guest_id: Str) -> Size? {
+  claim if result is some(index) {
+    index < baskets.size and baskets[index].is_waiting_for(guest_id)
+  }
+
+  claim every basket in baskets {
+    if basket.is_waiting_for(guest_id) {
+      result is some(index) and rank(basket) <= rank(baskets[index])
+    }
+  }
+
+  var found: Size? = none
+  for index, basket in baskets {
+    if not basket.is_waiting_for(guest_id) { continue }
+    if found is some(other) and rank(baskets[other]) > rank(basket) { continue }
+    found = index
+  }
+
+  found
+}
+
+fn rank(basket: Basket) -> Int { basket.holder()?.rank else 0 }
