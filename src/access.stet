@@ -17,7 +17,12 @@ pub fn drawing(db: State, id: Str) -> Drawing {
     else fail calls.not_found("That drawing isn't here. It may have been deleted.")
 }
 
-pub fn check_not_drawn(db: State, drawing_id: Str) { _ = drawing(db, drawing_id) }
+pub fn check_not_drawn(db: State, drawing_id: Str) {
+  _ = drawing(db, drawing_id)
+  if db.outcomes.has(drawing_id) {
+    fail calls.invalid("It's too late for that. The winners have already been drawn.")
+  }
+}
 
 pub fn check_open(db: State, drawing_id: Str, now: Moment) {
   check_not_drawn(db, drawing_id)

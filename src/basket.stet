@@ -26,7 +26,9 @@ pub fn Basket.is_held_by(self, guest_id: Str) -> Bool {
   @holder() is some(place) and place.guest_id == guest_id
 }
 
-pub fn Basket.is_waiting_for(self, guest_id: Str) -> Bool { @is_held_by(guest_id) and @pickup is none }
+pub fn Basket.is_waiting_for(self, guest_id: Str) -> Bool {
+  @is_held_by(guest_id) and @pickup is none
+}
 
 // Whether a basket may go from `earlier` to this. Its list is the same, its prize hasn't moved back
 // up, and if that had been collected then nothing has changed at all.

@@ -7,12 +7,19 @@ import ./state { State }
 
 pub type Settings = records.Settings
 
-pub type Phase = open | locked
+pub type Phase = open | locked | drawn
 
 pub data Overview { key id: Text, settings: Settings, phase: Phase }
 
 fn overview(db: State, id: Str, drawing: Drawing, now: Moment) -> Overview {
-  phase: Phase = if db.is_open(id, now) { :open } else { :locked }
+  phase: Phase = if db.is_open(id, now) {
+    :open
+  } else if db.outcomes.has(id) {
+    :drawn
+  } else {
+    :locked
+  }
+
   Overview { id, settings: drawing.settings, phase }
 }
 
@@ -40,7 +47,12 @@ export mutation update(
 ) -> Settings {
   var drawing = access.drawing(db, id)
   settings = change.over(drawing.settings)
-  if settings.locks_at != drawing.settings.locks_at { check_lock_time(settings, tx.now) }
+  if settings.win_limit != drawing.settings.win_limit { access.check_not_drawn(db, id) }
+  if settings.locks_at != drawing.settings.locks_at {
+    access.check_not_drawn(db, id)
+    check_lock_time(settings, tx.now)
+  }
+
   drawing.settings = settings
   db.drawings.put(id, drawing)
   settings

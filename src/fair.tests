@@ -1,5 +1,5 @@
 // The fundraiser that most scenes begin with.
-import calls { ExportCall }
+import calls { ExportCall, Seen }
 import test_tabs { BrowserTab }
 import server/scenarios { TestClient }
 import ./choosing
@@ -7,6 +7,7 @@ import ./drawings { Settings }
 import ./entries
 import ./people { invited }
 import ./prizes { Prize }
+import ./closing
 
 // Val is the volunteer who runs it.
 pub data Fair { id: Text, val: TestClient }
@@ -36,4 +37,10 @@ pub fn Fair.guest(self, name: Str, count: Int) -> TestClient {
 // The call that drops unused entries in a prize's basket.
 pub fn Fair.drop(self, numbers: [Int], name: Str) -> ExportCall<()> {
   Server.choosing.move(@id, numbers, none, @prize(name).id)
+}
+
+// The call that closes the drawing.
+pub fn Fair.closing(self) -> ExportCall<()> {
+  win_limit: Int = @val.send(Server.drawings.one(@id)).settings.win_limit
+  Server.closing.close(@id, Seen.of(win_limit))
 }

@@ -4,6 +4,7 @@ import server/http
 import ./account
 import ./account_mail
 import ./choosing
+import ./closing
 import ./drawings
 import ./entries
 import ./people
@@ -22,6 +23,7 @@ pub fn config() -> http.Config {
 pub fn add(edit router: backend.Router) {
   account.add_routes(edit router)
   choosing.add_routes(edit router)
+  closing.add_routes(edit router)
   drawings.add_routes(edit router)
   entries.add_routes(edit router)
   people.add_routes(edit router)

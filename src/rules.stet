@@ -41,3 +41,12 @@ pub fn places_own_entries(db: State, drawing_id: Str, guest_id: Str, chosen: Pic
   (held, prize_ids) = (db.numbers_held(drawing_id, guest_id), db.prize_ids(drawing_id))
   chosen.placed.all((number, prize_id) => held.has(number) and prize_ids.has(prize_id))
 }
+
+pub fn terms_are_fixed_by_the_draw(before: State, after: State) -> Bool {
+  after.prizes.all_changes(before.prizes, (key, _, _) => not before.outcomes.has(key.0))
+    and after.batches.all_changes(before.batches, (key, _, _) => not before.outcomes.has(key.0))
+    and after.drawings.all_changes(before.drawings, (id, was, is_now) => {
+      if was is none { return true }
+      not before.outcomes.has(id) or was?.settings.win_limit == is_now?.settings.win_limit
+    })
+}

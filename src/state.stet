@@ -5,6 +5,7 @@ import server/private_rows { Private }
 import server/saved_state
 import server/store
 import ../share/picks { Picks }
+import ./outcome { Outcome }
 import ./records { Batch, BatchIndexes, Drawing, Prize }
 import ./roles { Role }
 import ./rules
@@ -24,6 +25,9 @@ pub type State {
 
   // By drawing and guest.
   pub picks: store.Table<(Text, Text), Private<Picks>> = store.Table(),
+
+  // By drawing. A drawing is closed once it has one of these.
+  pub outcomes: store.Table<Text, Private<Outcome>> = store.Table(),
 }
 
 pub State is store.Tables
@@ -50,7 +54,7 @@ pub State is saved_state.Stored {
   // no mutation breaks one that has a `proved require`.
   fn rules(before: State, after: State, edit tx: saved_state.Tx) {
     // A new table won't compile until it's listed here.
-    State { names, drawings, prizes, batches, picks } = after
+    State { names, drawings, prizes, batches, picks, outcomes } = after
     is_volunteer = tx.role >= Role.volunteer.rank()
 
     only_own_name = names.all_changes(before.names, (member_id, _, _) => member_id == tx.user_id)
@@ -59,6 +63,7 @@ pub State is saved_state.Stored {
     only_volunteers = drawings.all_changes(before.drawings, (_, _, _) => is_volunteer)
       and prizes.all_changes(before.prizes, (_, _, _) => is_volunteer)
       and batches.all_changes(before.batches, (_, _, _) => is_volunteer)
+      and outcomes.all_changes(before.outcomes, (_, _, _) => is_volunteer)
     kept_only_volunteers = tx.keeps_rule("only volunteers run a drawing", only_volunteers)
     proved require kept_only_volunteers
 
@@ -87,11 +92,46 @@ pub State is saved_state.Stored {
     kept_own_entries =
       tx.keeps_rule("a guest places only their own entries, in real baskets", only_own_entries)
     proved require kept_own_entries
+
+    kept_terms = tx.keeps_rule(
+      "after the draw, the prizes, the entries and the win limit don't change",
+      rules.terms_are_fixed_by_the_draw(before, after),
+    )
+    proved require kept_terms
+
+    within_limit = outcomes.all_changes(before.outcomes, (id, _, row) => {
+      stored = row else return true
+      drawn = stored.read(private_rows.read_as(stored.owner)) else return false
+      drawings.get(id) is some(drawing)
+        and outcome.is_within_limit(drawn.baskets, drawing.settings.win_limit)
+    })
+
+    kept_limit = tx.keeps_rule("nobody exceeds the win limit", within_limit)
+    proved require kept_limit
+
+    only_onward = outcomes.all_changes(before.outcomes, (_, was, is_now) => {
+      old_row = was else return true
+      new_row = is_now else return false
+      earlier = old_row.read(private_rows.read_as(old_row.owner)) else return false
+      later = new_row.read(private_rows.read_as(new_row.owner)) else return false
+      outcome.all_follow(later.baskets, earlier.baskets)
+    })
+
+    kept_onward =
+      tx.keeps_rule("no basket is reshuffled, and no collected prize is taken back", only_onward)
+    proved require kept_onward
   }
 }
 
 // Whether guests may still move their entries.
 pub fn State.is_open(self, drawing_id: Str, now: Moment) -> Bool {
+  // The rules and the mutations both call this, so only this claim would notice a mistake in it.
+  claim result
+    == (@outcomes.row(drawing_id) is none
+      and @drawings.row(drawing_id) is some(saved)
+      and not (saved.settings.locks_at is some(deadline) and deadline <= now))
+
+  if @outcomes.has(drawing_id) { return false }
   drawing = @drawings.get(drawing_id) else return false
   if drawing.settings.locks_at is some(time) { now < time } else { true }
 }

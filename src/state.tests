@@ -1,5 +1,6 @@
 // These tests break each rule in `State.rules` on purpose. The mutations never do, so nothing else
 // would notice if a rule were weakened or removed.
+import ./basket { Basket, Pickup, Place }
 import ./records { Settings }
 
 const lock_time = Moment.epoch() + 1h
@@ -99,4 +100,55 @@ test "a guest places only their own entries, in real baskets" {
   number = each(0..9)
   expect is_allowed("bo", db => place(edit db, "bo", number)) == (4 <= number <= 6)
   expect not is_allowed("bo", db => place(edit db, "bo", 4, "pony"))
+}
+
+// ## After the draw
+
+fn basket_of(prize_id: Str, guests: [Str]) -> Basket {
+  line = guests.map(guest_id => Place { guest_id, entry: 1, rank: 0 })
+  Basket { prize_id, entry_count: line.size, line }
+}
+
+// The outcome's own limit is lax, so that it's the rule that has to enforce the drawing's.
+fn set_baskets(edit db: State, baskets: List<Basket>) {
+  db.outcomes.put("fair", Private("fair", Outcome { win_limit: 20, baskets }))
+}
+
+fn drawn_state(only: Basket) -> State {
+  var drawn = sample_state()
+  set_baskets(edit drawn, [only])
+  drawn
+}
+
+fn may_become(earlier: Basket, later: Basket) -> Bool {
+  is_allowed("val", drawn_state(earlier), db => set_baskets(edit db, [later]))
+}
+
+test "only a volunteer draws, and nobody exceeds the win limit" {
+  bike = basket_of("bike", ["ann"])
+  expect is_allowed("val", db => set_baskets(edit db, [bike, basket_of("cake", ["bo", "ann"])]))
+  expect not is_allowed("val", db => set_baskets(edit db, [bike, basket_of("cake", ["ann", "bo"])]))
+  expect not is_allowed("ann", db => set_baskets(edit db, [bike]))
+}
+
+test "a prize only moves down its list, and a collected one stays put" {
+  bike = basket_of("bike", ["ann", "bo", "cy"])
+  passed = Basket { ..bike, exits: [:passed("val")] }
+  collected = Basket { ..bike, pickup: Pickup { volunteer_id: "val", at: Moment.epoch() } }
+  expect may_become(bike, passed) and may_become(bike, collected)
+  expect not may_become(bike, basket_of("bike", ["ann", "cy", "bo"]))
+  expect not may_become(passed, bike)
+  expect not may_become(collected, bike)
+  expect not may_become(collected, Basket { ..collected, exits: [:at_limit] })
+}
+
+test "a draw can't be undone, and nothing that went into it can change" {
+  drawn = drawn_state(basket_of("bike", ["ann"]))
+  expect not is_allowed("val", drawn, db => db.outcomes.remove("fair"))
+  expect not is_allowed("ann", drawn, db => place(edit db, "ann", 1))
+  expect not is_allowed("val", drawn, db => give(edit db, "cy"))
+  expect not is_allowed("val", drawn, db => db.prizes.remove(("fair", "bike")))
+  expect not is_allowed("val", drawn, db => {
+    _ = db.drawings.update("fair", it => { it.settings.win_limit = 2 })
+  })
 }

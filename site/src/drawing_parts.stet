@@ -9,6 +9,7 @@ pub view PhaseBadge(phase: Phase) {
   match phase {
     :open => <span class="badge success">"Open"</span>
     :locked => <span class="badge warning">"Baskets locked"</span>
+    :drawn => <span class="badge primary">"Winners drawn"</span>
   }
 }
 

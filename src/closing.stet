@@ -1,0 +1,52 @@
+// Closing a drawing, which shuffles every basket once.
+import calls { Seen }
+import random
+import server/backend { After, Staff, Tx }
+import server/private_rows { Private }
+import ./access
+import ./basket { Basket }
+import ./outcome { Outcome }
+import ./records { WinLimit }
+import ./shuffle { Entrant }
+import ./state { State }
+
+// A transaction can't ask for random numbers, so the seed is drawn first. It's never saved or sent.
+export mutation close(_staff: Staff, drawing_id: Text, win_limit: Seen<Int>) -> After<Draw, ()> {
+  After(Draw { drawing_id, win_limit, seed: Random.bytes(8).load_le64(0) })
+}
+
+data Draw { drawing_id: Text, win_limit: Seen<Int>, seed: u64 }
+
+Draw is backend.Change {
+  fn save(self, _staff: Staff, edit db: State, edit _tx: Tx) {
+    access.check_not_drawn(db, @drawing_id)
+    drawing = access.drawing(db, @drawing_id)
+    @win_limit.check_unchanged(
+      drawing.settings.win_limit,
+      message: "The win limit has just been changed. Check it, and then close the drawing.",
+    )
+    if db.prizes.count_under(@drawing_id) == 0 or drawing.last_number == 0 {
+      fail calls.invalid(
+        "There's nothing to draw yet. List a prize and give out some entries first."
+      )
+    }
+
+    draw(edit db, @drawing_id, drawing.settings.win_limit, @seed)
+  }
+}
+
+// This reads every guest's picks. It returns nothing, so that no query can use it to show them.
+pub fn draw(edit db: State, drawing_id: Str, win_limit: WinLimit, seed: u64) {
+  entrants = db.picks.all().under(drawing_id).values().map(stored => Entrant {
+    guest_id: stored.owner,
+    numbers: db.numbers_held(drawing_id, stored.owner),
+    picks: stored.read(private_rows.read_as(stored.owner)) else never,
+  })
+
+  var rng = random.new(seed), baskets = List<Basket>()
+  for prize_id in db.prize_ids(drawing_id) {
+    baskets.push(shuffle.shuffled_basket(prize_id, entrants, edit rng))
+  }
+
+  db.outcomes.insert(drawing_id, Private(drawing_id, Outcome(baskets, win_limit)))
+}

@@ -1,0 +1,63 @@
+import calls { Edit }
+import tasks
+import server/scenarios
+import ./account { signed_in }
+import ./choosing
+import ./drawings { Settings }
+import ./entries
+import ./fair { Fair }
+import ./main { play }
+import ./prizes
+import ./people
+
+with scenarios
+
+test "closing takes a volunteer, something to draw, and the win limit that they saw" {
+  play(() => {
+    fair = Fair()
+    expect fair.val.send(fair.closing()) fails e and e.message.contains("nothing to draw")
+    expect fair.guest("ann", 1).send(fair.closing()) fails e and e.kind is :forbidden
+    expect fair.val.send(Server.closing.close(fair.id, Seen.of(2))) fails e
+      and e.message.contains("win limit has just been changed")
+  })
+}
+
+test "of two volunteers who close at once, only one draws" {
+  play(() => {
+    fair = Fair()
+    fair.guest("ann", 1).send(fair.drop([1], "Bike"))
+    (volunteers, call) = ([copy fair.val, signed_in("admin")], fair.closing())
+    statuses =
+      simulate(only: [], () => tasks.map_index(2, i => volunteers[i].post_call(call).status()))
+    expect statuses.sorted() == [200, 400]
+  })
+}
+
+test "after the draw, only a drawing's name and note can change" {
+  play(() => {
+    fair = Fair()
+    (ann, bike) = (fair.guest("ann", 2), fair.prize("Bike"))
+    ann.send(fair.drop([1], "Bike"))
+    fair.val.send(fair.closing())
+
+    (val, id) = (copy fair.val, fair.id)
+    was = val.send(Server.drawings.one(id)).settings
+    for reply in [
+      ann.post_call(fair.drop([2], "Bike")),
+      ann.post_call(Server.choosing.rank(id, bike.id, none)),
+      val.post_call(fair.closing()),
+      val.post_call(Server.entries.give(id, people.id_of(val, "ann"), 1)),
+      val.post_call(Server.entries.void(id, 1)),
+      val.post_call(Server.prizes.add(id, bike.prize)),
+      val.post_call(Server.prizes.update(id, bike.id, Edit.of(bike.prize, bike.prize))),
+      val.post_call(Server.prizes.remove(id, Seen.of(bike))),
+      val.post_call(Server.drawings.update(id, Edit.of(was, Settings { ..was, win_limit: 2 }))),
+      val.post_call(Server.drawings.delete(id)),
+    ] {
+      expect reply.status() == 400 and reply.contains("already been drawn")
+    }
+
+    noted = Settings { ..was, note: "Collect from the office." }
+    expect val.send(Server.drawings.update(id, Edit.of(was, noted))) == noted
+  })
+}
