@@ -4,6 +4,7 @@ import calls
 import server/backend { Staff, User }
 import server/private_rows
 import ../share/picks { Picks }
+import ./outcome { Outcome }
 import ./records { Batch, Drawing, Prize }
 import ./state { State }
 
@@ -57,4 +58,10 @@ pub fn own_picks(db: State, user: User, drawing_id: Str) -> Picks {
 
   stored = db.picks.get((drawing_id, user.id)) else return Picks {}
   stored.read(private_rows.read_as(user.id)) else Picks {}
+}
+
+// An outcome says who entered each basket, so only a volunteer's call can open a whole one.
+pub fn whole_outcome(db: State, _staff: Staff, drawing_id: Str) -> Outcome? {
+  stored = try db.outcomes.get(drawing_id)
+  stored.read(private_rows.read_as(stored.owner))
 }

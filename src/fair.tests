@@ -6,6 +6,7 @@ import ./choosing
 import ./drawings { Settings }
 import ./entries
 import ./people { invited }
+import ./pickup { DeskRow, Moved }
 import ./prizes { Prize }
 import ./closing
 
@@ -43,4 +44,20 @@ pub fn Fair.drop(self, numbers: [Int], name: Str) -> ExportCall<()> {
 pub fn Fair.closing(self) -> ExportCall<()> {
   win_limit: Int = @val.send(Server.drawings.one(@id)).settings.win_limit
   Server.closing.close(@id, Seen.of(win_limit))
+}
+
+pub fn Fair.row(self, name: Str) -> DeskRow {
+  rows = @val.send(Server.pickup.desk(@id))
+  rows.first_where(row => row.prize.name == name) else panic("that prize hasn't been drawn")
+}
+
+// These two are calls about whoever holds the prize now.
+pub fn Fair.passing(self, name: Str) -> ExportCall<List<Moved>> {
+  row = @row(name)
+  Server.pickup.pass(@id, row.prize_id, row.holder?.entry else panic("nobody holds it"))
+}
+
+pub fn Fair.collecting(self, name: Str) -> ExportCall<()> {
+  row = @row(name)
+  Server.pickup.collect(@id, row.prize_id, row.holder?.entry else panic("nobody holds it"))
 }

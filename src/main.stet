@@ -18,8 +18,13 @@ import ./people
 import ./routes
 import ./state { database }
 
-// Only these can look at where a guest's entries are, or at their ranking.
-claim never uses private_rows.read_as except [access.own_picks, closing.draw, state.State.rules]
+// Only these can look at a guest's picks, or at a basket's list.
+claim never uses private_rows.read_as except [
+  access.own_picks,
+  access.whole_outcome,
+  closing.draw,
+  state.State.rules,
+]
 
 fn main() {
   system.private_file_modes()  // so that this machine's other users can't read what it saves

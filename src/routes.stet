@@ -8,6 +8,7 @@ import ./closing
 import ./drawings
 import ./entries
 import ./people
+import ./pickup
 import ./prizes
 import ./reset
 import ./state { database }
@@ -27,6 +28,7 @@ pub fn add(edit router: backend.Router) {
   drawings.add_routes(edit router)
   entries.add_routes(edit router)
   people.add_routes(edit router)
+  pickup.add_routes(edit router)
   prizes.add_routes(edit router)
   reset.add_routes(edit router)
   backend.add_sign_out(edit router, database)

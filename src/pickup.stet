@@ -1,0 +1,129 @@
+// The pickup desk, where volunteers hand each prize over or pass it to the next alternate.
+import calls
+import server/backend { Staff, Tx }
+import server/private_rows { Private }
+import ./access
+import ./account
+import ./basket { Basket, Pickup, Place }
+import ./outcome { Outcome }
+import ./prizes { Prize }
+import ./state { State }
+
+pub data Drawn { key entry: Int, name: Text }
+
+// `passed_by` is a volunteer's name, or none if it was the win limit that moved the prize on.
+pub data Skipped { guest: Drawn, passed_by: Text? }
+
+pub data Handover { volunteer: Text, at: Moment }
+
+pub data DeskRow {
+  key prize_id: Text,
+  prize: Prize,
+  entry_count: Int,
+  skipped: List<Skipped>,
+  holder: Drawn?,
+  alternates: List<Drawn>,
+  handover: Handover?,
+}
+
+// The rest of a list stays private, since it says who wanted the prize.
+const alternates_shown = 3
+
+// This is empty until the draw.
+export query desk(staff: Staff, db: State, drawing_id: Text) -> List<DeskRow> {
+  drawn = access.whole_outcome(db, staff, drawing_id) else return []
+  drawn.baskets.map(basket => desk_row(db, drawing_id, basket))
+}
+
+fn desk_row(db: State, drawing_id: Str, basket: Basket) -> DeskRow {
+  Basket { prize_id, entry_count, line, exits, pickup } = basket
+  waiting = line[min(exits.size + 1, line.size)..]
+  DeskRow {
+    prize_id,
+    prize: access.prize(db, drawing_id, prize_id),
+    entry_count,
+    skipped: List.filled_by(exits.size, i => Skipped {
+      guest: named(db, line[i]),
+      passed_by: if exits[i] is :passed(id) { account.name_of(db, id) } else { none },
+    }),
+    holder: basket.holder().map(place => named(db, place)),
+    alternates: waiting[..min(alternates_shown, waiting.size)].map(place => named(db, place)),
+    handover: pickup.map(it => Handover {
+      volunteer: account.name_of(db, it.volunteer_id),
+      at: it.at,
+    }),
+  }
+}
+
+fn named(db: State, place: Place) -> Drawn {
+  Drawn { entry: place.entry, name: account.name_of(db, place.guest_id) }
+}
+
+export mutation collect(
+  staff: Staff,
+  edit db: State,
+  edit tx: Tx,
+  drawing_id: Text,
+  prize_id: Text,
+  entry: Int,
+) {
+  drawn = outcome_of(db, staff, drawing_id)
+  index = waiting_basket(drawn, prize_id, entry)
+  updated = drawn.after_pickup(index, Pickup { volunteer_id: staff.id, at: tx.now })
+  db.outcomes.put(drawing_id, Private(drawing_id, updated))
+}
+
+// A prize that a pass has moved, and the name of whoever holds it now.
+pub data Moved { prize: Text, holder: Text? }
+
+// Several prizes can move, since an alternate may give one up to take this one.
+export mutation pass(
+  staff: Staff,
+  edit db: State,
+  drawing_id: Text,
+  prize_id: Text,
+  entry: Int,
+) -> List<Moved> {
+  drawn = outcome_of(db, staff, drawing_id)
+  updated = drawn.after_pass(waiting_basket(drawn, prize_id, entry), staff.id)
+  moved = moves_between(db, drawing_id, drawn, updated)
+  db.outcomes.put(drawing_id, Private(drawing_id, updated))
+  moved
+}
+
+fn moves_between(db: State, drawing_id: Str, earlier: Outcome, later: Outcome) -> List<Moved> {
+  var moved = List<Moved>()
+  for i, basket in later.baskets {
+    if basket.exits.size == earlier.baskets[i].exits.size { continue }
+    moved.push(Moved {
+      prize: access.prize(db, drawing_id, basket.prize_id).name,
+      holder: basket.holder().map(place => account.name_of(db, place.guest_id)),
+    })
+  }
+
+  moved
+}
+
+fn outcome_of(db: State, staff: Staff, drawing_id: Str) -> Outcome {
+  win_limit = access.drawing(db, drawing_id).settings.win_limit
+  drawn = access.whole_outcome(db, staff, drawing_id)
+    else fail calls.invalid("The winners haven't been drawn yet.")
+  if drawn.win_limit != win_limit { panic("the win limit can't change after the draw") }
+  drawn
+}
+
+// `entry` is the winning number that the volunteer saw. So if two of them pass the same prize at
+// once, the second doesn't take it from the alternate.
+fn waiting_basket(drawn: Outcome, prize_id: Str, entry: Int) -> Size {
+  index = drawn.baskets.find_where(basket => basket.prize_id == prize_id)
+    else fail calls.not_found("That prize wasn't in the draw.")
+  if drawn.baskets[index].pickup is not none {
+    fail calls.invalid("That prize has already been collected.")
+  }
+
+  if drawn.baskets[index].holder()?.entry != entry {
+    fail calls.invalid("That prize has moved on from entry #{entry}. Check who holds it now.")
+  }
+
+  index
+}

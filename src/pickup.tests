@@ -1,0 +1,106 @@
+import tasks
+import server/scenarios { kill, start }
+import ./account { signed_in }
+import ./fair { Fair }
+import ./main { play }
+import ./choosing
+import ./entries
+
+with scenarios
+
+// Five guests want the bike and nothing else, so it's up to the shuffle.
+fn contested_bike() -> Fair {
+  fair = Fair()
+  for i, name in ["ann", "bo", "cy", "di", "ed"] {
+    fair.guest(name, 2).send(fair.drop([2 * i + 1, 2 * i + 2], "Bike"))
+  }
+
+  fair.val.send(fair.closing())
+  fair
+}
+
+test "a prize goes down the same list, through restarts, and offers each guest one turn" {
+  play(() => {
+    fair = contested_bike()
+    for left in reverse 0..5 {
+      earlier = fair.row("Bike")
+      expect earlier.alternates.size == min(left, 3)
+      _ = fair.val.send(fair.passing("Bike"))
+      kill()
+      start([])
+      later = fair.row("Bike")
+      expect later.holder == earlier.alternates.first()
+      expect later.alternates.first() == earlier.alternates.get(1)
+    }
+
+    expect fair.row("Bike").skipped.map(it => it.guest.name).sorted()
+      == ["ann", "bo", "cy", "di", "ed"]
+  })
+}
+
+test "when volunteers pass and collect a prize at the same moment, just one of them does" {
+  play(() => {
+    (fair, admin) = (contested_bike(), signed_in("admin"))
+    (passing, collecting) = (fair.passing("Bike"), fair.collecting("Bike"))
+    statuses = simulate(only: [], () => tasks.map_index(3, i => match i {
+      0 => fair.val.post_call(passing).status()
+      1 => admin.post_call(passing).status()
+      else => admin.post_call(collecting).status()
+    }))
+
+    expect statuses.sorted() == [200, 400, 400]
+    bike = fair.row("Bike")
+    expect (bike.handover is not none) == (statuses[2] == 200)
+    expect bike.skipped.size == (if statuses[2] == 200 { 0 } else { 1 })
+  })
+}
+
+test "a pass moves a prize one place, even if the server crashes or its disk fails" {
+  play(() => {
+    fair = contested_bike()
+    (same_call, passing) = (fair.val.with_header("idempotency-key", "a-pass"), fair.passing("Bike"))
+    _ = simulate(() => same_call.post_call(passing))
+    _ = same_call.send(passing)
+    expect fair.row("Bike").skipped.size == 1
+  })
+}
+
+test "a guest can't use the desk, and a collected prize can't be passed" {
+  play(() => {
+    fair = contested_bike()
+    (ann, passing, collecting) = (signed_in("ann"), fair.passing("Bike"), fair.collecting("Bike"))
+    expect ann.send(Server.pickup.desk(fair.id)) fails e and e.kind is :forbidden
+    expect ann.send(passing) fails e and e.kind is :forbidden
+    expect ann.send(collecting) fails e and e.kind is :forbidden
+
+    fair.val.send(collecting)
+    expect fair.val.send(passing) fails e and e.message == "That prize has already been collected."
+    expect fair.val.send(collecting) fails e
+      and e.message == "That prize has already been collected."
+  })
+}
+
+test "an entry that races the closing is in the draw just if it was accepted" {
+  play(() => {
+    fair = Fair()
+    (people, racing) =
+      ([fair.guest("ann", 1), copy fair.val], [fair.drop([1], "Bike"), fair.closing()])
+    statuses =
+      simulate(only: [], () => tasks.map_index(2, i => people[i].post_call(racing[i]).status()))
+    expect (fair.row("Bike").holder?.name == "ann") == (statuses[0] == 200)
+  })
+}
+
+test "the draw follows a guest's ranking, and leaves out voided entries" {
+  play(() => {
+    fair = Fair(win_limit: 2)
+    (ann, bo) = (fair.guest("ann", 3), fair.guest("bo", 1))
+    for i, name in ["Bike", "Books", "Cake"] { ann.send(fair.drop([i + 1], name)) }
+    ann.send(Server.choosing.rank(fair.id, fair.prize("Cake").id, fair.prize("Bike").id))
+    bo.send(fair.drop([4], "Books"))
+    fair.val.send(Server.entries.void(fair.id, 4))
+    fair.val.send(fair.closing())
+    rows = fair.val.send(Server.pickup.desk(fair.id))
+    expect rows.map(row => row.holder?.name else "nobody") == ["ann", "nobody", "ann"]
+  })
+}
