@@ -111,6 +111,23 @@ form [role=status]:empty { position: absolute }
   .prize > .picture svg { width: 1.75rem; height: 1.75rem; padding: 0.7rem }
 }
 
+/* Closing, and the pickup desk */
+.closing ol { display: grid; gap: 1.5rem; grid-template-columns: repeat(auto-fit, minmax(14rem, 1fr)); margin: 0.5rem 0; padding: 0; list-style: none }
+.closing li { display: grid; gap: 0.4rem; align-content: start; margin: 0 }
+.closing li svg { width: 2rem; height: 2rem; color: var(--primary-text) }
+.beside { display: flex; align-items: center; gap: 0.75rem }
+.desk-search { flex: 0 1 18rem }
+.desk-card { display: grid; gap: 0.75rem 1.5rem; align-items: center; padding: 1rem }
+.desk-card .line { display: grid; gap: 0.3rem }
+.holder { font-size: 1.1rem }
+.next, .history { color: var(--muted-foreground); font-size: 0.8125rem }
+.history, .history summary { margin: 0; padding: 0; border: 0; min-height: 0; font-weight: 400 }
+.history summary { width: fit-content }
+@media (min-width: 56rem) {
+  .desk-card { grid-template-columns: minmax(0, 2fr) minmax(0, 3fr) 15rem }
+  .desk-card > :nth-child(3) { justify-self: end }
+}
+
 /* Signing in */
 .sign-in { width: 100%; max-width: 24rem; margin-inline: auto }
 .signed-out { visibility: hidden }

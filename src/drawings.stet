@@ -9,7 +9,7 @@ pub type Settings = records.Settings
 
 pub type Phase = open | locked | drawn
 
-pub data Overview { key id: Text, settings: Settings, phase: Phase }
+pub data Overview { key id: Text, settings: Settings, phase: Phase, has_entries: Bool }
 
 fn overview(db: State, id: Str, drawing: Drawing, now: Moment) -> Overview {
   phase: Phase = if db.is_open(id, now) {
@@ -20,7 +20,7 @@ fn overview(db: State, id: Str, drawing: Drawing, now: Moment) -> Overview {
     :locked
   }
 
-  Overview { id, settings: drawing.settings, phase }
+  Overview { id, settings: drawing.settings, phase, has_entries: drawing.last_number > 0 }
 }
 
 export query list(user: User, db: State, now: Now) -> List<Overview> {

@@ -61,3 +61,24 @@ pub fn Fair.collecting(self, name: Str) -> ExportCall<()> {
   row = @row(name)
   Server.pickup.collect(@id, row.prize_id, row.holder?.entry else panic("nobody holds it"))
 }
+
+// Ann (#1) and Bo (#3) both like the bike best, and may each win once. Ann also has #2 in the
+// books, and Bo has #4 in the cake.
+pub fn Fair.with_rivals() -> Fair {
+  fair = Fair()
+  (ann, bo) = (fair.guest("ann", 2), fair.guest("bo", 2))
+  ann.send(fair.drop([1], "Bike"))
+  ann.send(fair.drop([2], "Books"))
+  bo.send(fair.drop([3], "Bike"))
+  bo.send(fair.drop([4], "Cake"))
+  fair
+}
+
+pub data Rival { name: Text, bike_entry: Int, other_prize: Text }
+
+// Returns whichever rival the shuffle put first for the bike, and then the other.
+pub fn Fair.rivals(self) -> (Rival, Rival) {
+  ann = Rival { name: "ann", bike_entry: 1, other_prize: "Books" }
+  bo = Rival { name: "bo", bike_entry: 3, other_prize: "Cake" }
+  if @row("Bike").holder?.name == "ann" { (ann, bo) } else { (bo, ann) }
+}

@@ -1,5 +1,6 @@
 import tasks
-import server/scenarios { kill, start }
+import test_tabs { css }
+import server/scenarios { kill, start, wait }
 import ./account { signed_in }
 import ./fair { Fair }
 import ./main { play }
@@ -102,5 +103,56 @@ test "the draw follows a guest's ranking, and leaves out voided entries" {
     fair.val.send(fair.closing())
     rows = fair.val.send(Server.pickup.desk(fair.id))
     expect rows.map(row => row.holder?.name else "nobody") == ["ann", "nobody", "ann"]
+  })
+}
+
+// ## Through the page
+
+test "a volunteer draws, passes a prize on and hands it over" with test_tabs {
+  play(() => {
+    fair = Fair.with_rivals()
+    tab = fair.open("draw")
+    tab.click("Close and draw")
+    tab.click("Draw the winners")
+    (first, second) = fair.rivals()
+    expect tab.texts(css("[role=tab]")) == ["Waiting (2)", "Collected (0)", "Unclaimed (1)"]
+    expect tab.texts(css(".desk-card h3")) == ["Bike", second.other_prize]
+    expect tab.texts(css(".desk-card h3 + small")) == ["2 entries", "1 entry"]
+    expect tab.texts(css(".holder strong")) == [first.name, second.name]
+    expect tab.texts(css(".next")) == ["Next: {second.name} #{second.bike_entry}", "No alternates"]
+
+    tab.type("Find a winner", each(second.name, "#{second.bike_entry + 1}"))
+    expect tab.texts(css(".desk-card h3")) == [second.other_prize]
+    tab.type("Find a winner", "")
+
+    tab.click("Pass on Bike")
+    tab.click("Pass it on")
+    expect tab.has_text(
+      css(".toast"),
+      "Bike goes to {second.name}. Nobody is left for {second.other_prize}.",
+    )
+    tab.click("Moved past 1 guest")
+    expect tab.texts(css(".history li")) == ["{first.name} #{first.bike_entry}: passed on by val"]
+
+    tab.click("Hand over Bike")
+    tab.click("Mark collected")
+    expect tab.texts(css("[role=tab]")) == ["Waiting (0)", "Collected (1)", "Unclaimed (2)"]
+    tab.click("Collected (1)")
+    expect tab.texts(css(".holder .ticket")) == ["#{second.bike_entry}"]
+    expect tab.has_text(css(".desk-card"), "Handed over by val")
+      and not tab.is_visible("Pass on Bike")
+  })
+}
+
+test "a prize that moves while a volunteer is confirming isn't passed twice" with test_tabs {
+  play(() => {
+    fair = contested_bike()
+    tab = fair.open("draw")
+    tab.click("Pass on Bike")
+    _ = signed_in("admin").send(fair.passing("Bike"))
+    wait(5s)
+    tab.click("Pass it on")
+    expect tab.has_text(css("body"), "That prize has moved on")
+      and fair.row("Bike").skipped.size == 1
   })
 }

@@ -41,7 +41,8 @@ view VolunteerLinks(id: Str) {
     <a href="/drawings/{id}" aria-current={if @screen == "" { "page" }}>
       "Baskets"
     </a>
-    for (path, label) in [("prizes", "Prizes"), ("entries", "Entries")] key path {
+    for (path, label) in [("prizes", "Prizes"), ("entries", "Entries"), ("draw", "Draw & pickup")]
+        key path {
       <a href="/drawings/{id}/{path}" aria-current={if @screen == path { "page" }}>
         {label}
       </a>
@@ -73,7 +74,9 @@ view SettingsDialog(drawing: Overview, on.close) {
       <h2>"Drawing settings"</h2>
       <SettingsFields settings={edit @draft}/>
       <footer>
-        <button type="button" class="ghost" on.click={delete()}>"Delete drawing"</button>
+        if not drawing.has_entries {
+          <button type="button" class="ghost" on.click={delete()}>"Delete drawing"</button>
+        }
         <button type="button" on.click={on.close()}>"Cancel"</button>
         <button class="primary">"Save"</button>
       </footer>

@@ -4,12 +4,12 @@ import text_search
 import extra/data_table { DataTable }
 import widgets/combobox
 import widgets/dialog
+import ../../src/drawings { Overview }
 import ../../src/entries { GivenBatch }
 import ../../src/people { Person }
 import ./drawing_layout { DrawingLayout }
 import ./layout { Field }
 import ./wording { entry_count, number_range }
-import ../../src/drawings
 
 view EntriesScreen(id: Text) at "/drawings/{id}/entries" in DrawingLayout {
   live drawing = await Server.drawings.one(id)
@@ -28,7 +28,7 @@ view EntriesScreen(id: Text) at "/drawings/{id}/entries" in DrawingLayout {
     <div><dt>"Guests"</dt><dd>{Set.of(@valid.map(batch => batch.guest_id)).size}</dd></div>
     <div><dt>"Entries voided"</dt><dd>{@batches.sum(batch => batch.count) - @in_play}</dd></div>
   </dl>
-  <BatchTable drawing_id={id} batches={@batches}/>
+  <BatchTable drawing={@drawing} batches={@batches}/>
 }
 
 view GiveForm(drawing_id: Text, everyone: List<Person>) {
@@ -75,7 +75,7 @@ view GiveForm(drawing_id: Text, everyone: List<Person>) {
   </form>
 }
 
-view BatchTable(drawing_id: Text, batches: List<GivenBatch>) {
+view BatchTable(drawing: Overview, batches: List<GivenBatch>) {
   live columns = [
     data_table.column("guest", "Given to"),
     data_table.column("first", "Numbers"),
@@ -91,7 +91,7 @@ view BatchTable(drawing_id: Text, batches: List<GivenBatch>) {
       match field {
         "first" => "{numbers_of(batch)}"
         "given_at" => "{locale.date_time(batch.given_at, :month_and_day)}"
-        "actions" => <Voiding drawing_id={drawing_id} batch={batch}/>
+        "actions" => <Voiding drawing={drawing} batch={batch}/>
         else => "{@table.cell_text(batch, field)}"
       }
     }
@@ -102,7 +102,7 @@ fn numbers_of(batch: GivenBatch) -> Text {
   number_range(batch.first, batch.first + batch.count - 1)
 }
 
-view Voiding(drawing_id: Text, batch: GivenBatch) {
+view Voiding(drawing: Overview, batch: GivenBatch) {
   action void() {
     skip if running
 
@@ -113,12 +113,12 @@ view Voiding(drawing_id: Text, batch: GivenBatch) {
       accept: "Void entries",
       is_destructive: true,
     )
-    if is_sure { await Server.entries.void(drawing_id, first) }
+    if is_sure { await Server.entries.void(drawing.id, first) }
   }
 
   if batch.voided_by is some(name) {
     <span class="badge danger">"Voided by {name}"</span>
-  } else {
+  } else if drawing.phase is not :drawn {
     <button class="ghost small" aria-label="Void {numbers_of(batch)}" on.click={void()}>
       "Void"
     </button>

@@ -5,6 +5,7 @@ import icons { Icon }
 import widgets/dialog
 import ../../share/themes { Theme }
 import ../../src/account
+import ../../src/drawings
 import ../../src/prizes { ListedPrize, Prize }
 import ./drawing_layout { DrawingLayout }
 import ./layout { Field }
@@ -13,7 +14,8 @@ import ./prize_parts { PrizeCard }
 view PrizesScreen(id: Text) at "/drawings/{id}/prizes" in DrawingLayout {
   live listing = await Server.prizes.list(id)
   live is_volunteer = await Server.account.is_volunteer()
-  live may_edit = @is_volunteer
+  live drawing = await Server.drawings.one(id)
+  live may_edit = @is_volunteer and @drawing.phase is not :drawn
   var is_adding = false
 
   <header>

@@ -1,0 +1,60 @@
+// Where volunteers close a drawing. After the draw, it becomes the pickup desk.
+import calls
+import icons { Icon }
+import widgets/dialog
+import ../../src/closing
+import ../../src/drawings { Overview }
+import ../../src/pickup
+import ./desk_view { Desk }
+import ./drawing_layout { DrawingLayout }
+
+view DrawScreen(id: Text) at "/drawings/{id}/draw" in DrawingLayout {
+  live drawing = await Server.drawings.one(id)
+  live rows = await Server.pickup.desk(id)
+
+  if @drawing.phase is :drawn {
+    <Desk drawing_id={id} rows={@rows}/>
+  } else {
+    <Closing drawing={@drawing}/>
+  }
+}
+
+view Closing(drawing: Overview) {
+  live win_limit: Int = drawing.settings.win_limit
+  live decision = calls.deciding_on(@win_limit)
+
+  action close() {
+    skip if running
+
+    is_sure = await dialog.confirm(
+      "Close {drawing.settings.name} and draw the winners?",
+      detail: "This happens once, and can't be undone. Entries that are still unused won't count.",
+      accept: "Draw the winners",
+    )
+    if is_sure { await Server.closing.close(drawing.id, @decision.seen) }
+  }
+
+  <div class="card stack closing">
+    <h2>"Ready to draw?"</h2>
+    <ol>
+      <li>
+        <Icon name={icons.lock}/>
+        <h3>"The baskets close"</h3>
+        <p>"No entry can move after that, so give guests a last call first."</p>
+      </li>
+      <li>
+        <Icon name={icons.shuffle}/>
+        <h3>"Each is shuffled once"</h3>
+        <p>"That fixes who is first for each prize, and the order of its alternates."</p>
+      </li>
+      <li>
+        <Icon name={icons.heart}/>
+        <h3>"Winners keep their favorites"</h3>
+        <p>
+          "Nobody gets more than {@win_limit.with_noun("prize", "prizes")}. The rest pass down the lists."
+        </p>
+      </li>
+    </ol>
+    <div><button class="primary" on.click={close()}>"Close and draw"</button></div>
+  </div>
+}
