@@ -128,6 +128,24 @@ form [role=status]:empty { position: absolute }
   .desk-card > :nth-child(3) { justify-self: end }
 }
 
+/* Results */
+.verdict.lucky { border-color: var(--ticket); background: color-mix(in oklab, var(--ticket) 24%, var(--card)) }
+.verdict.lucky h2 { font-size: 2rem }
+.win { max-width: 34rem; padding: 1rem }
+.win .ticket { margin-inline-start: auto; font-size: clamp(1.1rem, 3vw, 1.6rem) }
+
+.board { min-height: 100dvh; padding: 4rem 3vw 2rem; color: var(--foreground); background: var(--background) }
+.board > header { display: grid; justify-items: center; gap: 0.5rem; margin-bottom: 2rem; text-align: center; font-size: 1.5rem }
+.board h1 { font-size: clamp(2rem, 4vw, 4rem) }
+.board h1 a { color: inherit; text-decoration: none }
+.board .facts li { font-size: 1.1rem }
+.board .tiles { grid-template-columns: repeat(auto-fit, minmax(min(23rem, 100%), 1fr)) }
+.board .prize { grid-template: 1fr auto / 6rem minmax(0, 1fr) }
+.board .prize > .picture { grid-row: span 2; height: auto }
+.board .prize h3 { font-size: 1.5rem }
+.board .about p { display: none }
+.board .ticket { font-size: 2rem }
+
 /* Signing in */
 .sign-in { width: 100%; max-width: 24rem; margin-inline: auto }
 .signed-out { visibility: hidden }

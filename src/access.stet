@@ -6,6 +6,7 @@ import server/private_rows
 import ../share/picks { Picks }
 import ./outcome { Outcome }
 import ./records { Batch, Drawing, Prize }
+import ./standing { Standing }
 import ./state { State }
 
 // Everyone who is signed in may see every drawing. The newest comes first.
@@ -64,4 +65,14 @@ pub fn own_picks(db: State, user: User, drawing_id: Str) -> Picks {
 pub fn whole_outcome(db: State, _staff: Staff, drawing_id: Str) -> Outcome? {
   stored = try db.outcomes.get(drawing_id)
   stored.read(private_rows.read_as(stored.owner))
+}
+
+// Everyone else gets only the winning numbers, and their own place on each list.
+pub fn standings(db: State, user: User, drawing_id: Str) -> List<Standing> {
+  found = db.outcomes.read(drawing_id, stored => {
+    drawn = stored.read(private_rows.read_as(stored.owner)) else never
+    drawn.baskets.map(basket => Standing(basket, user.id))
+  })
+
+  found else []
 }

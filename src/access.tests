@@ -21,6 +21,7 @@ test "each route keeps users apart" with scenarios {
     :shared("/_calls/drawings/list"),
     :shared("/_calls/drawings/one"),
     :shared("/_calls/prizes/list"),
+    :shared("/_calls/results/list"),
   ])
 }
 

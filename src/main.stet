@@ -21,6 +21,7 @@ import ./state { database }
 // Only these can look at a guest's picks, or at a basket's list.
 claim never uses private_rows.read_as except [
   access.own_picks,
+  access.standings,
   access.whole_outcome,
   closing.draw,
   state.State.rules,

@@ -5,6 +5,7 @@ import site
 import ./layout { Layout }
 import ./account_screen
 import ./baskets_screen
+import ./board_screen
 import ./draw_screen
 import ./entries_screen
 import ./home_screen

@@ -47,6 +47,7 @@ view VolunteerLinks(id: Str) {
         {label}
       </a>
     }
+    <a href="/board/{id}" class="wide-only">"Big screen"</a>
   </nav>
 }
 

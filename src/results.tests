@@ -1,0 +1,81 @@
+import test_tabs { css }
+import server/scenarios { anonymous, wait }
+import ./account { joined, signed_in }
+import ./fair { Fair }
+import ./main { play }
+import ./people { id_of }
+
+with scenarios
+
+test "two guests' screens follow the draw, a pass and a pickup" with test_tabs {
+  play(() => {
+    fair = Fair.with_rivals()
+    tabs = ["ann", "bo"].map(name => signed_in(name).open_tab("/drawings/{fair.id}"))
+    fair.val.send(fair.closing())
+    wait(5s)
+    (first, second) = fair.rivals()
+    (lucky, unlucky) = if first.name == "ann" { (tabs[0], tabs[1]) } else { (tabs[1], tabs[0]) }
+    expect lucky.is_visible("You won 1 prize!") and lucky.texts(css(".win h3")) == ["Bike"]
+    expect lucky.texts(css(".win .ticket")) == ["#{first.bike_entry}"]
+    expect lucky.texts(css(".prize .badge")) == ["You won", "You were at the win limit"]
+    expect unlucky.texts(css(".win h3")) == [second.other_prize]
+    expect unlucky.texts(css(".prize .badge")) == ["You're next in line", "You won"]
+    expect unlucky.has_text(css(".verdict"), "You're an alternate for 1 prize")
+
+    _ = fair.val.send(fair.passing("Bike"))
+    fair.val.send(fair.collecting("Bike"))
+    wait(5s)
+    expect lucky.has_text(css(".verdict"), "No prize this time")
+      and lucky.is_visible("Passed on from you")
+    expect unlucky.texts(css(".win h3")) == ["Bike"] and unlucky.is_visible("Collected. Enjoy!")
+  })
+}
+
+test "an alternate moves up with each pass, until the prize is collected" with test_tabs {
+  play(() => {
+    fair = Fair()
+    for i, name in ["ann", "bo", "cy"] { fair.guest(name, 1).send(fair.drop([i + 1], "Bike")) }
+    fair.val.send(fair.closing())
+    tab = signed_in(fair.row("Bike").alternates[1].name).open_tab("/drawings/{fair.id}")
+    expect tab.is_visible("No prize yet") and tab.is_visible("You're alternate 2")
+    _ = fair.val.send(fair.passing("Bike"))
+    wait(5s)
+    expect tab.is_visible("You're next in line")
+    fair.val.send(fair.collecting("Bike"))
+    wait(5s)
+    expect tab.is_visible("Not this time") and tab.has_text(css(".verdict"), "No prize this time")
+  })
+}
+
+test "the big screen shows the winning numbers, with those still waiting first" with test_tabs {
+  play(() => {
+    fair = Fair.with_rivals()
+    tab = fair.open("prizes")
+    tab.click("Big screen")
+    expect tab.texts(css(".ticket")) == ["?", "?", "?"]
+    fair.val.send(fair.closing())
+    wait(5s)
+    (first, second) = fair.rivals()
+    expect tab.texts(css(".ticket")) == ["#{first.bike_entry}", "#{second.bike_entry + 1}"]
+    expect tab.texts(css(".winning small"))
+      == ["Drawn from 2 entries", "Drawn from 1 entry", "No winner"]
+
+    fair.val.send(fair.collecting("Bike"))
+    wait(5s)
+    expect tab.texts(css("h3")) == [second.other_prize, "Bike", first.other_prize]
+  })
+}
+
+test "the results name nobody, and a visitor can't see them" {
+  play(() => {
+    fair = Fair.with_rivals()
+    fair.val.send(fair.closing())
+    reply = joined("cy").post_call(Server.results.list(fair.id))
+    expect reply.contains("Bike")
+    for name in ["ann", "bo"] {
+      expect not reply.contains("\"{name}\"") and not reply.contains(id_of(fair.val, name))
+    }
+
+    expect anonymous().send(Server.results.list(fair.id)) fails e and e.kind is :signed_out
+  })
+}

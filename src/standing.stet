@@ -1,0 +1,36 @@
+// What one guest may know about a basket after the draw. It names nobody.
+import ./basket { Basket }
+
+// The first alternate is 1.
+pub type Luck = not_entered | won | alternate(Int) | at_limit | passed
+
+pub data Standing {
+  key prize_id: Text,
+  entry_count: Int,
+  winning_entry: Int?,
+  is_collected: Bool,
+  luck: Luck,
+}
+
+pub fn Standing.new(basket: Basket, guest_id: Str) -> Standing {
+  // A guest is told that they've won exactly when the prize is theirs.
+  claim (result.luck is :won) == basket.is_held_by(guest_id)
+
+  Standing {
+    prize_id: basket.prize_id,
+    entry_count: basket.entry_count,
+    winning_entry: basket.holder()?.entry,
+    is_collected: basket.pickup is not none,
+    luck: luck_of(basket, guest_id),
+  }
+}
+
+fn luck_of(basket: Basket, guest_id: Str) -> Luck {
+  if basket.is_held_by(guest_id) { return :won }
+  position = basket.line.find_where(place => place.guest_id == guest_id) else return :not_entered
+  match basket.exits.get(position) {
+    some(:at_limit) => :at_limit
+    some(:passed(_)) => :passed
+    none => :alternate(position - basket.exits.size)
+  }
+}
