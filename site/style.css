@@ -10,6 +10,12 @@
 }
 
 h1, h2, h3, p { overflow-wrap: anywhere }
+.card > *, .card :is(h2, h3, p), .board > header > * { margin-block: 0 }
+h2, h3 { font-family: var(--font-heading) }
+h2 { font-size: 1.3rem }
+h3 { font-size: 1.1rem }
+form:has(.inline-fields) { max-width: none }
+.inline-fields :is(input, select) { width: 100% }
 .short-form { max-width: 32rem }
 .inline-fields { display: flex; flex-wrap: wrap; align-items: start; gap: 0.75rem 1rem }
 .inline-fields > div { flex: 1 1 7rem }
@@ -54,7 +60,7 @@ form [role=status]:empty { position: absolute }
   background-color: color-mix(in oklab, var(--tint) 16%, var(--card));
 }
 .picture svg { width: 1.4rem; height: 1.4rem }
-.prize { display: grid; grid-template-rows: auto 1fr auto; gap: 0; padding: 0; overflow: hidden }
+.prize { display: grid; grid-template: auto 1fr auto / minmax(0, 1fr); gap: 0; padding: 0; overflow: hidden }
 .prize > .picture {
   width: auto; height: 7rem; border-radius: 0; background-size: 28px 28px;
   background-image: linear-gradient(var(--check) 50%, transparent 0), linear-gradient(90deg, var(--check) 50%, transparent 0);
@@ -64,12 +70,12 @@ form [role=status]:empty { position: absolute }
   border-radius: 50%; background: var(--card);
 }
 .prize .about { display: grid; align-content: start; gap: 0.25rem; padding: 0.9rem 1rem 0 }
-.prize h3 { font-size: 1.15rem }
+.prize h3 { font-size: 1.25rem }
+.prize .badge { justify-self: start }
 .prize .about p { font-size: 0.875rem }
 .prize .controls { display: grid; gap: 0.6rem; padding: 0.75rem 1rem 1rem }
 
 .tickets { display: flex; flex-wrap: wrap; gap: 0.3rem }
-.tickets:not(:has(.ticket)) { display: none }
 .ticket {
   display: inline-block; flex: none; min-width: 3.4em; padding: 0.25em 0.75em; border-radius: 0.2em;
   font: 700 0.8125rem/1.4 ui-monospace, monospace; text-align: center; white-space: nowrap;
@@ -79,9 +85,12 @@ form [role=status]:empty { position: absolute }
     radial-gradient(circle at 100% 50%, transparent 0.24em, var(--ticket) 0.27em) right / 51% 100% no-repeat;
 }
 @media (prefers-reduced-motion: no-preference) { .prize .ticket { animation: drop 0.25s ease-out } }
-@keyframes drop { from { opacity: 0; transform: translateY(-1.5rem) rotate(-12deg) } }
+@keyframes drop { from { opacity: 0; transform: translateY(-0.75rem) rotate(-12deg) } }
 
 .choosing { display: grid; gap: 1rem; grid-template-columns: minmax(0, 1fr) }
+/* The tickets keep to one row of a fixed height, so that no button moves under a tapping finger. */
+.choosing .tickets { flex-wrap: nowrap; align-items: center; height: 1.75rem; overflow: auto hidden; scrollbar-width: none }
+.wallet, .ranking { --gap: 0.6rem }
 .stepper { display: flex; align-items: center; gap: 0.25rem }
 .stepper .icon { border-radius: 50% }
 .stepper output { min-width: 2.25rem; font-size: 1.15rem; font-weight: 700; text-align: center }
@@ -101,6 +110,7 @@ form [role=status]:empty { position: absolute }
 @media (min-width: 56rem) {
   .choosing { grid-template: auto 1fr / minmax(0, 1fr) 20rem; align-items: start }
   .choosing > .tiles { grid-area: 1 / 1 / 3 }
+  .choosing .wallet .tickets { flex-wrap: wrap; height: auto }
   .tally { display: none }
 }
 
@@ -136,15 +146,17 @@ form [role=status]:empty { position: absolute }
 
 .board { min-height: 100dvh; padding: 4rem 3vw 2rem; color: var(--foreground); background: var(--background) }
 .board > header { display: grid; justify-items: center; gap: 0.5rem; margin-bottom: 2rem; text-align: center; font-size: 1.5rem }
+.board > footer { margin-top: 1rem; text-align: center }
 .board h1 { font-size: clamp(2rem, 4vw, 4rem) }
 .board h1 a { color: inherit; text-decoration: none }
 .board .facts li { font-size: 1.1rem }
-.board .tiles { grid-template-columns: repeat(auto-fit, minmax(min(23rem, 100%), 1fr)) }
-.board .prize { grid-template: 1fr auto / 6rem minmax(0, 1fr) }
+.board .tiles { grid-template-columns: repeat(auto-fit, minmax(min(max(18rem, 22vw), 100%), 1fr)) }
+.board .winning { flex-wrap: wrap; gap: 0.2rem 0.75rem }
+.board .prize { grid-template: 1fr auto / 5.5rem minmax(0, 1fr) }
 .board .prize > .picture { grid-row: span 2; height: auto }
-.board .prize h3 { font-size: 1.5rem }
+.board .prize h3 { font-size: max(1.2rem, 1.5vw) }
 .board .about p { display: none }
-.board .ticket { font-size: 2rem }
+.board .ticket { font-size: max(1.5rem, 2vw) }
 
 /* Signing in */
 .sign-in { width: 100%; max-width: 24rem; margin-inline: auto }

@@ -58,11 +58,27 @@ test "the big screen shows the winning numbers, with those still waiting first" 
     (first, second) = fair.rivals()
     expect tab.texts(css(".ticket")) == ["#{first.bike_entry}", "#{second.bike_entry + 1}"]
     expect tab.texts(css(".winning small"))
-      == ["Drawn from 2 entries", "Drawn from 1 entry", "No winner"]
+      == ["Won, out of 2 entries", "Won, out of 1 entry", "No winner"]
 
     fair.val.send(fair.collecting("Bike"))
     wait(5s)
     expect tab.texts(css("h3")) == [second.other_prize, "Bike", first.other_prize]
+  })
+}
+
+test "the big screen takes a long list of prizes a page at a time" with test_tabs {
+  play(() => {
+    fair = Fair()
+    for n in 4..=13 {
+      _ = fair.val.send(Server.prizes.add(fair.id, Prize { name: "Prize {n}" }))
+    }
+
+    tab = fair.val.open_tab("/board/{fair.id}")
+    expect tab.count(css("h3")) == 12 and tab.is_visible("Page 1 of 2")
+    wait(13s)
+    expect tab.texts(css("h3")) == ["Prize 13"]
+    wait(12s)
+    expect tab.is_visible("Bike")
   })
 }
 

@@ -7,12 +7,27 @@ import ./layout { Layout }
 import ./prize_parts { PrizeCard }
 import ./results_view { WinningNumber }
 
+// Nobody can scroll a projector, so a longer list is shown a page at a time.
+const page_size = 12
+
 view BoardScreen(id: Text) at "/board/{id}" in Layout {
   live drawing = await Server.drawings.one(id)
   live listing = await Server.prizes.list(id)
   live drawn = await Server.results.list(id)
+  live waiting_first =
+    @drawn.sorted_by(it => it.standing.is_collected or it.standing.winning_entry is none)
+  var turns = 0
+  live page_count = max(1, @listing.size.ceil_div(page_size))
+  live page = @turns % @page_count
 
   task live { await Server.follow_changes() }
+
+  task turn_pages {
+    loop {
+      await sleep(12s)
+      @turns += 1
+    }
+  }
 
   <title>{@drawing.settings.name}</title>
   <main class="board awning dark">
@@ -29,18 +44,16 @@ view BoardScreen(id: Text) at "/board/{id}" in Layout {
     </header>
     <div class="tiles">
       if @drawn.is_empty() {
-        for listed in @listing {
+        for i, listed in @listing if i / page_size == @page {
           <PrizeCard prize={listed.prize}><p><span class="ticket">"?"</span></p></PrizeCard>
         }
       }
-
-      // The prizes that are waiting for someone come first.
-      for it in @drawn.sorted_by(
-        it => it.standing.is_collected or it.standing.winning_entry is none
-      )
-          key it.standing.prize_id {
+      for i, it in @waiting_first if i / page_size == @page key it.standing.prize_id {
         <PrizeCard prize={it.prize}><WinningNumber standing={it.standing}/></PrizeCard>
       }
     </div>
+    if @page_count > 1 {
+      <footer class="muted">"Page {@page + 1} of {@page_count}"</footer>
+    }
   </main>
 }

@@ -79,7 +79,7 @@ pub view WinningNumber(standing: Standing) {
         if standing.is_collected {
           "Collected"
         } else {
-          "Drawn from {entry_count(standing.entry_count)}"
+          "Won, out of {entry_count(standing.entry_count)}"
         }
       </small>
     } else {
