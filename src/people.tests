@@ -1,6 +1,8 @@
 import test_tabs { open_tab }
 import server/scenarios { TestClient, anonymous, checkpoint }
 import ./account { mailed_code, signed_in }
+import ./entries
+import ./fair { Fair }
 import ./main { play }
 import ./people
 import ./reset
@@ -19,8 +21,7 @@ pub fn id_of(staff: TestClient, name: Str) -> Text {
   copy (everyone.first_where(it => it.email == "{name}@example.com") else panic("not listed")).id
 }
 
-test "an admin invites someone as staff, demotes them, and disables them"
-    with scenarios, test_tabs {
+test "an organizer invites a volunteer, demotes them, and disables them" with scenarios, test_tabs {
   play(() => {
     (office, since) = (signed_in("admin").open_tab("/account"), checkpoint())
     office.click("People")
@@ -32,14 +33,16 @@ test "an admin invites someone as staff, demotes them, and disables them"
 
     ann = signed_in("ann")
     expect ann.send(Server.people.list()).size == 2
-    office.click("Make ann@example.com guest")
+    office.click("Change ann@example.com")
+    office.click("Make guest")
     expect ann.send(Server.people.list()) fails e and e.kind is :forbidden
-    office.click("Disable ann@example.com")
+    office.click("Change ann@example.com")
+    office.click("Disable")
     expect ann.send(Server.people.list()) fails e and e.kind is :signed_out
   })
 }
 
-test "staff can't give a role, or change their equals or an admin" with scenarios {
+test "volunteers can't give a role, or change their equals or an organizer" with scenarios {
   play(() => {
     ((ann, _), _) = (invited("ann", :volunteer), invited("bo", :volunteer))
     inviting = Server.people.invite("cy", "cy@example.com", :volunteer)
@@ -50,11 +53,25 @@ test "staff can't give a role, or change their equals or an admin" with scenario
   })
 }
 
-test "an admin can disable another, even the first, but not themselves" with scenarios {
+test "an organizer can disable another, even the first, but not themselves" with scenarios {
   play(() => {
     ((ann, ann_id), first) = (invited("ann", :organizer), signed_in("admin"))
     ann.send(Server.people.set_disabled(id_of(ann, "admin"), true))
     expect first.send(Server.people.list()) fails e and e.kind is :signed_out
     expect ann.send(Server.people.set_disabled(ann_id, true)) fails e and e.kind is :forbidden
+  })
+}
+
+test "an invitation can be withdrawn only until its guest has been given entries" with scenarios {
+  play(() => {
+    fair = Fair()
+    for name in ["ann", "bo"] {
+      fair.val.send(Server.people.invite(name, "{name}@example.com", :guest))
+    }
+
+    _ = fair.val.send(Server.entries.give(fair.id, id_of(fair.val, "ann"), 5))
+    fair.val.send(Server.people.withdraw(id_of(fair.val, "bo")))
+    expect fair.val.send(Server.people.withdraw(id_of(fair.val, "ann"))) fails e
+      and e.message.contains("stay on record")
   })
 }
