@@ -1,0 +1,109 @@
+#!/usr/bin/env python3
+"""Runs a large evening through the built server.
+
+It has as many prizes as a drawing may, fewer guests than prizes, and every guest in every basket.
+That's the hardest kind of draw, since many of the lists have to be read to their ends.
+"""
+import http.client
+import json
+import os
+import re
+import subprocess
+import time
+import uuid
+from concurrent.futures import ThreadPoolExecutor
+from pathlib import Path
+
+PRIZES, GUESTS, PASSWORD = 200, 100, "a-long-password"
+LOG = Path("server.log")
+
+
+class Person:
+    def __init__(self):
+        self.cookie = ""
+
+    def call(self, export, **arguments):
+        connection = http.client.HTTPConnection("127.0.0.1", int(os.environ["PORT"]), timeout=60)
+        connection.request("POST", f"/_calls/{export}", json.dumps(arguments), {
+            "content-type": "application/json",
+            "cookie": self.cookie,
+            "idempotency-key": str(uuid.uuid4()),
+            "origin": os.environ["URL"].rstrip("/"),
+        })
+        reply = connection.getresponse()
+        body = reply.read()
+        connection.close()
+        assert reply.status == 200, (export, reply.status, body)
+        self.cookie = reply.getheader("set-cookie", self.cookie).split(";")[0]
+        return json.loads(body)
+
+
+def eventually(attempt):
+    for _ in range(600):
+        try:
+            return attempt()
+        except (ConnectionError, IndexError):
+            time.sleep(0.1)
+    return attempt()
+
+
+def start_server():
+    settings = {"ADMIN_EMAIL": "admin@example.com", "ADMIN_PASSWORD": PASSWORD, "SMTP": "log"}
+    log = LOG.open("a")
+    return subprocess.Popen([os.environ["PROGRAM"]], env=os.environ | settings, stdout=log, stderr=log)
+
+
+def signed_in(email):
+    person = Person()
+    eventually(lambda: person.call("account/sign_in", email=email, password=PASSWORD))
+    return person
+
+
+def add_guests(admin):
+    for n in range(GUESTS):
+        admin.call("people/invite", name=f"Guest {n}", email=f"guest{n}@example.com", role="guest")
+    for n in range(GUESTS):
+        code = eventually(lambda: re.findall(r"/reset#([\w-]+)", LOG.read_text())[n])
+        Person().call("reset/set_password", code=code, password=PASSWORD)
+    return [person for person in admin.call("people/list") if person["role"] == "guest"]
+
+
+def fill_baskets(admin):
+    drawing = admin.call("drawings/create", settings={"name": "Gala", "win_limit": 1})
+    prizes = [admin.call("prizes/add", drawing_id=drawing, prize={"name": f"Prize {n}"}) for n in range(PRIZES)]
+
+    def take_part(account):
+        given = admin.call("entries/give", drawing_id=drawing, guest_id=account["id"], count=PRIZES)
+        guest = signed_in(account["email"])
+        for number, prize in enumerate(prizes, given["first"]):
+            guest.call("choosing/move", drawing_id=drawing, numbers=[number], to=prize)
+
+    with ThreadPoolExecutor(4) as pool:
+        list(pool.map(take_part, add_guests(admin)))
+    return drawing
+
+
+server = start_server()
+try:
+    admin = signed_in("admin@example.com")
+    drawing = fill_baskets(admin)
+    began = time.monotonic()
+    admin.call("closing/close", drawing_id=drawing, win_limit=1)
+    print(f"The draw took {time.monotonic() - began:.2f} s.")
+
+    desk = admin.call("pickup/desk", drawing_id=drawing)
+    held = [row for row in desk if row.get("holder")]
+    assert all(row["entry_count"] == GUESTS for row in desk)
+    assert sorted(row["holder"]["name"] for row in held) == sorted(f"Guest {n}" for n in range(GUESTS))
+    assert held == desk[:GUESTS], "everyone ranked the prizes alike, so the favorites are the ones won"
+
+    admin.call("pickup/pass", drawing_id=drawing, prize_id=desk[0]["prize_id"], entry=desk[0]["holder"]["entry"])
+    before_crash = admin.call("pickup/desk", drawing_id=drawing)
+    assert before_crash[0]["holder"] == desk[0]["alternates"][0]
+    server.kill()
+    server.wait()
+    server = start_server()
+    assert signed_in("admin@example.com").call("pickup/desk", drawing_id=drawing) == before_crash
+finally:
+    server.kill()
+    server.wait()
