@@ -42,6 +42,7 @@ form [role=status]:empty { position: absolute }
 .drawing a { color: inherit; text-decoration: none }
 .drawing a::after { content: ""; position: absolute; inset: 0 }
 .drawing:hover { border-color: var(--primary) }
+.tiles:has(> .drawing) { grid-template-columns: repeat(auto-fill, minmax(min(26rem, 100%), 1fr)) }
 .banner { --gap: 0.4rem }
 
 .screens { display: flex; gap: clamp(0.9rem, 3vw, 1.75rem); overflow-x: auto; border-bottom: 1px solid var(--border) }
@@ -105,6 +106,7 @@ form [role=status]:empty { position: absolute }
 }
 .tally a { color: inherit }
 .wallet { order: -2 }
+.wallet [role=status] { min-height: 2lh }
 .ranking { scroll-margin-top: 7rem }
 
 @media (min-width: 56rem) {
@@ -126,7 +128,7 @@ form [role=status]:empty { position: absolute }
 .closing li { display: grid; gap: 0.4rem; align-content: start; margin: 0 }
 .closing li svg { width: 2rem; height: 2rem; color: var(--primary-text) }
 .beside { display: flex; align-items: center; gap: 0.75rem }
-.desk-search { flex: 0 1 18rem }
+.desk-search { flex: 1 1 18rem }
 .desk-card { display: grid; gap: 0.75rem 1.5rem; align-items: center; padding: 1rem }
 .desk-card .line { display: grid; gap: 0.3rem }
 .holder { font-size: 1.1rem }
@@ -134,6 +136,7 @@ form [role=status]:empty { position: absolute }
 .history, .history summary { margin: 0; padding: 0; border: 0; min-height: 0; font-weight: 400 }
 .history summary { width: fit-content }
 @media (min-width: 56rem) {
+  .desk-search { flex-grow: 0 }
   .desk-card { grid-template-columns: minmax(0, 2fr) minmax(0, 3fr) 15rem }
   .desk-card > :nth-child(3) { justify-self: end }
 }

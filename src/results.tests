@@ -69,14 +69,14 @@ test "the big screen shows the winning numbers, with those still waiting first" 
 test "the big screen takes a long list of prizes a page at a time" with test_tabs {
   play(() => {
     fair = Fair()
-    for n in 4..=13 {
+    for n in 4..=9 {
       _ = fair.val.send(Server.prizes.add(fair.id, Prize { name: "Prize {n}" }))
     }
 
     tab = fair.val.open_tab("/board/{fair.id}")
-    expect tab.count(css("h3")) == 12 and tab.is_visible("Page 1 of 2")
+    expect tab.count(css("h3")) == 8 and tab.is_visible("Page 1 of 2")
     wait(13s)
-    expect tab.texts(css("h3")) == ["Prize 13"]
+    expect tab.texts(css("h3")) == ["Prize 9"]
     wait(12s)
     expect tab.is_visible("Bike")
   })

@@ -8,7 +8,7 @@ import ./prize_parts { PrizeCard }
 import ./results_view { WinningNumber }
 
 // Nobody can scroll a projector, so a longer list is shown a page at a time.
-const page_size = 12
+const page_size = 8
 
 view BoardScreen(id: Text) at "/board/{id}" in Layout {
   live drawing = await Server.drawings.one(id)
