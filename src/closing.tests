@@ -1,5 +1,6 @@
 import calls { Edit }
 import tasks
+import test_tabs
 import server/scenarios
 import ./account { signed_in }
 import ./choosing
@@ -59,5 +60,33 @@ test "after the draw, only a drawing's name and note can change" {
 
     noted = Settings { ..was, note: "Collect from the office." }
     expect val.send(Server.drawings.update(id, Edit.of(was, noted))) == noted
+  })
+}
+
+test "drawings that are set up alike are shuffled differently" {
+  play(() => {
+    (val, (ann, ann_id)) = (signed_in("admin"), people.invited("ann"))
+    var winners = Set<Int>()
+    for _ in 0..5 {
+      fair = Fair { id: val.send(Server.drawings.create(Settings { name: "Fair" })), val }
+      _ = val.send(Server.prizes.add(fair.id, prizes.Prize { name: "Bike" }))
+      _ = val.send(Server.entries.give(fair.id, ann_id, 100))
+      ann.send(fair.drop(List.filled_by(100, i => i + 1), "Bike"))
+      val.send(fair.closing())
+      winners.add(fair.row("Bike").holder?.entry else never)
+    }
+
+    expect winners.size > 1
+  })
+}
+
+test "after the draw, the page offers no way to change prizes or entries" with test_tabs {
+  play(() => {
+    fair = Fair.with_rivals()
+    fair.val.send(fair.closing())
+    (listing, table) = (fair.open("prizes"), fair.open("entries"))
+    expect listing.is_visible("Bike") and table.is_visible("#1–2")
+    expect not listing.is_visible("Add a prize") and not listing.is_visible("Edit Bike")
+    expect not table.is_visible("Give") and not table.is_visible("Void #1–2")
   })
 }

@@ -156,3 +156,16 @@ test "a prize that moves while a volunteer is confirming isn't passed twice" wit
       and fair.row("Bike").skipped.size == 1
   })
 }
+
+test "a search for a number finds only that number" with test_tabs {
+  play(() => {
+    fair = Fair(win_limit: 2)
+    ann = fair.guest("ann", 12)
+    ann.send(fair.drop([12], "Bike"))
+    ann.send(fair.drop([1], "Cake"))
+    fair.val.send(fair.closing())
+    tab = fair.open("draw")
+    tab.type("Find a winner", "1")
+    expect tab.texts(css(".desk-card h3")) == ["Cake"]
+  })
+}
