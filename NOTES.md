@@ -43,3 +43,4 @@ The brief leaves these open. Each says what the app does today.
 - A prize whose list runs out stays unclaimed. Neither a pass nor a collection can be undone.
 - A drawing can be deleted only until its first entry is given, and can be closed only once it has a prize and an entry has been given.
 - A drawing has at most 200 prizes, a win limit is from 1 to 20, and a batch has at most 500 entries.
+- Disabling an account leaves its entries in the draw. Void them to take them out.

@@ -27,7 +27,7 @@ The compiler checks that only the five functions listed in src/main.stet can ope
 - The draw ends, and it agrees with a plain version over random evenings of passes and pickups.
 - Before the draw, no reply to anyone else depends on a guest's picks. After it, guests are sent no names.
 - Allowed calls succeed and refused ones say why, including with races, stale screens, lost replies and crashes.
-- Everything that the page shows.
+- The figures and lists on each screen.
 - A drawing of 200 prizes and 20,000 entries runs on the built server. Its draw takes about a second.
 
 `stet prove --thorough` and `stet test --thorough --scripts` run all of that.
