@@ -15,6 +15,13 @@ pub fn Picks.move(edit self, numbers: [Int], to: Text?) {
     @placed.get(number) == (if numbers.has(number) { to } else { (old @placed).get(number) })
   }
 
+  // A basket that's entered for the first time is ranked last, and no other rank changes.
+  claim if to is some(prize_id) and not (old @ranking).has(prize_id) {
+    @ranking == old @ranking + [prize_id]
+  } else {
+    @ranking == old @ranking
+  }
+
   if to is some(prize_id) {
     for number in numbers { @placed[number] = prize_id }
     if not @ranking.has(prize_id) { @ranking.push(prize_id) }
@@ -25,18 +32,42 @@ pub fn Picks.move(edit self, numbers: [Int], to: Text?) {
 
 // Ranks a prize just above another, or else last.
 pub fn Picks.rank(edit self, prize_id: Text, above: Text?) {
+  // No entry moves, and the other prizes stay in their order.
+  claim identical(@placed, old @placed)
+  claim @ranking.filter(id => id != prize_id) == (old @ranking).filter(id => id != prize_id)
+
+  claim @ranking.count_of(prize_id) == 1
+  claim if above is some(other) and other != prize_id and (old @ranking).has(other) {
+    @ranking.find(prize_id) is some(position) and @ranking.get(position + 1) == other
+  } else {
+    @ranking.last() == prize_id
+  }
+
   @ranking.retain(id => id != prize_id)
   @ranking.insert(@ranking.find_where(id => id == above) else @ranking.size, prize_id)
 }
 
 // Those of `numbers` that are in a prize's basket, or that are unused if `prize_id` is none.
 pub fn Picks.entries_in(self, numbers: [Int], prize_id: Text?) -> List<Int> {
+  // So each entry is unused or in exactly one basket.
+  claim every number: Int {
+    result.has(number) == (numbers.has(number) and @placed.get(number) == prize_id)
+  }
+
   numbers.filter(number => @placed.get(number) == prize_id)
 }
 
 // Forgets the entries that have been voided and the prizes that have been removed.
 pub fn Picks.limit_to(edit self, numbers: [Int], prize_ids: [Text]) {
   claim every number, prize_id in @placed { numbers.has(number) and prize_ids.has(prize_id) }
+
+  // Nothing that's still good is lost, and nothing is added or moved.
+  claim every number, prize_id in old @placed {
+    if numbers.has(number) and prize_ids.has(prize_id) { @placed.get(number) == prize_id }
+  }
+
+  claim every number, prize_id in @placed { (old @placed).get(number) == prize_id }
+  claim @ranking == (old @ranking).filter(prize_id => prize_ids.has(prize_id))
 
   @placed.retain((number, prize_id) => numbers.has(number) and prize_ids.has(prize_id))
   @ranking.retain(prize_id => prize_ids.has(prize_id))
