@@ -38,7 +38,7 @@ The brief leaves these open. Each says what the app does today.
 ## Other rules that a user would notice
 - A drawing may have a time at which its baskets lock. The draw itself waits for a volunteer, who can move that time until then. No entries are given while the baskets are locked.
 - A basket that you enter for the first time goes to the bottom of your ranking. One that you empty and fill again keeps its place.
-- If a prize is removed, the entries in its basket become unused.
+- If a prize is removed, the entries in its basket become unused. A guest who tries to rank another prize above it is asked to try again, and their ranking stays as it was.
 - A voided batch stays in the volunteers' record, its guest is told, and its numbers aren't used again.
 - A prize whose list runs out stays unclaimed. Neither a pass nor a collection can be undone.
 - A drawing can be deleted only until its first entry is given, and can be closed only once it has a prize and an entry has been given.

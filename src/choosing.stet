@@ -77,6 +77,11 @@ export mutation rank(
     fail calls.invalid("Drop an entry in that basket before you rank it.")
   }
 
+  // Otherwise a prize that the guest dragged upward would be ranked last.
+  if above is some(other) and (other == prize_id or not picks.ranking.has(other)) {
+    fail calls.invalid("Your favorites have changed since you saw them. Please try again.")
+  }
+
   picks.rank(prize_id, above)
   prove rules.places_own_entries(db, drawing_id, user.id, picks)
   db.picks.put((drawing_id, user.id), Private(user.id, picks))

@@ -70,6 +70,20 @@ test "a removed prize's entries can be used again, and voided ones can't" {
   })
 }
 
+test "a prize that's dragged above one that has just been removed doesn't fall to the bottom" {
+  play(() => {
+    fair = Fair()
+    (ann, names) = (fair.guest("ann", 3), ["Bike", "Books", "Cake"])
+    for i, name in names { ann.send(fair.drop([i + 1], name)) }
+    [bike, books, cake] = names.map(name => fair.prize(name)) else never
+    fair.val.send(Server.prizes.remove(fair.id, calls.Seen.of(bike)))
+
+    reply = ann.post_call(Server.choosing.rank(fair.id, books.id, each(bike.id, books.id)))
+    expect ann.send(Server.choosing.hand(fair.id)).picks.ranking == [books.id, cake.id]
+    expect reply.status() == 400 and reply.contains("Your favorites have changed")
+  })
+}
+
 // ## Through the page
 
 test "a guest spreads their entries, and sees each one in just one place" with test_tabs {
