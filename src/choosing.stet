@@ -73,22 +73,27 @@ export mutation rank(
   access.check_open(db, drawing_id, tx.now)
   _ = access.prize(db, drawing_id, prize_id)
   var picks = current_picks(db, user, drawing_id)
-  if not picks.ranking.has(prize_id) {
-    fail calls.invalid("Drop an entry in that basket before you rank it.")
-  }
-
-  // Otherwise a prize that the guest dragged upward would be ranked last.
-  if above is some(other) and (other == prize_id or not picks.ranking.has(other)) {
-    fail calls.invalid("Your favorites have changed since you saw them. Please try again.")
-  }
-
+  check_rank(picks.ranking, prize_id, above)
   picks.rank(prize_id, above)
   prove rules.places_own_entries(db, drawing_id, user.id, picks)
   db.picks.put((drawing_id, user.id), Private(user.id, picks))
 }
 
+fn check_rank(ranking: [Text], prize_id: Text, above: Text?) {
+  if not ranking.has(prize_id) {
+    fail calls.invalid("Drop an entry in that basket before you rank it.")
+  }
+
+  // Otherwise a prize that the guest dragged upward would be ranked last.
+  if above is some(other) and (other == prize_id or not ranking.has(other)) {
+    fail calls.invalid("Your favorites have changed since you saw them. Please try again.")
+  }
+}
+
 // Volunteers never edit a guest's picks, so what they've voided or removed is dropped here.
 fn current_picks(db: State, user: User, drawing_id: Str) -> Picks {
+  claim rules.places_own_entries(db, drawing_id, user.id, result)
+
   var picks = access.own_picks(db, user, drawing_id)
   picks.limit_to(db.numbers_held(drawing_id, user.id), db.prize_ids(drawing_id))
   picks

@@ -43,6 +43,16 @@ pub data Batch {
   voided_by: Text? = none,
 }
 
+pub spec fn Batch.has(self, number: Int) -> Bool { @first <= number < @first + @count }
+
+pub fn Batch.numbers(self) -> List<Int> {
+  claim every number: Int { result.has(number) == @has(number) }
+
+  numbers = List.filled_by(@count, i => @first + i)
+  prove every number: Int { if @has(number) { numbers[number - @first] == number } }
+  numbers
+}
+
 pub data BatchIndexes { drawing_and_guest: store.Index<(Text, Text)> }
 
 pub BatchIndexes is store.Indexes<(Text, Int), Batch> {

@@ -38,6 +38,10 @@ pub fn picks_are_own_and_in_time(before: State, after: State, user_id: Str, now:
 }
 
 pub fn places_own_entries(db: State, drawing_id: Str, guest_id: Str, chosen: Picks) -> Bool {
+  claim result == every number, prize_id in chosen.placed {
+    db.holds(drawing_id, guest_id, number) and db.prizes.row((drawing_id, prize_id)) is not none
+  }
+
   (held, prize_ids) = (db.numbers_held(drawing_id, guest_id), db.prize_ids(drawing_id))
   chosen.placed.all((number, prize_id) => held.has(number) and prize_ids.has(prize_id))
 }

@@ -137,15 +137,60 @@ pub fn State.is_open(self, drawing_id: Str, now: Moment) -> Bool {
 }
 
 pub fn State.prize_ids(self, drawing_id: Str) -> List<Text> {
+  claim every id: Text {
+    result.has(id) == (@prizes.row((drawing_id, id)) is not none)
+  }
+
+  claim result.all_distinct(id => id)
+
   @prizes.all().under(drawing_id).keys().map(key => key.1)
 }
 
 pub fn State.batches_of(self, drawing_id: Str, guest_id: Str) -> List<Batch> {
+  claim every batch in result {
+    batch.guest_id == guest_id and any first: Int { @batches.row((drawing_id, first)) == batch }
+  }
+
+  claim every first: Int {
+    if @batches.row((drawing_id, first)) is some(batch) and batch.guest_id == guest_id {
+      result.has(batch)
+    }
+  }
+
   @batches.all_with_key(it => it.drawing_and_guest, (drawing_id, guest_id)).values()
+}
+
+// Whether this entry was given to the guest, and hasn't been voided.
+pub spec fn State.holds(self, drawing_id: Str, guest_id: Str, number: Int) -> Bool {
+  any first: Int {
+    @batches.row((drawing_id, first)) is some(batch)
+      and batch.guest_id == guest_id
+      and batch.voided_by is none
+      and batch.has(number)
+  }
 }
 
 // A guest's entry numbers in rising order, without those that were voided.
 pub fn State.numbers_held(self, drawing_id: Str, guest_id: Str) -> List<Int> {
-  valid = @batches_of(drawing_id, guest_id).filter(batch => batch.voided_by is none)
-  valid.flat_map(batch => List.filled_by(batch.count, i => batch.first + i))
+  // The rules and the mutations both call this too.
+  claim every number: Int { result.has(number) == @holds(drawing_id, guest_id, number) }
+
+  valid_numbers(@batches_of(drawing_id, guest_id))
+}
+
+fn valid_numbers(batches: [Batch]) -> List<Int> {
+  claim every number: Int {
+    result.has(number) == batches.any(batch => batch.voided_by is none and batch.has(number))
+  }
+
+  var numbers = List<Int>()
+  for at, batch in batches {
+    invariant every number: Int {
+      numbers.has(number) == batches[..at].any(it => it.voided_by is none and it.has(number))
+    }
+
+    if batch.voided_by is none { numbers.append(batch.numbers()) }
+  }
+
+  numbers
 }

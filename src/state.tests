@@ -84,6 +84,18 @@ test "a batch can be voided, but not handed on, enlarged or erased" {
   expect not is_allowed("val", db => db.batches.remove(("fair", 1)))
 }
 
+fn void(edit db: State, first: Int) {
+  _ = db.batches.update(("fair", first), it => { it.voided_by = "val" })
+}
+
+test "a guest's numbers come once each and in order, without voided ones or another drawing's" {
+  var db = sample_state()
+  for first in [7, 9, 11] { give(edit db, "ann", first: first) }
+  void(edit db, 9)
+  db.batches.put(("gala", 9), Batch { ..db.batches.get(("fair", 1)) else never, first: 9 })
+  expect db.numbers_held("fair", "ann") == [1, 2, 3, 7, 8, 11, 12]
+}
+
 fn place(edit db: State, guest_id: Str, number: Int, prize_id: Text = "bike") {
   var chosen = Picks {}
   chosen.move([number], prize_id)
@@ -100,6 +112,10 @@ test "a guest places only their own entries, in real baskets" {
   number = each(0..9)
   expect is_allowed("bo", db => place(edit db, "bo", number)) == (4 <= number <= 6)
   expect not is_allowed("bo", db => place(edit db, "bo", 4, "pony"))
+
+  var voided = sample_state()
+  void(edit voided, 4)
+  expect not is_allowed("bo", voided, db => place(edit db, "bo", 4))
 }
 
 // ## After the draw
