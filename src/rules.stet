@@ -5,7 +5,7 @@ import ./records { Batch }
 import ./state { State }
 
 // A new batch takes exactly the numbers by which its drawing's counter went up, and a counter never
-// goes down.
+// goes down. A batch is saved under its first number, so one change can't add two alike.
 pub fn numbers_are_new(before: State, after: State) -> Bool {
   counters_rise = after.drawings.all_changes(before.drawings, (_, was, is_now) => {
     (was?.last_number else 0) <= (is_now?.last_number else 0)
@@ -14,7 +14,8 @@ pub fn numbers_are_new(before: State, after: State) -> Bool {
   counters_rise and after.batches.all_changes(before.batches, (key, was, is_now) => {
     if was is not none { return true }
     batch = is_now else return true
-    batch.first - 1 == last_number(before, key.0)
+    batch.first == key.1
+      and batch.first - 1 == last_number(before, key.0)
       and batch.first - 1 + batch.count == last_number(after, key.0)
   })
 }
@@ -22,6 +23,23 @@ pub fn numbers_are_new(before: State, after: State) -> Bool {
 fn last_number(db: State, drawing_id: Str) -> Int {
   db.drawings.get(drawing_id)?.last_number else 0
 }
+
+// What that rule is for: no two batches share a number, so no entry has two owners. The part about
+// the counter is what keeps this true when the next batch is given.
+pub spec fn batches_are_apart(db: State) -> Bool {
+  every key: (Text, Int) {
+    if db.batches.row(key) is some(batch) {
+      batch.first + batch.count - 1 <= (db.drawings.row(key.0)?.last_number else 0)
+        and every first: Int {
+          if first != key.1 and db.batches.row((key.0, first)) is some(other) {
+            batch.first + batch.count <= other.first or other.first + other.count <= batch.first
+          }
+        }
+    }
+  }
+}
+
+pub proof fn batches_start_apart() { claim batches_are_apart(State {}) }
 
 // All that can happen to a batch once it's given is that it's voided.
 pub fn entries_stay_with_their_guest(before: State, after: State, user_id: Str) -> Bool {

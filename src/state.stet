@@ -77,6 +77,10 @@ pub State is saved_state.Stored {
     )
     proved require kept_batches
 
+    if not tx.skips_proof {
+      proved require if rules.batches_are_apart(before) { rules.batches_are_apart(after) }
+    }
+
     kept_own_picks = tx.keeps_rule(
       "a guest changes only their own picks, and only while the baskets are open",
       rules.picks_are_own_and_in_time(before, after, tx.user_id, tx.now),

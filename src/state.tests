@@ -68,6 +68,14 @@ test "no number is given out twice" {
   expect not is_allowed("val", db => db.drawings.remove("fair"))
 }
 
+test "the same numbers can't go to two guests in one change" {
+  expect not is_allowed("val", db => {
+    give(edit db, "ann", first: 7)
+    twin = Batch { ..db.batches.get(("fair", 7)) else never, guest_id: "bo" }
+    db.batches.put(("fair", 8), twin)
+  })
+}
+
 test "a batch can be voided, but not handed on, enlarged or erased" {
   expect is_allowed("val", db => {
     _ = db.batches.update(("fair", 1), it => { it.voided_by = "val" })
