@@ -26,15 +26,25 @@ pub fn Basket.is_held_by(self, guest_id: Str) -> Bool {
   @holder() is some(place) and place.guest_id == guest_id
 }
 
+pub fn Basket.is_waiting(self) -> Bool { @holder() is not none and @pickup is none }
+
 pub fn Basket.is_waiting_for(self, guest_id: Str) -> Bool {
   @is_held_by(guest_id) and @pickup is none
 }
 
-// Whether a basket may go from `earlier` to this. Its list is the same, its prize hasn't moved back
-// up, and if that had been collected then nothing has changed at all.
+// Whether a basket may go from `earlier` to this. Nothing changes once its prize is collected.
+// Until then its list stays the same, and its record of exits only grows, up to the list's end.
+// Only a prize that has a holder can be collected.
 pub fn Basket.follows(self, earlier: Basket) -> Bool {
-  @prize_id == earlier.prize_id
-    and @line == earlier.line
-    and @exits.size >= earlier.exits.size
-    and (earlier.pickup is none or self == earlier)
+  if self == earlier { return true }
+
+  // A new field won't compile until it's listed here.
+  Basket { prize_id, entry_count, line, exits, pickup } = earlier
+  pickup is none
+    and @prize_id == prize_id
+    and @entry_count == entry_count
+    and @line == line
+    and @exits.starts_with(exits)
+    and @exits.size <= @line.size
+    and (@pickup is none or @holder() is not none)
 }

@@ -42,7 +42,7 @@ pub fn Outcome.new(shuffled: [Basket], win_limit: WinLimit) -> Outcome {
 
 // Takes an unclaimed prize from its holder, and offers it to the next on its list.
 pub fn Outcome.after_pass(self, index: Size, volunteer_id: Str) -> Outcome {
-  require index < @baskets.size and @baskets[index].pickup is none
+  require index < @baskets.size and @baskets[index].is_waiting()
   claim result.win_limit == @win_limit and all_follow(result.baskets, @baskets)
   claim result.baskets[index].exits.size > @baskets[index].exits.size
 
@@ -59,7 +59,7 @@ pub fn Outcome.after_pass(self, index: Size, volunteer_id: Str) -> Outcome {
 }
 
 pub fn Outcome.after_pickup(self, index: Size, pickup: Pickup) -> Outcome {
-  require index < @baskets.size and @baskets[index].pickup is none
+  require index < @baskets.size and @baskets[index].is_waiting()
   claim result.win_limit == @win_limit and all_follow(result.baskets, @baskets)
 
   var baskets = copy @baskets

@@ -166,6 +166,22 @@ test "a prize only moves down its list, and a collected one stays put" {
   expect not may_become(collected, Basket { ..collected, exits: [:at_limit] })
 }
 
+test "the record of a basket's size and of its earlier passes can't be rewritten" {
+  passed = Basket { ..basket_of("bike", ["ann", "bo", "cy"]), exits: [:passed("vic")] }
+  expect may_become(passed, Basket { ..passed, exits: [:passed("vic"), :passed("val")] })
+  expect not may_become(passed, Basket { ..passed, exits: [each(:passed("val"), :at_limit)] })
+  expect not may_become(passed, Basket { ..passed, exits: [:passed("val"), :passed("val")] })
+  expect not may_become(passed, Basket { ..passed, entry_count: 4 })
+}
+
+test "a prize whose list has run out can't be collected or passed" {
+  unclaimed = Basket { ..basket_of("bike", ["ann"]), exits: [:passed("val")] }
+  pickup = Pickup { volunteer_id: "val", at: Moment.epoch() }
+  expect may_become(basket_of("bike", ["ann"]), unclaimed)
+  expect not may_become(unclaimed, Basket { ..unclaimed, pickup })
+  expect not may_become(unclaimed, Basket { ..unclaimed, exits: [:passed("val"), :passed("val")] })
+}
+
 test "a draw can't be undone, and nothing that went into it can change" {
   drawn = drawn_state(basket_of("bike", ["ann"]))
   expect not is_allowed("val", drawn, db => db.outcomes.remove("fair"))
