@@ -29,11 +29,43 @@ pub fn all_follow(later: [Basket], earlier: [Basket]) -> Bool {
   true
 }
 
+// Counts a guest's prizes that they've collected, or that they ranked at `worst` or higher.
+fn wins_as_good(baskets: [Basket], guest_id: Str, worst: Int) -> Int {
+  baskets.count(basket => {
+    basket.holder() is some(place)
+      and place.guest_id == guest_id
+      and (basket.pickup is not none or place.rank <= worst)
+  })
+}
+
+// Whether everyone whom the win limit has cost a prize since `earlier` is unable to take it: their
+// limit is filled by prizes that they've collected, or that they like at least as much.
+pub fn keeps_favorites(later: [Basket], earlier: [Basket], limit: Int) -> Bool {
+  later.size == earlier.size and every i, basket in later {
+    every position, place in basket.line {
+      position < earlier[i].exits.size
+        or basket.exits.get(position) is not some(:at_limit)
+        or wins_as_good(later, place.guest_id, place.rank) >= limit
+    }
+  }
+}
+
+// Whether only the win limit has acted since `earlier`, with no pass and no pickup.
+pub fn only_settled(later: [Basket], earlier: [Basket]) -> Bool {
+  later.size == earlier.size and every i, basket in later {
+    basket.pickup == earlier[i].pickup and every position, exit in basket.exits {
+      position < earlier[i].exits.size or exit is :at_limit
+    }
+  }
+}
+
 pub fn Outcome.new(shuffled: [Basket], win_limit: WinLimit) -> Outcome {
   require shuffled.all(basket => basket.pickup is none)
   claim result.win_limit == win_limit and is_within_limit(result.baskets, win_limit)
   claim all_follow(result.baskets, shuffled)
   claim skips_only_the_full(result.baskets, shuffled, win_limit)
+  claim only_settled(result.baskets, shuffled)
+  claim keeps_favorites(result.baskets, shuffled, win_limit)
 
   var baskets: List<Basket> = shuffled
   settle(edit baskets, win_limit)
@@ -46,10 +78,37 @@ pub fn Outcome.after_pass(self, index: Size, volunteer_id: Str) -> Outcome {
   claim result.win_limit == @win_limit and all_follow(result.baskets, @baskets)
   claim result.baskets[index].exits.size > @baskets[index].exits.size
 
+  // It records this one pass, and whatever else moves is moved by the win limit.
+  spec basket = @baskets[index]
+  claim result.baskets[index].exits[basket.exits.size] == :passed(volunteer_id)
+  claim every i, later in result.baskets {
+    later.pickup == @baskets[i].pickup
+      and every position in @baskets[i].exits.size..later.exits.size {
+        later.exits[position] is :at_limit or (i == index and position == basket.exits.size)
+      }
+  }
+
+  // Each prize stops at the first alternate who can take it.
+  claim keeps_favorites(result.baskets, @baskets, @win_limit)
+
+  // If the next alternate has room, it's theirs, and no other prize moves.
+  claim if basket.line.get(basket.exits.size + 1) is some(next)
+      and wins(@baskets, next.guest_id) < @win_limit {
+    result.baskets[index].holder() == next
+      and every i, later in result.baskets { i == index or later == @baskets[i] }
+  }
+
   // Nobody else is left with fewer prizes.
   claim every guest_id: Text {
     @baskets[index].is_held_by(guest_id)
       or wins(result.baskets, guest_id) >= wins(@baskets, guest_id)
+  }
+
+  // Nor with one that they like less.
+  claim every guest_id: Text {
+    basket.is_held_by(guest_id) or every worst: Int {
+      wins_as_good(result.baskets, guest_id, worst) >= wins_as_good(@baskets, guest_id, worst)
+    }
   }
 
   var baskets = copy @baskets
@@ -61,6 +120,9 @@ pub fn Outcome.after_pass(self, index: Size, volunteer_id: Str) -> Outcome {
 pub fn Outcome.after_pickup(self, index: Size, pickup: Pickup) -> Outcome {
   require index < @baskets.size and @baskets[index].is_waiting()
   claim result.win_limit == @win_limit and all_follow(result.baskets, @baskets)
+
+  // The prize is marked as collected by its holder, and nothing else changes.
+  claim result.baskets == @baskets.with_item_at(index, Basket { ..@baskets[index], pickup })
 
   var baskets = copy @baskets
   baskets[index].pickup = pickup
@@ -82,11 +144,24 @@ spec fn skips_only_the_full(later: [Basket], earlier: [Basket], limit: Int) -> B
   }
 }
 
+// However a guest's prizes are cut off by rank, they still have as many, up to the limit.
+spec fn keeps_the_best(later: [Basket], earlier: [Basket], limit: Int) -> Bool {
+  every guest_id: Text {
+    every worst: Int {
+      wins_as_good(later, guest_id, worst) >= min(wins_as_good(earlier, guest_id, worst), limit)
+    }
+  }
+}
+
 // This ends, since each step uses up a place on some list.
 fn settle(edit baskets: List<Basket>, limit: WinLimit) {
   proved require every guest_id: Text { collected(baskets, guest_id) <= limit }
+  claim terminates
   claim is_within_limit(baskets, limit) and all_follow(baskets, old baskets)
   claim skips_only_the_full(baskets, old baskets, limit)
+  claim only_settled(baskets, old baskets) and keeps_favorites(baskets, old baskets, limit)
+  claim if is_within_limit(old baskets, limit) { identical(baskets, old baskets) }
+  claim keeps_the_best(baskets, old baskets, limit)
 
   // The limit costs a guest only the prizes that they have too many of.
   claim every guest_id: Text {
@@ -94,6 +169,7 @@ fn settle(edit baskets: List<Basket>, limit: WinLimit) {
   }
 
   while surplus(baskets, limit) is some(index) {
+    decreases baskets.sum(basket => max(basket.line.size - basket.exits.size, 0))
     invariant all_follow(baskets, old baskets)
     invariant every guest_id: Text { collected(baskets, guest_id) <= limit }
     invariant every guest_id: Text {
@@ -101,6 +177,10 @@ fn settle(edit baskets: List<Basket>, limit: WinLimit) {
     }
 
     invariant skips_only_the_full(baskets, old baskets, limit)
+    invariant only_settled(baskets, old baskets)
+    invariant keeps_favorites(baskets, old baskets, limit)
+    invariant keeps_the_best(baskets, old baskets, limit)
+    invariant if is_within_limit(old baskets, limit) { identical(baskets, old baskets) }
 
     baskets[index].exits.push(:at_limit)
   }

@@ -32,6 +32,13 @@ test "an alternate at the limit trades up, unless they've collected their prize"
   expect holders(drawn.after_pickup(1, pickup).after_pass(0, "val")) == ["cy", "bo"]
 }
 
+test "a pass skips an alternate who is full of better prizes, and stops at one who has room" {
+  line: List<(Text, Int)> = [("ann", 0), ("bo", 1), ("cy", 5), ("di", 0)]
+  passed = Outcome([basket_of(line), basket_of([("bo", 0)])], 1).after_pass(0, "val")
+  expect holders(passed) == ["cy", "bo"]
+  expect passed.baskets[0].exits == [:passed("val"), :at_limit]
+}
+
 // A plain version, which works in rounds. In each, every guest turns down at once all the prizes
 // that don't fit behind those that they've collected or like better.
 fn settle_in_rounds(edit baskets: List<Basket>, limit: Int) {
