@@ -59,6 +59,16 @@ pub fn only_settled(later: [Basket], earlier: [Basket]) -> Bool {
   }
 }
 
+// Whether each pass and pickup since `earlier` is recorded under this volunteer's name.
+pub fn is_signed_by(later: [Basket], earlier: [Basket], volunteer_id: Str) -> Bool {
+  later.size == earlier.size and every i, basket in later {
+    (basket.pickup == earlier[i].pickup or basket.pickup?.volunteer_id == volunteer_id)
+      and every position, exit in basket.exits {
+        position < earlier[i].exits.size or exit is :at_limit or exit == :passed(volunteer_id)
+      }
+  }
+}
+
 pub fn Outcome.new(shuffled: [Basket], win_limit: WinLimit) -> Outcome {
   require shuffled.all(basket => basket.pickup is none)
   claim result.win_limit == win_limit and is_within_limit(result.baskets, win_limit)

@@ -69,7 +69,7 @@ export mutation collect(
 ) {
   drawn = outcome_of(db, staff, drawing_id)
   index = waiting_basket(drawn, prize_id, entry)
-  updated = drawn.after_pickup(index, Pickup { volunteer_id: staff.id, at: tx.now })
+  updated = drawn.after_pickup(index, Pickup { volunteer_id: tx.user_id, at: tx.now })
   db.outcomes.put(drawing_id, Private(drawing_id, updated))
 }
 
@@ -80,12 +80,13 @@ pub data Moved { prize: Text, holder: Text? }
 export mutation pass(
   staff: Staff,
   edit db: State,
+  edit tx: Tx,
   drawing_id: Text,
   prize_id: Text,
   entry: Int,
 ) -> List<Moved> {
   drawn = outcome_of(db, staff, drawing_id)
-  updated = drawn.after_pass(waiting_basket(drawn, prize_id, entry), staff.id)
+  updated = drawn.after_pass(waiting_basket(drawn, prize_id, entry), tx.user_id)
   moved = moves_between(db, drawing_id, drawn, updated)
   db.outcomes.put(drawing_id, Private(drawing_id, updated))
   moved
@@ -115,6 +116,15 @@ fn outcome_of(db: State, staff: Staff, drawing_id: Str) -> Outcome {
 // `entry` is the winning number that the volunteer saw. So if two of them pass the same prize at
 // once, the second doesn't take it from the alternate.
 fn waiting_basket(drawn: Outcome, prize_id: Str, entry: Int) -> Size {
+  claim if succeeds {
+    result < drawn.baskets.size and drawn.baskets[result].prize_id == prize_id
+  }
+
+  claim succeeds
+    == (drawn.baskets.first_where(it => it.prize_id == prize_id) is some(found)
+      and found.pickup is none
+      and found.holder()?.entry == entry)
+
   index = drawn.baskets.find_where(basket => basket.prize_id == prize_id)
     else fail calls.not_found("That prize wasn't in the draw.")
   if drawn.baskets[index].pickup is not none {

@@ -1,6 +1,9 @@
 // The tests that `State.rules` makes of every change. Each compares the saved data before the
 // change with the data after it, and looks only at the rows that differ.
+import server/private_rows { Private }
 import ../share/picks { Picks }
+import ./basket { Basket }
+import ./outcome { Outcome }
 import ./records { Batch }
 import ./state { State }
 
@@ -71,4 +74,29 @@ pub fn terms_are_fixed_by_the_draw(before: State, after: State) -> Bool {
       if was is none { return true }
       not before.outcomes.has(id) or was?.settings.win_limit == is_now?.settings.win_limit
     })
+}
+
+// Only the functions that main.stet lists can get here, so a query can't.
+fn baskets_in(stored: Private<Outcome>) -> [Basket] {
+  from stored
+
+  (stored.read(private_rows.read_as(stored.owner)) else never).baskets
+}
+
+// The win limit can't be used as an excuse to skip an alternate.
+pub fn nobody_is_skipped_unfairly(before: State, after: State) -> Bool {
+  after.outcomes.all_changes(before.outcomes, (id, was, is_now) => {
+    earlier = was else return true
+    later = is_now else return true
+    drawing = after.drawings.get(id) else return false
+    outcome.keeps_favorites(baskets_in(later), baskets_in(earlier), drawing.settings.win_limit)
+  })
+}
+
+pub fn desk_records_its_volunteer(before: State, after: State, user_id: Str) -> Bool {
+  after.outcomes.all_changes(before.outcomes, (_, was, is_now) => {
+    earlier = was else return true
+    later = is_now else return true
+    outcome.is_signed_by(baskets_in(later), baskets_in(earlier), user_id)
+  })
 }

@@ -124,6 +124,18 @@ pub State is saved_state.Stored {
     kept_onward =
       tx.keeps_rule("no basket is reshuffled, and no collected prize is taken back", only_onward)
     proved require kept_onward
+
+    kept_turns = tx.keeps_rule(
+      "an alternate is skipped only if they can't take the prize",
+      rules.nobody_is_skipped_unfairly(before, after),
+    )
+    proved require kept_turns
+
+    kept_names = tx.keeps_rule(
+      "a pass or a pickup is recorded under the volunteer who made it",
+      rules.desk_records_its_volunteer(before, after, tx.user_id),
+    )
+    proved require kept_names
   }
 }
 

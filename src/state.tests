@@ -23,18 +23,27 @@ fn give(edit db: State, guest_id: Str, first: Int = 7, count: Int = 2) {
   _ = db.drawings.update("fair", drawing => { drawing.last_number = first + count - 1 })
 }
 
-// Val and Vic are volunteers, and everyone else is a guest.
+// Names the first rule that a change breaks. Val and Vic are volunteers, and the rest are guests.
+fn broken_rule(
+  user_id: Str,
+  before: State = sample_state(),
+  now: Moment = Moment.epoch(),
+  make_edit: fn(edit State),
+) -> Text? {
+  role: Role = if user_id is "val" | "vic" { :volunteer } else { :guest }
+  var after = copy before, tx = saved_state.fake_tx(user_id, now, role.rank())
+  make_edit(edit after)
+  saved_state.run_rules(before, after, edit tx)
+  tx.broken_rule.map(rule => "{rule.text()}")
+}
+
 fn is_allowed(
   user_id: Str,
   before: State = sample_state(),
   now: Moment = Moment.epoch(),
   make_edit: fn(edit State),
 ) -> Bool {
-  role: Role = if user_id is "val" | "vic" { :volunteer } else { :guest }
-  var after = copy before, tx = saved_state.fake_tx(user_id, now, role.rank())
-  make_edit(edit after)
-  saved_state.run_rules(before, after, edit tx)
-  tx.broken_rule is none
+  broken_rule(user_id, before, now, make_edit) is none
 }
 
 test "only a volunteer can set someone else's name" {
@@ -144,8 +153,12 @@ fn drawn_state(only: Basket) -> State {
   drawn
 }
 
+// This names its rule, so that a later one can't hide a hole in it.
 fn may_become(earlier: Basket, later: Basket) -> Bool {
-  is_allowed("val", drawn_state(earlier), db => set_baskets(edit db, [later]))
+  rule =
+    broken_rule("val", drawn_state(earlier), db => set_baskets(edit db, [later])) else return true
+  expect rule == "no basket is reshuffled, and no collected prize is taken back"
+  false
 }
 
 test "only a volunteer draws, and nobody exceeds the win limit" {
@@ -180,6 +193,34 @@ test "a prize whose list has run out can't be collected or passed" {
   expect may_become(basket_of("bike", ["ann"]), unclaimed)
   expect not may_become(unclaimed, Basket { ..unclaimed, pickup })
   expect not may_become(unclaimed, Basket { ..unclaimed, exits: [:passed("val"), :passed("val")] })
+}
+
+test "an alternate is skipped only if their limit is filled by a better or a collected prize" {
+  (cake_rank, has_collected, holds_cake) = (each(0, 2), each(false, true), each(false, true))
+  var bike = basket_of("bike", ["ann", "bo", "cy"])
+  var cake = basket_of("cake", [if holds_cake { "bo" } else { "di" }])
+  bike.line[1].rank = 1
+  cake.line[0].rank = cake_rank
+  if has_collected {
+    cake.pickup = Pickup { volunteer_id: "val", at: Moment.epoch() }
+  }
+
+  var drawn = sample_state()
+  set_baskets(edit drawn, [bike, cake])
+
+  skipping_bo = Basket { ..bike, exits: [:passed("val"), :at_limit] }
+  expect is_allowed("val", drawn, db => set_baskets(edit db, [skipping_bo, cake]))
+    == (holds_cake and (cake_rank == 0 or has_collected))
+}
+
+test "nobody records a pass or a pickup under another volunteer's name" {
+  bike = basket_of("bike", ["ann", "bo"])
+  later = each(
+    Basket { ..bike, exits: [:passed("vic")] },
+    Basket { ..bike, pickup: Pickup { volunteer_id: "vic", at: Moment.epoch() } },
+  )
+  expect is_allowed("vic", drawn_state(bike), db => set_baskets(edit db, [later]))
+  expect not is_allowed("val", drawn_state(bike), db => set_baskets(edit db, [later]))
 }
 
 test "a draw can't be undone, and nothing that went into it can change" {
