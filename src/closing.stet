@@ -1,13 +1,11 @@
 // Closing a drawing, which shuffles every basket once.
 import calls { Seen }
-import random
 import server/backend { After, Staff, Tx }
 import server/private_rows { Private }
 import ./access
-import ./basket { Basket }
 import ./outcome { Outcome }
 import ./records { WinLimit }
-import ./shuffle { Entrant }
+import ./shuffle
 import ./state { State }
 
 // A transaction can't ask for random numbers, so the seed is drawn first. It's never saved or sent.
@@ -37,16 +35,6 @@ Draw is backend.Change {
 
 // This reads every guest's picks. It returns nothing, so that no query can use it to show them.
 pub fn draw(edit db: State, drawing_id: Str, win_limit: WinLimit, seed: u64) {
-  entrants = db.picks.all().under(drawing_id).values().map(stored => Entrant {
-    guest_id: stored.owner,
-    numbers: db.numbers_held(drawing_id, stored.owner),
-    picks: stored.read(private_rows.read_as(stored.owner)) else never,
-  })
-
-  var rng = random.new(seed), baskets = List<Basket>()
-  for prize_id in db.prize_ids(drawing_id) {
-    baskets.push(shuffle.shuffled_basket(prize_id, entrants, edit rng))
-  }
-
+  baskets = shuffle.shuffled_baskets(db.prize_ids(drawing_id), db.entrants(drawing_id), seed)
   db.outcomes.insert(drawing_id, Private(drawing_id, Outcome(baskets, win_limit)))
 }

@@ -49,7 +49,10 @@ pub fn Batch.numbers(self) -> List<Int> {
   claim every number: Int { result.has(number) == @has(number) }
 
   numbers = List.filled_by(@count, i => @first + i)
-  prove every number: Int { if @has(number) { numbers[number - @first] == number } }
+  prove every number: Int {
+    if @has(number) { numbers[number - @first] == number }
+  }
+
   numbers
 }
 

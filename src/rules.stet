@@ -5,6 +5,7 @@ import ../share/picks { Picks }
 import ./basket { Basket }
 import ./outcome { Outcome }
 import ./records { Batch }
+import ./shuffle
 import ./state { State }
 
 // A new batch takes exactly the numbers by which its drawing's counter went up, and a counter never
@@ -67,12 +68,14 @@ pub fn places_own_entries(db: State, drawing_id: Str, guest_id: Str, chosen: Pic
   chosen.placed.all((number, prize_id) => held.has(number) and prize_ids.has(prize_id))
 }
 
+// This covers the change that makes the draw too, so what's drawn from is what stays on record.
 pub fn terms_are_fixed_by_the_draw(before: State, after: State) -> Bool {
-  after.prizes.all_changes(before.prizes, (key, _, _) => not before.outcomes.has(key.0))
-    and after.batches.all_changes(before.batches, (key, _, _) => not before.outcomes.has(key.0))
+  after.prizes.all_changes(before.prizes, (key, _, _) => not after.outcomes.has(key.0))
+    and after.batches.all_changes(before.batches, (key, _, _) => not after.outcomes.has(key.0))
+    and after.picks.all_changes(before.picks, (key, _, _) => not after.outcomes.has(key.0))
     and after.drawings.all_changes(before.drawings, (id, was, is_now) => {
       if was is none { return true }
-      not before.outcomes.has(id) or was?.settings.win_limit == is_now?.settings.win_limit
+      not after.outcomes.has(id) or was?.settings.win_limit == is_now?.settings.win_limit
     })
 }
 
@@ -81,6 +84,14 @@ fn baskets_in(stored: Private<Outcome>) -> [Basket] {
   from stored
 
   (stored.read(private_rows.read_as(stored.owner)) else never).baskets
+}
+
+pub fn draws_match_the_picks(before: State, after: State) -> Bool {
+  after.outcomes.all_changes(before.outcomes, (id, was, is_now) => {
+    if was is not none { return true }
+    drawn = is_now else return true
+    shuffle.all_match_picks(baskets_in(drawn), before.prize_ids(id), before.entrants(id))
+  })
 }
 
 // The win limit can't be used as an excuse to skip an alternate.

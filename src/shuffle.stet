@@ -6,11 +6,17 @@ import ./basket { Basket, Place }
 // `numbers` are the entries that the guest still holds. Their picks may also have voided ones.
 pub data Entrant { guest_id: Text, numbers: List<Int>, picks: Picks }
 
-// Whether a basket holds just what the guests put in it. This judges `shuffled_basket`, so it
-// shares none of its helpers.
-pub fn matches_picks(basket: Basket, entrants: [Entrant]) -> Bool {
+// Whether each prize has one basket, which holds just what the guests put in it. This judges the
+// shuffle below, so it shares none of its helpers.
+pub fn all_match_picks(baskets: [Basket], prize_ids: [Text], entrants: [Entrant]) -> Bool {
+  baskets.size == prize_ids.size and every i, basket in baskets {
+    basket.prize_id == prize_ids[i] and matches_picks(basket, entrants)
+  }
+}
+
+fn matches_picks(basket: Basket, entrants: [Entrant]) -> Bool {
   Basket { prize_id, entry_count, line, .. } = basket
-  entry_count == entrants.sum(entrant => entrant.count_in(prize_id))
+  entry_count == entrants.sum(entrant => i128(entrant.count_in(prize_id)))
     and line.all(place => entrants.any(entrant => entrant.accounts_for(place, prize_id)))
     and entrants.all(
       entrant => is_listed(line, entrant.guest_id) or entrant.count_in(prize_id) == 0
@@ -40,7 +46,17 @@ fn has_no_guest_twice(line: [Place]) -> Bool {
   }
 }
 
-pub fn shuffled_basket(prize_id: Text, entrants: [Entrant], edit rng: Rng) -> Basket {
+// One generator runs through all the baskets, so that no two get the same shuffle.
+pub fn shuffled_baskets(prize_ids: [Text], entrants: [Entrant], seed: u64) -> List<Basket> {
+  claim all_match_picks(result, prize_ids, entrants)
+  claim every basket in result { basket.exits.is_empty() and basket.pickup is none }
+
+  var rng = random.new(seed), baskets = List<Basket>()
+  for prize_id in prize_ids { baskets.push(shuffled_basket(prize_id, entrants, edit rng)) }
+  baskets
+}
+
+fn shuffled_basket(prize_id: Text, entrants: [Entrant], edit rng: Rng) -> Basket {
   claim result.prize_id == prize_id and result.exits.is_empty() and result.pickup is none
   claim matches_picks(result, entrants)
 
@@ -50,7 +66,7 @@ pub fn shuffled_basket(prize_id: Text, entrants: [Entrant], edit rng: Rng) -> Ba
 }
 
 fn all_entries_in(prize_id: Text, entrants: [Entrant]) -> List<Place> {
-  claim result.size == entrants.sum(entrant => entrant.count_in(prize_id))
+  claim result.size == entrants.sum(entrant => i128(entrant.count_in(prize_id)))
   claim every place in result {
     entrants.any(entrant => entrant.accounts_for(place, prize_id))
   }

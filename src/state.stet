@@ -9,6 +9,7 @@ import ./outcome { Outcome }
 import ./records { Batch, BatchIndexes, Drawing, Prize }
 import ./roles { Role }
 import ./rules
+import ./shuffle { Entrant }
 
 // A form shows the message that follows each `where`.
 pub type UserName = Text
@@ -113,6 +114,12 @@ pub State is saved_state.Stored {
     kept_limit = tx.keeps_rule("nobody exceeds the win limit", within_limit)
     proved require kept_limit
 
+    kept_picks = tx.keeps_rule(
+      "a draw's lists come from the guests' picks",
+      rules.draws_match_the_picks(before, after),
+    )
+    proved require kept_picks
+
     only_onward = outcomes.all_changes(before.outcomes, (_, was, is_now) => {
       old_row = was else return true
       new_row = is_now else return false
@@ -209,4 +216,39 @@ fn valid_numbers(batches: [Batch]) -> List<Int> {
   }
 
   numbers
+}
+
+// Everyone who has picks in a drawing. Of the functions that main.stet lists, only the draw and the
+// rules call this, and no other can.
+pub fn State.entrants(self, drawing_id: Str) -> List<Entrant> {
+  claim every guest_id: Text {
+    if @picks.row((drawing_id, guest_id)) is some(stored) {
+      result.any(entrant => stored == Private(entrant.guest_id, entrant.picks))
+    }
+  }
+
+  claim every entrant in result {
+    any key: (Text, Text) {
+      key.0 == drawing_id and @picks.row(key) == Private(entrant.guest_id, entrant.picks)
+    }
+  }
+
+  claim every entrant in result {
+    every number: Int {
+      entrant.numbers.has(number) == @holds(drawing_id, entrant.guest_id, number)
+    }
+  }
+
+  rows = @picks.all().under(drawing_id).values()
+  prove every stored in rows {
+    any key: (Text, Text) {
+      key.0 == drawing_id and identical(@picks.row(key), some(stored))
+    }
+  }
+
+  rows.map(stored => Entrant {
+    guest_id: stored.owner,
+    numbers: @numbers_held(drawing_id, stored.owner),
+    picks: stored.read(private_rows.read_as(stored.owner)) else never,
+  })
 }

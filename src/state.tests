@@ -135,16 +135,108 @@ test "a guest places only their own entries, in real baskets" {
   expect not is_allowed("bo", voided, db => place(edit db, "bo", 4))
 }
 
-// ## After the draw
+// ## The draw
 
-fn basket_of(prize_id: Str, guests: [Str]) -> Basket {
-  line = guests.map(guest_id => Place { guest_id, entry: 1, rank: 0 })
-  Basket { prize_id, entry_count: line.size, line }
+// Ann has #1 in the bike and #2 in the cake, in that order of liking, and her #3 is unused. Bo has
+// #4 and #5 in the cake. Cy put #7 in the bike, but it was voided.
+fn entered_state() -> State {
+  var entered = sample_state()
+  place(edit entered, "cy", 7)
+  give(edit entered, "cy")
+  void(edit entered, 7)
+
+  var ann = Picks {}, bo = Picks {}
+  ann.move([1], "bike")
+  ann.move([2], "cake")
+  bo.move([4, 5], "cake")
+  entered.picks.put(("fair", "ann"), Private("ann", ann))
+  entered.picks.put(("fair", "bo"), Private("bo", bo))
+  entered
+}
+
+// One way that those could come out.
+fn true_draw() -> List<Basket> {
+  ann_for_bike = Place { guest_id: "ann", entry: 1, rank: 0 }
+  ann_for_cake = Place { guest_id: "ann", entry: 2, rank: 1 }
+  bo_for_cake = Place { guest_id: "bo", entry: 5, rank: 0 }
+  [
+    Basket { prize_id: "bike", entry_count: 1, line: [ann_for_bike] },
+    Basket { prize_id: "cake", entry_count: 3, line: [bo_for_cake, ann_for_cake] },
+  ]
 }
 
 // The outcome's own limit is lax, so that it's the rule that has to enforce the drawing's.
 fn set_baskets(edit db: State, baskets: List<Basket>) {
   db.outcomes.put("fair", Private("fair", Outcome { win_limit: 20, baskets }))
+}
+
+fn broken_by_draw(alter: fn(edit List<Basket>)) -> Text? {
+  var baskets = true_draw()
+  alter(edit baskets)
+  broken_rule("val", entered_state(), db => set_baskets(edit db, baskets))
+}
+
+test "only a volunteer draws, and nobody exceeds the win limit" {
+  expect is_allowed("val", entered_state(), db => set_baskets(edit db, true_draw()))
+  expect not is_allowed("ann", entered_state(), db => set_baskets(edit db, true_draw()))
+  expect broken_by_draw(baskets => baskets[1].line.reverse()) == "nobody exceeds the win limit"
+}
+
+type Slip =
+  | missing_prize
+  | extra_prize
+  | swapped_prizes
+  | missing_guest
+  | repeated_guest
+  | voided_entry
+  | unused_entry
+  | other_baskets_entry
+  | other_guests_entry
+  | wrong_rank
+  | unranked
+  | wrong_size
+
+test "a draw's lists come from the guests' picks" {
+  slip = each(Slip.all)
+  rule = broken_by_draw(baskets => match slip {
+    :missing_prize => baskets.truncate(1)
+    :extra_prize => baskets.push(Basket { prize_id: "pony", entry_count: 0, line: [] })
+    :swapped_prizes => baskets.reverse()
+    :missing_guest => baskets[1].line.truncate(1)
+    :repeated_guest => baskets[1].line.push(Place { guest_id: "bo", entry: 4, rank: 0 })
+    :voided_entry => baskets[0].line.push(Place { guest_id: "cy", entry: 7, rank: 0 })
+    :unused_entry => baskets[0].line[0].entry = 3
+    :other_baskets_entry => baskets[0].line[0].entry = 2
+    :other_guests_entry => baskets[1].line[1].entry = 4
+    :wrong_rank => baskets[1].line[1].rank = 0
+    :unranked => baskets[0].line[0].rank = 2
+    :wrong_size => baskets[0].entry_count = 2
+  })
+
+  expect rule == "a draw's lists come from the guests' picks"
+}
+
+test "the change that makes the draw can't also change what goes into it" {
+  part = each("entries", "prizes", "picks")
+  var entered = entered_state()
+  give(edit entered, "vic", first: 9)
+  rule = broken_rule("vic", entered, db => {
+    set_baskets(edit db, true_draw())
+    match part {
+      "entries" => void(edit db, 1)
+      "prizes" => db.prizes.remove(("fair", "bike"))
+      else => place(edit db, "vic", 9)
+    }
+  })
+
+  expect rule == "after the draw, the prizes, the entries and the win limit don't change"
+}
+
+// ## After the draw
+
+fn basket_of(prize_id: Str, guests: [Str]) -> Basket {
+  line = guests.map(guest_id => Place { guest_id, entry: 1, rank: 0 })
+  Basket { prize_id, entry_count: line.size, line }
 }
 
 fn drawn_state(only: Basket) -> State {
@@ -159,13 +251,6 @@ fn may_become(earlier: Basket, later: Basket) -> Bool {
     broken_rule("val", drawn_state(earlier), db => set_baskets(edit db, [later])) else return true
   expect rule == "no basket is reshuffled, and no collected prize is taken back"
   false
-}
-
-test "only a volunteer draws, and nobody exceeds the win limit" {
-  bike = basket_of("bike", ["ann"])
-  expect is_allowed("val", db => set_baskets(edit db, [bike, basket_of("cake", ["bo", "ann"])]))
-  expect not is_allowed("val", db => set_baskets(edit db, [bike, basket_of("cake", ["ann", "bo"])]))
-  expect not is_allowed("ann", db => set_baskets(edit db, [bike]))
 }
 
 test "a prize only moves down its list, and a collected one stays put" {
