@@ -51,7 +51,7 @@ pub fn keeps_favorites(later: [Basket], earlier: [Basket], limit: Int) -> Bool {
 }
 
 // Whether only the win limit has acted since `earlier`, with no pass and no pickup.
-pub fn only_settled(later: [Basket], earlier: [Basket]) -> Bool {
+spec fn only_settled(later: [Basket], earlier: [Basket]) -> Bool {
   later.size == earlier.size and every i, basket in later {
     basket.pickup == earlier[i].pickup and every position, exit in basket.exits {
       position < earlier[i].exits.size or exit is :at_limit
@@ -69,6 +69,20 @@ pub fn is_signed_by(later: [Basket], earlier: [Basket], volunteer_id: Str) -> Bo
   }
 }
 
+// Whether nothing has been passed or collected, and each prize is with the first guest on its list
+// who can take it.
+pub fn Outcome.is_newly_drawn(self, limit: Int) -> Bool {
+  @win_limit == limit and every _, basket in @baskets {
+    basket.pickup is none
+      and basket.exits.size <= basket.line.size
+      and every position, place in basket.line {
+        position >= basket.exits.size
+          or (basket.exits[position] is :at_limit
+            and wins_as_good(@baskets, place.guest_id, place.rank) >= limit)
+      }
+  }
+}
+
 pub fn Outcome.new(shuffled: [Basket], win_limit: WinLimit) -> Outcome {
   require shuffled.all(basket => basket.pickup is none)
   claim result.win_limit == win_limit and is_within_limit(result.baskets, win_limit)
@@ -76,6 +90,7 @@ pub fn Outcome.new(shuffled: [Basket], win_limit: WinLimit) -> Outcome {
   claim skips_only_the_full(result.baskets, shuffled, win_limit)
   claim only_settled(result.baskets, shuffled)
   claim keeps_favorites(result.baskets, shuffled, win_limit)
+  claim if shuffled.all(basket => basket.exits.is_empty()) { result.is_newly_drawn(win_limit) }
 
   var baskets: List<Basket> = shuffled
   settle(edit baskets, win_limit)

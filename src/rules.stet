@@ -2,7 +2,6 @@
 // change with the data after it, and looks only at the rows that differ.
 import server/private_rows { Private }
 import ../share/picks { Picks }
-import ./basket { Basket }
 import ./outcome { Outcome }
 import ./records { Batch }
 import ./shuffle
@@ -80,34 +79,43 @@ pub fn terms_are_fixed_by_the_draw(before: State, after: State) -> Bool {
 }
 
 // Only the functions that main.stet lists can get here, so a query can't.
-fn baskets_in(stored: Private<Outcome>) -> [Basket] {
+fn opened(stored: Private<Outcome>) -> read Outcome {
   from stored
 
-  (stored.read(private_rows.read_as(stored.owner)) else never).baskets
+  stored.read(private_rows.read_as(stored.owner)) else never
 }
 
 pub fn draws_match_the_picks(before: State, after: State) -> Bool {
   after.outcomes.all_changes(before.outcomes, (id, was, is_now) => {
     if was is not none { return true }
-    drawn = is_now else return true
-    shuffle.all_match_picks(baskets_in(drawn), before.prize_ids(id), before.entrants(id))
+    drawn = opened(is_now else return true)
+    shuffle.all_match_picks(drawn.baskets, before.prize_ids(id), before.entrants(id))
+  })
+}
+
+pub fn draws_start_at_the_top(before: State, after: State) -> Bool {
+  after.outcomes.all_changes(before.outcomes, (id, was, is_now) => {
+    if was is not none { return true }
+    drawn = opened(is_now else return true)
+    drawing = after.drawings.get(id) else return false
+    drawn.is_newly_drawn(drawing.settings.win_limit)
   })
 }
 
 // The win limit can't be used as an excuse to skip an alternate.
 pub fn nobody_is_skipped_unfairly(before: State, after: State) -> Bool {
   after.outcomes.all_changes(before.outcomes, (id, was, is_now) => {
-    earlier = was else return true
-    later = is_now else return true
+    earlier = opened(was else return true)
+    later = opened(is_now else return true)
     drawing = after.drawings.get(id) else return false
-    outcome.keeps_favorites(baskets_in(later), baskets_in(earlier), drawing.settings.win_limit)
+    outcome.keeps_favorites(later.baskets, earlier.baskets, drawing.settings.win_limit)
   })
 }
 
 pub fn desk_records_its_volunteer(before: State, after: State, user_id: Str) -> Bool {
   after.outcomes.all_changes(before.outcomes, (_, was, is_now) => {
-    earlier = was else return true
-    later = is_now else return true
-    outcome.is_signed_by(baskets_in(later), baskets_in(earlier), user_id)
+    earlier = opened(was else return true)
+    later = opened(is_now else return true)
+    outcome.is_signed_by(later.baskets, earlier.baskets, user_id)
   })
 }

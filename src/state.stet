@@ -120,6 +120,12 @@ pub State is saved_state.Stored {
     )
     proved require kept_picks
 
+    kept_start = tx.keeps_rule(
+      "at the draw, each prize goes to the first guest who can take it",
+      rules.draws_start_at_the_top(before, after),
+    )
+    proved require kept_start
+
     only_onward = outcomes.all_changes(before.outcomes, (_, was, is_now) => {
       old_row = was else return true
       new_row = is_now else return false

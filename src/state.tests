@@ -165,9 +165,8 @@ fn true_draw() -> List<Basket> {
   ]
 }
 
-// The outcome's own limit is lax, so that it's the rule that has to enforce the drawing's.
-fn set_baskets(edit db: State, baskets: List<Basket>) {
-  db.outcomes.put("fair", Private("fair", Outcome { win_limit: 20, baskets }))
+fn set_baskets(edit db: State, baskets: List<Basket>, win_limit: Int = 1) {
+  db.outcomes.put("fair", Private("fair", Outcome { win_limit, baskets }))
 }
 
 fn broken_by_draw(alter: fn(edit List<Basket>)) -> Text? {
@@ -179,7 +178,12 @@ fn broken_by_draw(alter: fn(edit List<Basket>)) -> Text? {
 test "only a volunteer draws, and nobody exceeds the win limit" {
   expect is_allowed("val", entered_state(), db => set_baskets(edit db, true_draw()))
   expect not is_allowed("ann", entered_state(), db => set_baskets(edit db, true_draw()))
-  expect broken_by_draw(baskets => baskets[1].line.reverse()) == "nobody exceeds the win limit"
+
+  // The outcome's own limit is lax, so that it's the rule that has to enforce the drawing's.
+  var both_to_ann = true_draw()
+  both_to_ann[1].line.reverse()
+  expect broken_rule("val", entered_state(), db => set_baskets(edit db, both_to_ann, win_limit: 20))
+    == "nobody exceeds the win limit"
 }
 
 type Slip =
@@ -214,6 +218,28 @@ test "a draw's lists come from the guests' picks" {
   })
 
   expect rule == "a draw's lists come from the guests' picks"
+}
+
+test "at the draw, each prize goes to the first guest who can take it" {
+  expect broken_by_draw(baskets => {
+    baskets[1].line.reverse()
+    baskets[1].exits.push(:at_limit)
+  }) is none
+
+  pickup = Pickup { volunteer_id: "val", at: Moment.epoch() }
+  for rule in [
+    broken_by_draw(baskets => baskets[0].exits.push(:at_limit)),
+    broken_by_draw(baskets => baskets[0].exits.push(:passed("val"))),
+    broken_by_draw(baskets => { baskets[0].pickup = pickup }),
+    // Ann is drawn for both, and is left with the one that she likes less.
+    broken_by_draw(baskets => {
+      baskets[1].line.reverse()
+      baskets[0].exits.push(:at_limit)
+    }),
+    broken_rule("val", entered_state(), db => set_baskets(edit db, true_draw(), win_limit: 2)),
+  ] {
+    expect rule == "at the draw, each prize goes to the first guest who can take it"
+  }
 }
 
 test "the change that makes the draw can't also change what goes into it" {
