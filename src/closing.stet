@@ -10,6 +10,14 @@ import ./state { State }
 
 // A transaction can't ask for random numbers, so the seed is drawn first. It's never saved or sent.
 export mutation close(_staff: Staff, drawing_id: Text, win_limit: Seen<Int>) -> After<Draw, ()> {
+  // Nobody can choose or foresee the seed. One from the clock would pass every test of the odds.
+  claim if succeeds {
+    any Random.bytes(_) returned bytes {
+      bytes.le64(0) is some(seed)
+        and identical(result, After<Draw, ()>(Draw { drawing_id, win_limit, seed }))
+    }
+  }
+
   After(Draw { drawing_id, win_limit, seed: Random.bytes(8).load_le64(0) })
 }
 
