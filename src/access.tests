@@ -3,6 +3,7 @@ import server/scenarios { TestClient, anonymous }
 import server/two_worlds
 import ./account { joined, signed_in }
 import ./choosing
+import ./closing
 import ./fair { Fair }
 import ./main { play }
 import ./people { id_of, invited }
@@ -32,12 +33,18 @@ test "only staff can tell what a member's email address is" with scenarios {
   set_time_limit(5m)
   two_worlds.run(play, worlds => {
     (admin, (bo, _)) = (signed_in("admin"), invited("bo"))
+    outsiders = [bo, anonymous()]
     _ = worlds.secretly_either(
       owner: admin,
-      outsiders: [bo, anonymous()],
+      outsiders: outsiders,
       () => admin.post_call(Server.people.invite("Ann", "ann@example.com", :guest)),
       () => admin.post_call(Server.people.invite("Ann", "amy@example.com", :guest)),
     )
+
+    // The test can't make up this call by itself.
+    for outsider in outsiders {
+      _ = outsider.post_call(Server.closing.close("", calls.Seen.of(1)))
+    }
   })
 }
 
@@ -61,6 +68,64 @@ test "before the draw, nobody else can tell whether a guest has placed or ranked
     bike = fair.prize("Bike")
     _ = fair.val.send(Server.prizes.update(fair.id, bike.id, calls.Edit.of(bike.prize, bike.prize)))
   })
+}
+
+// Either way, Ann keeps the bike and the books, is skipped for the cake, and can't take the pie.
+test "after the draw, not even a volunteer can tell apart two rankings that win the same prizes"
+    with scenarios {
+  set_time_limit(5m)
+  two_worlds.run(play, worlds => {
+    fair = Fair(win_limit: 2)
+    _ = fair.val.send(Server.prizes.add(fair.id, prizes.Prize { name: "Pie" }))
+    (ann, bo) = (fair.guest("ann", 4), fair.guest("bo", 9))
+    for i, name in ["Bike", "Books", "Cake", "Pie"] { ann.send(fair.drop([i + 1], name)) }
+    bo.send(fair.drop(List.filled_by(9, i => i + 5), "Pie"))
+    _ = worlds.secretly(owner: ann, outsiders: [bo, copy fair.val, signed_in("admin")], () => {
+      ann.send(Server.choosing.rank(fair.id, fair.prize("Books").id, fair.prize("Bike").id))
+      ann.post_call(Server.choosing.rank(fair.id, fair.prize("Cake").id, none))
+    })
+
+    fair.val.send(fair.closing())
+    _ = fair.val.send(fair.passing("Pie"))
+    fair.val.send(fair.collecting("Bike"))
+  })
+}
+
+// The baskets are the same size either way, but their lists differ in who is on them, how long they
+// are and how the others ranked them. Cy's own place is the same, however the shuffle goes.
+test "after the draw, an entrant can't tell who else is on a list, or how many are" with scenarios {
+  set_time_limit(5m)
+  two_worlds.run(play, worlds => {
+    fair = Fair(win_limit: 3)
+    (cy, (ann, ann_id), (bo, bo_id)) = (fair.guest("cy", 3), invited("ann"), invited("bo"))
+    for i, name in ["Bike", "Books", "Cake"] { cy.send(fair.drop([i + 1], name)) }
+    _ = worlds.secretly_either(
+      owner: fair.val,
+      outsiders: [cy],
+      () => {
+        enter(fair, ann, ann_id, ["Bike", "Books", "Books", "Cake", "Cake"])
+        ann.post_call(Server.choosing.rank(fair.id, fair.prize("Bike").id, none))
+      },
+      () => {
+        enter(fair, bo, bo_id, ["Bike", "Books", "Cake"])
+        enter(fair, ann, ann_id, ["Books", "Cake"])
+        ann.post_call(Server.choosing.rank(fair.id, fair.prize("Books").id, none))
+      },
+    )
+
+    fair.val.send(fair.closing())
+    while fair.row("Books").holder?.name != "cy" { _ = fair.val.send(fair.passing("Books")) }
+    while fair.row("Cake").holder is not none { _ = fair.val.send(fair.passing("Cake")) }
+
+    bike = fair.prize("Bike")
+    _ = cy.post_call(Server.prizes.update(fair.id, bike.id, calls.Edit.of(bike.prize, bike.prize)))
+  })
+}
+
+// Gives a guest an entry for each of these prizes, which they drop in its basket.
+fn enter(fair: Fair, guest: TestClient, guest_id: Str, names: [Str]) {
+  given = fair.val.send(Server.entries.give(fair.id, guest_id, names.size))
+  for i, name in names { guest.send(fair.drop([given.first + i], name)) }
 }
 
 // List what a lower role may use after `except`, so that a route that's added later is refused too.
@@ -96,6 +161,9 @@ fn take_part(guest: TestClient, name: Str, volunteer: TestClient) {
   prize_id = volunteer.send(Server.prizes.add(id, bike))
   _ = volunteer.send(Server.prizes.update(id, prize_id, calls.Edit.of(bike, bike)))
   _ = volunteer.send(Server.entries.give(id, id_of(volunteer, name), 2))
+  cake_id = volunteer.send(Server.prizes.add(id, prizes.Prize { name: "Cake" }))
   guest.send(Server.choosing.move(id, [1], none, prize_id))
+  guest.send(Server.choosing.move(id, [2], none, cake_id))
   guest.send(Server.choosing.rank(id, prize_id, none))
+  guest.send(Server.choosing.rank(id, prize_id, cake_id))
 }
