@@ -35,7 +35,33 @@ export query desk(staff: Staff, db: State, drawing_id: Text) -> List<DeskRow> {
   drawn.baskets.map(basket => desk_row(db, drawing_id, basket))
 }
 
+// All that the desk says about a basket. privacy.stet's proof fails if this leaves out a field.
+pub spec fn DeskRow.shows(self, db: State, drawing_id: Str, basket: Basket) -> Bool {
+  Basket { prize_id, entry_count, line, exits, pickup } = basket
+  @prize_id == prize_id
+    and db.prizes.row((drawing_id, prize_id)) == @prize
+    and @entry_count == entry_count
+    and @holder == named_at(db, line, exits.size)
+    and @handover?.at == pickup?.at
+    and @handover?.volunteer == pickup.map(it => db.names.row(it.volunteer_id) else "")
+    and @alternates.size <= 3
+    and @skipped.size == exits.size
+    and (every i in 0..3 { @alternates.get(i) == named_at(db, line, exits.size + 1 + i) })
+    and every i, skipped in @skipped {
+      skipped.guest == named_at(db, line, i) and match exits[i] {
+        :passed(id) => skipped.passed_by == (db.names.row(id) else "")
+        :at_limit => skipped.passed_by is none
+      }
+    }
+}
+
+spec fn named_at(db: State, line: [Place], position: Int) -> Drawn? {
+  named(db, try line.get(position))
+}
+
 fn desk_row(db: State, drawing_id: Str, basket: Basket) -> DeskRow {
+  claim if succeeds { result.shows(db, drawing_id, basket) }
+
   Basket { prize_id, entry_count, line, exits, pickup } = basket
   waiting = line[min(exits.size + 1, line.size)..]
   DeskRow {
