@@ -11,7 +11,22 @@ import ./state { State }
 // `returned` counts the entries that were in the basket of a prize that has been removed.
 pub data Hand { numbers: List<Int>, picks: Picks, voided: Int, returned: Int }
 
+// The prize whose basket has this entry of the user's. It's none if the entry is unused or voided,
+// or if that prize has been removed.
+spec fn basket_of(db: State, user: User, drawing_id: Str, number: Int) -> Text? {
+  prize_id = try access.own_picks(db, user, drawing_id).placed.get(number)
+  if not db.holds(drawing_id, user.id, number) { return none }
+  if db.prizes.row((drawing_id, prize_id)) is none { none } else { prize_id }
+}
+
 export query hand(user: User, db: State, drawing_id: Text) -> Hand {
+  claim if succeeds {
+    every number: Int {
+      result.numbers.has(number) == db.holds(drawing_id, user.id, number)
+        and result.picks.placed.get(number) == basket_of(db, user, drawing_id, number)
+    }
+  }
+
   (numbers, prize_ids) = (db.numbers_held(drawing_id, user.id), db.prize_ids(drawing_id))
   var picks = access.own_picks(db, user, drawing_id)
   returned = picks.placed.count((number, id) => numbers.has(number) and not prize_ids.has(id))
@@ -31,6 +46,25 @@ export mutation move(
   from: Text?,
   to: Text?,
 ) {
+  claim succeeds
+    == ((old db).is_open(drawing_id, old tx.now)
+      and not numbers.is_empty()
+      and (if to is some(prize_id) { (old db).prizes.row((drawing_id, prize_id)) is not none })
+      and every number in numbers {
+        (old db).holds(drawing_id, user.id, number)
+          and basket_of(old db, user, drawing_id, number) == from
+      })
+
+  // These entries move, and the guest's others don't.
+  claim if succeeds {
+    every number: Int {
+      basket_of(db, user, drawing_id, number)
+        == (if numbers.has(number) { to } else { basket_of(old db, user, drawing_id, number) })
+    }
+  }
+
+  claim if succeeds { saved_own_picks(old db, db, user, drawing_id) }
+
   access.check_open(db, drawing_id, tx.now)
   (held, prize_ids) = (db.numbers_held(drawing_id, user.id), db.prize_ids(drawing_id))
   check_move(numbers, to, held, prize_ids)
@@ -41,7 +75,6 @@ export mutation move(
   }
 
   picks.move(numbers, to)
-  prove rules.places_own_entries(db, drawing_id, user.id, picks)
   db.picks.put((drawing_id, user.id), Private(user.id, picks))
 }
 
@@ -70,12 +103,23 @@ export mutation rank(
   prize_id: Text,
   above: Text?,
 ) {
+  claim every number: Int {
+    basket_of(db, user, drawing_id, number) == basket_of(old db, user, drawing_id, number)
+  }
+
+  // The prize is saved where the guest put it.
+  claim if succeeds {
+    ranking = access.own_picks(db, user, drawing_id).ranking
+    ranking.find(prize_id) is some(position) and ranking.get(position + 1) == above
+  }
+
+  claim if succeeds { saved_own_picks(old db, db, user, drawing_id) }
+
   access.check_open(db, drawing_id, tx.now)
   _ = access.prize(db, drawing_id, prize_id)
   var picks = current_picks(db, user, drawing_id)
   check_rank(picks.ranking, prize_id, above)
   picks.rank(prize_id, above)
-  prove rules.places_own_entries(db, drawing_id, user.id, picks)
   db.picks.put((drawing_id, user.id), Private(user.id, picks))
 }
 
@@ -92,9 +136,25 @@ fn check_rank(ranking: [Text], prize_id: Text, above: Text?) {
 
 // Volunteers never edit a guest's picks, so what they've voided or removed is dropped here.
 fn current_picks(db: State, user: User, drawing_id: Str) -> Picks {
-  claim rules.places_own_entries(db, drawing_id, user.id, result)
+  claim every number: Int {
+    result.placed.get(number) == basket_of(db, user, drawing_id, number)
+  }
+
+  claim every number, prize_id in result.placed {
+    db.holds(drawing_id, user.id, number) and db.prizes.row((drawing_id, prize_id)) is not none
+  }
 
   var picks = access.own_picks(db, user, drawing_id)
   picks.limit_to(db.numbers_held(drawing_id, user.id), db.prize_ids(drawing_id))
   picks
+}
+
+// What the proof of `State.rules` has to know about these mutations.
+spec fn saved_own_picks(before: State, after: State, user: User, drawing_id: Text) -> Bool {
+  after.picks.differs_only_at(before.picks, (drawing_id, user.id))
+    and after.picks.row((drawing_id, user.id))?.owner == user.id
+    and every number, prize_id in access.own_picks(after, user, drawing_id).placed {
+      before.holds(drawing_id, user.id, number)
+        and before.prizes.row((drawing_id, prize_id)) is not none
+    }
 }
