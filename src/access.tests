@@ -29,7 +29,7 @@ test "each route keeps users apart" with scenarios {
 // The test above lets a `:shared` route send anything. This one plays a scene twice, changing only
 // a secret, and fails if any route then sends an outsider something different. Copy it for each
 // thing that your app hides, such as a private title or a bid.
-test "only staff can tell what a member's email address is" with scenarios {
+test "only staff can tell what a member's name or email address is" with scenarios {
   set_time_limit(5m)
   two_worlds.run(play, worlds => {
     (admin, (bo, _)) = (signed_in("admin"), invited("bo"))
@@ -38,7 +38,7 @@ test "only staff can tell what a member's email address is" with scenarios {
       owner: admin,
       outsiders: outsiders,
       () => admin.post_call(Server.people.invite("Ann", "ann@example.com", :guest)),
-      () => admin.post_call(Server.people.invite("Ann", "amy@example.com", :guest)),
+      () => admin.post_call(Server.people.invite("Amy", "amy@example.com", :guest)),
     )
 
     // The test can't make up this call by itself.

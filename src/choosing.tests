@@ -1,6 +1,7 @@
 import tasks
 import test_tabs { css }
 import server/scenarios { kill, start, wait }
+import ./drawings
 import ./entries
 import ./fair { Fair }
 import ./main { play }
@@ -51,6 +52,18 @@ test "nothing moves once the baskets are locked" {
     ] {
       expect ann.send(call) fails e and e.message.contains("locked")
     }
+  })
+}
+
+test "locked baskets open again if a volunteer moves the lock time" {
+  play(() => {
+    fair = Fair(locks_at: Clock.now() + 1h)
+    ann = fair.guest("ann", 1)
+    wait(1h)
+    was = fair.val.send(Server.drawings.one(fair.id)).settings
+    later = drawings.Settings { ..was, locks_at: Clock.now() + 1h }
+    _ = fair.val.send(Server.drawings.update(fair.id, calls.Edit.of(was, later)))
+    expect ann.send(fair.drop([1], "Bike")) succeeds
   })
 }
 

@@ -34,6 +34,17 @@ test "of two volunteers who close at once, only one draws" {
   })
 }
 
+test "a locked drawing can be drawn, and a disabled guest's entries stay in it" {
+  play(() => {
+    fair = Fair(locks_at: Clock.now() + 1h)
+    fair.guest("ann", 1).send(fair.drop([1], "Bike"))
+    fair.val.send(Server.people.set_disabled(people.id_of(fair.val, "ann"), true))
+    scenarios.wait(1h)
+    fair.val.send(fair.closing())
+    expect fair.row("Bike").holder?.name == "ann"
+  })
+}
+
 test "after the draw, only a drawing's name and note can change" {
   play(() => {
     fair = Fair()

@@ -40,3 +40,16 @@ test "a prize can't be changed by a guest, or from a screen that's behind" {
     expect fair.val.send(removing) fails e and e.code == "changed_elsewhere"
   })
 }
+
+test "a drawing takes 200 prizes, and no more" {
+  set_time_limit(2m)
+  play(() => {
+    fair = Fair()
+    for n in 4..=200 {
+      _ = fair.val.send(Server.prizes.add(fair.id, Prize { name: "Prize {n}" }))
+    }
+
+    expect fair.val.send(Server.prizes.add(fair.id, Prize { name: "One more" })) fails e
+      and e.message == "A drawing can have at most 200 prizes."
+  })
+}
