@@ -57,11 +57,6 @@ spec fn position(basket: Basket, guest_id: Str) -> Int? {
   basket.line.find_where(place => place.guest_id == guest_id)
 }
 
-proof fn standings_agree(a: Basket, b: Basket, guest_id: Str) {
-  require are_alike_to_guest(a, b, guest_id)
-  claim identical(Standing(a, guest_id), Standing(b, guest_id))
-}
-
 pub fn results_hide_other_places(
   edit db: State,
   user: User,
@@ -75,8 +70,6 @@ pub fn results_hide_other_places(
 
   prove every i, basket in a.baskets {
     identical(Standing(basket, user.id), Standing(b.baskets[i], user.id))
-  } by {
-    standings_agree(basket, b.baskets[i], user.id)
   }
 
   db.outcomes.put(id, Private(id, a))
@@ -110,10 +103,6 @@ proof fn desk_rows_agree(
   require are_alike_to_volunteer(a, b)
   require first.shows(db_a, id, a) and second.shows(db_b, id, b)
   claim identical(first, second)
-
-  prove identical(first.skipped, second.skipped)
-  prove every i in 0..3 { first.alternates.get(i) == second.alternates.get(i) }
-  prove identical(first.alternates, second.alternates)
 }
 
 pub fn desk_hides_ranks_and_later_alternates(
@@ -136,7 +125,6 @@ pub fn desk_hides_ranks_and_later_alternates(
   if first is :sent(rows) and second is :sent(again) {
     prove rows.size == a.baskets.size and again.size == rows.size
     prove every i, row in rows { row.shows(db_a, id, a.baskets[i]) }
-    prove every i, row in again { row.shows(db, id, b.baskets[i]) }
     prove every i, row in rows { identical(row, again[i]) } by {
       desk_rows_agree(db_a, a.baskets[i], db, b.baskets[i], id, row, again[i])
     }

@@ -48,12 +48,7 @@ pub spec fn Batch.has(self, number: Int) -> Bool { @first <= number < @first + @
 pub fn Batch.numbers(self) -> List<Int> {
   claim every number: Int { result.has(number) == @has(number) }
 
-  numbers = List.filled_by(@count, i => @first + i)
-  prove every number: Int {
-    if @has(number) { numbers[number - @first] == number }
-  }
-
-  numbers
+  List.filled_by(@count, i => @first + i)
 }
 
 pub data BatchIndexes { drawing_and_guest: store.Index<(Text, Text)> }

@@ -213,11 +213,7 @@ fn valid_numbers(batches: [Batch]) -> List<Int> {
   }
 
   var numbers = List<Int>()
-  for at, batch in batches {
-    invariant every number: Int {
-      numbers.has(number) == batches[..at].any(it => it.voided_by is none and it.has(number))
-    }
-
+  for batch in batches {
     if batch.voided_by is none { numbers.append(batch.numbers()) }
   }
 
