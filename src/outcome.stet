@@ -12,6 +12,13 @@ pub fn wins(baskets: [Basket], guest_id: Str) -> Int {
 }
 
 pub fn is_within_limit(baskets: [Basket], limit: Int) -> Bool {
+  // The saved rule and the code both count with `wins`, so this says it again without that.
+  claim if result and limit >= 0 {
+    every guest_id: Text {
+      baskets.count(basket => basket.line.get(basket.exits.size)?.guest_id == guest_id) <= limit
+    }
+  }
+
   baskets.all(basket => {
     if basket.holder() is some(place) { wins(baskets, place.guest_id) <= limit } else { true }
   })
