@@ -29,11 +29,13 @@ The brief leaves these open. Each says what the app does today.
 
 ### The draw
 - A drawing is drawn once. After that, its prizes, its entries and its win limit don't change.
-- Every entry in a basket has the same chance. An unused or voided entry never wins.
+- Each prize's list has just the guests who have an entry in its basket, each with their own rank for it.
+- Every entry in a basket has the same chance, whatever happens in the other baskets. An unused or voided entry never wins.
 - Nobody holds more prizes than the win limit, counting those that they've collected.
 - Anyone drawn too often keeps their favorites, and the rest pass down the lists.
-- Passing a prize never reshuffles its basket.
-- A collected prize is never taken back.
+- Passing a prize never reshuffles its basket. It goes to the next alternate who can take it.
+- Only a prize that has a holder can be collected, and a collected prize is never taken back.
+- Each pass and pickup is recorded under the volunteer who made it, and that record is never rewritten.
 
 ## Other rules that a user would notice
 - A drawing may have a time at which its baskets lock. The draw itself waits for a volunteer, who can move that time until then. No entries are given while the baskets are locked.

@@ -7,26 +7,43 @@ A charity drawing for a school fundraiser. Volunteers list the prizes and give o
 That serves it at http://127.0.0.1:8081, with you as the organizer, and prints the mail that it would send. It needs Node 22.15 or later. Guests create their own accounts, and you choose volunteers under People. Any organizer can demote or disable another.
 
 ## What's proved
-These are proved of every mutation, and checked again on every save (`State.rules`). The proofs take Stet's store and sign-in on trust.
-- Nobody holds more prizes than the win limit.
-- A basket's list never changes once it's drawn, its prize never moves back up, and a collected prize is never taken back.
-- After the draw, the prizes, the entries and the win limit don't change.
+The proofs take Stet's store and sign-in on trust. They say nothing of a call that panics, which saves nothing.
+
+### Of every change to the saved data
+These cover any mutation that's added later, and are checked again on every save (`State.rules`). They're about this build's changes, and not about rows that another build saved.
+- Only volunteers change drawings, prizes, entries given and results. Entries never change hands, and nobody gives them to their own account.
+- No number is given out twice. It's proved too, though not checked on a save, that no two batches in a drawing ever overlap.
 - A guest changes only their own picks, and only before the lock time and the draw.
-- A guest places only entries that were found to be theirs, in baskets that were found in that drawing. Finding those is only tested. An entry can't be in two baskets, since picks are a map from its number to one prize.
-- Only volunteers change drawings, prizes, entries given and results. No number is given out twice, entries never change hands, and nobody gives them to their own account.
+- A guest places only entries that were given to them and aren't voided, in that drawing's baskets. An entry can't be in two baskets, since picks are a map from its number to one prize.
+- A draw has one list for each prize. It has each guest with a valid entry in that basket, once, and nobody else. Each place has one of that guest's valid entries in that basket, and their own rank for the prize. So an unused or voided entry never wins. The order of a list is only tested.
+- From the draw on, the prizes, the entries and the win limit don't change.
+- Nobody holds more prizes than the win limit, counting collected ones.
+- A prize moves past a guest only if a volunteer passes it, or if that guest's limit is filled by prizes that they've collected or ranked at least as high. The draw itself passes and collects nothing.
+- A basket's list and size never change, its record of passes is only added to, and a collected prize is never taken back. A prize with no holder can't be collected or passed.
+- A pass or a pickup is recorded under the volunteer who made it.
 
-The code that settles the winners (src/outcome.stet) has these proved too.
-- At closing, a guest is skipped only if they end up with as many prizes as they may win.
-- The prize that's picked for a guest to give up is the uncollected one that they ranked lowest. Copying their ranking into the draw is only tested.
-- Passing a prize on from one guest leaves nobody else with fewer.
+### Of today's code
+- A move is accepted just when the baskets are open, the entries are the guest's and are where they saw them, and any prize that they chose exists. Those entries then move, and their others don't. The entries and baskets that a guest is sent are the saved ones (src/choosing.stet).
+- A ranking that's accepted puts the prize where the guest asked, and moves no entry. The functions that reorder and tidy picks keep the other prizes in order, and drop only voided entries and removed prizes (share/picks.stet).
+- A pass records just one pass. If the next alternate has room, they get the prize and nothing else moves. Nobody but the guest who was passed ends up with fewer prizes, or with worse ones. A pickup marks that prize collected, and changes nothing else. Settling the winners always ends (src/outcome.stet). That the desk's mutations save those results is only tested.
+- The draw's seed is 64 bits from the system's random source. That it reaches the shuffle is only tested.
 
-The compiler checks that only the five functions listed in src/main.stet can open a saved row of picks or a draw's lists.
+### Of privacy
+src/privacy.stet proves these of three queries, refusals included. It doesn't cover timing, other queries or any mutation's reply.
+- A guest's hand doesn't depend on anyone else's picks.
+- From the lists, a guest's results give only each basket's size, its winning number, whether it's collected, and their own place.
+- The volunteers' desk doesn't depend on the ranks in the lists, or on anyone after the third alternate. Which prizes a guest keeps still says something about their ranking.
+
+The compiler checks that a saved row of picks, or a draw's lists, can be opened only by way of the five functions listed in src/main.stet.
+
+## What's only checked at run time
+- Only a volunteer can set someone else's name. That's checked on every save.
 
 ## What's only tested
-- Every entry in a basket has the same chance, and unused or voided ones never win.
-- The draw ends, and it agrees with a plain version over random evenings of passes and pickups.
-- Before the draw, no reply to anyone else depends on a guest's picks. After it, guests are sent no names.
-- Allowed calls succeed and refused ones say why, including with races, stale screens, lost replies and crashes.
+- Every entry in a basket counts once and has the same chance, for first place and for the order of alternates. The baskets of one draw are shuffled independently.
+- No prize moves further than it has to, as it would if two winners swapped. The winners agree with a plain version over random evenings of passes and pickups.
+- In scenes that are played twice with a different secret, no route tells anyone else a guest's picks before the draw, or their ranking after it. None tells an entrant who else is on a list, or a guest another's name or address.
+- Other allowed calls succeed and refused ones say why, including with races, stale screens, lost replies and crashes.
 - The figures and lists on each screen.
 - A drawing of 200 prizes and 20,000 entries runs on the built server. Its draw takes about a second.
 
