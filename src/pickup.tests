@@ -1,7 +1,7 @@
 import tasks
 import test_tabs { css }
 import server/scenarios { kill, start, wait }
-import ./account { signed_in }
+import ./account { joined, signed_in }
 import ./fair { Fair }
 import ./main { play }
 import ./choosing
@@ -167,5 +167,23 @@ test "a search for a number finds only that number" with test_tabs {
     tab = fair.open("draw")
     tab.type("Find a winner", "1")
     expect tab.texts(css(".desk-card h3")) == ["Cake"]
+  })
+}
+
+// What the desk tells a volunteer to look for on a guest's phone, before they hand a prize over.
+fn proof_asked_for(fair: Fair, prize: Str) -> Text {
+  desk = fair.open("draw")
+  desk.click("Hand over {prize}")
+  question = desk.texts(css("dialog")).join("")
+  rest = question.cut_text("Their screen should show ").1 else panic("it asks for no proof")
+  rest.cut('.').0.replace("“", "").replace("”", "")
+}
+
+test "someone who had no entries can't show what the desk asks a winner for" with test_tabs {
+  play(() => {
+    fair = Fair.with_rivals()
+    fair.val.send(fair.closing())
+    phone = joined("cy").open_tab("/drawings/{fair.id}")
+    expect not phone.has_text(css("body"), proof_asked_for(fair, "Bike"))
   })
 }
