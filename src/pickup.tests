@@ -175,6 +175,7 @@ fn proof_asked_for(fair: Fair, prize: Str) -> Text {
   desk = fair.open("draw")
   desk.click("Hand over {prize}")
   question = desk.texts(css("dialog")).join("")
+  desk.close()
   rest = question.cut_text("Their screen should show ").1 else panic("it asks for no proof")
   rest.cut('.').0.replace("“", "").replace("”", "")
 }
@@ -185,5 +186,35 @@ test "someone who had no entries can't show what the desk asks a winner for" wit
     fair.val.send(fair.closing())
     phone = joined("cy").open_tab("/drawings/{fair.id}")
     expect not phone.has_text(css("body"), proof_asked_for(fair, "Bike"))
+  })
+}
+
+// Between them, these guests win, wait, don't enter, are passed, trade a prize up and collect one.
+test "a phone shows what the desk asks for just while the prize is waiting for its owner"
+    with test_tabs {
+  play(() => {
+    (fair, _, names) = (Fair.with_rivals(), joined("cy"), ["ann", "bo", "cy"])
+    phones = names.map(name => signed_in(name).open_tab("/drawings/{fair.id}"))
+    var proofs = Map<(Text, Text), Text>()  // by prize and holder
+    for step in ["draw", "pass", "collect"] {
+      match step {
+        "draw" => fair.val.send(fair.closing())
+        "pass" => { _ = fair.val.send(fair.passing("Bike")) }
+        else => fair.val.send(fair.collecting("Bike"))
+      }
+
+      wait(5s)
+      waiting = fair.val.send(Server.pickup.desk(fair.id))
+        .filter(row => row.handover is none)
+        .filter_map(row => some((Text(row.prize.name), try row.holder?.name)))
+      for held in waiting { proofs[held] = proof_asked_for(fair, held.0) }
+      for held, proof in proofs {
+        for i, phone in phones {
+          expect phone.has_text(css("body"), proof) == (waiting.has(held) and held.1 == names[i])
+        }
+      }
+    }
+
+    expect proofs.size == 3
   })
 }
