@@ -8,7 +8,7 @@ import widgets/toasts
 import ../../src/pickup { DeskRow, Drawn, Moved, Skipped }
 import ./prize_parts { Picture }
 import ./tickets { Ticket }
-import ./wording { entry_count }
+import ./wording { entry_count, winners_proof }
 
 table Pile  | label: Str  | when_empty: Str {
   waiting   | "Waiting"   | "No prizes are waiting to be picked up."
@@ -117,9 +117,10 @@ view DeskButtons(drawing_id: Text, row: DeskRow, holder: Drawn) {
   action collect(named: Drawn) {
     skip if running
 
+    words = winners_proof(named.entry)
     is_sure = await dialog.confirm(
       "Hand {row.prize.name} to {named.name}?",
-      detail: "Their screen should show #{named.entry}. A collected prize is never taken back.",
+      detail: "Their screen should show “{words}”. A collected prize is never taken back.",
       accept: "Mark collected",
     )
     if is_sure {

@@ -3,7 +3,7 @@ import ../../src/results { PrizeResult }
 import ../../src/standing { Standing }
 import ./prize_parts { Picture, PrizeCard }
 import ./tickets { Ticket }
-import ./wording { entry_count }
+import ./wording { entry_count, winners_proof }
 
 pub view Results(drawn: List<PrizeResult>) {
   live won = drawn.filter(it => it.standing.luck is :won)
@@ -43,6 +43,8 @@ pub view Results(drawn: List<PrizeResult>) {
 }
 
 view Win(win: PrizeResult) {
+  number = win.standing.winning_entry else panic("a prize that's won has a winning entry")
+
   <div class="card beside win">
     <Picture theme={win.prize.theme}/>
     <div>
@@ -51,11 +53,11 @@ view Win(win: PrizeResult) {
         if win.standing.is_collected {
           "Collected. Enjoy!"
         } else {
-          "Show this at the pickup desk."
+          "{winners_proof(number)}. Show this at the pickup desk."
         }
       </small>
     </div>
-    if win.standing.winning_entry is some(number) { <Ticket number={number}/> }
+    <Ticket number={number}/>
   </div>
 }
 
