@@ -4,6 +4,7 @@ import ./account { joined, signed_in }
 import ./fair { Fair }
 import ./main { play }
 import ./people { id_of }
+import ./entries
 
 with scenarios
 
@@ -93,5 +94,17 @@ test "the results name nobody, and a visitor can't see them" {
     }
 
     expect anonymous().send(Server.results.list(fair.id)) fails e and e.kind is :signed_out
+  })
+}
+
+test "a guest who next looks after the draw is still told that their entries were voided"
+    with test_tabs {
+  play(() => {
+    fair = Fair()
+    ann = fair.guest("ann", 3)
+    ann.send(fair.drop([1, 2, 3], "Bike"))
+    fair.val.send(Server.entries.void(fair.id, 1))
+    fair.val.send(fair.closing())
+    expect ann.open_tab("/drawings/{fair.id}").is_visible("A volunteer voided 3 of your entries.")
   })
 }
