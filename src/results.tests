@@ -1,6 +1,8 @@
+import calls { Seen }
 import test_tabs { css }
 import server/scenarios { anonymous, wait }
 import ./account { joined, signed_in }
+import ./drawings { Phase }
 import ./fair { Fair }
 import ./main { play }
 import ./people { id_of }
@@ -106,5 +108,31 @@ test "a guest who next looks after the draw is still told that their entries wer
     fair.val.send(Server.entries.void(fair.id, 1))
     fair.val.send(fair.closing())
     expect ann.open_tab("/drawings/{fair.id}").is_visible("A volunteer voided 3 of your entries.")
+  })
+}
+
+test "in every phase, a guest is told just what volunteers have taken out of the baskets"
+    with test_tabs {
+  (phase, is_voided, is_removed) = (each(Phase.all), each(true, false), each(true, false))
+  play(() => {
+    fair = Fair(locks_at: Clock.now() + 1m)
+    ann = fair.guest("ann", 3)
+    _ = fair.val.send(Server.entries.give(fair.id, id_of(fair.val, "ann"), 2))
+    ann.send(fair.drop([1, 2, 3], "Bike"))
+    ann.send(fair.drop([4, 5], "Cake"))
+    if is_voided { fair.val.send(Server.entries.void(fair.id, 1)) }
+    if is_removed {
+      fair.val.send(Server.prizes.remove(fair.id, Seen.of(fair.prize("Cake"))))
+    }
+
+    if phase is not :open { wait(1m) }
+    if phase is :drawn { fair.val.send(fair.closing()) }
+
+    alerts = ann.open_tab("/drawings/{fair.id}").texts(css(".alert"))
+    expect alerts.any(it => it.contains("removed") and it.contains("2 entries")) == is_removed
+    expect alerts.any(it => it.contains("voided 3")) == is_voided
+
+    // Entries are only "back" if they can be used again.
+    expect alerts.any(it => it.contains("back")) == (is_removed and phase is :open)
   })
 }
