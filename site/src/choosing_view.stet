@@ -6,7 +6,6 @@ import ../../src/drawings { Overview }
 import ../../src/prizes { ListedPrize }
 import ./prize_parts { Picture, PrizeCard }
 import ./tickets { Tickets }
-import ./wording { entry_count }
 
 pub view Choosing(drawing: Overview, listing: List<ListedPrize>, hand: Hand) {
   // This includes the calls that are on their way, so that quick taps each take a different entry.
@@ -30,7 +29,6 @@ pub view Choosing(drawing: Overview, listing: List<ListedPrize>, hand: Hand) {
     .filter(id => @chosen.placed.any((_, prize_id) => prize_id == id))
     .filter_map(id => listing.first_where(listed => listed.id == id))
 
-  <Notices drawing={drawing} hand={hand}/>
   <div class="choosing">
     <Wallet total={hand.numbers.size} unused={@unused}/>
     <div class="tiles">
@@ -53,20 +51,6 @@ pub view Choosing(drawing: Overview, listing: List<ListedPrize>, hand: Hand) {
       </p>
     }
   </div>
-}
-
-view Notices(drawing: Overview, hand: Hand) {
-  if drawing.phase is :locked {
-    <p class="alert">"The baskets are locked. Your results will appear here after the draw."</p>
-  }
-  if hand.returned > 0 {
-    <p class="alert warning">
-      "A prize was removed, so you have {entry_count(hand.returned)} back."
-    </p>
-  }
-  if hand.voided > 0 {
-    <p class="alert warning">"A volunteer voided {hand.voided} of your entries."</p>
-  }
 }
 
 view Wallet(total: Int, unused: List<Int>) {
