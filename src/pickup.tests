@@ -218,3 +218,17 @@ test "a phone shows what the desk asks for just while the prize is waiting for i
     expect proofs.size == 3
   })
 }
+
+test "a volunteer is warned that a pass may leave a prize unclaimed, though it has an alternate"
+    with test_tabs {
+  play(() => {
+    fair = Fair.with_rivals()
+    fair.val.send(fair.closing())
+    fair.val.send(fair.collecting(fair.rivals().1.other_prize))
+    tab = fair.open("draw")
+    tab.click("Pass on Bike")
+    expect tab.has_text(css("dialog"), "stay unclaimed")
+    tab.click("Pass it on")
+    expect tab.has_text(css(".toast"), "Nobody is left for Bike.")
+  })
+}

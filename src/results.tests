@@ -136,3 +136,16 @@ test "in every phase, a guest is told just what volunteers have taken out of the
     expect alerts.any(it => it.contains("back")) == (is_removed and phase is :open)
   })
 }
+
+test "a guest who has collected all that they may win isn't told that they're next in line"
+    with test_tabs {
+  play(() => {
+    fair = Fair.with_rivals()
+    fair.val.send(fair.closing())
+    (_, second) = fair.rivals()
+    fair.val.send(fair.collecting(second.other_prize))
+    tab = signed_in(second.name).open_tab("/drawings/{fair.id}")
+    expect tab.texts(css(".prize .badge")) == ["You've reached the win limit", "You won"]
+    expect not tab.has_text(css(".verdict"), "alternate")
+  })
+}
