@@ -232,3 +232,33 @@ test "a volunteer is warned that a pass may leave a prize unclaimed, though it h
     expect tab.has_text(css(".toast"), "Nobody is left for Bike.")
   })
 }
+
+// The question can't depend on the alternate's ranking, which is private.
+test "whatever an alternate's ranking and pickups, no pass leaves a prize unclaimed without warning"
+    with test_tabs {
+  (likes_bike_best, has_collected) = (each(false, true), each(false, true))
+  play(() => {
+    fair = Fair.with_rivals()
+    if not likes_bike_best {
+      bike_last = Server.choosing.rank(fair.id, fair.prize("Bike").id, none)
+      for name in ["ann", "bo"] { signed_in(name).send(bike_last) }
+    }
+
+    // Cy has nearly all of the bike's entries, so Ann and Bo are the alternates.
+    fair.guest("cy", 500).send(fair.drop(List.filled_by(500, i => i + 5), "Bike"))
+    fair.val.send(fair.closing())
+    expect fair.row("Bike").alternates.size == 2
+    if has_collected {
+      for prize in ["Books", "Cake"] { fair.val.send(fair.collecting(prize)) }
+    }
+
+    tab = fair.open("draw")
+    while fair.row("Bike").holder is not none {
+      tab.click("Pass on Bike")
+      was_warned = tab.has_text(css("dialog"), "stay unclaimed")
+      tab.click("Pass it on")
+      expect was_warned or fair.row("Bike").holder is not none
+      wait(1s)
+    }
+  })
+}
