@@ -1,8 +1,9 @@
 // What one guest may know about a basket after the draw. It names nobody.
 import ./basket { Basket }
 
-// The first alternate is 1.
-pub type Luck = not_entered | won | alternate(Int) | at_limit | passed
+// The first alternate is 1. One who has collected all that they may win has `no_room`, and will be
+// skipped if the prize gets that far.
+pub type Luck = not_entered | won | alternate(Int) | no_room | at_limit | passed
 
 pub data Standing {
   key prize_id: Text,
@@ -23,6 +24,12 @@ pub fn Standing.new(basket: Basket, guest_id: Str) -> Standing {
     is_collected: basket.pickup is not none,
     luck: luck_of(basket, guest_id),
   }
+}
+
+// This standing, for a guest who has collected all that they may win.
+pub fn Standing.with_no_room(self) -> Standing {
+  is_in_line = @luck is :alternate(_) and not @is_collected
+  Standing { ..self, luck: if is_in_line { :no_room } else { @luck } }
 }
 
 fn luck_of(basket: Basket, guest_id: Str) -> Luck {

@@ -134,7 +134,7 @@ view DeskButtons(drawing_id: Text, row: DeskRow, holder: Drawn) {
     effect = if row.alternates.is_empty() {
       "There are no alternates, so it will stay unclaimed."
     } else {
-      "It goes to the next alternate who can take it."
+      "It goes to the next alternate who can take it. If none can, it will stay unclaimed."
     }
 
     is_sure = await dialog.confirm(

@@ -68,6 +68,7 @@ view LuckBadge(standing: Standing) {
     :alternate(_) if standing.is_collected => <span class="badge">"Not this time"</span>
     :alternate(1) => <span class="badge warning">"You're next in line"</span>
     :alternate(place) => <span class="badge warning">"You're alternate {place}"</span>
+    :no_room => <span class="badge">"You've reached the win limit"</span>
     :at_limit => <span class="badge">"You were at the win limit"</span>
     :passed => <span class="badge">"Passed on from you"</span>
   }
