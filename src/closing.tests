@@ -101,3 +101,20 @@ test "after the draw, the page offers no way to change prizes or entries" with t
     expect not table.is_visible("Give") and not table.is_visible("Void #1–2")
   })
 }
+
+test "a draw is stopped if another volunteer has just given the guests more time" with test_tabs {
+  play(() => {
+    fair = Fair(locks_at: Clock.now() + 1m)
+    _ = fair.guest("ann", 1)
+    scenarios.wait(1m)
+    tab = fair.open("draw")
+    tab.click("Close and draw")
+
+    was = fair.val.send(Server.drawings.one(fair.id)).settings
+    later = Settings { ..was, locks_at: Clock.now() + 1h }
+    _ = signed_in("admin").send(Server.drawings.update(fair.id, Edit.of(was, later)))
+    scenarios.wait(5s)
+    tab.click("Draw the winners")
+    expect fair.val.send(Server.drawings.one(fair.id)).phase == :open
+  })
+}
