@@ -118,3 +118,38 @@ test "a draw is stopped if another volunteer has just given the guests more time
     expect fair.val.send(Server.drawings.one(fair.id)).phase == :open
   })
 }
+
+test "any change to the settings stops a draw once, whether or not the page has heard of it"
+    with test_tabs {
+  (field, is_behind) = (each(0..4), each(false, true))
+  play(() => {
+    fair = Fair()
+    (_, admin, tab) = (fair.guest("ann", 1), signed_in("admin"), fair.open("draw"))
+    was = admin.send(Server.drawings.one(fair.id)).settings
+
+    // A new setting won't compile until it's listed here.
+    Settings { name, note, win_limit, locks_at } = was
+    changed = Settings {
+      name: if field == 0 { "Next year's fair" } else { name },
+      note: if field == 1 { "The draw has been put off." } else { note },
+      win_limit: if field == 2 { 2 } else { win_limit },
+      locks_at: if field == 3 { Clock.now() + 1h } else { locks_at },
+    }
+
+    tab.click("Close and draw")
+    if is_behind {
+      tab.set_network(:late_request(3s), only: "/_calls/closing/close")
+      tab.click("Draw the winners")
+    }
+
+    _ = admin.send(Server.drawings.update(fair.id, Edit.of(was, changed)))
+    scenarios.wait(5s)
+    if not is_behind { tab.click("Draw the winners") }
+    expect admin.send(Server.drawings.one(fair.id)).phase == :open
+
+    tab.set_network(:ok)
+    tab.click("Close and draw")
+    tab.click("Draw the winners")
+    expect admin.send(Server.drawings.one(fair.id)).phase == :drawn
+  })
+}
