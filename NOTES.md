@@ -39,6 +39,7 @@ The brief leaves these open. Each says what the app does today.
 
 ## Other rules that a user would notice
 - A drawing may have a time at which its baskets lock. The draw itself waits for a volunteer, who can move that time until then. No entries are given while the baskets are locked.
+- If someone else changes a drawing's settings while a volunteer is about to close it, the draw is stopped, and they can press again.
 - A basket that you enter for the first time goes to the bottom of your ranking. One that you empty and fill again keeps its place.
 - If a prize is removed, the entries in its basket become unused, and their guests are told. A guest who tries to rank another prize above it is asked to try again, and their ranking stays as it was.
 - A voided batch stays in the volunteers' record, its guest is told, and its numbers aren't used again.

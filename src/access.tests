@@ -43,7 +43,9 @@ test "only staff can tell what a member's name or email address is" with scenari
 
     // The test can't make up this call by itself.
     for outsider in outsiders {
-      _ = outsider.post_call(Server.closing.close("", calls.Seen.of(1)))
+      _ = outsider.post_call(Server.closing.close("", calls.Seen.of(drawings.Settings {
+        name: "Fair",
+      })))
     }
   })
 }

@@ -3,33 +3,38 @@ import calls { Seen }
 import server/backend { After, Staff, Tx }
 import server/private_rows { Private }
 import ./access
+import ./drawings { Settings }
 import ./outcome { Outcome }
 import ./records { WinLimit }
 import ./shuffle
 import ./state { State }
 
 // A transaction can't ask for random numbers, so the seed is drawn first. It's never saved or sent.
-export mutation close(_staff: Staff, drawing_id: Text, win_limit: Seen<Int>) -> After<Draw, ()> {
+export mutation close(
+  _staff: Staff,
+  drawing_id: Text,
+  settings: Seen<Settings>,
+) -> After<Draw, ()> {
   // Nobody can choose or foresee the seed. One from the clock would pass every test of the odds.
   claim if succeeds {
     any Random.bytes(_) returned bytes {
       bytes.le64(0) is some(seed)
-        and identical(result, After<Draw, ()>(Draw { drawing_id, win_limit, seed }))
+        and identical(result, After<Draw, ()>(Draw { drawing_id, settings, seed }))
     }
   }
 
-  After(Draw { drawing_id, win_limit, seed: Random.bytes(8).load_le64(0) })
+  After(Draw { drawing_id, settings, seed: Random.bytes(8).load_le64(0) })
 }
 
-data Draw { drawing_id: Text, win_limit: Seen<Int>, seed: u64 }
+data Draw { drawing_id: Text, settings: Seen<Settings>, seed: u64 }
 
 Draw is backend.Change {
   fn save(self, _staff: Staff, edit db: State, edit _tx: Tx) {
     access.check_not_drawn(db, @drawing_id)
     drawing = access.drawing(db, @drawing_id)
-    @win_limit.check_unchanged(
-      drawing.settings.win_limit,
-      message: "The win limit has just been changed. Check it, and then close the drawing.",
+    @settings.check_unchanged(
+      drawing.settings,
+      message: "The settings have just been changed. Check them, and then close the drawing.",
     )
     if db.prizes.count_under(@drawing_id) == 0 or drawing.last_number == 0 {
       fail calls.invalid(

@@ -18,8 +18,9 @@ test "closing takes a volunteer, something to draw, and the win limit that they 
     fair = Fair()
     expect fair.val.send(fair.closing()) fails e and e.message.contains("nothing to draw")
     expect fair.guest("ann", 1).send(fair.closing()) fails e and e.kind is :forbidden
-    expect fair.val.send(Server.closing.close(fair.id, Seen.of(2))) fails e
-      and e.message.contains("win limit has just been changed")
+    seen = Seen.of(Settings { name: "Spring Fair", win_limit: 2 })
+    expect fair.val.send(Server.closing.close(fair.id, seen)) fails e
+      and e.message.contains("settings have just been changed")
   })
 }
 
@@ -151,5 +152,16 @@ test "any change to the settings stops a draw once, whether or not the page has 
     tab.click("Close and draw")
     tab.click("Draw the winners")
     expect admin.send(Server.drawings.one(fair.id)).phase == :drawn
+  })
+}
+
+test "a volunteer's own change to the settings doesn't stop their draw" with test_tabs {
+  play(() => {
+    fair = Fair()
+    (_, tab) = (fair.guest("ann", 1), fair.open("draw"))
+    tab.click("Settings")
+    tab.type("Note for guests", "Collect from the office.")
+    for button in ["Save", "Close and draw", "Draw the winners"] { tab.click(button) }
+    expect tab.is_visible("Winners drawn")
   })
 }

@@ -42,8 +42,7 @@ pub fn Fair.drop(self, numbers: [Int], name: Str) -> ExportCall<()> {
 
 // The call that closes the drawing.
 pub fn Fair.closing(self) -> ExportCall<()> {
-  win_limit: Int = @val.send(Server.drawings.one(@id)).settings.win_limit
-  Server.closing.close(@id, Seen.of(win_limit))
+  Server.closing.close(@id, Seen.of(@val.send(Server.drawings.one(@id)).settings))
 }
 
 pub fn Fair.row(self, name: Str) -> DeskRow {

@@ -87,8 +87,9 @@ server = start_server()
 try:
     admin = signed_in("admin@example.com")
     drawing = fill_baskets(admin)
+    settings = admin.call("drawings/one", id=drawing)["settings"]
     began = time.monotonic()
-    admin.call("closing/close", drawing_id=drawing, win_limit=1)
+    admin.call("closing/close", drawing_id=drawing, settings=settings)
     print(f"The draw took {time.monotonic() - began:.2f} s.")
 
     desk = admin.call("pickup/desk", drawing_id=drawing)

@@ -20,8 +20,8 @@ view DrawScreen(id: Text) at "/drawings/{id}/draw" in DrawingLayout {
 }
 
 view Closing(drawing: Overview) {
-  live win_limit: Int = drawing.settings.win_limit
-  live decision = calls.deciding_on(@win_limit)
+  live limit = drawing.settings.win_limit.with_noun("prize", "prizes")
+  live decision = calls.deciding_on(drawing.settings)
 
   action close() {
     skip if running
@@ -51,7 +51,7 @@ view Closing(drawing: Overview) {
         <Icon name={icons.heart}/>
         <h3>"Winners keep their favorites"</h3>
         <p>
-          "Nobody gets more than {@win_limit.with_noun("prize", "prizes")}. The rest pass down the lists."
+          "Nobody gets more than {@limit}. The rest pass down the lists."
         </p>
       </li>
     </ol>
