@@ -1,12 +1,13 @@
 import calls { Seen }
-import test_tabs { css }
+import test_tabs { BrowserTab, css }
 import server/scenarios { anonymous, wait }
 import ./account { joined, signed_in }
-import ./drawings { Phase }
+import ./drawings { Phase, Settings }
 import ./fair { Fair }
 import ./main { play }
 import ./people { id_of }
 import ./entries
+import ./choosing
 
 with scenarios
 
@@ -147,5 +148,29 @@ test "a guest who has collected all that they may win isn't told that they're ne
     tab = signed_in(second.name).open_tab("/drawings/{fair.id}")
     expect tab.texts(css(".prize .badge")) == ["You've reached the win limit", "You won"]
     expect not tab.has_text(css(".verdict"), "alternate")
+  })
+}
+
+// Opens the big screen after a draw in which one guest has won a full page of these prizes.
+fn board_of_winners(title: Text, prize: Prize) -> BrowserTab {
+  val = signed_in("admin")
+  id = val.send(Server.drawings.create(Settings { name: title, win_limit: 20 }))
+  ann = Fair { id, val }.guest("ann", 500)
+  for n in 0..9 {
+    prize_id = val.send(Server.prizes.add(id, prize))
+    ann.send(Server.choosing.move(id, List.filled_by(40, i => 100 + 40 * n + i), none, prize_id))
+  }
+
+  val.send(Fair { id, val }.closing())
+  val.open_tab("/board/{id}")
+}
+
+test "a projector of 1024 by 768 shows the last winning number on a page" with test_tabs {
+  play(() => {
+    name = "Family movie night with popcorn and a gift card"
+    tab = board_of_winners("Spring Fair", Prize { name, donor: "The families of Room 12" })
+    tab.resize(1024, 768)
+    last = tab.bounding_boxes(css(".ticket"))[7]
+    expect last.y + last.height <= 768.0
   })
 }
