@@ -1,5 +1,5 @@
 import calls { Seen }
-import test_tabs { BrowserTab, css }
+import test_tabs { BoundingBox, BrowserTab, css }
 import server/scenarios { anonymous, wait }
 import ./account { joined, signed_in }
 import ./drawings { Phase, Settings }
@@ -173,4 +173,27 @@ test "a projector of 1024 by 768 shows the last winning number on a page" with t
     last = tab.bounding_boxes(css(".ticket"))[7]
     expect last.y + last.height <= 768.0
   })
+}
+
+test "on any common projector, every winning number is in view, even with the longest names"
+    with test_tabs {
+  play(() => {
+    longest = "WONDERFUL ".repeat(8)
+    prize = Prize { name: longest, donor: longest, description: longest.repeat(5) }
+    tab = board_of_winners(longest, prize)
+    for (width, height) in [(1024, 640), (1024, 768), (1280, 600), (1366, 768), (1920, 1080)] {
+      tab.resize(width, height)
+      (cards, tickets) = (tab.bounding_boxes(css(".prize")), tab.bounding_boxes(css(".ticket")))
+      screen = BoundingBox { x: 0.0, y: 0.0, width: F64(width), height: F64(height) }
+      expect tickets.size == 8
+      for i, card in cards {
+        expect is_inside(card, screen) and is_inside(tickets[i], card)
+      }
+    }
+  })
+}
+
+fn is_inside(inner: BoundingBox, outer: BoundingBox) -> Bool {
+  outer.x <= inner.x <= outer.x + outer.width - inner.width
+    and outer.y <= inner.y <= outer.y + outer.height - inner.height
 }
