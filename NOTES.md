@@ -48,4 +48,5 @@ The brief leaves these open. Each says what the app does today.
 - A prize whose list runs out stays unclaimed. Neither a pass nor a collection can be undone.
 - A drawing can be deleted only until its first entry is given, and can be closed only once it has a prize and an entry has been given.
 - A drawing has at most 200 prizes, a win limit is from 1 to 20, and a batch has at most 500 entries.
+- The big screen shows eight prizes at a time. In a window of 960 by 576 or more, it cuts long names short so that every number is in view.
 - Disabling an account leaves its entries in the draw. Void them to take them out.

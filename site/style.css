@@ -161,6 +161,22 @@ form [role=status]:empty { position: absolute }
 .board .about p { display: none }
 .board .ticket { font-size: max(1.5rem, 2vw) }
 
+/* Nobody can scroll a projector, so a page is two rows that fit it. Words are cut short before a number is. */
+@media (min-width: 60rem) and (min-height: 36rem) {
+  .board { display: flex; flex-direction: column; height: 100dvh; padding-block: max(2.25rem, 6vh) 2vh }
+  .board > header { margin-bottom: 2vh }
+  .board h1 { max-width: 100%; overflow: hidden; text-overflow: ellipsis; white-space: nowrap }
+  .board .tiles { min-height: 0; grid-template-columns: repeat(auto-fit, minmax(21vw, 1fr)); grid-auto-rows: minmax(0, 1fr) }
+  .board .prize { grid-template: minmax(0, 1fr) auto / 5.5rem minmax(0, 1fr) }
+  .board .about { overflow: hidden }
+}
+
+/* On a narrow one, the words need the picture's room. */
+@media (60rem <= width < 80rem) {
+  .board .prize { grid-template-columns: 0.75rem minmax(0, 1fr) }
+  .board .prize > .picture svg { display: none }
+}
+
 /* Signing in */
 .sign-in { width: 100%; max-width: 24rem; margin-inline: auto }
 .signed-out { visibility: hidden }

@@ -181,7 +181,7 @@ test "on any common projector, every winning number is in view, even with the lo
     longest = "WONDERFUL ".repeat(8)
     prize = Prize { name: longest, donor: longest, description: longest.repeat(5) }
     tab = board_of_winners(longest, prize)
-    for (width, height) in [(1024, 640), (1024, 768), (1280, 600), (1366, 768), (1920, 1080)] {
+    for (width, height) in [(960, 576), (1024, 768), (1280, 600), (1366, 768), (1920, 1080)] {
       tab.resize(width, height)
       (cards, tickets) = (tab.bounding_boxes(css(".prize")), tab.bounding_boxes(css(".ticket")))
       screen = BoundingBox { x: 0.0, y: 0.0, width: F64(width), height: F64(height) }
