@@ -46,7 +46,8 @@ Draw is backend.Change {
   }
 }
 
-// This reads every guest's picks. It returns nothing, so that no query can use it to show them.
+// This reads every guest's picks, so main.stet lets only `Draw.save` call it. A query could
+// otherwise draw on a copy of the data, and show who is in each basket.
 pub fn draw(edit db: State, drawing_id: Str, win_limit: WinLimit, seed: u64) {
   baskets = shuffle.shuffled_baskets(db.prize_ids(drawing_id), db.entrants(drawing_id), seed)
   db.outcomes.insert(drawing_id, Private(drawing_id, Outcome(baskets, win_limit)))

@@ -24,7 +24,7 @@ claim never uses private_rows.read_as except [
   access.own_picks,
   access.standings,
   access.whole_outcome,
-  closing.draw,
+  closing.Draw.save,
   state.State.rules,
 ]
 
