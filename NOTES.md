@@ -23,7 +23,7 @@ The brief leaves these open. Each says what the app does today.
 ### Entries
 - Every entry is unused or in exactly one basket.
 - No entry number is given out twice in a drawing, and an entry never changes hands.
-- Only volunteers give or void entries, and nobody gives entries to themselves.
+- Only volunteers give or void entries, under their own names, and nobody gives entries to their own account.
 - You can move only your own entries, and change only your own ranking.
 - Nobody moves an entry or changes a ranking once the baskets are locked or drawn.
 

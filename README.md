@@ -12,6 +12,7 @@ The proofs take Stet's store and sign-in on trust. They say nothing of a call th
 ### Of every change to the saved data
 These cover any mutation that's added later, and are checked again on every save (`State.rules`). They're about this build's changes, and not about rows that another build saved.
 - Only volunteers change drawings, prizes, entries given and results. Entries never change hands, and nobody gives them to their own account.
+- Entries are given only while the baskets are open. Giving or voiding them is recorded under the volunteer who did it.
 - No number is given out twice. It's proved too, though not checked on a save, that no two batches in a drawing ever overlap.
 - A guest changes only their own picks, and only before the lock time and the draw.
 - A guest places only entries that were given to them and aren't voided, in that drawing's baskets. An entry can't be in two baskets, since picks are a map from its number to one prize.

@@ -63,13 +63,13 @@ export mutation give(
 }
 
 // A batch's guest and numbers never change, so its first number is all that has to be sent.
-export mutation void(staff: Staff, edit db: State, drawing_id: Text, first: Int) {
+export mutation void(staff: Staff, edit db: State, edit tx: Tx, drawing_id: Text, first: Int) {
   access.check_not_drawn(db, drawing_id)
   var batch = access.batch(db, staff, drawing_id, first)
   if batch.voided_by is not none {
     fail calls.invalid("Those entries have already been voided.")
   }
 
-  batch.voided_by = staff.id
+  batch.voided_by = tx.user_id
   db.batches.put((drawing_id, first), batch)
 }

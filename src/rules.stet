@@ -52,6 +52,20 @@ pub fn entries_stay_with_their_guest(before: State, after: State, user_id: Str) 
   })
 }
 
+pub fn batches_record_their_volunteer(before: State, after: State, user_id: Str) -> Bool {
+  after.batches.all_changes(before.batches, (_, was, is_now) => {
+    batch = is_now else return true
+    (was is not none or batch.given_by == user_id)
+      and (batch.voided_by is none or batch.voided_by == user_id)
+  })
+}
+
+pub fn entries_are_given_in_time(before: State, after: State, now: Moment) -> Bool {
+  after.batches.all_changes(before.batches, (key, was, _) => {
+    was is not none or before.is_open(key.0, now)
+  })
+}
+
 pub fn picks_are_own_and_in_time(before: State, after: State, user_id: Str, now: Moment) -> Bool {
   after.picks.all_changes(before.picks, (key, _, is_now) => {
     key.1 == user_id and is_now?.owner == user_id and before.is_open(key.0, now)
@@ -75,6 +89,11 @@ pub fn terms_are_fixed_by_the_draw(before: State, after: State) -> Bool {
     and after.drawings.all_changes(before.drawings, (id, was, is_now) => {
       if was is none { return true }
       not after.outcomes.has(id) or was?.settings.win_limit == is_now?.settings.win_limit
+    })
+    and after.outcomes.all_changes(before.outcomes, (_, was, is_now) => {
+      earlier = opened(was else return true)
+      later = opened(is_now else return true)
+      later.win_limit == earlier.win_limit
     })
 }
 

@@ -78,6 +78,18 @@ pub State is saved_state.Stored {
     )
     proved require kept_batches
 
+    kept_givers = tx.keeps_rule(
+      "entries are given and voided under the name of the volunteer who did it",
+      rules.batches_record_their_volunteer(before, after, tx.user_id),
+    )
+    proved require kept_givers
+
+    kept_lock = tx.keeps_rule(
+      "entries are given only while the baskets are open",
+      rules.entries_are_given_in_time(before, after, tx.now),
+    )
+    proved require kept_lock
+
     if not tx.skips_proof {
       proved require if rules.batches_are_apart(before) { rules.batches_are_apart(after) }
     }

@@ -101,8 +101,18 @@ test "a batch can be voided, but not handed on, enlarged or erased" {
   expect not is_allowed("val", db => db.batches.remove(("fair", 1)))
 }
 
-fn void(edit db: State, first: Int) {
-  _ = db.batches.update(("fair", first), it => { it.voided_by = "val" })
+fn void(edit db: State, first: Int, volunteer_id: Text = "val") {
+  _ = db.batches.update(("fair", first), it => { it.voided_by = volunteer_id })
+}
+
+test "nobody gives or voids entries under another volunteer's name" {
+  expect not is_allowed("vic", db => give(edit db, "ann"))
+  expect not is_allowed("vic", db => void(edit db, 1))
+}
+
+test "no entries are given once the baskets are locked" {
+  expect is_allowed("val", now: lock_time - 1ms, db => give(edit db, "ann"))
+  expect not is_allowed("val", now: lock_time, db => give(edit db, "ann"))
 }
 
 test "a guest's numbers come once each and in order, without voided ones or another drawing's" {
@@ -249,7 +259,7 @@ test "the change that makes the draw can't also change what goes into it" {
   rule = broken_rule("vic", entered, db => {
     set_baskets(edit db, true_draw())
     match part {
-      "entries" => void(edit db, 1)
+      "entries" => void(edit db, 1, "vic")
       "prizes" => db.prizes.remove(("fair", "bike"))
       else => place(edit db, "vic", 9)
     }
@@ -343,4 +353,9 @@ test "a draw can't be undone, and nothing that went into it can change" {
   expect not is_allowed("val", drawn, db => {
     _ = db.drawings.update("fair", it => { it.settings.win_limit = 2 })
   })
+}
+
+test "the copy of the win limit that a pass goes by can't change either" {
+  bike = basket_of("bike", ["ann"])
+  expect not is_allowed("val", drawn_state(bike), db => set_baskets(edit db, [bike], win_limit: 2))
 }
