@@ -50,9 +50,7 @@ view Closing(drawing: Overview) {
       <li>
         <Icon name={icons.heart}/>
         <h3>"Winners keep their favorites"</h3>
-        <p>
-          "Nobody gets more than {@limit}. The rest pass down the lists."
-        </p>
+        <p>"Nobody gets more than {@limit}. The rest pass down the lists."</p>
       </li>
     </ol>
     <div><button class="primary" on.click={close()}>"Close and draw"</button></div>
