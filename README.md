@@ -24,8 +24,8 @@ These cover any mutation that's added later, and are checked again on every save
 - A pass or a pickup is recorded under the volunteer who made it.
 
 ### Of today's code
-- A move is accepted just when the baskets are open, the entries are the guest's and are where they saw them, and any prize that they chose exists. Those entries then move, and their others don't. The entries and baskets that a guest is sent are the saved ones (src/choosing.stet).
-- A ranking that's accepted puts the prize where the guest asked, and moves no entry. The functions that reorder and tidy picks keep the other prizes in order, and drop only voided entries and removed prizes (share/picks.stet).
+- A move is accepted just when the baskets are open, the entries are the guest's and are where they saw them, and any prize that they chose exists. Those entries then move, and their others don't. A basket that's new to them is ranked last, and no other rank changes. The entries, baskets and ranking that a guest is sent are the saved ones (src/choosing.stet).
+- A ranking that's accepted puts the prize where the guest asked, keeps the others in order, and moves no entry. Tidying a guest's picks drops only voided entries and removed prizes (share/picks.stet).
 - A pass records just one pass. If the next alternate has room, they get the prize and nothing else moves. Nobody but the guest who was passed ends up with fewer prizes, or with worse ones. A pickup marks that prize collected, and changes nothing else. Settling the winners always ends (src/outcome.stet). That the desk's mutations save those results is only tested.
 - A guest's results never call them an alternate for an uncollected prize once they've collected all that they may win, and say that they have no room only then (src/results.stet).
 - The draw's seed is 64 bits from the system's random source. That it reaches the shuffle is only tested.

@@ -19,6 +19,12 @@ spec fn basket_of(db: State, user: User, drawing_id: Str, number: Int) -> Text? 
   if db.prizes.row((drawing_id, prize_id)) is none { none } else { prize_id }
 }
 
+// The user's ranking, without the prizes that have been removed.
+spec fn ranking_of(db: State, user: User, drawing_id: Str) -> [Text] {
+  saved = access.own_picks(db, user, drawing_id).ranking
+  saved.filter(prize_id => db.prizes.row((drawing_id, prize_id)) is not none)
+}
+
 export query hand(user: User, db: State, drawing_id: Text) -> Hand {
   claim if succeeds {
     every number: Int {
@@ -26,6 +32,8 @@ export query hand(user: User, db: State, drawing_id: Text) -> Hand {
         and result.picks.placed.get(number) == basket_of(db, user, drawing_id, number)
     }
   }
+
+  claim if succeeds { result.picks.ranking == ranking_of(db, user, drawing_id) }
 
   (numbers, prize_ids) = (db.numbers_held(drawing_id, user.id), db.prize_ids(drawing_id))
   var picks = access.own_picks(db, user, drawing_id)
@@ -60,6 +68,17 @@ export mutation move(
     every number: Int {
       basket_of(db, user, drawing_id, number)
         == (if numbers.has(number) { to } else { basket_of(old db, user, drawing_id, number) })
+    }
+  }
+
+  // A basket that's entered for the first time is ranked last, and no other rank changes.
+  claim if succeeds {
+    earlier = ranking_of(old db, user, drawing_id)
+    ranking = access.own_picks(db, user, drawing_id).ranking
+    if to is some(prize_id) and not earlier.has(prize_id) {
+      ranking == earlier + [prize_id]
+    } else {
+      ranking == earlier
     }
   }
 
@@ -113,6 +132,12 @@ export mutation rank(
     ranking.find(prize_id) is some(position) and ranking.get(position + 1) == above
   }
 
+  // The other prizes stay in their order.
+  claim if succeeds {
+    access.own_picks(db, user, drawing_id).ranking.filter(id => id != prize_id)
+      == ranking_of(old db, user, drawing_id).filter(id => id != prize_id)
+  }
+
   claim if succeeds { saved_own_picks(old db, db, user, drawing_id) }
 
   access.check_open(db, drawing_id, tx.now)
@@ -143,6 +168,8 @@ fn current_picks(db: State, user: User, drawing_id: Str) -> Picks {
   claim every number, prize_id in result.placed {
     db.holds(drawing_id, user.id, number) and db.prizes.row((drawing_id, prize_id)) is not none
   }
+
+  claim result.ranking == ranking_of(db, user, drawing_id)
 
   var picks = access.own_picks(db, user, drawing_id)
   picks.limit_to(db.numbers_held(drawing_id, user.id), db.prize_ids(drawing_id))
