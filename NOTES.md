@@ -1,14 +1,16 @@
 # Notes
 
 ## Open questions
-The brief leaves these open. Each says what the app does today.
+The brief leaves these open. Each says what the app does today. **The first four can cost a guest a prize, so settle them before a real drawing.**
 
-- **What if a passed prize reaches an alternate who is already at the limit?** They keep their favorites, just as at closing, so a prize that they hadn't collected may pass down its own list. A prize that they have collected stays theirs, and counts toward the limit.
-- **Does a prize ever come back to someone it has passed?** No. A list is only read downward, even if that guest has room again later.
+- **May volunteers take part?** Yes, but another volunteer has to give them their entries. Beyond that they're trusted. One can pass a prize until it reaches them and then hand it to themselves, void a rival's entries, or give entries to a second account of their own. Each step is recorded under their name, but none is refused. The alternative is that anyone with entries in a drawing can't void, pass or hand over in it.
+- **May the terms change once the baskets are locked?** Yes, until the draw. A volunteer can add, rewrite or remove a prize, void entries or change the win limit, and guests can't respond unless the lock time is moved. The alternative is to refuse those until the baskets are reopened.
+- **What if a passed prize reaches an alternate who is already at the limit?** They keep their favorites, just as at closing, so a prize that they hadn't collected may pass down its own list. A prize that they have collected stays theirs, and counts toward the limit. They aren't asked, so someone who has gone home can lose their prize for a better one, and then be passed for that. The alternative is to skip anyone who is at the limit.
+- **Does a prize ever come back to someone it has passed?** No. A list is only read downward, even if that guest has room again later. So a prize can stay unclaimed while a guest who was skipped for it ends up with nothing. The alternative is to offer it to them again once its list runs out.
+- **May a drawing be closed before its lock time?** Yes, though guests have been shown that time. The alternative is to make the volunteer wait, or bring the time forward first.
 - **Does a guest with several entries in a basket get several turns?** No. More entries give a better chance of an early place, and a guest's place is that of their first entry out.
-- **May volunteers take part?** Yes, but another volunteer has to give them their entries. They may hand over their own prize.
 - **What about entries given by mistake?** Until the draw, a volunteer can void a whole batch, even if its entries are in baskets. Refusing would tell the volunteer that they'd been used.
-- **What about a guest with no email address or phone?** They can't take part, since only a guest can place their entries. The win limit is per account, in each drawing.
+- **What about a guest with no email address or phone?** They can't take part, since only a guest can place their entries. The win limit is per account, in each drawing, so someone who is given entries on two accounts can exceed it.
 
 ## Rules that must always hold
 
@@ -17,7 +19,7 @@ The brief leaves these open. Each says what the app does today.
 - A **guest** sees every drawing and its prizes, and their own entries and ranking. After the draw they see each basket's size and winning number, and their own place on its list. They never see another guest's name.
 - A **volunteer** also sets up drawings, lists prizes, invites guests, gives and voids entries, closes a drawing, and marks each prize collected or passes it on.
 - An **organizer** is a volunteer who also gives out roles.
-- Before the draw, nobody but you can tell where your entries are, or whether you've used them. That goes for volunteers and organizers too.
+- Before the draw, the app tells nobody but you where your entries are, or whether you've used them. That goes for volunteers and organizers too, though not for whoever can read the server's log or disk.
 - After the draw, volunteers see who holds each prize, whom it has passed, and its next three alternates. Nobody is shown your ranking, though which prizes you keep says something about it.
 
 ### Entries

@@ -38,6 +38,8 @@ src/privacy.stet proves these of three queries, refusals included. It doesn't co
 
 The compiler checks that a saved row of picks, or a draw's lists, can be opened only by way of the five functions listed in src/main.stet.
 
+Two things aren't hidden. The server's log has the account behind each move, though not its basket. And anyone who is signed in can tell from the page's live updates when something was saved, though not what or by whom.
+
 ## What's only checked at run time
 - Only a volunteer can set someone else's name. That's checked on every save.
 
@@ -46,8 +48,9 @@ The compiler checks that a saved row of picks, or a draw's lists, can be opened 
 - No prize moves further than it has to, as it would if two winners swapped. The winners agree with a plain version over random evenings of passes and pickups.
 - In scenes that are played twice with a different secret, no route tells anyone else a guest's picks before the draw, or their ranking after it. None tells an entrant who else is on a list, or a guest another's name or address.
 - Other allowed calls succeed and refused ones say why, including with races, stale screens, lost replies and crashes.
-- The figures and lists on each screen.
-- A drawing of 200 prizes and 20,000 entries runs on the built server. Its draw takes about a second.
+- The figures and lists on each screen. Only a prize's holder can show what the desk asks for, a guest is told of entries that they've lost, and the big screen's numbers fit a projector.
+- A draw is stopped if the settings have changed since the volunteer saw them.
+- A drawing of 200 prizes and 20,000 entries runs on the built server. Its draw takes about a second. That grows with the square of the guests in a basket: by hand, 600 guests who were each in all 200 took 3.7 s, and a request is stopped at 10 s.
 
 `stet prove --thorough` and `stet test --thorough --scripts` run all of that.
 
