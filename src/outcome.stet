@@ -76,6 +76,24 @@ pub fn is_signed_by(later: [Basket], earlier: [Basket], volunteer_id: Str) -> Bo
   }
 }
 
+// Whether each pass since `earlier` took its prize from this guest.
+pub fn passes_only_from(later: [Basket], earlier: [Basket], guest_id: Str) -> Bool {
+  later.size == earlier.size and every i, basket in later {
+    every position, exit in basket.exits {
+      position < earlier[i].exits.size
+        or exit is :at_limit
+        or basket.line.get(position)?.guest_id == guest_id
+    }
+  }
+}
+
+// Whether this guest has collected nothing since `earlier`.
+pub fn hands_nothing_to(later: [Basket], earlier: [Basket], guest_id: Str) -> Bool {
+  later.size == earlier.size and every i, basket in later {
+    basket.pickup == earlier[i].pickup or basket.holder()?.guest_id != guest_id
+  }
+}
+
 // Whether nothing has been passed or collected, and each prize is with the first guest on its list
 // who can take it.
 pub fn Outcome.is_newly_drawn(self, limit: Int) -> Bool {

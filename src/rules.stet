@@ -138,3 +138,28 @@ pub fn desk_records_its_volunteer(before: State, after: State, user_id: Str) -> 
     outcome.is_signed_by(later.baskets, earlier.baskets, user_id)
   })
 }
+
+// All that can happen to a batch is that it's voided, so any change to one counts.
+pub fn players_void_only_their_own(before: State, after: State, user_id: Str) -> Bool {
+  after.batches.all_changes(before.batches, (key, was, _) => {
+    batch = was else return true
+    batch.guest_id == user_id or not before.is_playing(key.0, user_id)
+  })
+}
+
+pub fn players_pass_only_their_own(before: State, after: State, user_id: Str) -> Bool {
+  after.outcomes.all_changes(before.outcomes, (id, was, is_now) => {
+    earlier = opened(was else return true)
+    later = opened(is_now else return true)
+    not before.is_playing(id, user_id)
+      or outcome.passes_only_from(later.baskets, earlier.baskets, user_id)
+  })
+}
+
+pub fn nobody_hands_over_their_own(before: State, after: State, user_id: Str) -> Bool {
+  after.outcomes.all_changes(before.outcomes, (_, was, is_now) => {
+    earlier = opened(was else return true)
+    later = opened(is_now else return true)
+    outcome.hands_nothing_to(later.baskets, earlier.baskets, user_id)
+  })
+}

@@ -161,6 +161,24 @@ pub State is saved_state.Stored {
       rules.desk_records_its_volunteer(before, after, tx.user_id),
     )
     proved require kept_names
+
+    kept_rivals_entries = tx.keeps_rule(
+      "a playing volunteer voids only their own entries",
+      rules.players_void_only_their_own(before, after, tx.user_id),
+    )
+    proved require kept_rivals_entries
+
+    kept_rivals_prizes = tx.keeps_rule(
+      "a playing volunteer passes only their own prizes",
+      rules.players_pass_only_their_own(before, after, tx.user_id),
+    )
+    proved require kept_rivals_prizes
+
+    kept_witness = tx.keeps_rule(
+      "nobody hands a prize to themselves",
+      rules.nobody_hands_over_their_own(before, after, tx.user_id),
+    )
+    proved require kept_witness
   }
 }
 
@@ -209,6 +227,15 @@ pub spec fn State.holds(self, drawing_id: Str, guest_id: Str, number: Int) -> Bo
       and batch.voided_by is none
       and batch.has(number)
   }
+}
+
+// Whether someone has an entry that isn't voided. It needn't be in a basket, so this gives away
+// nothing that volunteers don't already know.
+pub fn State.is_playing(self, drawing_id: Str, user_id: Str) -> Bool {
+  // The rules and the mutations both call this too.
+  claim result == any number: Int { @holds(drawing_id, user_id, number) }
+
+  not @numbers_held(drawing_id, user_id).is_empty()
 }
 
 // A guest's entry numbers in rising order, without those that were voided.

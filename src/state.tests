@@ -359,3 +359,75 @@ test "the copy of the win limit that a pass goes by can't change either" {
   bike = basket_of("bike", ["ann"])
   expect not is_allowed("val", drawn_state(bike), db => set_baskets(edit db, [bike], win_limit: 2))
 }
+
+// ## Volunteers who take part
+
+// The entries that Vic has, from #7.
+type Stake = no_entries | voided | other_drawing | unused | in_a_basket | one_of_two_voided
+
+fn Stake.is_playing(self) -> Bool { self is :unused | :in_a_basket | :one_of_two_voided }
+
+fn state_with(stake: Stake) -> State {
+  var db = sample_state()
+  match stake {
+    :no_entries => {}
+    :other_drawing => {
+      db.batches.put(("gala", 1), Batch {
+        ..db.batches.get(("fair", 1)) else never,
+        guest_id: "vic",
+      })
+    }
+    else => give(edit db, "vic")
+  }
+
+  if stake is :in_a_basket { place(edit db, "vic", 7) }
+  if stake is :voided | :one_of_two_voided { void(edit db, 7) }
+  if stake is :one_of_two_voided { give(edit db, "vic", first: 9) }
+  db
+}
+
+test "a volunteer voids another's entries only if they aren't playing" {
+  stake = each(Stake.all)
+  expect broken_rule("vic", state_with(stake), db => void(edit db, 1, "vic"))
+    == if stake.is_playing() { "a playing volunteer voids only their own entries" } else { none }
+}
+
+test "a playing volunteer may give entries, and void their own" {
+  expect is_allowed("vic", state_with(:in_a_basket), db => void(edit db, 7, "vic"))
+  expect is_allowed("vic", state_with(:in_a_basket), db => {
+    give(edit db, "ann", first: 9)
+    _ = db.batches.update(("fair", 9), it => { it.given_by = "vic" })
+  })
+}
+
+// Names the first rule that Vic breaks by changing a basket.
+fn broken_at_desk(stake: Stake, earlier: Basket, later: Basket) -> Text? {
+  var drawn = state_with(stake)
+  set_baskets(edit drawn, [earlier])
+  broken_rule("vic", drawn, db => set_baskets(edit db, [later]))
+}
+
+test "a volunteer passes another's prize only if they aren't playing, even along with their own" {
+  (stake, guests) = (each(Stake.all), each(["ann", "vic"], ["vic", "ann"]))
+  bike = basket_of("bike", guests)
+  expect broken_at_desk(stake, bike, Basket { ..bike, exits: [:passed("vic"), :passed("vic")] })
+    == if stake.is_playing() { "a playing volunteer passes only their own prizes" } else { none }
+}
+
+test "a playing volunteer may pass their own prize, and hand over anyone's but their own" {
+  pickup = Pickup { volunteer_id: "vic", at: Moment.epoch() }
+  (own, anns) = (basket_of("bike", ["vic", "ann"]), basket_of("bike", ["ann", "vic"]))
+  expect broken_at_desk(:in_a_basket, own, Basket { ..own, exits: [:passed("vic")] }) is none
+  expect broken_at_desk(:in_a_basket, anns, Basket { ..anns, pickup }) is none
+  expect broken_at_desk(:in_a_basket, own, Basket { ..own, pickup })
+    == "nobody hands a prize to themselves"
+}
+
+test "passes and pickups that an earlier build let a playing volunteer make still stand" {
+  pickup = Pickup { volunteer_id: "vic", at: Moment.epoch() }
+  taken = Basket { ..basket_of("bike", ["ann", "vic"]), exits: [:passed("vic")], pickup }
+  cake = basket_of("cake", ["bo"])
+  var drawn = state_with(:in_a_basket)
+  set_baskets(edit drawn, [taken, cake])
+  expect is_allowed("vic", drawn, db => set_baskets(edit db, [taken, Basket { ..cake, pickup }]))
+}
