@@ -1,9 +1,8 @@
 # Notes
 
 ## Open questions
-The brief leaves these open. Each says what the app does today. **The first four can cost a guest a prize, so settle them before a real drawing.**
+The brief leaves these open. Each says what the app does today. **The first three can cost a guest a prize, so settle them before a real drawing.**
 
-- **May volunteers take part?** Yes, but another volunteer has to give them their entries. Beyond that they're trusted. One can pass a prize until it reaches them and then hand it to themselves, void a rival's entries, or give entries to a second account of their own. Each step is recorded under their name, but none is refused. The alternative is that anyone with entries in a drawing can't void, pass or hand over in it.
 - **May the terms change once the baskets are locked?** Yes, until the draw. A volunteer can add, rewrite or remove a prize, void entries or change the win limit, and guests can't respond unless the lock time is moved. The alternative is to refuse those until the baskets are reopened.
 - **What if a passed prize reaches an alternate who is already at the limit?** They keep their favorites, just as at closing, so a prize that they hadn't collected may pass down its own list. A prize that they have collected stays theirs, and counts toward the limit. They aren't asked, so someone who has gone home can lose their prize for a better one, and then be passed for that. The alternative is to skip anyone who is at the limit.
 - **Does a prize ever come back to someone it has passed?** No. A list is only read downward, even if that guest has room again later. So a prize can stay unclaimed while a guest who was skipped for it ends up with nothing. The alternative is to offer it to them again once its list runs out.
@@ -21,6 +20,14 @@ The brief leaves these open. Each says what the app does today. **The first four
 - An **organizer** is a volunteer who also gives out roles.
 - Before the draw, the app tells nobody but you where your entries are, or whether you've used them. That goes for volunteers and organizers too, though not for whoever can read the server's log or disk.
 - After the draw, volunteers see who holds each prize, whom it has passed, and its next three alternates. Nobody is shown your ranking, though which prizes you keep says something about it.
+
+### Volunteers who take part
+A volunteer or an organizer is **playing** in a drawing while they have an entry in it that isn't voided, used or not. This goes by account.
+- Nobody who is playing in a drawing voids another person's entries in it, passes another person's prize, or hands a prize to themselves.
+- They can do the rest: give entries, void their own, close the drawing, pass a prize of their own, and hand others their prizes.
+- Each refusal changes nothing, and says why and who can do it instead.
+- No refusal tells a volunteer where anyone's entries are, or how anyone ranked the prizes.
+- Passes and pickups that are already on record stand, whoever made them.
 
 ### Entries
 - Every entry is unused or in exactly one basket.

@@ -51,6 +51,20 @@ pub fn batch(db: State, _staff: Staff, drawing_id: Str, first: Int) -> Batch {
     else fail calls.not_found("Those entries were never given out.")
 }
 
+// What one volunteer may do to the guests of one drawing. It depends on nobody's picks.
+pub type Powers { volunteer_id: Text, pub readonly is_playing: Bool }
+
+pub fn powers(db: State, volunteer_id: Str, drawing_id: Str) -> Powers {
+  Powers { volunteer_id, is_playing: db.is_playing(drawing_id, volunteer_id) }
+}
+
+// Whether they may void this guest's entries, or pass a prize that this guest holds.
+pub fn Powers.may_take_from(self, guest_id: Str) -> Bool {
+  guest_id == @volunteer_id or not @is_playing
+}
+
+pub fn Powers.may_hand_to(self, guest_id: Str) -> Bool { guest_id != @volunteer_id }
+
 // This reads as the user, so it couldn't open another guest's row even if it were given one.
 pub fn own_picks(db: State, user: User, drawing_id: Str) -> Picks {
   claim if db.picks.row((drawing_id, user.id))?.owner != user.id {

@@ -2,6 +2,7 @@
 import calls
 import fields
 import server/backend { Staff, Tx }
+import ../share/refusals
 import ./access
 import ./account
 import ./records { Batch }
@@ -68,6 +69,10 @@ export mutation void(staff: Staff, edit db: State, edit tx: Tx, drawing_id: Text
   var batch = access.batch(db, staff, drawing_id, first)
   if batch.voided_by is not none {
     fail calls.invalid("Those entries have already been voided.")
+  }
+
+  if not access.powers(db, tx.user_id, drawing_id).may_take_from(batch.guest_id) {
+    fail calls.forbidden(refusals.cannot_void)
   }
 
   batch.voided_by = tx.user_id

@@ -2,6 +2,7 @@
 import calls
 import server/backend { Staff, Tx }
 import server/private_rows { Private }
+import ../share/refusals
 import ./access
 import ./account
 import ./basket { Basket, Pickup, Place }
@@ -95,6 +96,11 @@ export mutation collect(
 ) {
   drawn = outcome_of(db, staff, drawing_id)
   index = waiting_basket(drawn, prize_id, entry)
+  holder = drawn.baskets[index].holder() else never
+  if not access.powers(db, tx.user_id, drawing_id).may_hand_to(holder.guest_id) {
+    fail calls.forbidden(refusals.cannot_hand_over)
+  }
+
   updated = drawn.after_pickup(index, Pickup { volunteer_id: tx.user_id, at: tx.now })
   db.outcomes.put(drawing_id, Private(drawing_id, updated))
 }
@@ -112,7 +118,13 @@ export mutation pass(
   entry: Int,
 ) -> List<Moved> {
   drawn = outcome_of(db, staff, drawing_id)
-  updated = drawn.after_pass(waiting_basket(drawn, prize_id, entry), tx.user_id)
+  index = waiting_basket(drawn, prize_id, entry)
+  holder = drawn.baskets[index].holder() else never
+  if not access.powers(db, tx.user_id, drawing_id).may_take_from(holder.guest_id) {
+    fail calls.forbidden(refusals.cannot_pass)
+  }
+
+  updated = drawn.after_pass(index, tx.user_id)
   moved = moves_between(db, drawing_id, drawn, updated)
   db.outcomes.put(drawing_id, Private(drawing_id, updated))
   moved

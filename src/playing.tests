@@ -1,10 +1,15 @@
 // What a volunteer may do in a drawing that they have entries in. Olga is an organizer, Val is a
 // volunteer and Ann is a guest.
+import tasks
 import server/scenarios { TestClient }
+import ./account { signed_in }
+import ./drawings { Settings }
 import ./entries
 import ./fair { Fair }
 import ./main { play }
 import ./people { id_of, invited }
+import ./prizes { Prize }
+import ./pickup
 
 with scenarios
 
@@ -72,5 +77,63 @@ test "a playing volunteer can't void a guest's entries until they've voided thei
 
     for first in [6, 1] { fair.val.send(Server.entries.void(fair.id, first)) }
     expect olga.send(Server.entries.list(fair.id)).all(batch => batch.voided_by == "val")
+  })
+}
+
+// Ann wins the bike, and each of `players` has an entry that they haven't used.
+fn won_by_ann(name: Str, players: [Str]) -> Fair {
+  admin = signed_in("admin")
+  id = admin.send(Server.drawings.create(Settings { name }))
+  fair = Fair { id, val: signed_in("val") }
+  _ = admin.send(Server.prizes.add(id, Prize { name: "Bike" }))
+  give(fair, admin, "ann", 1)
+  for player in players { give(fair, admin, player, 1) }
+  signed_in("ann").send(fair.drop([1], "Bike"))
+  fair.val.send(fair.closing())
+  fair
+}
+
+test "an unused entry counts, for an organizer too, and only in its own drawing" {
+  play(() => {
+    ((val, _), (olga, _), _) =
+      (invited("val", :volunteer), invited("olga", :organizer), invited("ann"))
+    (spring, fall, third) =
+      (won_by_ann("Spring", ["val"]), won_by_ann("Fall", []), won_by_ann("Third", ["olga"]))
+    expect val.send(fall.passing("Bike")) succeeds
+    for (player, fair) in [(val, spring), (olga, third)] {
+      expect player.send(fair.passing("Bike")) fails e and e.message.contains("You have entries")
+      expect fair.row("Bike").holder?.name == "ann"
+    }
+  })
+}
+
+test "after the draw, a playing organizer can appoint a volunteer to pass prizes" {
+  play(() => {
+    (_, (olga, _), _, (bo, bo_id)) =
+      (invited("val", :volunteer), invited("olga", :organizer), invited("ann"), invited("bo"))
+    fair = won_by_ann("Spring", ["val", "olga"])
+    olga.send(Server.people.set_role(bo_id, :volunteer))
+    _ = bo.send(fair.passing("Bike"))
+    expect fair.row("Bike").skipped.map(it => it.passed_by) == [some("bo")]
+  })
+}
+
+test "a playing volunteer's pass never lands on a prize that has just left them" {
+  play(() => {
+    (fair, (olga, _)) = (Fair(), invited("olga", :organizer))
+    give(fair, olga, "val", 500)
+    fair.val.send(fair.drop(List.filled_by(500, i => i + 1), "Bike"))
+    fair.guest("ann", 1).send(fair.drop([501], "Bike"))
+    fair.val.send(fair.closing())
+    expect fair.row("Bike").holder?.name == "val"
+
+    // Val passes the bike on from herself, and also from Ann, in case it has got there.
+    (own, anns) = (fair.passing("Bike"), Server.pickup.pass(fair.id, fair.prize("Bike").id, 501))
+    racing = [(olga, own), (copy fair.val, own), (copy fair.val, anns)]
+    _ = simulate(only: [], () => {
+      tasks.map_index(3, i => racing[i].0.post_call(racing[i].1).status())
+    })
+
+    expect fair.row("Bike").holder?.name == "ann"
   })
 }

@@ -1,0 +1,10 @@
+// Why a volunteer is refused, and what to do instead. The server replies with these, and the screens
+// show them in place of a button.
+
+pub const cannot_void =
+  "You have entries in this drawing, so a volunteer with no entries has to void anyone else's."
+
+pub const cannot_pass =
+  "You have entries in this drawing, so a volunteer with no entries has to pass this prize on."
+
+pub const cannot_hand_over = "This is your own prize, so another volunteer has to hand it over."
