@@ -52,6 +52,7 @@ A volunteer or an organizer is **playing** in a drawing while they have an entry
 - A basket that you enter for the first time goes to the bottom of your ranking. One that you empty and fill again keeps its place.
 - If a prize is removed, the entries in its basket become unused, and their guests are told. A guest who tries to rank another prize above it is asked to try again, and their ranking stays as it was.
 - A voided batch stays in the volunteers' record, its guest is told, and its numbers aren't used again.
+- A playing volunteer's screens say why, and who can do it instead, in place of each button that would be refused. Before the draw, the closing screen tells them that passing prizes will need a volunteer with no entries, whom an organizer can appoint at any time.
 - A guest who has collected all that they may win is no longer told that they're an alternate. The desk still lists alternates who would be skipped, since leaving them out would give away rankings.
 - Before a hand-over, the desk asks to see “Your #12 won”, which only the holder's screen says, and only until they collect.
 - A prize whose list runs out stays unclaimed. Neither a pass nor a collection can be undone.

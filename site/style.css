@@ -132,7 +132,7 @@ form [role=status]:empty { position: absolute }
 .desk-card { display: grid; gap: 0.75rem 1.5rem; align-items: center; padding: 1rem }
 .desk-card .line { display: grid; gap: 0.3rem }
 .holder { font-size: 1.1rem }
-.next, .history { color: var(--muted-foreground); font-size: 0.8125rem }
+.next, .history, .refusal { color: var(--muted-foreground); font-size: 0.8125rem }
 .history, .history summary { margin: 0; padding: 0; border: 0; min-height: 0; font-weight: 400 }
 .history summary { width: fit-content }
 @media (min-width: 56rem) {

@@ -21,11 +21,13 @@ pub data GivenBatch {
   given_by: Text,
   given_at: Moment,
   voided_by: Text?,
+  may_void: Bool,
 }
 
 pub GivenBatch is fields.Fields
 
 export query list(staff: Staff, db: State, drawing_id: Text) -> List<GivenBatch> {
+  powers = access.powers(db, staff.id, drawing_id)
   access.batches(db, staff, drawing_id).map(batch => GivenBatch {
     first: batch.first,
     count: batch.count,
@@ -34,7 +36,12 @@ export query list(staff: Staff, db: State, drawing_id: Text) -> List<GivenBatch>
     given_by: account.name_of(db, batch.given_by),
     given_at: batch.given_at,
     voided_by: batch.voided_by.map(id => account.name_of(db, id)),
+    may_void: powers.may_take_from(batch.guest_id),
   })
+}
+
+export query is_playing(staff: Staff, db: State, drawing_id: Text) -> Bool {
+  access.powers(db, staff.id, drawing_id).is_playing
 }
 
 export mutation give(

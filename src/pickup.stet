@@ -3,7 +3,7 @@ import calls
 import server/backend { Staff, Tx }
 import server/private_rows { Private }
 import ../share/refusals
-import ./access
+import ./access { Powers }
 import ./account
 import ./basket { Basket, Pickup, Place }
 import ./outcome { Outcome }
@@ -17,6 +17,7 @@ pub data Skipped { guest: Drawn, passed_by: Text? }
 
 pub data Handover { volunteer: Text, at: Moment }
 
+// The last two fields say whether the volunteer who asked may act on the holder.
 pub data DeskRow {
   key prize_id: Text,
   prize: Prize,
@@ -25,6 +26,8 @@ pub data DeskRow {
   holder: Drawn?,
   alternates: List<Drawn>,
   handover: Handover?,
+  may_pass: Bool,
+  may_hand_over: Bool,
 }
 
 // The rest of a list stays private, since it says who wanted the prize.
@@ -33,11 +36,18 @@ const alternates_shown = 3
 // This is empty until the draw.
 export query desk(staff: Staff, db: State, drawing_id: Text) -> List<DeskRow> {
   drawn = access.whole_outcome(db, staff, drawing_id) else return []
-  drawn.baskets.map(basket => desk_row(db, drawing_id, basket))
+  powers = access.powers(db, staff.id, drawing_id)
+  drawn.baskets.map(basket => desk_row(db, drawing_id, basket, powers))
 }
 
 // All that the desk says about a basket. privacy.stet's proof fails if this leaves out a field.
-pub spec fn DeskRow.shows(self, db: State, drawing_id: Str, basket: Basket) -> Bool {
+pub spec fn DeskRow.shows(
+  self,
+  db: State,
+  drawing_id: Str,
+  basket: Basket,
+  powers: Powers,
+) -> Bool {
   Basket { prize_id, entry_count, line, exits, pickup } = basket
   @prize_id == prize_id
     and db.prizes.row((drawing_id, prize_id)) == @prize
@@ -45,6 +55,9 @@ pub spec fn DeskRow.shows(self, db: State, drawing_id: Str, basket: Basket) -> B
     and @holder == named_at(db, line, exits.size)
     and @handover?.at == pickup?.at
     and @handover?.volunteer == pickup.map(it => db.names.row(it.volunteer_id) else "")
+    and @may_pass == (line.get(exits.size) is some(place) and powers.may_take_from(place.guest_id))
+    and @may_hand_over
+      == (line.get(exits.size) is some(place) and powers.may_hand_to(place.guest_id))
     and @alternates.size <= 3
     and @skipped.size == exits.size
     and (every i in 0..3 { @alternates.get(i) == named_at(db, line, exits.size + 1 + i) })
@@ -60,8 +73,8 @@ spec fn named_at(db: State, line: [Place], position: Int) -> Drawn? {
   named(db, try line.get(position))
 }
 
-fn desk_row(db: State, drawing_id: Str, basket: Basket) -> DeskRow {
-  claim if succeeds { result.shows(db, drawing_id, basket) }
+fn desk_row(db: State, drawing_id: Str, basket: Basket, powers: Powers) -> DeskRow {
+  claim if succeeds { result.shows(db, drawing_id, basket, powers) }
 
   Basket { prize_id, entry_count, line, exits, pickup } = basket
   waiting = line[min(exits.size + 1, line.size)..]
@@ -79,6 +92,8 @@ fn desk_row(db: State, drawing_id: Str, basket: Basket) -> DeskRow {
       volunteer: account.name_of(db, it.volunteer_id),
       at: it.at,
     }),
+    may_pass: basket.holder() is some(place) and powers.may_take_from(place.guest_id),
+    may_hand_over: basket.holder() is some(place) and powers.may_hand_to(place.guest_id),
   }
 }
 

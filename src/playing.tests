@@ -1,7 +1,8 @@
 // What a volunteer may do in a drawing that they have entries in. Olga is an organizer, Val is a
 // volunteer and Ann is a guest.
 import tasks
-import server/scenarios { TestClient }
+import test_tabs { css }
+import server/scenarios { TestClient, wait }
 import ./account { signed_in }
 import ./drawings { Settings }
 import ./entries
@@ -135,5 +136,60 @@ test "a playing volunteer's pass never lands on a prize that has just left them"
     })
 
     expect fair.row("Bike").holder?.name == "ann"
+  })
+}
+
+// ## Through the page
+
+test "the desk says why in place of the one button that would be refused" with test_tabs {
+  play(() => {
+    (fair, olga) = long_odds()
+    (vals, olgas) = (fair.open("draw"), olga.open_tab("/drawings/{fair.id}/draw"))
+    expect vals.texts(css(".desk-card button")) == ["Hand over"]
+    expect vals.texts(css(".refusal")) == [
+      "You have entries in this drawing, so a volunteer with no entries has to pass this prize on.",
+    ]
+    expect olgas.count(css(".refusal")) == 0
+
+    olgas.click("Pass on Bike")
+    olgas.click("Pass it on")
+    wait(5s)
+    expect vals.texts(css(".desk-card button")) == ["Pass on"]
+    expect vals.texts(css(".refusal"))
+      == ["This is your own prize, so another volunteer has to hand it over."]
+    expect olgas.texts(css(".desk-card button")) == ["Pass on", "Hand over"]
+  })
+}
+
+test "an unused entry takes the button away, only at its own drawing's desk" with test_tabs {
+  play(() => {
+    _ = (invited("val", :volunteer), invited("ann"))
+    (spring, fall) =
+      (won_by_ann("Spring", ["val"]).open("draw"), won_by_ann("Fall", []).open("draw"))
+    expect not spring.is_visible("Pass on Bike")
+      and spring.has_text(css(".refusal"), "You have entries")
+    expect fall.is_visible("Pass on Bike") and fall.count(css(".refusal")) == 0
+  })
+}
+
+test "the front table and the closing screen warn a volunteer just while they're playing"
+    with test_tabs {
+  play(() => {
+    fair = Fair()
+    _ = fair.guest("ann", 5)
+    give(fair, signed_in("admin"), "val", 1)
+    (table, closing) = (fair.open("entries"), fair.open("draw"))
+    expect table.texts(css("tbody tr > :last-child")) == ["Void", "Ask a volunteer with no entries"]
+    expect table.texts(css(".alert")) == [
+      "You have entries in this drawing, so a volunteer with no entries has to void anyone else's.",
+    ]
+    expect closing.has_text(css(".alert"), "will need a volunteer with no entries")
+      and closing.has_text(css(".alert"), "An organizer can appoint one at any time.")
+
+    table.click("Void #6")
+    table.click("Void entries")
+    wait(5s)
+    expect table.texts(css("tbody tr > :last-child")) == ["Voided by val", "Void"]
+    expect table.count(css(".alert")) == 0 and closing.count(css(".alert")) == 0
   })
 }

@@ -4,7 +4,7 @@
 import server/backend { Staff, User }
 import server/private_rows { Private }
 import ../share/picks { Picks }
-import ./access
+import ./access { Powers }
 import ./basket { Basket }
 import ./choosing
 import ./outcome { Outcome }
@@ -96,12 +96,13 @@ proof fn desk_rows_agree(
   db_b: State,
   b: Basket,
   id: Str,
+  powers: Powers,
   first: DeskRow,
   second: DeskRow,
 ) {
   require identical(db_a.names, db_b.names) and identical(db_a.prizes, db_b.prizes)
   require are_alike_to_volunteer(a, b)
-  require first.shows(db_a, id, a) and second.shows(db_b, id, b)
+  require first.shows(db_a, id, a, powers) and second.shows(db_b, id, b, powers)
   claim identical(first, second)
 }
 
@@ -118,15 +119,16 @@ pub fn desk_hides_ranks_and_later_alternates(
 
   db.outcomes.put(id, Private(id, a))
   spec db_a = db
+  powers = access.powers(db, staff.id, id)
   first = reply(() => pickup.desk(staff, db, id))
   db.outcomes.put(id, Private(id, b))
   second = reply(() => pickup.desk(staff, db, id))
   prove (first is :sent(_)) == (second is :sent(_))
   if first is :sent(rows) and second is :sent(again) {
     prove rows.size == a.baskets.size and again.size == rows.size
-    prove every i, row in rows { row.shows(db_a, id, a.baskets[i]) }
+    prove every i, row in rows { row.shows(db_a, id, a.baskets[i], powers) }
     prove every i, row in rows { identical(row, again[i]) } by {
-      desk_rows_agree(db_a, a.baskets[i], db, b.baskets[i], id, row, again[i])
+      desk_rows_agree(db_a, a.baskets[i], db, b.baskets[i], id, powers, row, again[i])
     }
   }
 

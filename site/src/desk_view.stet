@@ -5,6 +5,7 @@ import text_search
 import widgets/dialog
 import widgets/tabs
 import widgets/toasts
+import ../../share/refusals
 import ../../src/pickup { DeskRow, Drawn, Moved, Skipped }
 import ./prize_parts { Picture }
 import ./tickets { Ticket }
@@ -149,10 +150,18 @@ view DeskButtons(drawing_id: Text, row: DeskRow, holder: Drawn) {
   }
 
   <div class="row">
-    <button aria-label="Pass on {row.prize.name}" on.click={pass(holder)}>"Pass on"</button>
-    <button class="primary" aria-label="Hand over {row.prize.name}" on.click={collect(holder)}>
-      <Icon name={icons.check}/>"Hand over"
-    </button>
+    if row.may_pass {
+      <button aria-label="Pass on {row.prize.name}" on.click={pass(holder)}>"Pass on"</button>
+    } else {
+      <small class="refusal">{refusals.cannot_pass}</small>
+    }
+    if row.may_hand_over {
+      <button class="primary" aria-label="Hand over {row.prize.name}" on.click={collect(holder)}>
+        <Icon name={icons.check}/>"Hand over"
+      </button>
+    } else {
+      <small class="refusal">{refusals.cannot_hand_over}</small>
+    }
   </div>
 }
 

@@ -4,6 +4,7 @@ import icons { Icon }
 import widgets/dialog
 import ../../src/closing
 import ../../src/drawings { Overview }
+import ../../src/entries
 import ../../src/pickup
 import ./desk_view { Desk }
 import ./drawing_layout { DrawingLayout }
@@ -11,15 +12,16 @@ import ./drawing_layout { DrawingLayout }
 view DrawScreen(id: Text) at "/drawings/{id}/draw" in DrawingLayout {
   live drawing = await Server.drawings.one(id)
   live rows = await Server.pickup.desk(id)
+  live is_playing = await Server.entries.is_playing(id)
 
   if @drawing.phase is :drawn {
     <Desk drawing_id={id} rows={@rows}/>
   } else {
-    <Closing drawing={@drawing}/>
+    <Closing drawing={@drawing} is_playing={@is_playing}/>
   }
 }
 
-view Closing(drawing: Overview) {
+view Closing(drawing: Overview, is_playing: Bool) {
   live limit = drawing.settings.win_limit.with_noun("prize", "prizes")
   live decision = calls.deciding_on(drawing.settings)
 
@@ -53,6 +55,12 @@ view Closing(drawing: Overview) {
         <p>"Nobody gets more than {@limit}. The rest pass down the lists."</p>
       </li>
     </ol>
+    if is_playing {
+      <p class="alert">
+        "You have entries in this drawing, so passing other people's prizes will need a volunteer "
+        "with no entries. An organizer can appoint one at any time."
+      </p>
+    }
     <div><button class="primary" on.click={close()}>"Close and draw"</button></div>
   </div>
 }

@@ -4,6 +4,7 @@ import text_search
 import extra/data_table { DataTable }
 import widgets/combobox
 import widgets/dialog
+import ../../share/refusals
 import ../../src/drawings { Overview }
 import ../../src/entries { GivenBatch }
 import ../../src/people { Person }
@@ -28,6 +29,9 @@ view EntriesScreen(id: Text) at "/drawings/{id}/entries" in DrawingLayout {
     <div><dt>"Guests"</dt><dd>{Set.of(@valid.map(batch => batch.guest_id)).size}</dd></div>
     <div><dt>"Entries voided"</dt><dd>{@batches.sum(batch => batch.count) - @in_play}</dd></div>
   </dl>
+  if @drawing.phase is not :drawn and @valid.any(batch => not batch.may_void) {
+    <p class="alert">{refusals.cannot_void}</p>
+  }
   <BatchTable drawing={@drawing} batches={@batches}/>
 }
 
@@ -82,7 +86,7 @@ view BatchTable(drawing: Overview, batches: List<GivenBatch>) {
     data_table.column("count", "Count"),
     data_table.column("given_by", "Given by"),
     data_table.column("given_at", "When"),
-    data_table.actions_column("Voiding", width: 180),
+    data_table.actions_column("Voiding", width: 220),
   ]
   live table = data_table.table(batches, batch => "{batch.first}", @columns, default_sort: "-first")
 
@@ -119,8 +123,12 @@ view Voiding(drawing: Overview, batch: GivenBatch) {
   if batch.voided_by is some(name) {
     <span class="badge danger">"Voided by {name}"</span>
   } else if drawing.phase is not :drawn {
-    <button class="ghost small" aria-label="Void {numbers_of(batch)}" on.click={void()}>
-      "Void"
-    </button>
+    if batch.may_void {
+      <button class="ghost small" aria-label="Void {numbers_of(batch)}" on.click={void()}>
+        "Void"
+      </button>
+    } else {
+      <small class="refusal">"Ask a volunteer with no entries"</small>
+    }
   }
 }
