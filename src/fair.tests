@@ -20,6 +20,8 @@ pub fn Fair.new(win_limit: Int = 1, locks_at: Moment? = none) -> Fair {
   Fair { id, val }
 }
 
+pub fn Fair.settings(self) -> Settings { @val.send(Server.drawings.one(@id)).settings }
+
 pub fn Fair.prize(self, name: Str) -> prizes.ListedPrize {
   listing = @val.send(Server.prizes.list(@id))
   listing.first_where(listed => listed.prize.name == name) else panic("there's no such prize")
@@ -42,7 +44,7 @@ pub fn Fair.drop(self, numbers: [Int], name: Str) -> ExportCall<()> {
 
 // The call that closes the drawing.
 pub fn Fair.closing(self) -> ExportCall<()> {
-  Server.closing.close(@id, Seen.of(@val.send(Server.drawings.one(@id)).settings))
+  Server.closing.close(@id, Seen.of(@settings()))
 }
 
 pub fn Fair.row(self, name: Str) -> DeskRow {
