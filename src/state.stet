@@ -116,6 +116,12 @@ pub State is saved_state.Stored {
     )
     proved require kept_terms
 
+    kept_locked_terms = tx.keeps_rule(
+      "the prizes and the win limit change only if guests can respond",
+      rules.terms_change_only_while_open(before, after, tx.now),
+    )
+    proved require kept_locked_terms
+
     within_limit = outcomes.all_changes(before.outcomes, (id, _, row) => {
       stored = row else return true
       drawn = stored.read(private_rows.read_as(stored.owner)) else return false

@@ -115,6 +115,37 @@ test "no entries are given once the baskets are locked" {
   expect not is_allowed("val", now: lock_time, db => give(edit db, "ann"))
 }
 
+type Term = new_prize | edited_prize | removed_prize | win_limit
+
+test "a change to the terms has to leave the baskets open, whatever it does to the lock time" {
+  (term, now) = (each(Term.all), each(lock_time - 1ms, lock_time))
+  locks_at: Moment? = each(none, some(lock_time - 1ms), some(lock_time), some(lock_time + 1ms))
+  rule = broken_rule("val", now: now, db => {
+    _ = db.drawings.update("fair", it => { it.settings.locks_at = locks_at })
+    match term {
+      :new_prize => db.prizes.put(("fair", "tea"), Prize { name: "Tea" })
+      :edited_prize => db.prizes.put(("fair", "bike"), Prize { name: "Bell" })
+      :removed_prize => db.prizes.remove(("fair", "bike"))
+      :win_limit => {
+        _ = db.drawings.update("fair", it => { it.settings.win_limit = 2 })
+      }
+    }
+  })
+
+  if locks_at is some(time) and time <= now {
+    expect rule == "the prizes and the win limit change only if guests can respond"
+  } else {
+    expect rule is none
+  }
+}
+
+test "a locked drawing can be renamed, and its entries voided" {
+  expect is_allowed("val", now: lock_time, db => {
+    _ = db.drawings.update("fair", it => { it.settings.name = "Gala" })
+    void(edit db, 1)
+  })
+}
+
 test "a guest's numbers come once each and in order, without voided ones or another drawing's" {
   var db = sample_state()
   for first in [7, 9, 11] { give(edit db, "ann", first: first) }
