@@ -1,9 +1,8 @@
 # Notes
 
 ## Open questions
-The brief leaves these open. Each says what the app does today. **The first three can cost a guest a prize, so settle them before a real drawing.**
+The brief leaves these open. Each says what the app does today. **The first two can cost a guest a prize, so settle them before a real drawing.**
 
-- **May the terms change once the baskets are locked?** Yes, until the draw. A volunteer can add, rewrite or remove a prize, void entries or change the win limit, and guests can't respond unless the lock time is moved. The alternative is to refuse those until the baskets are reopened.
 - **What if a passed prize reaches an alternate who is already at the limit?** They keep their favorites, just as at closing, so a prize that they hadn't collected may pass down its own list. A prize that they have collected stays theirs, and counts toward the limit. They aren't asked, so someone who has gone home can lose their prize for a better one, and then be passed for that. The alternative is to skip anyone who is at the limit.
 - **Does a prize ever come back to someone it has passed?** No. A list is only read downward, even if that guest has room again later. So a prize can stay unclaimed while a guest who was skipped for it ends up with nothing. The alternative is to offer it to them again once its list runs out.
 - **May a drawing be closed before its lock time?** Yes, though guests have been shown that time. The alternative is to make the volunteer wait, or bring the time forward first.
@@ -35,6 +34,10 @@ A volunteer or an organizer is **playing** in a drawing while they have an entry
 - Only volunteers give or void entries, under their own names, and nobody gives entries to their own account.
 - You can move only your own entries, and change only your own ranking.
 - Nobody moves an entry or changes a ranking once the baskets are locked or drawn.
+
+### While the baskets are locked
+- The prizes and the win limit don't change. The baskets must be reopened first, by moving or clearing the lock time, and one save may both reopen them and change the limit.
+- The drawing's name and note can still change, and entries can still be voided. A drawing that has no entries can still be deleted, with its prizes.
 
 ### The draw
 - A drawing is drawn once. After that, its prizes, its entries and its win limit don't change.

@@ -4,6 +4,7 @@ import calls
 import server/backend { Staff, User }
 import server/private_rows
 import ../share/picks { Picks }
+import ../share/refusals
 import ./outcome { Outcome }
 import ./records { Batch, Drawing, Prize }
 import ./standing { Standing }
@@ -31,6 +32,12 @@ pub fn check_open(db: State, drawing_id: Str, now: Moment) {
   if not db.is_open(drawing_id, now) {
     fail calls.invalid("It's too late for that. The baskets are locked for the draw.")
   }
+}
+
+// The prizes and the win limit change only while guests can still move their entries.
+pub fn check_terms_may_change(db: State, drawing_id: Str, now: Moment) {
+  check_not_drawn(db, drawing_id)
+  if not db.is_open(drawing_id, now) { fail calls.invalid(refusals.terms_are_locked) }
 }
 
 // Everyone who is signed in may see the prizes. They come with their ids, in the order of listing.

@@ -47,7 +47,7 @@ export mutation update(
 ) -> Settings {
   var drawing = access.drawing(db, id)
   settings = change.over(drawing.settings)
-  if settings.win_limit != drawing.settings.win_limit { access.check_not_drawn(db, id) }
+  is_new_limit = settings.win_limit != drawing.settings.win_limit
   if settings.locks_at != drawing.settings.locks_at {
     access.check_not_drawn(db, id)
     check_lock_time(settings, tx.now)
@@ -55,6 +55,9 @@ export mutation update(
 
   drawing.settings = settings
   db.drawings.put(id, drawing)
+
+  // This comes last, since the same save may have reopened the baskets. A refusal saves nothing.
+  if is_new_limit { access.check_terms_may_change(db, id, tx.now) }
   settings
 }
 

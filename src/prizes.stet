@@ -25,7 +25,7 @@ export mutation add(
   drawing_id: Text,
   prize: Prize,
 ) -> Text {
-  access.check_not_drawn(db, drawing_id)
+  access.check_terms_may_change(db, drawing_id, tx.now)
   if db.prizes.count_under(drawing_id) >= max_prizes {
     fail calls.invalid("A drawing can have at most {max_prizes} prizes.")
   }
@@ -39,19 +39,26 @@ export mutation add(
 export mutation update(
   _staff: Staff,
   edit db: State,
+  edit tx: Tx,
   drawing_id: Text,
   id: Text,
   change: Edit<Prize>,
 ) -> Prize {
-  access.check_not_drawn(db, drawing_id)
+  access.check_terms_may_change(db, drawing_id, tx.now)
   prize = change.over(access.prize(db, drawing_id, id))
   db.prizes.put((drawing_id, id), prize)
   prize
 }
 
 // allow(mass-assignment): the prize that was seen is only compared
-export mutation remove(_staff: Staff, edit db: State, drawing_id: Text, seen: Seen<ListedPrize>) {
-  access.check_not_drawn(db, drawing_id)
+export mutation remove(
+  _staff: Staff,
+  edit db: State,
+  edit tx: Tx,
+  drawing_id: Text,
+  seen: Seen<ListedPrize>,
+) {
+  access.check_terms_may_change(db, drawing_id, tx.now)
   id = seen.value.id
   seen.check_unchanged(ListedPrize { id, prize: access.prize(db, drawing_id, id) })
   db.prizes.remove((drawing_id, id))
