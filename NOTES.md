@@ -51,6 +51,7 @@ A volunteer or an organizer is **playing** in a drawing while they have an entry
 
 ## Other rules that a user would notice
 - A drawing may have a time at which its baskets lock. The draw itself waits for a volunteer, who can move that time until then. No entries are given while the baskets are locked.
+- While the baskets are locked, the prizes screen and the settings form say that they must be reopened first. A form that was already open says so too, and keeps what was typed.
 - If someone else changes a drawing's settings while a volunteer is about to close it, the draw is stopped, and they can press again.
 - A basket that you enter for the first time goes to the bottom of your ranking. One that you empty and fill again keeps its place.
 - If a prize is removed, the entries in its basket become unused, and their guests are told. A guest who tries to rank another prize above it is asked to try again, and their ranking stays as it was.

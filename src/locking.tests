@@ -1,6 +1,7 @@
 // What can change while the baskets are locked. Olga is an organizer with no entries.
 import calls { Edit, Seen }
 import tasks
+import test_tabs { css }
 import server/scenarios { TestClient, wait }
 import ./drawings { Settings }
 import ./entries
@@ -10,6 +11,8 @@ import ./people { invited }
 import ./prizes { Prize }
 
 with scenarios
+
+const advice = "Reopen the baskets first, by moving or clearing the lock time"
 
 fn saving(fair: Fair, alter: fn(edit Settings)) -> calls.ExportCall<Settings> {
   was = fair.settings()
@@ -40,7 +43,7 @@ test "while the baskets are locked, the prizes and the win limit don't change" {
       olga.post_call(saving(fair, it => { it = Settings { ..it, name: "Gala", win_limit: 2 } })),
     ] {
       expect reply.status() == 400
-      expect reply.contains("Reopen the baskets first, by moving or clearing the lock time")
+      expect reply.contains(advice)
     }
 
     expect fair.settings() == settings and olga.send(Server.prizes.list(fair.id)) == listing
@@ -101,5 +104,64 @@ test "a locked drawing that has no entries can still be deleted, with its prizes
     wait(1m)
     fair.val.send(Server.drawings.delete(fair.id))
     expect fair.val.send(Server.prizes.list(fair.id)).is_empty()
+  })
+}
+
+// ## Through the page
+
+test "the screens say to reopen the baskets before any form is filled in" with test_tabs {
+  lock_time = each("2027-03-01T09:30", "")
+  play(() => {
+    (fair, olga, ann) = locked_fair()
+    tab = olga.open_tab("/drawings/{fair.id}/prizes")
+    expect tab.has_text(css(".alert"), advice)
+    expect not tab.is_visible("Add a prize") and tab.count(css(".prize button")) == 0
+    expect ann.open_tab("/drawings/{fair.id}/prizes").count(css(".alert")) == 0
+
+    tab.click("Settings")
+    expect tab.has_text(css("dialog .alert"), advice)
+    tab.type("Name", "Gala")
+    tab.click("Save")
+    expect tab.texts(css("h1")) == ["Gala"] and tab.is_visible("Baskets locked")
+
+    tab.click("Settings")
+    tab.type("Most prizes one guest can win", "2")
+    tab.type("Lock the baskets at (optional)", lock_time)
+    tab.click("Save")
+    expect tab.is_visible("Up to 2 wins per guest") and tab.count(css(".alert")) == 0
+    expect tab.is_visible("Add a prize") and tab.count(css(".prize button")) == 6
+  })
+}
+
+test "a form that's opened before the lock and saved after it is refused, and says why"
+    with test_tabs {
+  (opener, field, saver) = each(
+    ("Add a prize", "Name", "Save prize"),
+    ("Edit Bike", "Name", "Save prize"),
+    ("Settings", "Most prizes one guest can win", "Save"),
+  )
+  play(() => {
+    fair = Fair(locks_at: Clock.now() + 1m)
+    (settings, listing) = (fair.settings(), fair.val.send(Server.prizes.list(fair.id)))
+    tab = fair.open("prizes")
+    tab.click(opener)
+    tab.type(field, "2")
+    wait(65s)
+    expect tab.has_text(css("dialog .alert"), advice) and tab.value(field) == "2"
+
+    tab.click(saver)
+    expect tab.texts(css("[role=alert]")).any(it => it.contains(advice))
+    expect fair.settings() == settings and fair.val.send(Server.prizes.list(fair.id)) == listing
+  })
+}
+
+test "a question about removing a prize is withdrawn when the baskets lock" with test_tabs {
+  play(() => {
+    fair = Fair(locks_at: Clock.now() + 1m)
+    tab = fair.open("prizes")
+    tab.click("Remove Books")
+    wait(65s)
+    expect not tab.is_visible("Remove prize") and tab.has_text(css("main .alert"), advice)
+    expect tab.texts(css(".prize h3")) == ["Bike", "Books", "Cake"]
   })
 }

@@ -2,6 +2,7 @@
 import editing { Draft }
 import icons { Icon }
 import locale
+import ../../share/refusals
 import ../../src/drawings { Overview, Phase, Settings }
 import ./layout { Field }
 
@@ -23,6 +24,11 @@ pub view DrawingFacts(drawing: Overview) {
       <li><Icon name={icons.clock}/>"Baskets lock {locale.date_time(time)}"</li>
     }
   </ul>
+}
+
+// Goes wherever a volunteer could begin to change the prizes or the win limit.
+pub view LockedTerms(phase: Phase) {
+  if phase is :locked { <p class="alert">{refusals.terms_are_locked}</p> }
 }
 
 pub view SettingsFields(edit settings: Draft<Settings>) {
