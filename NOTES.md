@@ -5,7 +5,6 @@ The brief leaves these open. Each says what the app does today. **The first two 
 
 - **What if a passed prize reaches an alternate who is already at the limit?** They keep their favorites, just as at closing, so a prize that they hadn't collected may pass down its own list. A prize that they have collected stays theirs, and counts toward the limit. They aren't asked, so someone who has gone home can lose their prize for a better one, and then be passed for that. The alternative is to skip anyone who is at the limit.
 - **Does a prize ever come back to someone it has passed?** No. A list is only read downward, even if that guest has room again later. So a prize can stay unclaimed while a guest who was skipped for it ends up with nothing. The alternative is to offer it to them again once its list runs out.
-- **May a drawing be closed before its lock time?** Yes, though guests have been shown that time. The alternative is to make the volunteer wait, or bring the time forward first.
 - **Does a guest with several entries in a basket get several turns?** No. More entries give a better chance of an early place, and a guest's place is that of their first entry out.
 - **What about entries given by mistake?** Until the draw, a volunteer can void a whole batch, even if its entries are in baskets. Refusing would tell the volunteer that they'd been used.
 - **What about a guest with no email address or phone?** They can't take part, since only a guest can place their entries. The win limit is per account, in each drawing, so someone who is given entries on two accounts can exceed it.
@@ -52,6 +51,7 @@ A volunteer or an organizer is **playing** in a drawing while they have an entry
 ## Other rules that a user would notice
 - A drawing may have a time at which its baskets lock. The draw itself waits for a volunteer, who can move that time until then. No entries are given while the baskets are locked.
 - While the baskets are locked, the prizes screen and the settings form say that they must be reopened first. A form that was already open says so too, and keeps what was typed.
+- A drawing may be closed before its lock time. The confirmation then gives the time that guests were shown, and says that this closes the baskets early.
 - If someone else changes a drawing's settings while a volunteer is about to close it, the draw is stopped, and they can press again.
 - A basket that you enter for the first time goes to the bottom of your ranking. One that you empty and fill again keeps its place.
 - If a prize is removed, the entries in its basket become unused, and their guests are told. A guest who tries to rank another prize above it is asked to try again, and their ranking stays as it was.

@@ -1,6 +1,7 @@
 import calls { Edit }
 import tasks
-import test_tabs
+import test_tabs { css }
+import time
 import server/scenarios
 import ./account { signed_in }
 import ./choosing
@@ -163,5 +164,38 @@ test "a volunteer's own change to the settings doesn't stop their draw" with tes
     tab.type("Note for guests", "Collect from the office.")
     for button in ["Save", "Close and draw", "Draw the winners"] { tab.click(button) }
     expect tab.is_visible("Winners drawn")
+  })
+}
+
+fn evening(clock: Str) -> Moment { time.parse("2027-03-01T{clock}:00Z") else never }
+
+test "closing before the lock time says that it's early, and gives the time that guests were shown"
+    with test_tabs {
+  play(() => {
+    fair = Fair(locks_at: evening("20:00"))
+    ann = fair.guest("ann", 1)
+    scenarios.wait(evening("19:30") - Clock.now())
+    fact = ann.open_tab("/drawings/{fair.id}").texts(css(".facts li"))[1]
+    shown = fact.strip_prefix("Baskets lock ") else panic("guests aren't shown the lock time")
+    expect shown.contains("8:00") and shown.ends_with("PM")
+
+    tab = fair.open("draw")
+    tab.click("Close and draw")
+    expect tab.has_text(css("dialog"), "This closes the baskets early")
+      and tab.has_text(css("dialog"), shown)
+    tab.click("Draw the winners")
+    expect tab.is_visible("Winners drawn")
+  })
+}
+
+test "with no lock time, or once it has passed, closing isn't called early" with test_tabs {
+  has_lock_time = each(false, true)
+  play(() => {
+    fair = Fair(locks_at: if has_lock_time { Clock.now() + 1m } else { none })
+    (_, tab) = (fair.guest("ann", 1), fair.open("draw"))
+    scenarios.wait(65s)
+    tab.click("Close and draw")
+    expect tab.has_text(css("dialog"), "This happens once")
+      and not tab.has_text(css("dialog"), "early")
   })
 }

@@ -1,6 +1,7 @@
 // Where volunteers close a drawing. After the draw, it becomes the pickup desk.
 import calls
 import icons { Icon }
+import locale
 import widgets/dialog
 import ../../src/closing
 import ../../src/drawings { Overview }
@@ -30,7 +31,7 @@ view Closing(drawing: Overview, is_playing: Bool) {
 
     is_sure = await dialog.confirm(
       "Close {drawing.settings.name} and draw the winners?",
-      detail: "This happens once, and can't be undone. Entries that are still unused won't count.",
+      detail: closing_warning(drawing),
       accept: "Draw the winners",
     )
     if is_sure { await Server.closing.close(drawing.id, @decision.seen) }
@@ -63,4 +64,11 @@ view Closing(drawing: Overview, is_playing: Bool) {
     }
     <div><button class="primary" on.click={close()}>"Close and draw"</button></div>
   </div>
+}
+
+fn closing_warning(drawing: Overview) -> Text {
+  usual = "This happens once, and can't be undone. Entries that are still unused won't count."
+  if drawing.phase is not :open { return usual }
+  time = locale.date_time(drawing.settings.locks_at else return usual)
+  "This closes the baskets early: guests were shown that they lock {time}. {usual}"
 }
