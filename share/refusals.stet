@@ -1,5 +1,5 @@
-// Why a volunteer is refused, and what to do instead. The server replies with these, and the screens
-// show them in place of a button.
+// Why a volunteer is refused, and what to do instead. The server replies with these, and the
+// screens show them in place of a button.
 
 pub const cannot_void =
   "You have entries in this drawing, so a volunteer with no entries has to void anyone else's."
@@ -9,5 +9,6 @@ pub const cannot_pass =
 
 pub const cannot_hand_over = "This is your own prize, so another volunteer has to hand it over."
 
-pub const terms_are_locked = "The baskets are locked, so the prizes and the win limit can't change. "
-  + "Reopen the baskets first, by moving or clearing the lock time in Settings."
+pub const terms_are_locked =
+  "The baskets are locked, so the prizes and the win limit can't change. "
+    + "Reopen the baskets first, by moving or clearing the lock time in Settings."

@@ -72,6 +72,34 @@ test "before the draw, nobody else can tell whether a guest has placed or ranked
   })
 }
 
+test "nor can a volunteer who is playing, from what they're refused once the baskets are locked"
+    with scenarios {
+  set_time_limit(5m)
+  two_worlds.run(play, worlds => {
+    (fair, admin) = (Fair(locks_at: Clock.now() + 1m), signed_in("admin"))
+    ann = fair.guest("ann", 3)
+    _ = admin.send(Server.entries.give(fair.id, id_of(admin, "val"), 1))
+    fair.val.send(fair.drop([4], "Bike"))
+    _ = worlds.secretly(owner: ann, outsiders: [copy fair.val], () => {
+      ann.send(fair.drop([1, 2], "Bike"))
+      ann.post_call(fair.drop([3], "Cake"))
+    })
+
+    fair.val.send(Server.choosing.rank(fair.id, fair.prize("Bike").id, none))
+    scenarios.wait(1m)
+    cake = fair.prize("Cake")
+    for reply in [
+      fair.val.post_call(Server.entries.void(fair.id, 1)),
+      fair.val.post_call(
+        Server.prizes.update(fair.id, cake.id, calls.Edit.of(cake.prize, cake.prize))
+      ),
+      fair.val.post_call(Server.prizes.remove(fair.id, calls.Seen.of(cake))),
+    ] {
+      expect reply.contains("You have entries") or reply.contains("Reopen the baskets")
+    }
+  })
+}
+
 // Either way, Ann keeps the bike and the books, is skipped for the cake, and can't take the pie.
 test "after the draw, not even a volunteer can tell apart two rankings that win the same prizes"
     with scenarios {
@@ -86,6 +114,10 @@ test "after the draw, not even a volunteer can tell apart two rankings that win 
       ann.send(Server.choosing.rank(fair.id, fair.prize("Books").id, fair.prize("Bike").id))
       ann.post_call(Server.choosing.rank(fair.id, fair.prize("Cake").id, none))
     })
+
+    // The test can't make up this call by itself.
+    bike = fair.prize("Bike")
+    _ = fair.val.send(Server.prizes.update(fair.id, bike.id, calls.Edit.of(bike.prize, bike.prize)))
 
     fair.val.send(fair.closing())
     _ = fair.val.send(fair.passing("Pie"))

@@ -72,6 +72,13 @@ export mutation give(
 
 // A batch's guest and numbers never change, so its first number is all that has to be sent.
 export mutation void(staff: Staff, edit db: State, edit tx: Tx, drawing_id: Text, first: Int) {
+  claim succeeds
+    == ((old db).drawings.row(drawing_id) is not none
+      and (old db).outcomes.row(drawing_id) is none
+      and (old db).batches.row((drawing_id, first)) is some(given)
+      and given.voided_by is none
+      and (given.guest_id == old tx.user_id or not (old db).is_playing(drawing_id, old tx.user_id)))
+
   access.check_not_drawn(db, drawing_id)
   var batch = access.batch(db, staff, drawing_id, first)
   if batch.voided_by is not none {

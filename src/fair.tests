@@ -43,9 +43,7 @@ pub fn Fair.drop(self, numbers: [Int], name: Str) -> ExportCall<()> {
 }
 
 // The call that closes the drawing.
-pub fn Fair.closing(self) -> ExportCall<()> {
-  Server.closing.close(@id, Seen.of(@settings()))
-}
+pub fn Fair.closing(self) -> ExportCall<()> { Server.closing.close(@id, Seen.of(@settings())) }
 
 pub fn Fair.row(self, name: Str) -> DeskRow {
   rows = @val.send(Server.pickup.desk(@id))

@@ -74,6 +74,7 @@ spec fn named_at(db: State, line: [Place], position: Int) -> Drawn? {
 }
 
 fn desk_row(db: State, drawing_id: Str, basket: Basket, powers: Powers) -> DeskRow {
+  claim succeeds == (db.prizes.row((drawing_id, basket.prize_id)) is not none)
   claim if succeeds { result.shows(db, drawing_id, basket, powers) }
 
   Basket { prize_id, entry_count, line, exits, pickup } = basket
@@ -101,6 +102,15 @@ fn named(db: State, place: Place) -> Drawn {
   Drawn { entry: place.entry, name: account.name_of(db, place.guest_id) }
 }
 
+// The guest that a prize is waiting for, if this is their winning number.
+pub spec fn winner(db: State, staff: Staff, drawing_id: Str, prize_id: Str, entry: Int) -> Text? {
+  if db.drawings.row(drawing_id) is none { return none }
+  drawn = try access.whole_outcome(db, staff, drawing_id)
+  basket = try drawn.baskets.first_where(it => it.prize_id == prize_id)
+  place = try basket.holder()
+  if basket.pickup is none and place.entry == entry { place.guest_id } else { none }
+}
+
 export mutation collect(
   staff: Staff,
   edit db: State,
@@ -109,6 +119,10 @@ export mutation collect(
   prize_id: Text,
   entry: Int,
 ) {
+  claim succeeds
+    == (winner(old db, staff, drawing_id, prize_id, entry) is some(guest_id)
+      and guest_id != old tx.user_id)
+
   drawn = outcome_of(db, staff, drawing_id)
   index = waiting_basket(drawn, prize_id, entry)
   holder = drawn.baskets[index].holder() else never
@@ -132,6 +146,16 @@ export mutation pass(
   prize_id: Text,
   entry: Int,
 ) -> List<Moved> {
+  // A drawn prize can't be removed, but a proof starts from any rows.
+  claim if access.whole_outcome(old db, staff, drawing_id) is some(saved)
+      and every basket in saved.baskets {
+        (old db).prizes.row((drawing_id, basket.prize_id)) is not none
+      } {
+    succeeds
+      == (winner(old db, staff, drawing_id, prize_id, entry) is some(guest_id)
+        and (guest_id == old tx.user_id or not (old db).is_playing(drawing_id, old tx.user_id)))
+  }
+
   drawn = outcome_of(db, staff, drawing_id)
   index = waiting_basket(drawn, prize_id, entry)
   holder = drawn.baskets[index].holder() else never
@@ -146,6 +170,9 @@ export mutation pass(
 }
 
 fn moves_between(db: State, drawing_id: Str, earlier: Outcome, later: Outcome) -> List<Moved> {
+  claim succeeds
+    or any basket in later.baskets { db.prizes.row((drawing_id, basket.prize_id)) is none }
+
   var moved = List<Moved>()
   for i, basket in later.baskets {
     if basket.exits.size == earlier.baskets[i].exits.size { continue }

@@ -1,14 +1,18 @@
 // Proves that some replies don't depend on what's private. Each function makes a reply, changes the
 // secret and makes it again. Nothing calls them, but `stet prove` shows that they return true.
-// Add any new query that opens picks or an outcome.
-import server/backend { Staff, User }
+// Add any new query that opens picks or an outcome, and any new refusal of a volunteer.
+import calls { Edit, Seen }
+import server/backend { Staff, Tx, User }
 import server/private_rows { Private }
 import ../share/picks { Picks }
 import ./access { Powers }
 import ./basket { Basket }
 import ./choosing
+import ./drawings { Settings }
+import ./entries
 import ./outcome { Outcome }
 import ./pickup { DeskRow }
+import ./prizes { ListedPrize, Prize }
 import ./results
 import ./standing { Standing }
 import ./state { State }
@@ -123,7 +127,9 @@ pub fn desk_hides_ranks_and_later_alternates(
   first = reply(() => pickup.desk(staff, db, id))
   db.outcomes.put(id, Private(id, b))
   second = reply(() => pickup.desk(staff, db, id))
-  prove (first is :sent(_)) == (second is :sent(_))
+  spec has_prizes = every basket in a.baskets { db.prizes.row((id, basket.prize_id)) is not none }
+  prove (first is :sent(_)) == has_prizes
+  prove (second is :sent(_)) == has_prizes
   if first is :sent(rows) and second is :sent(again) {
     prove rows.size == a.baskets.size and again.size == rows.size
     prove every i, row in rows { row.shows(db_a, id, a.baskets[i], powers) }
@@ -132,5 +138,91 @@ pub fn desk_hides_ranks_and_later_alternates(
     }
   }
 
+  proof_only(identical(first, second))
+}
+
+// What a volunteer may be refused because they're playing, or because the baskets are locked.
+pub type Attempt =
+  | void(first: Int)
+  | add_prize(Prize)
+  | edit_prize(prize_id: Text, change: Edit<Prize>)
+  | remove_prize(Seen<ListedPrize>)
+  | edit_settings(Edit<Settings>)
+  | pass(prize_id: Text, entry: Int)
+  | collect(prize_id: Text, entry: Int)
+
+// This drops the result, so its reply is only whether it was refused, and why.
+fn Attempt.make(self, staff: Staff, edit db: State, edit tx: Tx, id: Text) {
+  match self {
+    :void(first) => entries.void(staff, edit db, edit tx, id, first)
+    :add_prize(prize) => { _ = prizes.add(staff, edit db, edit tx, id, prize) }
+    :edit_prize(prize_id, change) => {
+      _ = prizes.update(staff, edit db, edit tx, id, prize_id, change)
+    }
+    :remove_prize(seen) => prizes.remove(staff, edit db, edit tx, id, seen)
+    :edit_settings(change) => { _ = drawings.update(staff, edit db, edit tx, id, change) }
+    :pass(prize_id, entry) => {
+      _ = pickup.pass(staff, edit db, edit tx, id, prize_id, entry)
+    }
+    :collect(prize_id, entry) => pickup.collect(staff, edit db, edit tx, id, prize_id, entry)
+  }
+}
+
+pub fn refusals_hide_picks(
+  edit a: State,
+  edit b: State,
+  staff: Staff,
+  edit tx: Tx,
+  edit same_tx: Tx,
+  id: Text,
+  attempt: Attempt,
+) -> ProofOnly<Bool> fails nothing {
+  proved require identical(b, State { ..a, picks: b.picks }) and identical(tx, same_tx)
+  claim result
+
+  first = reply(() => attempt.make(staff, edit a, edit tx, id))
+  second = reply(() => attempt.make(staff, edit b, edit same_tx, id))
+  proof_only(identical(first, second))
+}
+
+// The draw copies the picks into its lists, so the desk's refusals mustn't depend on those either.
+pub fn desk_refusals_hide_lists(
+  edit db: State,
+  staff: Staff,
+  edit tx: Tx,
+  id: Text,
+  prize_id: Text,
+  entry: Int,
+  is_pass: Bool,
+  a: Outcome,
+  b: Outcome,
+) -> ProofOnly<Bool> fails nothing {
+  proved require a.win_limit == b.win_limit and a.baskets.size == b.baskets.size
+  proved require every i, basket in a.baskets {
+    are_alike_to_volunteer(basket, b.baskets[i])
+      and db.prizes.row((id, basket.prize_id)) is not none
+  }
+
+  claim result
+
+  prove a.baskets.find_where(it => it.prize_id == prize_id)
+    == b.baskets.find_where(it => it.prize_id == prize_id)
+
+  attempt: Attempt = if is_pass { :pass(prize_id, entry) } else { :collect(prize_id, entry) }
+  spec was_playing = db.is_playing(id, tx.user_id)
+  db.outcomes.put(id, Private(id, a))
+  spec winner = pickup.winner(db, staff, id, prize_id, entry)
+  spec is_allowed = winner is some(guest_id)
+    and if is_pass { guest_id == tx.user_id or not was_playing } else { guest_id != tx.user_id }
+  prove identical(access.whole_outcome(db, staff, id), some(a))
+  prove was_playing == db.is_playing(id, tx.user_id)
+  first = reply(() => attempt.make(staff, edit db, edit tx, id))
+  prove (first is :sent(_)) == is_allowed
+  db.outcomes.put(id, Private(id, b))
+  prove identical(access.whole_outcome(db, staff, id), some(b))
+  prove was_playing == db.is_playing(id, tx.user_id)
+  prove winner == pickup.winner(db, staff, id, prize_id, entry)
+  second = reply(() => attempt.make(staff, edit db, edit tx, id))
+  prove (second is :sent(_)) == is_allowed
   proof_only(identical(first, second))
 }

@@ -101,9 +101,11 @@ pub fn terms_are_fixed_by_the_draw(before: State, after: State) -> Bool {
 // terms, and one that locks them may not. A deleted drawing takes its prizes with it, and
 // `numbers_are_new` allows that only if it has no entries.
 pub fn terms_change_only_while_open(before: State, after: State, now: Moment) -> Bool {
-  after.prizes.all_changes(before.prizes, (key, _, _) => {
+  prizes_in_time = after.prizes.all_changes(before.prizes, (key, _, _) => {
     after.is_open(key.0, now) or not after.drawings.has(key.0)
-  }) and after.drawings.all_changes(before.drawings, (id, was, is_now) => {
+  })
+
+  prizes_in_time and after.drawings.all_changes(before.drawings, (id, was, is_now) => {
     if was is none or is_now is none { return true }
     after.is_open(id, now) or was?.settings.win_limit == is_now?.settings.win_limit
   })

@@ -73,7 +73,12 @@ view PrizeButtons(drawing_id: Text, listed: ListedPrize, phase: Phase) {
     </div>
   }
   if @is_editing {
-    <EditPrizeDialog drawing_id={drawing_id} listed={listed} phase={phase} on.close={@is_editing = false}/>
+    <EditPrizeDialog
+      drawing_id={drawing_id}
+      listed={listed}
+      phase={phase}
+      on.close={@is_editing = false}
+    />
   }
 }
 
