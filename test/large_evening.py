@@ -22,7 +22,7 @@ class Person:
     def __init__(self):
         self.cookie = ""
 
-    def call(self, export, **arguments):
+    def call(self, export, status=200, **arguments):
         connection = http.client.HTTPConnection("127.0.0.1", int(os.environ["PORT"]), timeout=60)
         connection.request("POST", f"/_calls/{export}", json.dumps(arguments), {
             "content-type": "application/json",
@@ -33,7 +33,7 @@ class Person:
         reply = connection.getresponse()
         body = reply.read()
         connection.close()
-        assert reply.status == 200, (export, reply.status, body)
+        assert reply.status == status, (export, reply.status, body)
         self.cookie = reply.getheader("set-cookie", self.cookie).split(";")[0]
         return json.loads(body)
 
@@ -98,7 +98,17 @@ try:
     assert sorted(row["holder"]["name"] for row in held) == sorted(f"Guest {n}" for n in range(GUESTS))
     assert held == desk[:GUESTS], "everyone ranked the prizes alike, so the favorites are the ones won"
 
-    admin.call("pickup/pass", drawing_id=drawing, prize_id=desk[0]["prize_id"], entry=desk[0]["holder"]["entry"])
+    # The first winner becomes a volunteer, and so is one who is playing.
+    account = next(it for it in admin.call("people/list") if it["name"] == desk[0]["holder"]["name"])
+    admin.call("people/set_role", id=account["id"], role="volunteer")
+    player = signed_in(account["email"])
+    own, rivals = ({"prize_id": row["prize_id"], "entry": row["holder"]["entry"]} for row in desk[:2])
+    assert [row["prize_id"] for row in player.call("pickup/desk", drawing_id=drawing) if row["may_pass"]] == [own["prize_id"]]
+    player.call("pickup/pass", status=403, drawing_id=drawing, **rivals)
+    player.call("pickup/collect", status=403, drawing_id=drawing, **own)
+    assert admin.call("pickup/desk", drawing_id=drawing) == desk
+
+    admin.call("pickup/pass", drawing_id=drawing, **own)
     before_crash = admin.call("pickup/desk", drawing_id=drawing)
     assert before_crash[0]["holder"] == desk[0]["alternates"][0]
     server.kill()
