@@ -1,20 +1,17 @@
 # Notes
 
 ## Open questions
-The brief leaves these open. Each says what the app does today. **The first two can cost a guest a prize, so settle them before a real drawing.**
+The rules below allow these, so the app does too.
 
-- **What if a passed prize reaches an alternate who is already at the limit?** They keep their favorites, just as at closing, so a prize that they hadn't collected may pass down its own list. A prize that they have collected stays theirs, and counts toward the limit. They aren't asked, so someone who has gone home can lose their prize for a better one, and then be passed for that. The alternative is to skip anyone who is at the limit.
-- **Does a prize ever come back to someone it has passed?** No. A list is only read downward, even if that guest has room again later. So a prize can stay unclaimed while a guest who was skipped for it ends up with nothing. The alternative is to offer it to them again once its list runs out.
-- **Does a guest with several entries in a basket get several turns?** No. More entries give a better chance of an early place, and a guest's place is that of their first entry out.
-- **What about entries given by mistake?** Until the draw, a volunteer can void a whole batch, even if its entries are in baskets. Refusing would tell the volunteer that they'd been used.
-- **What about a guest with no email address or phone?** They can't take part, since only a guest can place their entries. The win limit is per account, in each drawing, so someone who is given entries on two accounts can exceed it.
+- **Should reopened baskets stay open for some least time?** Today a volunteer can reopen them, change the terms, and lock them again or draw seconds later, before any guest has looked.
+- **Should a playing volunteer be kept from a rival in other ways?** They can disable a winner's account, so that the winner can't show their phone at the desk. They can mark an absent guest's prize collected, so that the guest is skipped for a better one. And they can void their own entries, void a rival's, and be given new ones by another volunteer.
 
 ## Rules that must always hold
 
 ### Who may see and do what
 - A **visitor** can only sign in, create an account or reset a password.
 - A **guest** sees every drawing and its prizes, and their own entries and ranking. After the draw they see each basket's size and winning number, and their own place on its list. They never see another guest's name.
-- A **volunteer** also sets up drawings, lists prizes, invites guests, gives and voids entries, closes a drawing, and marks each prize collected or passes it on.
+- A **volunteer** also sets up drawings, lists prizes, invites guests, gives and voids entries, closes a drawing, and marks each prize collected or passes it on. One who is playing may do less, as below.
 - An **organizer** is a volunteer who also gives out roles.
 - Before the draw, the app tells nobody but you where your entries are, or whether you've used them. That goes for volunteers and organizers too, though not for whoever can read the server's log or disk.
 - After the draw, volunteers see who holds each prize, whom it has passed, and its next three alternates. Nobody is shown your ranking, though which prizes you keep says something about it.
@@ -43,8 +40,11 @@ A volunteer or an organizer is **playing** in a drawing while they have an entry
 - Each prize's list has just the guests who have an entry in its basket, each with their own rank for it.
 - Every entry in a basket has the same chance, whatever happens in the other baskets. An unused or voided entry never wins.
 - Nobody holds more prizes than the win limit, counting those that they've collected.
+- A guest has one turn on each list. More entries give a better chance of an early place, which is that of their first entry out.
 - Anyone drawn too often keeps their favorites, and the rest pass down the lists.
 - Passing a prize never reshuffles its basket. It goes to the next alternate who can take it.
+- An alternate who is at the limit trades up by their ranking, without being asked, and the prize that they give up passes down its own list. A prize that they've collected stays theirs.
+- Lists only move down. A prize never comes back to someone it has passed, even if they have room again later.
 - Only a prize that has a holder can be collected, and a collected prize is never taken back.
 - Each pass and pickup is recorded under the volunteer who made it, and that record is never rewritten.
 
@@ -55,6 +55,7 @@ A volunteer or an organizer is **playing** in a drawing while they have an entry
 - If someone else changes a drawing's settings while a volunteer is about to close it, the draw is stopped, and they can press again.
 - A basket that you enter for the first time goes to the bottom of your ranking. One that you empty and fill again keeps its place.
 - If a prize is removed, the entries in its basket become unused, and their guests are told. A guest who tries to rank another prize above it is asked to try again, and their ranking stays as it was.
+- Until the draw, a volunteer can void a whole batch, even while its entries are in baskets. Refusing would tell them that the entries had been used.
 - A voided batch stays in the volunteers' record, its guest is told, and its numbers aren't used again.
 - A playing volunteer's screens say why, and who can do it instead, in place of each button that would be refused. Before the draw, the closing screen tells them that passing prizes will need a volunteer with no entries, whom an organizer can appoint at any time.
 - A guest who has collected all that they may win is no longer told that they're an alternate. The desk still lists alternates who would be skipped, since leaving them out would give away rankings.
@@ -64,3 +65,4 @@ A volunteer or an organizer is **playing** in a drawing while they have an entry
 - A drawing has at most 200 prizes, a win limit is from 1 to 20, and a batch has at most 500 entries.
 - The big screen shows eight prizes at a time. In a window of 960 by 576 or more, it cuts long names short so that every number is in view.
 - Disabling an account leaves its entries in the draw. Void them to take them out.
+- A guest with no email address or phone can't take part, since only a guest can place their entries.

@@ -6,6 +6,8 @@ A charity drawing for a school fundraiser. Volunteers list the prizes and give o
 
 That serves it at http://127.0.0.1:8081, with you as the organizer, and prints the mail that it would send. It needs Node 22.15 or later. Guests create their own accounts, and you choose volunteers under People. Any organizer can demote or disable another.
 
+Volunteers may take part. While one has an entry in a drawing that isn't voided, they're *playing* in it, and can't void anyone else's entries, pass anyone else's prize or hand a prize to themselves. That rule and the win limit go by account, since the app can't know that two accounts are one person or one family. **Keep one volunteer out of the drawing,** so that someone can void mistakes and pass prizes on. An organizer can appoint one at any time.
+
 ## What's proved
 The proofs take Stet's store and sign-in on trust. They say nothing of a call that panics, which saves nothing.
 
@@ -17,24 +19,29 @@ These cover any mutation that's added later, and are checked again on every save
 - A guest changes only their own picks, and only before the lock time and the draw.
 - A guest places only entries that were given to them and aren't voided, in that drawing's baskets. An entry can't be in two baskets, since picks are a map from its number to one prize.
 - A draw has one list for each prize. It has each guest with a valid entry in that basket, once, and nobody else. Each place has one of that guest's valid entries in that basket, and their own rank for the prize. So an unused or voided entry never wins. The order of a list is only tested.
+- The prizes and the win limit change only in a save that leaves the baskets open, or that deletes the drawing. Nothing says how long they then stay open.
 - From the draw on, the prizes, the entries and the win limit don't change.
 - Nobody holds more prizes than the win limit, counting collected ones.
 - A prize moves past a guest only if a volunteer passes it, or if that guest's limit is filled by prizes that they've collected or ranked at least as high. The draw itself passes and collects nothing.
 - A basket's list and size never change, its record of passes is only added to, and a collected prize is never taken back. A prize with no holder can't be collected or passed.
 - A pass or a pickup is recorded under the volunteer who made it.
+- Nobody who is playing in a drawing voids another account's entries in it, or passes another account's prize. Nobody hands a prize to their own account.
 
 ### Of today's code
 - A move is accepted just when the baskets are open, the entries are the guest's and are where they saw them, and any prize that they chose exists. Those entries then move, and their others don't. A basket that's new to them is ranked last, and no other rank changes. The entries, baskets and ranking that a guest is sent are the saved ones (src/choosing.stet).
 - A ranking that's accepted puts the prize where the guest asked, keeps the others in order, and moves no entry. Tidying a guest's picks drops only voided entries and removed prizes (share/picks.stet).
 - A pass records just one pass. If the next alternate has room, they get the prize and nothing else moves. Nobody but the guest who was passed ends up with fewer prizes, or with worse ones. A pickup marks that prize collected, and changes nothing else. Settling the winners always ends (src/outcome.stet). That the desk's mutations save those results is only tested.
+- Until the draw, voiding a valid batch is refused only if the volunteer is playing and it's someone else's. Passing a prize that's waiting for the number they saw is refused only for the same reason, so long as the drawn prizes are still listed, and handing it over only if it's their own (src/entries.stet, src/pickup.stet).
 - A guest's results never call them an alternate for an uncollected prize once they've collected all that they may win, and say that they have no room only then (src/results.stet).
 - The draw's seed is 64 bits from the system's random source. That it reaches the shuffle is only tested.
 
 ### Of privacy
-src/privacy.stet proves these of three queries, refusals included. It doesn't cover timing, other queries or any mutation's reply.
+src/privacy.stet proves these of three queries, refusals included, and of seven mutations' refusals. It doesn't cover timing, other queries or mutations, or the reply to a mutation that's accepted.
 - A guest's hand doesn't depend on anyone else's picks.
 - From the lists, a guest's results give only each basket's size, its winning number, whether it's collected, and their own place.
 - The volunteers' desk doesn't depend on the ranks in the lists, or on anyone after the third alternate. Which prizes a guest keeps still says something about their ranking.
+- Whether a volunteer is refused, and why, doesn't depend on anyone's picks. That covers voiding, passing, handing over, changing the settings, and adding, editing or removing a prize.
+- Nor does the refusal of a pass or a hand-over depend on the ranks in the lists, or on anyone after the third alternate, so long as the drawn prizes are still listed.
 
 The compiler checks that a saved row of picks, or a draw's lists, can be opened only by way of the five functions listed in src/main.stet.
 
@@ -49,7 +56,8 @@ Two things aren't hidden. The server's log has the account behind each move, tho
 - In scenes that are played twice with a different secret, no route tells anyone else a guest's picks before the draw, or their ranking after it. None tells an entrant who else is on a list, or a guest another's name or address.
 - Other allowed calls succeed and refused ones say why, including with races, stale screens, lost replies and crashes.
 - The figures and lists on each screen. Only a prize's holder can show what the desk asks for, a guest is told of entries that they've lost, and the big screen's numbers fit a projector.
-- A draw is stopped if the settings have changed since the volunteer saw them.
+- The screens say why in place of a button that a playing volunteer or locked baskets would have refused.
+- A draw is stopped if the settings have changed since the volunteer saw them, and its confirmation says when it's early.
 - A drawing of 200 prizes and 20,000 entries runs on the built server. Its draw takes about a second. That grows with the square of the guests in a basket: by hand, 600 guests who were each in all 200 took 3.7 s, and a request is stopped at 10 s.
 
 `stet prove --thorough` and `stet test --thorough --scripts` run all of that.
