@@ -1,25 +1,24 @@
 # Notes
 
 ## Open questions
-The rules below allow these, so the app does too.
+The rules below allow this, so the app does too.
 
-- **Should reopened baskets stay open for some least time?** Today a volunteer can reopen them, change the terms, and lock them again or draw seconds later, before any guest has looked.
-- **Should a playing volunteer be kept from a rival in other ways?** They can disable a winner's account, so that the winner can't show their phone at the desk. They can mark an absent guest's prize collected, so that the guest is skipped for a better one. And they can void their own entries, void a rival's, and be given new ones by another volunteer.
+- **Should wrong PINs ever stop a slip for longer?** Someone who saw its code gets five guesses every 15 minutes, for as long as they like. That's about one chance in 120 over a four-hour evening, and one in three over a week. They can keep its holder from signing in that way too, and once the baskets are locked the slip can't be replaced.
 
 ## Rules that must always hold
 
 ### Who may see and do what
-- A **visitor** can only sign in, create an account or reset a password.
+- A **visitor** can only sign in with an account or a slip, create an account or reset a password.
 - A **guest** sees every drawing and its prizes, and their own entries and ranking. After the draw they see each basket's size and winning number, and their own place on its list. They never see another guest's name.
-- A **volunteer** also sets up drawings, lists prizes, invites guests, gives and voids entries, closes a drawing, and marks each prize collected or passes it on. One who is playing may do less, as below.
-- An **organizer** is a volunteer who also gives out roles.
+- A **volunteer** also sets up drawings, lists prizes, invites guests, gives and voids entries, makes and replaces slips, closes a drawing, and marks each prize collected or passes it on. One who is playing may do less, as below.
+- An **organizer** is a volunteer who also gives out roles, and disables and enables accounts.
 - Before the draw, the app tells nobody but you where your entries are, or whether you've used them. That goes for volunteers and organizers too, though not for whoever can read the server's log or disk.
 - After the draw, volunteers see who holds each prize, whom it has passed, and its next three alternates. Nobody is shown your ranking, though which prizes you keep says something about it.
 
 ### Volunteers who take part
 A volunteer or an organizer is **playing** in a drawing while they have an entry in it that isn't voided, used or not. This goes by account.
-- Nobody who is playing in a drawing voids another person's entries in it, passes another person's prize, or hands a prize to themselves.
-- They can do the rest: give entries, void their own, close the drawing, pass a prize of their own, and hand others their prizes.
+- Nobody who is playing in a drawing voids another person's entries in it, replaces a slip, passes another person's prize, or hands a prize to themselves.
+- They can do the rest: give entries, make slips, void their own entries, close the drawing, pass a prize of their own, and hand others their prizes. That's allowed even where it hinders a rival, since each step is on record.
 - Each refusal changes nothing, and says why and who can do it instead.
 - No refusal tells a volunteer where anyone's entries are, or how anyone ranked the prizes.
 - Passes and pickups that are already on record stand, whoever made them.
@@ -31,8 +30,22 @@ A volunteer or an organizer is **playing** in a drawing while they have an entry
 - You can move only your own entries, and change only your own ranking.
 - Nobody moves an entry or changes a ranking once the baskets are locked or drawn.
 
+### Paper slips
+A **slip** is one guest in one drawing, with its own win limit. It has no role, gets no mail, and isn't listed under People.
+- Every rule on entries, privacy and winning holds for a slip as for an account.
+- Its number is that of its first entry, and volunteers see it everywhere as “Gran (slip 6)”.
+- The rules for giving entries apply to making one, and a refusal leaves no slip behind and uses up no number.
+- It has entries only in its own drawing, and at most 500 that aren't voided.
+- Its code is ten random letters and digits, with none that look alike, and is shown once. Nobody can look up or reset a code or a PIN.
+- Its holder chooses a four-digit PIN when they first sign in. From then on nobody signs in to it without both its code and that PIN, not even the volunteer who made it.
+- Five wrong PINs in a row stop that slip's sign-ins for 15 minutes, and nobody else's.
+- “Done” is always in view, and signs its holder out. So do two minutes without a touch, unless they ticked “This is my own phone”. The next person finds nothing of theirs.
+- Replacing a slip voids its remaining entries and makes a new one, with the same name and as many entries, newly numbered and unused. That takes open baskets, a volunteer who isn't playing, and a slip with an unvoided entry.
+- Replacing never changes how many unvoided entries there are, and never leaves both slips working. The old one stops at once, on open screens too, and is never given entries or replaced again.
+- Once the baskets are locked, a lost slip's picks stand, and the desk goes by name.
+
 ### While the baskets are locked
-- The prizes and the win limit don't change. The baskets must be reopened first, by moving or clearing the lock time, and one save may both reopen them and change the limit.
+- The prizes and the win limit don't change. The baskets must be reopened first, by moving or clearing the lock time, and one save may both reopen them and change the limit. They need stay open for no least time.
 - The drawing's name and note can still change, and entries can still be voided. A drawing that has no entries can still be deleted, with its prizes.
 
 ### The draw
@@ -59,10 +72,14 @@ A volunteer or an organizer is **playing** in a drawing while they have an entry
 - A voided batch stays in the volunteers' record, its guest is told, and its numbers aren't used again.
 - A playing volunteer's screens say why, and who can do it instead, in place of each button that would be refused. Before the draw, the closing screen tells them that passing prizes will need a volunteer with no entries, whom an organizer can appoint at any time.
 - A guest who has collected all that they may win is no longer told that they're an alternate. The desk still lists alternates who would be skipped, since leaving them out would give away rankings.
-- Before a hand-over, the desk asks to see “Your #12 won”, which only the holder's screen says, and only until they collect.
+- Before a hand-over, the desk asks to see “Your #12 won”, which only the holder's screen says, and only until they collect. If the winner is a slip, it asks for either that or the slip.
 - A prize whose list runs out stays unclaimed. Neither a pass nor a collection can be undone.
 - A drawing can be deleted only until its first entry is given, and can be closed only once it has a prize and an entry has been given.
 - A drawing has at most 200 prizes, a win limit is from 1 to 20, and a batch has at most 500 entries.
-- The big screen shows eight prizes at a time. In a window of 960 by 576 or more, it cuts long names short so that every number is in view.
+- The big screen shows eight prizes at a time. In a window of 960 by 576 or more, they and their numbers grow to fill it, and it cuts long names short so that every number is in view.
 - Disabling an account leaves its entries in the draw. Void them to take them out.
-- A guest with no email address or phone can't take part, since only a guest can place their entries.
+- A slip's name has up to 100 characters, as an account's does. The case, spaces and hyphens of its code don't matter.
+- A PIN that isn't four digits is refused without counting as a wrong one. Tries during a stop don't lengthen it, five more are allowed after it, and screens that are already signed in stay so.
+- A slip's holder is kept on their own drawing's screen. On their own phone they stay signed in for 30 days, and on at most 20 devices, as an account does.
+- A code that's typed and then left for two minutes is cleared, so that the next person can't choose its PIN.
+- A slip whose entries have all been voided still signs in, and can be given more.
