@@ -40,7 +40,7 @@ test "a locked drawing can be drawn, and a disabled guest's entries stay in it" 
   play(() => {
     fair = Fair(locks_at: Clock.now() + 1h)
     fair.guest("ann", 1).send(fair.drop([1], "Bike"))
-    fair.val.send(Server.people.set_disabled(people.id_of(fair.val, "ann"), true))
+    signed_in("admin").send(Server.people.set_disabled(people.id_of(fair.val, "ann"), true))
     scenarios.wait(1h)
     fair.val.send(fair.closing())
     expect fair.row("Bike").holder?.name == "ann"

@@ -36,7 +36,7 @@ test "entries are refused, with the reason, for the wrong people and after the l
     expect ann.send(Server.entries.give(fair.id, bo_id, 5)) fails e and e.kind is :forbidden
     expect fair.val.send(Server.entries.give(fair.id, id_of(fair.val, "val"), 5)) fails e
       and e.message.contains("Ask another volunteer")
-    fair.val.send(Server.people.set_disabled(bo_id, true))
+    signed_in("admin").send(Server.people.set_disabled(bo_id, true))
     for id in [bo_id, "nobody"] {
       expect fair.val.send(Server.entries.give(fair.id, id, 5)) fails e
         and e.message.contains("disabled or removed")

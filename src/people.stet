@@ -1,6 +1,6 @@
-// What volunteers and organizers do to other people's accounts. Each can change those of a lower
-// rank, and organizers can also demote or disable each other. Nobody can change their own, so an
-// organizer is always left.
+// What volunteers and organizers do to other people's accounts. Volunteers invite guests, and
+// organizers also give roles and disable accounts, even each other's. Nobody can change their own,
+// so an organizer is always left.
 //
 // Nothing here sets a password or an address, since whoever can do that can sign in as anyone, and
 // read what's private to them. People choose their own passwords, by a link that's mailed to them.
@@ -97,6 +97,7 @@ export mutation set_disabled(
   id: Text,
   is_disabled: Bool,
 ) {
+  roles.check_at_least(staff.role, :organizer)
   if is_disabled {
     members.disable(edit tx, id, members.as_staff(staff), database)
   } else {

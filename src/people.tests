@@ -53,6 +53,26 @@ test "volunteers can't give a role, or change their equals or an organizer" with
   })
 }
 
+test "only an organizer disables or enables an account" with scenarios, test_tabs {
+  play(() => {
+    ((val, _), (ann, ann_id), olga) =
+      (invited("val", :volunteer), invited("ann"), signed_in("admin"))
+    val.send(Server.people.invite("bo", "bo@example.com", :guest))
+    tab = val.open_tab("/people")
+    expect not tab.is_visible("Change ann@example.com")
+    tab.click("Change bo@example.com")
+    expect tab.texts(test_tabs.role(:menuitem)) == ["Withdraw invitation"]
+
+    expect val.send(Server.people.set_disabled(ann_id, true)) fails e and e.kind is :forbidden
+    expect ann.send(Server.account.my_name()) == "ann"
+    olga.send(Server.people.set_disabled(ann_id, true))
+    expect val.send(Server.people.set_disabled(ann_id, false)) fails e and e.kind is :forbidden
+    expect anonymous().send(Server.account.sign_in("ann@example.com", "a-password")) fails _
+    olga.send(Server.people.set_disabled(ann_id, false))
+    expect signed_in("ann").send(Server.account.my_name()) == "ann"
+  })
+}
+
 test "an organizer can disable another, even the first, but not themselves" with scenarios {
   play(() => {
     ((ann, ann_id), first) = (invited("ann", :organizer), signed_in("admin"))

@@ -71,7 +71,7 @@ view Name(person: Person) {
 }
 
 view PersonMenu(person: Person, is_organizer: Bool) {
-  if not person.may_change { return }
+  if not (person.may_change and (is_organizer or person.is_invited)) { return }
   <menus.Menu class="ghost icon small" aria-label="Change {person.email}">
     view label() { <Icon name={icons.ellipsis}/> }
     for role in Role.all.filter(it => is_organizer and it != person.role) key role {
@@ -79,9 +79,11 @@ view PersonMenu(person: Person, is_organizer: Bool) {
         "Make {role.name}"
       </menus.MenuItem>
     }
-    <menus.MenuItem on.click={Server.people.set_disabled(person.id, not person.is_disabled)}>
-      if person.is_disabled { "Enable" } else { "Disable" }
-    </menus.MenuItem>
+    if is_organizer {
+      <menus.MenuItem on.click={Server.people.set_disabled(person.id, not person.is_disabled)}>
+        if person.is_disabled { "Enable" } else { "Disable" }
+      </menus.MenuItem>
+    }
     if person.is_invited {
       <menus.MenuItem on.click={Server.people.withdraw(person.id)}>
         "Withdraw invitation"
