@@ -62,7 +62,7 @@ test "the big screen shows the winning numbers, with those still waiting first" 
     (first, second) = fair.rivals()
     expect tab.texts(css(".ticket")) == ["#{first.bike_entry}", "#{second.bike_entry + 1}"]
     expect tab.texts(css(".winning small"))
-      == ["Won, out of 2 entries", "Won, out of 1 entry", "No winner"]
+      == ["Winning number, out of 2 entries", "Winning number, out of 1 entry", "No winner"]
 
     fair.val.send(fair.collecting("Bike"))
     wait(5s)

@@ -82,7 +82,7 @@ pub view WinningNumber(standing: Standing) {
         if standing.is_collected {
           "Collected"
         } else {
-          "Won, out of {entry_count(standing.entry_count)}"
+          "Winning number, out of {entry_count(standing.entry_count)}"
         }
       </small>
     } else {
