@@ -166,14 +166,28 @@ form [role=status]:empty { position: absolute }
   .board { display: flex; flex-direction: column; height: 100dvh; padding-block: max(2.25rem, 6vh) 2vh }
   .board > header { margin-bottom: 2vh }
   .board h1 { max-width: 100%; overflow: hidden; text-overflow: ellipsis; white-space: nowrap }
-  .board .tiles { min-height: 0; grid-template-columns: repeat(auto-fit, minmax(21vw, 1fr)); grid-auto-rows: minmax(0, 1fr) }
-  .board .prize { grid-template: minmax(0, 1fr) auto / 5.5rem minmax(0, 1fr) }
+  .board .tiles { flex: 1; min-height: 0; grid-template-columns: repeat(auto-fit, minmax(21vw, 1fr)); grid-auto-rows: minmax(0, 1fr) }
+  .board .prize { container-type: size; grid-template: minmax(0, 1fr) auto / 5.5rem minmax(0, 1fr) }
   .board .about { overflow: hidden }
+
+  /* A number is as large as its card allows. A ticket is 0.62em wide for each digit, and 2.2em more. */
+  .board .tiles { --ticket-ems: max(3.4, 0.62 * var(--digits) + 2.2) }
+  .board .ticket { font-size: min(20cqh, (100cqw - var(--beside, 8rem)) / var(--ticket-ems)) }
+
+  /* Up to four prizes share one tall row, with their pictures on top. */
+  .board .one-row .prize { grid-template: minmax(0, 1fr) minmax(0, auto) auto / minmax(0, 1fr); text-align: center }
+  .board .one-row .prize > .picture { grid-row: auto; container-type: size; overflow: hidden }
+  .board .one-row .prize > .picture svg { display: block; width: 45cqmin; height: 45cqmin; padding: 12cqmin }
+  .board .one-row .about { max-height: 30cqh }
+  .board .one-row .prize h3 { font-size: min(7cqh, 10cqw) }
+  .board .one-row .winning { flex-direction: column; flex-wrap: nowrap }
+  .board .one-row .ticket { font-size: min(28cqh, (100cqw - 2.5rem) / var(--ticket-ems)) }
+  .board .one-row small { font-size: min(3.5cqh, 5.5cqw) }
 }
 
 /* On a narrow one, the words need the picture's room. */
 @media (60rem <= width < 80rem) {
-  .board .prize { grid-template-columns: 0.75rem minmax(0, 1fr) }
+  .board .prize { --beside: 3.25rem; grid-template-columns: 0.75rem minmax(0, 1fr) }
   .board .prize > .picture svg { display: none }
 }
 

@@ -151,12 +151,12 @@ test "a guest who has collected all that they may win isn't told that they're ne
   })
 }
 
-// Opens the big screen after a draw in which one guest has won a full page of these prizes.
-fn board_of_winners(title: Text, prize: Prize) -> BrowserTab {
+// Opens the big screen after a draw in which one guest has won `count` of these prizes.
+fn board_of_winners(title: Text, prize: Prize, count: Int = 9) -> BrowserTab {
   val = signed_in("admin")
   id = val.send(Server.drawings.create(Settings { name: title, win_limit: 20 }))
   ann = Fair { id, val }.guest("ann", 500)
-  for n in 0..9 {
+  for n in 0..count {
     prize_id = val.send(Server.prizes.add(id, prize))
     ann.send(Server.choosing.move(id, List.filled_by(40, i => 100 + 40 * n + i), none, prize_id))
   }
@@ -177,17 +177,33 @@ test "a projector of 1024 by 768 shows the last winning number on a page" with t
 
 test "on any common projector, every winning number is in view, even with the longest names"
     with test_tabs {
+  set_time_limit(2m)
   play(() => {
     longest = "WONDERFUL ".repeat(8)
     prize = Prize { name: longest, donor: longest, description: longest.repeat(5) }
-    tab = board_of_winners(longest, prize)
+    count = each(1, 3, 4, 5, 9)
+    tab = board_of_winners(longest, prize, count: count)
     for (width, height) in [(960, 576), (1024, 768), (1280, 600), (1366, 768), (1920, 1080)] {
       tab.resize(width, height)
       (cards, tickets) = (tab.bounding_boxes(css(".prize")), tab.bounding_boxes(css(".ticket")))
       screen = BoundingBox { x: 0.0, y: 0.0, width: F64(width), height: F64(height) }
-      expect tickets.size == 8
+      expect tickets.size == min(count, 8)
       for i, card in cards {
         expect is_inside(card, screen) and is_inside(tickets[i], card)
+      }
+    }
+  })
+}
+
+test "three prizes fill the big screen, and their numbers grow with it" with test_tabs {
+  play(() => {
+    tab = board_of_winners("Spring Fair", Prize { name: "Bike" }, count: 3)
+    for (width, height) in [(1024, 768), (1920, 1080)] {
+      tab.resize(width, height)
+      cards = tab.bounding_boxes(css(".prize"))
+      expect cards.sum(card => card.width * card.height) > 0.6 * F64(width * height)
+      for i, ticket in tab.bounding_boxes(css(".ticket")) {
+        expect ticket.width > 0.8 * cards[i].width and ticket.height > 0.1 * F64(height)
       }
     }
   })

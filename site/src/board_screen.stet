@@ -19,6 +19,8 @@ view BoardScreen(id: Text) at "/board/{id}" in Layout {
   var turns = 0
   live page_count = max(1, @listing.size.ceil_div(page_size))
   live page = @turns % @page_count
+  live is_one_row = @listing.size - @page * page_size <= page_size / 2
+  live digits = "{@drawn.filter_map(it => it.standing.winning_entry).max() else 0}".size
 
   task live { await Server.follow_changes() }
 
@@ -42,7 +44,7 @@ view BoardScreen(id: Text) at "/board/{id}" in Layout {
       </p>
       <DrawingFacts drawing={@drawing}/>
     </header>
-    <div class="tiles">
+    <div class="tiles" class.one-row={@is_one_row} style.--digits={@digits}>
       if @drawn.is_empty() {
         for i, listed in @listing if i / page_size == @page {
           <PrizeCard prize={listed.prize}><p><span class="ticket">"?"</span></p></PrizeCard>
