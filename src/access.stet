@@ -7,6 +7,7 @@ import ../share/picks { Picks }
 import ../share/refusals
 import ./outcome { Outcome }
 import ./records { Batch, Drawing, Prize }
+import ./slip { Slip }
 import ./standing { Standing }
 import ./state { State }
 
@@ -56,6 +57,11 @@ pub fn batches(db: State, _staff: Staff, drawing_id: Str) -> List<Batch> {
 pub fn batch(db: State, _staff: Staff, drawing_id: Str, first: Int) -> Batch {
   db.batches.get((drawing_id, first))
     else fail calls.not_found("Those entries were never given out.")
+}
+
+// These come with their ids, oldest first.
+pub fn slips(db: State, _staff: Staff, drawing_id: Str) -> List<(Text, Slip)> {
+  db.slips.all_with_key(it => it.drawing, drawing_id).to_list()
 }
 
 // What one volunteer may do to the guests of one drawing. It depends on nobody's picks.

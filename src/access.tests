@@ -181,7 +181,7 @@ fn set_up_users(name: Str) -> Customer {
     staff_only: [
       "/_calls/people/*", "/_calls/pickup/*", "/_calls/closing/*", "/_calls/entries/*",
       "/_calls/drawings/create", "/_calls/drawings/update", "/_calls/drawings/delete",
-      "/_calls/prizes/add", "/_calls/prizes/update", "/_calls/prizes/remove",
+      "/_calls/prizes/add", "/_calls/prizes/update", "/_calls/prizes/remove", "/_calls/slips/*",
     ],
     refused: [(signed_out, "/_calls/account/my_name"), (clerk, only_for_admins)],
     leavers: [(leaver, admin.new_call(Server.people.set_disabled(leaver_id, true)))],

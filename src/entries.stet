@@ -6,6 +6,7 @@ import ../share/refusals
 import ./access
 import ./account
 import ./records { Batch }
+import ./slip
 import ./state { State }
 
 pub type BatchSize = records.BatchSize
@@ -53,12 +54,28 @@ export mutation give(
   count: BatchSize,
 ) -> Receipt {
   access.check_open(db, drawing_id, tx.now)
-  if guest_id == tx.user_id {
-    fail calls.invalid("Ask another volunteer to give you your entries.", field: "guest_id")
+  if db.slips.get(guest_id) is some(holder) {
+    if holder.drawing_id != drawing_id {
+      fail calls.invalid("That slip is for another drawing.", field: "guest_id")
+    }
+
+    held = db.count_held(drawing_id, guest_id)
+    if held > slip.max_entries - count {
+      why: Text = "A slip can have at most {slip.max_entries} entries, and this one has {held}."
+      fail calls.invalid(why, field: "count")
+    }
+  } else if tx.members.get(guest_id)?.disabled != false {
+    fail calls.invalid("That guest's account has been disabled or removed.", field: "guest_id")
   }
 
-  if tx.members.get(guest_id)?.disabled != false {
-    fail calls.invalid("That guest's account has been disabled or removed.", field: "guest_id")
+  first = add_batch(edit db, tx, drawing_id, guest_id, count)
+  Receipt { guest: account.name_of(db, guest_id), first, last: first + count - 1 }
+}
+
+// Gives a guest the drawing's next numbers, and returns the first of them.
+pub fn add_batch(edit db: State, tx: Tx, drawing_id: Str, guest_id: Text, count: BatchSize) -> Int {
+  if guest_id == tx.user_id {
+    fail calls.invalid("Ask another volunteer to give you your entries.", field: "guest_id")
   }
 
   var drawing = access.drawing(db, drawing_id)
@@ -67,7 +84,7 @@ export mutation give(
   drawing.last_number += count
   db.batches.insert((drawing_id, first), batch)
   db.drawings.put(drawing_id, drawing)
-  Receipt { guest: account.name_of(db, guest_id), first, last: first + count - 1 }
+  first
 }
 
 // A batch's guest and numbers never change, so its first number is all that has to be sent.

@@ -1,7 +1,9 @@
 // The fundraiser that most scenes begin with.
 import calls { ExportCall, Seen }
+import json
 import test_tabs { BrowserTab }
 import server/scenarios { TestClient }
+import ../share/paper { Paper }
 import ./choosing
 import ./drawings { Settings }
 import ./entries
@@ -9,6 +11,7 @@ import ./people { invited }
 import ./pickup { DeskRow, Moved }
 import ./prizes { Prize }
 import ./closing
+import ./slips
 
 // Val is the volunteer who runs it.
 pub data Fair { id: Text, val: TestClient }
@@ -35,6 +38,24 @@ pub fn Fair.guest(self, name: Str, count: Int) -> TestClient {
   (guest, guest_id) = invited(name)
   _ = @val.send(Server.entries.give(@id, guest_id, count))
   guest
+}
+
+// Has Val make a slip with the next `count` entries.
+pub fn Fair.slip(self, name: Str, count: Int) -> Paper {
+  json.decode<Paper>(@val.send(Server.slips.make(@id, name, count)))
+}
+
+pub fn Fair.slip_id(self, paper: Paper) -> Text {
+  batches = @val.send(Server.entries.list(@id))
+  copy (batches.first_where(batch => batch.first == paper.first) else panic("not given")).guest_id
+}
+
+// The volunteers' record, with a line for each batch.
+pub fn Fair.record(self) -> List<Text> {
+  @val.send(Server.entries.list(@id)).map(batch => {
+    voiding = batch.voided_by.map(name => ", voided by {name}") else ""
+    "{batch.guest}: {batch.count} from #{batch.first} by {batch.given_by}{voiding}"
+  })
 }
 
 // The call that drops unused entries in a prize's basket.

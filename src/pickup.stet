@@ -54,7 +54,7 @@ pub spec fn DeskRow.shows(
     and @entry_count == entry_count
     and @holder == named_at(db, line, exits.size)
     and @handover?.at == pickup?.at
-    and @handover?.volunteer == pickup.map(it => db.names.row(it.volunteer_id) else "")
+    and @handover?.volunteer == pickup.map(it => account.name_of(db, it.volunteer_id))
     and @may_pass == (line.get(exits.size) is some(place) and powers.may_take_from(place.guest_id))
     and @may_hand_over
       == (line.get(exits.size) is some(place) and powers.may_hand_to(place.guest_id))
@@ -63,7 +63,7 @@ pub spec fn DeskRow.shows(
     and (every i in 0..3 { @alternates.get(i) == named_at(db, line, exits.size + 1 + i) })
     and every i, skipped in @skipped {
       skipped.guest == named_at(db, line, i) and match exits[i] {
-        :passed(id) => skipped.passed_by == (db.names.row(id) else "")
+        :passed(id) => skipped.passed_by == account.name_of(db, id)
         :at_limit => skipped.passed_by is none
       }
     }

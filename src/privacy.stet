@@ -104,7 +104,8 @@ proof fn desk_rows_agree(
   first: DeskRow,
   second: DeskRow,
 ) {
-  require identical(db_a.names, db_b.names) and identical(db_a.prizes, db_b.prizes)
+  require identical(db_a.names, db_b.names) and identical(db_a.slips, db_b.slips)
+  require identical(db_a.prizes, db_b.prizes)
   require are_alike_to_volunteer(a, b)
   require first.shows(db_a, id, a, powers) and second.shows(db_b, id, b, powers)
   claim identical(first, second)

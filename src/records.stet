@@ -45,6 +45,10 @@ pub data Batch {
 
 pub spec fn Batch.has(self, number: Int) -> Bool { @first <= number < @first + @count }
 
+pub fn Batch.unvoided(self) -> Int {
+  if @voided_by is none { @count } else { 0 }
+}
+
 pub fn Batch.numbers(self) -> List<Int> {
   claim every number: Int { result.has(number) == @has(number) }
 

@@ -5,6 +5,7 @@ import ../share/picks { Picks }
 import ./outcome { Outcome }
 import ./records { Batch }
 import ./shuffle
+import ./slip
 import ./state { State }
 
 // A new batch takes exactly the numbers by which its drawing's counter went up, and a counter never
@@ -175,5 +176,24 @@ pub fn nobody_hands_over_their_own(before: State, after: State, user_id: Str) ->
     earlier = opened(was else return true)
     later = opened(is_now else return true)
     outcome.hands_nothing_to(later.baskets, earlier.baskets, user_id)
+  })
+}
+
+// So nobody can reset a code.
+pub fn slips_stay_as_made(before: State, after: State) -> Bool {
+  after.slips.all_changes(before.slips, (id, was, is_now) => {
+    made = is_now else return false
+    if was is not none { return was == made }
+    key = (made.drawing_id, made.number)
+    not before.batches.has(key) and after.batches.get(key)?.guest_id == id
+  })
+}
+
+pub fn slips_may_take_their_entries(before: State, after: State) -> Bool {
+  after.batches.all_changes(before.batches, (key, was, is_now) => {
+    if was is not none { return true }
+    batch = is_now else return true
+    holder = after.slips.get(batch.guest_id) else return true
+    holder.drawing_id == key.0 and after.count_held(key.0, batch.guest_id) <= slip.max_entries
   })
 }

@@ -10,6 +10,7 @@ import ./records { Batch, BatchIndexes, Drawing, Prize }
 import ./roles { Role }
 import ./rules
 import ./shuffle { Entrant }
+import ./slip { Slip, SlipIndexes }
 
 // A form shows the message that follows each `where`.
 pub type UserName = Text
@@ -29,6 +30,9 @@ pub type State {
 
   // By drawing. A drawing is closed once it has one of these.
   pub outcomes: store.Table<Text, Private<Outcome>> = store.Table(),
+
+  // By guest id. A slip has no account, but its id goes wherever a guest's does.
+  pub slips: store.Table<Text, Slip, store.InMemory, SlipIndexes> = store.Table(),
 }
 
 pub State is store.Tables
@@ -55,7 +59,7 @@ pub State is saved_state.Stored {
   // no mutation breaks one that has a `proved require`.
   fn rules(before: State, after: State, edit tx: saved_state.Tx) {
     // A new table won't compile until it's listed here.
-    State { names, drawings, prizes, batches, picks, outcomes } = after
+    State { names, drawings, prizes, batches, picks, outcomes, slips } = after
     is_volunteer = tx.role >= Role.volunteer.rank()
 
     only_own_name = names.all_changes(before.names, (member_id, _, _) => member_id == tx.user_id)
@@ -65,6 +69,7 @@ pub State is saved_state.Stored {
       and prizes.all_changes(before.prizes, (_, _, _) => is_volunteer)
       and batches.all_changes(before.batches, (_, _, _) => is_volunteer)
       and outcomes.all_changes(before.outcomes, (_, _, _) => is_volunteer)
+      and slips.all_changes(before.slips, (_, _, _) => is_volunteer)
     kept_only_volunteers = tx.keeps_rule("only volunteers run a drawing", only_volunteers)
     proved require kept_only_volunteers
 
@@ -185,6 +190,18 @@ pub State is saved_state.Stored {
       rules.nobody_hands_over_their_own(before, after, tx.user_id),
     )
     proved require kept_witness
+
+    kept_slips = tx.keeps_rule(
+      "a slip is made with its first entries, and then stays as it was made",
+      rules.slips_stay_as_made(before, after),
+    )
+    proved require kept_slips
+
+    kept_slip_entries = tx.keeps_rule(
+      "a slip is given entries only in its own drawing, and up to its limit",
+      rules.slips_may_take_their_entries(before, after),
+    )
+    proved require kept_slip_entries
   }
 }
 
@@ -223,6 +240,11 @@ pub fn State.batches_of(self, drawing_id: Str, guest_id: Str) -> List<Batch> {
   }
 
   @batches.all_with_key(it => it.drawing_and_guest, (drawing_id, guest_id)).values()
+}
+
+// How many unvoided entries a guest has.
+pub fn State.count_held(self, drawing_id: Str, guest_id: Str) -> Int {
+  @batches_of(drawing_id, guest_id).sum(batch => batch.unvoided())
 }
 
 // Whether this entry was given to the guest, and hasn't been voided.

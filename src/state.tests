@@ -227,7 +227,7 @@ test "only a volunteer draws, and nobody exceeds the win limit" {
     == "nobody exceeds the win limit"
 }
 
-type Slip =
+type Mistake =
   | missing_prize
   | extra_prize
   | swapped_prizes
@@ -242,8 +242,8 @@ type Slip =
   | wrong_size
 
 test "a draw's lists come from the guests' picks" {
-  slip = each(Slip.all)
-  rule = broken_by_draw(baskets => match slip {
+  mistake = each(Mistake.all)
+  rule = broken_by_draw(baskets => match mistake {
     :missing_prize => baskets.truncate(1)
     :extra_prize => baskets.push(Basket { prize_id: "pony", entry_count: 0, line: [] })
     :swapped_prizes => baskets.reverse()
@@ -461,4 +461,44 @@ test "passes and pickups that an earlier build let a playing volunteer make stil
   var drawn = state_with(:in_a_basket)
   set_baskets(edit drawn, [taken, cake])
   expect is_allowed("vic", drawn, db => set_baskets(edit db, [taken, Basket { ..cake, pickup }]))
+}
+
+// ## Paper slips
+
+// Makes Gran's slip, with #7 and #8 unless the count says otherwise.
+fn make_slip(edit db: State, drawing_id: Text = "fair", number: Int = 7, count: Int = 2) {
+  db.slips.put("gran", Slip { drawing_id, number, name: "Gran", code_hash: "code" })
+  give(edit db, "gran", count: count)
+}
+
+fn slip_state(count: Int = 2) -> State {
+  var with_slip = sample_state()
+  make_slip(edit with_slip, count: count)
+  with_slip
+}
+
+test "a volunteer makes a slip together with its first entries, whose number it takes" {
+  expect is_allowed("val", db => make_slip(edit db))
+  expect not is_allowed("ann", db => make_slip(edit db))
+  expect not is_allowed("val", db => make_slip(edit db, number: each(1, 8)))
+  expect not is_allowed("val", db => make_slip(edit db, drawing_id: "gala"))
+}
+
+test "nobody resets a slip's code, renames it or erases it" {
+  expect not is_allowed("val", slip_state(), db => db.slips.remove("gran"))
+  expect not is_allowed("val", slip_state(), db => {
+    _ = db.slips.update("gran", it => {
+      if each(true, false) { it.code_hash = "another" } else { it.name = "Val" }
+    })
+  })
+}
+
+test "a slip has entries only in its own drawing, and at most 500" {
+  count = each(1, 2)
+  expect is_allowed("val", slip_state(499), db => give(edit db, "gran", first: 506, count: count))
+    == (count == 1)
+
+  var elsewhere = slip_state()
+  _ = elsewhere.slips.update("gran", it => { it.drawing_id = "gala" })
+  expect not is_allowed("val", elsewhere, db => give(edit db, "gran", first: 9))
 }
