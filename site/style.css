@@ -191,6 +191,17 @@ form [role=status]:empty { position: absolute }
   .board .prize > .picture svg { display: none }
 }
 
+/* A paper slip, which is all that's printed while it's shown. */
+.slip-dialog { width: 30rem }
+.slip-dialog[open] { display: grid; gap: 1rem }
+.slip { --gap: 0.75rem; padding: 1.25rem; border: 2px dashed; border-radius: var(--radius); text-align: center }
+.slip-dialog :is(p, h2, footer) { margin: 0 }
+.slip .code { font: 700 clamp(1.25rem, 7vw, 2.25rem) ui-monospace, monospace; letter-spacing: 0.08em }
+@media print {
+  :has(.slip) > :not(.slip, :has(.slip)) { display: none }
+  .slip { max-width: 26rem }
+}
+
 /* Signing in */
 .sign-in { width: 100%; max-width: 24rem; margin-inline: auto }
 .signed-out { visibility: hidden }

@@ -1,5 +1,6 @@
 // Making paper slips, for guests who have no account.
 import json
+import settings
 import sha256
 import client/new_token
 import server/backend { ShownOnce, Staff, Tx }
@@ -19,6 +20,12 @@ export query list(staff: Staff, db: State, drawing_id: Text) -> List<ListedSlip>
     label: listed.label(),
     entry_count: db.count_held(drawing_id, id),
   })
+}
+
+// The address to put on a slip, if one is set. A bad SITE_URL is logged when the server starts.
+export query site_address(_staff: Staff) -> Text? {
+  url = settings.url("SITE_URL") catch _ { return none }
+  Text(Str(try url))
 }
 
 export mutation make(

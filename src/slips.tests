@@ -1,4 +1,5 @@
 import tasks
+import test_tabs { BrowserTab, css }
 import server/scenarios { checkpoint, wait }
 import ./account { signed_in }
 import ./drawings { Settings }
@@ -96,5 +97,68 @@ test "a slip is made once, even if the server crashes or its disk fails" {
     _ = simulate(() => same_call.post_call(making))
     expect same_call.send(making) == same_call.send(making)
     expect fair.record() == ["Gran (slip 1): 3 from #1 by val"]
+  })
+}
+
+// ## The front table
+
+fn make_by_form(tab: BrowserTab, name: Str, count: Str) {
+  tab.type("Name on the slip", name)
+  tab.type("Entries on the slip", count)
+  tab.click("Make slip")
+}
+
+test "the front table shows a slip once, and can then find it" with test_tabs {
+  play(() => {
+    fair = Fair()
+    _ = fair.guest("ann", 5)
+    tab = fair.open("entries")
+    make_by_form(tab, "Gran", "501")
+    expect tab.is_visible("Give from 1 to 500 entries at a time.")
+    make_by_form(tab, "Gran", "3")
+    tab.press("escape")
+    code = copy tab.texts(css(".slip .code"))[0]
+    expect code.size == 11
+      and tab.texts(css(".slip :is(p, h2)")) == [
+        "Spring Fair",
+        "Gran (slip 6)",
+        "Your entries: #6–8",
+        code,
+        "Go to https://app.example, press “I have a slip”, type this code and choose a PIN. "
+          + "Keep this slip to collect a prize.",
+      ]
+
+    tab.click("Close")
+    tab.type("Guest", "Gran (slip 6)")
+    tab.type("How many", "4")
+    tab.click("Give")
+    expect tab.is_visible("Gave #9–12 to Gran (slip 6).")
+    expect tab.texts(css(".stats dd")) == ["12", "2", "0"]
+    expect not tab.screen().contains(code)
+
+    later = signed_in("admin").open_tab("/drawings/{fair.id}/entries")
+    expect later.texts(css("tbody tr > :first-child")) == ["Gran (slip 6)", "Gran (slip 6)", "ann"]
+    expect not later.received_text().contains(code.replace("-", ""))
+  })
+}
+
+test "a lost reply still shows the slip, and makes no second one" with test_tabs {
+  play(() => {
+    fair = Fair()
+    tab = fair.open("entries")
+    tab.set_network(:lost_reply(1))
+    make_by_form(tab, "Gran", "3")
+    expect test_tabs.becomes_true(10s, () => tab.is_visible(css(".slip .code")))
+    expect fair.record() == ["Gran (slip 1): 3 from #1 by val"]
+  })
+}
+
+test "a slip is printed alone" with test_tabs {
+  play(() => {
+    tab = Fair().open("entries")
+    make_by_form(tab, "Gran", "3")
+    tab.set_printing(true)
+    expect tab.is_visible(css(".slip .code"))
+    expect not ["table", "form", "button", ".alert", "h1"].any(other => tab.is_visible(css(other)))
   })
 }

@@ -4,23 +4,30 @@ import text_search
 import extra/data_table { DataTable }
 import widgets/combobox
 import widgets/dialog
+import ../../share/paper { Paper }
 import ../../share/refusals
 import ../../src/drawings { Overview }
 import ../../src/entries { GivenBatch }
 import ../../src/people { Person }
+import ../../src/slips { ListedSlip }
 import ./drawing_layout { DrawingLayout }
 import ./layout { Field }
+import ./slip_forms { MakeSlipForm, SlipDialog }
 import ./wording { entry_count, number_range }
 
 view EntriesScreen(id: Text) at "/drawings/{id}/entries" in DrawingLayout {
   live drawing = await Server.drawings.one(id)
   live batches = await Server.entries.list(id)
   live everyone = await Server.people.list()
+  live listed_slips = await Server.slips.list(id)
+  live site_address = await Server.slips.site_address()
+  var new_slip: Paper? = none
   live valid = @batches.filter(batch => batch.voided_by is none)
   live in_play = @valid.sum(batch => batch.count)
 
   if @drawing.phase is :open {
-    <GiveForm drawing_id={id} everyone={@everyone}/>
+    <GiveForm drawing_id={id} everyone={@everyone} listed_slips={@listed_slips}/>
+    <MakeSlipForm drawing_id={id} on.made={@new_slip = value}/>
   } else {
     <p class="alert">"Entries can only be given while the baskets are open."</p>
   }
@@ -33,15 +40,25 @@ view EntriesScreen(id: Text) at "/drawings/{id}/entries" in DrawingLayout {
     <p class="alert">{refusals.cannot_void}</p>
   }
   <BatchTable drawing={@drawing} batches={@batches}/>
+  if @new_slip is some(made) {
+    <SlipDialog
+      drawing_name={@drawing.settings.name}
+      made={made}
+      site_address={@site_address}
+      on.close={@new_slip = none}
+    />
+  }
 }
 
-view GiveForm(drawing_id: Text, everyone: List<Person>) {
+view GiveForm(drawing_id: Text, everyone: List<Person>, listed_slips: List<ListedSlip>) {
   var search = ""
   var receipt = ""
-  live matches = everyone
+  live accounts = everyone
     .filter(person => not person.is_disabled)
     .map(person => combobox.Option { value: person.id, label: "{person.name} ({person.email})" })
-    .filter(option => text_search.contains(option.label, @search))
+  live holders = listed_slips.map(it => combobox.Option { value: it.id, label: it.label })
+  live matches =
+    (@accounts + @holders).filter(option => text_search.contains(option.label, @search))
 
   <form
     class="card"
@@ -62,8 +79,8 @@ view GiveForm(drawing_id: Text, everyone: List<Person>) {
             name="guest_id"
             options={@matches}
             on.search={@search = value}
-            no_options="Nobody has that name or email."
-            placeholder="Search by name or email"
+            no_options="Nobody has that name, email or slip."
+            placeholder="Search by name, email or slip"
             required
           />
         </label>
@@ -74,7 +91,7 @@ view GiveForm(drawing_id: Text, everyone: List<Person>) {
     <p role="status" class="success">{@receipt}</p>
     <small class="muted">
       "Not listed? Guests can create an account on their own phone, or you can "
-      <a href="/people">"invite them"</a> "."
+      <a href="/people">"invite them"</a> " or make them a slip."
     </small>
   </form>
 }
