@@ -10,6 +10,7 @@ import ./people { id_of, invited }
 import ./drawings
 import ./prizes
 import ./entries
+import ./visits { holder_of }
 
 // This fails if a user can see or change what's another's, or use what's only for staff. It finds
 // each export by itself. If the app is meant to share
@@ -23,6 +24,8 @@ test "each route keeps users apart" with scenarios {
     :shared("/_calls/drawings/one"),
     :shared("/_calls/prizes/list"),
     :shared("/_calls/results/list"),
+    :shared_input("/_calls/visits/has_pin", "code"),  // These work for whoever holds the slip.
+    :shared_input("/_calls/visits/sign_in", "code"),
   ])
 }
 
@@ -41,8 +44,9 @@ test "only staff can tell what a member's name or email address is" with scenari
       () => admin.post_call(Server.people.invite("Amy", "amy@example.com", :guest)),
     )
 
-    // The test can't make up this call by itself.
+    // The test can't make up these calls by itself.
     for outsider in outsiders {
+      use_a_slip(outsider)
       _ = outsider.post_call(Server.closing.close("", calls.Seen.of(drawings.Settings {
         name: "Fair",
       })))
@@ -67,6 +71,7 @@ test "before the draw, nobody else can tell whether a guest has placed or ranked
       },
     )
 
+    use_a_slip(fair.val)
     bike = fair.prize("Bike")
     _ = fair.val.send(Server.prizes.update(fair.id, bike.id, calls.Edit.of(bike.prize, bike.prize)))
   })
@@ -86,6 +91,7 @@ test "nor can a volunteer who is playing, from what they're refused once the bas
     })
 
     fair.val.send(Server.choosing.rank(fair.id, fair.prize("Bike").id, none))
+    use_a_slip(fair.val)
     scenarios.wait(1m)
     cake = fair.prize("Cake")
     for reply in [
@@ -115,7 +121,8 @@ test "after the draw, not even a volunteer can tell apart two rankings that win 
       ann.post_call(Server.choosing.rank(fair.id, fair.prize("Cake").id, none))
     })
 
-    // The test can't make up this call by itself.
+    // The test can't make up these calls by itself.
+    use_a_slip(fair.val)
     bike = fair.prize("Bike")
     _ = fair.val.send(Server.prizes.update(fair.id, bike.id, calls.Edit.of(bike.prize, bike.prize)))
 
@@ -151,9 +158,19 @@ test "after the draw, an entrant can't tell who else is on a list, or how many a
     while fair.row("Books").holder?.name != "cy" { _ = fair.val.send(fair.passing("Books")) }
     while fair.row("Cake").holder is not none { _ = fair.val.send(fair.passing("Cake")) }
 
+    use_a_slip(cy)
     bike = fair.prize("Bike")
     _ = cy.post_call(Server.prizes.update(fair.id, bike.id, calls.Edit.of(bike.prize, bike.prize)))
   })
+}
+
+// Has an outsider use a slip of their own, in another drawing.
+fn use_a_slip(outsider: TestClient) {
+  val = signed_in("admin")
+  id = val.send(Server.drawings.create(drawings.Settings { name: "Gala" }))
+  code = Fair { id, val }.slip("Pop", 1).code
+  _ = outsider.send(Server.visits.has_pin(code))
+  outsider.send(Server.visits.sign_in(code, "9999", false))
 }
 
 // Gives a guest an entry for each of these prizes, which they drop in its basket.
@@ -174,9 +191,13 @@ fn set_up_users(name: Str) -> Customer {
   expect signed_out.post("/_calls/sign_out", "").status() == 204
   ((clerk, _), (leaver, leaver_id)) =
     (invited("clerk-{name}", :volunteer), invited("left-{name}", :volunteer))
-  take_part(user, name, admin)
+  fair = take_part(user, name, admin)
+  made = fair.slip("{name}'s gran", 1)
+  gran = holder_of(made)
+  _ = gran.send(Server.visits.has_pin(made.code))
+  gran.send(fair.drop([made.first], "Bike"))
   Customer {
-    people: [user],
+    people: [user, gran],
     staff: [copy admin, copy clerk],  // They may see every user's data.
     staff_only: [
       "/_calls/people/*", "/_calls/pickup/*", "/_calls/closing/*", "/_calls/entries/*",
@@ -188,7 +209,7 @@ fn set_up_users(name: Str) -> Customer {
   }
 }
 
-fn take_part(guest: TestClient, name: Str, volunteer: TestClient) {
+fn take_part(guest: TestClient, name: Str, volunteer: TestClient) -> Fair {
   id = volunteer.send(Server.drawings.create(drawings.Settings { name: "Fair" }))
   bike = prizes.Prize { name: "Bike" }
   prize_id = volunteer.send(Server.prizes.add(id, bike))
@@ -199,4 +220,5 @@ fn take_part(guest: TestClient, name: Str, volunteer: TestClient) {
   guest.send(Server.choosing.move(id, [2], none, cake_id))
   guest.send(Server.choosing.rank(id, prize_id, none))
   guest.send(Server.choosing.rank(id, prize_id, cake_id))
+  Fair { id, val: volunteer }
 }

@@ -42,8 +42,10 @@ pub fn Fair.guest(self, name: Str, count: Int) -> TestClient {
 
 // Has Val make a slip with the next `count` entries.
 pub fn Fair.slip(self, name: Str, count: Int) -> Paper {
-  json.decode<Paper>(@val.send(Server.slips.make(@id, name, count)))
+  paper_in(@val.send(Server.slips.make(@id, name, count)))
 }
+
+pub fn paper_in(reply: Str) -> Paper { json.try_decode<Paper>(reply) else panic("that's no slip") }
 
 pub fn Fair.slip_id(self, paper: Paper) -> Text {
   batches = @val.send(Server.entries.list(@id))

@@ -1,6 +1,7 @@
 // The server's routes.
 import server/backend
 import server/http
+import server/verbs { Verbs }
 import ./account
 import ./account_mail
 import ./choosing
@@ -14,6 +15,7 @@ import ./reset
 import ./results
 import ./slips
 import ./state { database }
+import ./visits
 
 // To keep one user from filling the server, add `calls_per_tenant` (`stet doc OVERLOAD`).
 pub fn config() -> http.Config {
@@ -35,12 +37,16 @@ pub fn add(edit router: backend.Router) {
   reset.add_routes(edit router)
   results.add_routes(edit router)
   slips.add_routes(edit router)
-  backend.add_sign_out(edit router, database)
+  visits.add_routes(edit router)
+  router.write("POST /_calls/sign_out", visits.sign_out)
   router.background(() => account_mail.send_codes(database))
   router.background(() => account_mail.send_links(database))
 }
 
-// Says who sent each request.
+// Says who sent each request. A cookie that has no account's session in it may have a slip's.
 pub fn identify(request: backend.Credentials) -> backend.Identity {
-  backend.identify(request, database.members())
+  member = backend.identify(request, database.members())
+  if member is not :expired { return member }
+  holder = visits.identify(request)
+  if holder is :known(_) { holder } else { member }
 }

@@ -197,3 +197,18 @@ pub fn slips_may_take_their_entries(before: State, after: State) -> Bool {
     holder.drawing_id == key.0 and after.count_held(key.0, batch.guest_id) <= slip.max_entries
   })
 }
+
+// Someone who is signing in to a slip has no user id yet. So no volunteer's call can touch a latch.
+pub fn pins_are_set_once(before: State, after: State, user_id: Str) -> Bool {
+  after.latches.all_changes(before.latches, (_, was, is_now) => {
+    latch = is_now else return false
+    user_id == "" and (was is none or was?.pin_hash == latch.pin_hash)
+  })
+}
+
+pub fn visits_begin_at_sign_in(before: State, after: State, user_id: Str) -> Bool {
+  after.visits.all_changes(before.visits, (_, was, is_now) => {
+    visit = is_now else return true
+    was is none and user_id == "" and after.latches.has(visit.slip_id)
+  })
+}

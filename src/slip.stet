@@ -1,4 +1,4 @@
-// A paper slip, which is one guest in one drawing, and its code.
+// A paper slip, which is one guest in one drawing, and what it takes to sign in to one.
 import codec
 import sha256
 import server/store
@@ -39,3 +39,50 @@ fn tidied(code: Str) -> List<u8> {
 }
 
 pub fn hash_of(code: Str) -> Text { codec.hex(sha256.sha256(tidied(code))) }
+
+// This goes by the code, which isn't saved, so the disk alone can't be used to try all 10,000 PINs.
+pub fn pin_hash_of(code: Str, pin: Str) -> Text { codec.hex(sha256.hmac_bytes(tidied(code), pin)) }
+
+const max_wrong_pins = 5
+const stop_time = 15m
+
+// A slip has one of these once its PIN has been chosen. `wrong_pins` counts those in a row.
+pub data Latch { pin_hash: Text, wrong_pins: Int = 0, stopped_until: Moment? = none }
+
+// How much longer sign-ins are stopped for, if they are.
+pub fn Latch.wait_left(self, now: Moment) -> Duration? {
+  until = try @stopped_until
+  if now < until { until - now } else { none }
+}
+
+// Returns whether this PIN opens the latch.
+pub fn Latch.try_pin(edit self, pin_hash: Str, now: Moment) -> Bool {
+  spec is_stopped = old @stopped_until is some(until) and now < until
+  claim result == (not is_stopped and pin_hash == old @pin_hash)
+  claim @pin_hash == old @pin_hash
+
+  // A stop isn't lengthened or cut short. Otherwise the fifth wrong PIN in a row begins one.
+  claim if is_stopped {
+    self == old self
+  } else if not result and old @wrong_pins >= 4 {
+    @stopped_until == now + 15m and @wrong_pins == 0
+  } else {
+    @stopped_until is none and @wrong_pins == (if result { 0 } else { old @wrong_pins + 1 })
+  }
+
+  if @wait_left(now) is not none { return false }
+  is_right = pin_hash == @pin_hash
+  is_last_try = not is_right and @wrong_pins >= max_wrong_pins - 1
+  @wrong_pins = if is_right or is_last_try { 0 } else { @wrong_pins + 1 }
+  @stopped_until = if is_last_try { now + stop_time } else { none }
+  is_right
+}
+
+// One browser's sign-in to a slip, which is what a session is to an account.
+pub data Visit { slip_id: Text, is_own_phone: Bool, ends_at: Moment }
+
+pub data VisitIndexes { slip_id: store.Index<Text> }
+
+pub VisitIndexes is store.Indexes<Text, Visit> {
+  fn add_keys(edit self, _key: Text, visit: Visit) { @slip_id.add(visit.slip_id) }
+}

@@ -1,5 +1,6 @@
 // What the server saves, and the rules that it follows. Rows are held in memory, and each change is
 // synced to a log on disk before the reply is sent.
+import error
 import server/members
 import server/private_rows { Private }
 import server/saved_state
@@ -10,7 +11,7 @@ import ./records { Batch, BatchIndexes, Drawing, Prize }
 import ./roles { Role }
 import ./rules
 import ./shuffle { Entrant }
-import ./slip { Slip, SlipIndexes }
+import ./slip { Latch, Slip, SlipIndexes, Visit, VisitIndexes }
 
 // A form shows the message that follows each `where`.
 pub type UserName = Text
@@ -33,6 +34,10 @@ pub type State {
 
   // By guest id. A slip has no account, but its id goes wherever a guest's does.
   pub slips: store.Table<Text, Slip, store.InMemory, SlipIndexes> = store.Table(),
+  pub latches: store.Table<Text, Latch> = store.Table(),  // by the slip's id
+
+  // By the hash of the token that's in the browser's cookie.
+  pub visits: store.Table<Text, Visit, store.InMemory, VisitIndexes> = store.Table(),
 }
 
 pub State is store.Tables
@@ -55,11 +60,18 @@ pub State is saved_state.Stored {
   keeps_jobs = true
   staff_role = Role.volunteer.rank()  // The lowest rank for an export that takes `Staff`.
 
+  // A visit can end while a call that it sent is still on its way.
+  fn check_caller(self, user: saved_state.AppUser, now: Moment) {
+    key = user.key_hash else return
+    if @live_visit(key, now) is none { fail error.new(401) }
+  }
+
   // This runs after every change, and nothing is saved if a rule is broken. `stet prove` shows that
   // no mutation breaks one that has a `proved require`.
   fn rules(before: State, after: State, edit tx: saved_state.Tx) {
     // A new table won't compile until it's listed here.
-    State { names, drawings, prizes, batches, picks, outcomes, slips } = after
+    State { names, drawings, prizes, batches, picks, outcomes, slips, latches: _, visits: _ } =
+      after
     is_volunteer = tx.role >= Role.volunteer.rank()
 
     only_own_name = names.all_changes(before.names, (member_id, _, _) => member_id == tx.user_id)
@@ -202,6 +214,18 @@ pub State is saved_state.Stored {
       rules.slips_may_take_their_entries(before, after),
     )
     proved require kept_slip_entries
+
+    kept_pins = tx.keeps_rule(
+      "a PIN is chosen by signing in, and is never reset",
+      rules.pins_are_set_once(before, after, tx.user_id),
+    )
+    proved require kept_pins
+
+    kept_visits = tx.keeps_rule(
+      "a visit begins only by signing in to a slip that has a PIN",
+      rules.visits_begin_at_sign_in(before, after, tx.user_id),
+    )
+    proved require kept_visits
   }
 }
 
@@ -216,6 +240,12 @@ pub fn State.is_open(self, drawing_id: Str, now: Moment) -> Bool {
   if @outcomes.has(drawing_id) { return false }
   drawing = @drawings.get(drawing_id) else return false
   if drawing.settings.locks_at is some(time) { now < time } else { true }
+}
+
+// A visit that still signs its browser in.
+pub fn State.live_visit(self, key: Str, now: Moment) -> Visit? {
+  visit = try @visits.get(key)
+  if now < visit.ends_at { visit } else { none }
 }
 
 pub fn State.prize_ids(self, drawing_id: Str) -> List<Text> {

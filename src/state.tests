@@ -502,3 +502,35 @@ test "a slip has entries only in its own drawing, and at most 500" {
   _ = elsewhere.slips.update("gran", it => { it.drawing_id = "gala" })
   expect not is_allowed("val", elsewhere, db => give(edit db, "gran", first: 9))
 }
+
+// Someone who is signing in has no user id yet.
+const visitor = ""
+
+fn begin_visit(edit db: State) {
+  db.visits.put("key", Visit { slip_id: "gran", is_own_phone: false, ends_at: Moment.epoch() + 2m })
+}
+
+// Gran has chosen her PIN, and has just signed in on the tablet.
+fn visited_state() -> State {
+  var visited = slip_state()
+  visited.latches.put("gran", Latch { pin_hash: "hers" })
+  begin_visit(edit visited)
+  visited
+}
+
+test "a PIN is chosen only by signing in, and nobody changes or clears it" {
+  user_id = each(visitor, "gran", "val")
+  choose = Latch { pin_hash: "another" }
+  expect is_allowed(user_id, slip_state(), db => db.latches.put("gran", choose))
+    == (user_id == visitor)
+  expect not is_allowed(user_id, visited_state(), db => db.latches.put("gran", choose))
+  expect not is_allowed(user_id, visited_state(), db => db.latches.remove("gran"))
+}
+
+test "a visit begins only by signing in, once the slip has a PIN" {
+  user_id = each(visitor, "gran", "val")
+  var latched = visited_state()
+  latched.visits.remove("key")
+  expect is_allowed(user_id, latched, db => begin_visit(edit db)) == (user_id == visitor)
+  expect not is_allowed(user_id, slip_state(), db => begin_visit(edit db))
+}

@@ -1,0 +1,117 @@
+// Signing in to a slip, and out of it. Slips aren't members, so that none has a role, an address or
+// a password, and their sign-ins are kept here. Once one is in, it's a `User` like any guest.
+import calls
+import codec
+import error
+import server/auth
+import server/backend { Session }
+import server/http
+import server/members
+import server/rules as callers
+import ../share/paper { idle_limit }
+import ./slip { Latch, Visit }
+import ./state { database, store_options, State }
+
+pub type Pin = paper.Pin
+
+// A slip on its holder's own phone stays signed in as an account does.
+const lifetime = store_options.members.lifetime
+const max_visits = store_options.members.max_sessions_per_member
+
+// This is the cookie that an account's session is in, so a browser can never hold both.
+fn cookie_name() -> Text {
+  name = store_options.members.sessions().cookie
+  is_https = (Env.get("STET_BEHIND_PROXY") else "").starts_with("https")
+  if is_https { "__Host-{name}" } else { name }
+}
+
+// Says which slip sent a request, if any.
+pub fn identify(request: backend.Credentials) -> backend.Identity {
+  auth.by_hash(request.cookie(cookie_name()), hash => {
+    visit = database.state().live_visit(codec.hex(hash), Clock.now()) else return :unknown
+    :found(visit.slip_id, 0)
+  })
+}
+
+fn slip_with_code(db: State, code: Str) -> Text {
+  (id, _) = db.slips.find(it => it.code_hash, slip.hash_of(code))
+    else fail calls.invalid("No slip has that code. Check it and try again.", field: "code")
+  id
+}
+
+// Whether to ask for the slip's PIN, or have its holder choose one.
+export query has_pin(db: State, code: Text) -> Bool by anyone {
+  db.latches.has(slip_with_code(db, code))
+}
+
+// The first PIN that a slip is given becomes its own.
+export mutation sign_in(edit session: Session, code: Text, pin: Pin, is_own_phone: Bool) by anyone {
+  safe to repeat
+
+  token = auth.new_token()
+  admission = database.change(callers.no_caller(), (db, tx) => {
+    admit(edit db, code, pin, codec.hex(token.hash), is_own_phone, tx.now)
+  })
+
+  match admission {
+    :admitted(id) => {
+      session.response =
+        backend.signed_in(id).token_cookie(cookie_name(), token, lifetime.ms() / 1000)
+    }
+    :wrong_pin => fail calls.invalid("That isn't this slip's PIN.", field: "pin")
+    :stopped(wait) => {
+      minutes = wait.ms().ceil_div(60_000).with_noun("minute", "minutes")
+      fail calls.invalid(
+        "This slip has had too many wrong PINs. Try again in {minutes}.",
+        field: "pin",
+      )
+    }
+  }
+}
+
+// A wrong PIN isn't a failure, which would undo its being counted.
+type Admission = admitted(slip_id: Text) | wrong_pin | stopped(wait: Duration)
+
+fn admit(
+  edit db: State,
+  code: Str,
+  pin: Str,
+  key: Text,
+  is_own_phone: Bool,
+  now: Moment,
+) -> Admission {
+  slip_id = slip_with_code(db, code)
+  pin_hash = slip.pin_hash_of(code, pin)
+  var latch = db.latches.get(slip_id) else Latch { pin_hash }
+  is_open = latch.try_pin(pin_hash, now)
+  db.latches.put(slip_id, latch)
+  if not is_open { return :stopped(latch.wait_left(now) else return :wrong_pin) }
+
+  make_room(edit db, slip_id)
+  ends_at = now + (if is_own_phone { lifetime } else { idle_limit })
+  db.visits.insert(key, Visit { slip_id, is_own_phone, ends_at })
+  :admitted(slip_id)
+}
+
+// Those that end soonest go first, so any that have already ended do.
+fn make_room(edit db: State, slip_id: Str) {
+  earlier = db.visits.all_with_key(it => it.slip_id, slip_id).to_list()
+  for i, (key, _) in earlier.sorted_by(it => it.1.ends_at) {
+    if earlier.size - i >= max_visits { db.visits.remove(key) }
+  }
+}
+
+// The key of the visit that a call came from. An account's call is refused, since it has none.
+fn key_of(db: State, slip_id: Str, caller: callers.Actor<Text>) -> Text {
+  keys = db.visits.all_with_key(it => it.slip_id, slip_id).keys()
+  keys.first_where(key => caller.is_key_valid(hash => codec.hex(hash) == key))
+    else fail error.new(403)
+}
+
+// What the page's `Server.sign_out` calls. The library's own route knows only accounts.
+pub fn sign_out(caller: http.SignedIn<Text>, request: http.Request) -> http.Response {
+  if not database.state().slips.has(caller.id) { return members.log_out(request, caller, database) }
+  actor = callers.caller(caller)
+  database.change(caller, (db, _) => db.visits.remove(key_of(db, caller.id, actor)))
+  http.empty(204).cookie(cookie_name(), "", 0)
+}

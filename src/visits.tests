@@ -1,0 +1,163 @@
+import json
+import tasks
+import server/scenarios { TestClient, anonymous, as_user, kill, start, wait }
+import ../share/paper { Paper }
+import ./account { signed_in }
+import ./choosing
+import ./fair { Fair }
+import ./main { play, play_with }
+import ./people
+import ./slips
+
+with scenarios
+
+// Signs in to a slip on a device of its own.
+pub fn holder_of(made: Paper, pin: Str = "0482", is_own_phone: Bool = true) -> TestClient {
+  reply = anonymous().post_call(Server.visits.sign_in(made.code, pin, is_own_phone))
+  expect reply.status() == 200
+  as_user("slip{made.first}").with_login(reply)
+}
+
+// Why a sign-in is refused, or none if it isn't.
+pub fn refusal(code: Str, pin: Str) -> Text? {
+  anonymous().send(Server.visits.sign_in(code, pin, false)) catch e { return e.message }
+  none
+}
+
+pub fn is_signed_in(client: TestClient) -> Bool {
+  _ = client.send(Server.account.my_name()) catch e {
+    expect e.kind is :signed_out
+    return false
+  }
+
+  true
+}
+
+const wrong = "That isn't this slip's PIN."
+
+fn stopped(wait: Str) -> Text {
+  "This slip has had too many wrong PINs. Try again in {wait}."
+}
+
+test "the first PIN becomes the slip's, and its picks and sign-ins outlast a restart" {
+  play(() => {
+    fair = Fair()
+    made = fair.slip("Gran", 3)
+    typed: Text = " {made.code.first_bytes(3)} {made.code[3..]} ".lower_ascii()
+    for pin in ["482", "48a1", "04821", "٤٨"] {
+      body = json.object().put("code", typed).put("pin", pin).put("is_own_phone", false).finish()
+      expect anonymous().post("/_calls/visits/sign_in", body).contains("Enter four digits.")
+    }
+
+    expect not anonymous().send(Server.visits.has_pin(typed))
+    gran = holder_of(Paper { ..made, code: typed })
+    expect anonymous().send(Server.visits.has_pin(made.code))
+    gran.send(fair.drop([1, 2], "Bike"))
+    hand = gran.send(Server.choosing.hand(fair.id))
+    expect hand.numbers == [1, 2, 3] and hand.picks.placed.size == 2
+
+    kill()
+    start([])
+    expect refusal(made.code, "4820") == wrong
+    for device in [gran, holder_of(made)] {
+      expect device.send(Server.choosing.hand(fair.id)) == hand
+    }
+  })
+}
+
+test "of two people who choose different PINs at the same moment, just one gets in" {
+  play(() => {
+    (code, pins) = (Fair().slip("Gran", 2).code, ["1111", "2222"])
+    simulate(only: [], () => {
+      refusals = tasks.map_index(2, i => refusal(code, pins[i]))
+      expect refusals.filter_map(it => copy it) == [wrong]
+      expect pins.map(pin => refusal(code, pin)) == refusals
+    })
+  })
+}
+
+test "five wrong PINs in a row stop that slip for 15 minutes, and nobody else" {
+  play(() => {
+    fair = Fair()
+    (_, made, other) = (fair.guest("ann", 5), fair.slip("Gran", 3), fair.slip("Gran", 2))
+    gran = holder_of(made)
+    for _ in 0..4 { expect refusal(made.code, "9999") == wrong }
+    expect refusal(made.code, "9999") == stopped("15 minutes")
+    expect refusal(made.code, "0482") == stopped("15 minutes")
+    expect [gran, holder_of(other), signed_in("ann")].all(is_signed_in)
+
+    kill()
+    start([])
+    wait(14m + 50s)
+    expect refusal(made.code, each("0482", "9999")) == stopped("1 minute")
+    wait(10s)
+    for _ in 0..3 {
+      for _ in 0..4 { expect refusal(made.code, "9999") == wrong }
+      expect refusal(made.code, "0482") is none
+    }
+  })
+}
+
+test "guesses that are sent at the same moment still get only five tries" {
+  play(() => {
+    made = Fair().slip("Gran", 3)
+    _ = holder_of(made)
+    simulate(only: [], () => {
+      refusals = tasks.map_index(7, i => refusal(made.code, "111{i}"))
+      expect refusals.count(it => it == wrong) == 4
+      expect refusals.count(it => it == stopped("15 minutes")) == 3
+    })
+  })
+}
+
+test "a code that was never made is refused" {
+  play(() => {
+    made = Fair().slip("Gran", 3)
+    for code in ["", "-", "AAAAAAAAAA", made.code.first_bytes(9), "{made.code}A"] {
+      expect refusal(code, "0482") == "No slip has that code. Check it and try again."
+    }
+  })
+}
+
+test "signing out ends that browser's visit and no other" {
+  play(() => {
+    made = Fair().slip("Gran", 3)
+    (phone, tablet) = (holder_of(made), holder_of(made, is_own_phone: false))
+    expect tablet.post("/_calls/sign_out", "").status() == 204
+    expect is_signed_in(phone) and not is_signed_in(tablet)
+  })
+}
+
+test "a slip is signed in on at most 20 devices, and the visit that ends first makes room" {
+  play(() => {
+    made = Fair().slip("Gran", 3)
+    (phone, tablet) = (holder_of(made), holder_of(made, is_own_phone: false))
+    for _ in 0..18 { _ = holder_of(made) }
+    expect is_signed_in(tablet)
+    _ = holder_of(made)
+    expect is_signed_in(phone) and not is_signed_in(tablet)
+  })
+}
+
+test "a slip has no role and no password" {
+  play(() => {
+    fair = Fair()
+    made = fair.slip("Gran", 3)
+    (gran, id, olga) = (holder_of(made), fair.slip_id(made), signed_in("admin"))
+    expect olga.send(Server.people.set_role(id, :volunteer)) fails e and e.kind is :not_found
+    expect gran.send(Server.slips.make(fair.id, "Gran", 3)) fails e and e.kind is :forbidden
+    expect gran.send(Server.account.change_password("0482", "a-password")) fails e
+      and e.kind is :invalid
+  })
+}
+
+test "a slip's sign-in takes the place of an account's in the browser, over https too" {
+  proxy = each("none", "https", "https,2")
+  play_with(["STET_BEHIND_PROXY={proxy}", "HOSTS=app.example"], () => {
+    made = Fair().slip("Gran", 3)
+    as_account = anonymous().post_call(Server.account.sign_in("val@example.com", "a-password"))
+    as_slip = anonymous().post_call(Server.visits.sign_in(made.code, "0482", false))
+    expect as_slip.header("set-cookie").cut('=').0 == as_account.header("set-cookie").cut('=').0
+    expect is_signed_in(anonymous().with_login(as_slip))
+  })
+}
