@@ -202,6 +202,13 @@ form [role=status]:empty { position: absolute }
   .slip { max-width: 26rem }
 }
 
+.pin { -webkit-text-security: disc }
+.slip-bar {
+  position: sticky; bottom: 0; z-index: 2; display: flex; align-items: center; justify-content: end; gap: 1rem;
+  padding: 0.6rem max(1rem, 50vw - 35.5rem); border-top: 1px solid var(--border); background: var(--card); overflow-wrap: anywhere;
+}
+.slip-bar button { flex: none; min-width: 7rem; min-height: 2.75rem }
+
 /* Signing in */
 .sign-in { width: 100%; max-width: 24rem; margin-inline: auto }
 .signed-out { visibility: hidden }

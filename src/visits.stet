@@ -2,9 +2,9 @@
 // a password, and their sign-ins are kept here. Once one is in, it's a `User` like any guest.
 import calls
 import codec
-import error
+import side_effects
 import server/auth
-import server/backend { Session }
+import server/backend { Session, User }
 import server/http
 import server/members
 import server/rules as callers
@@ -44,14 +44,15 @@ export query has_pin(db: State, code: Text) -> Bool by anyone {
   db.latches.has(slip_with_code(db, code))
 }
 
-// The first PIN that a slip is given becomes its own.
+// The first PIN that a slip is given becomes its own. This isn't `safe to repeat`, since the page
+// would then send a wrong PIN again by itself, and have it counted twice.
 export mutation sign_in(edit session: Session, code: Text, pin: Pin, is_own_phone: Bool) by anyone {
-  safe to repeat
-
   token = auth.new_token()
-  admission = database.change(callers.no_caller(), (db, tx) => {
+
+  // Counting a wrong PIN would otherwise turn its refusal into "the server didn't answer".
+  admission = side_effects.ignore(() => database.change(callers.no_caller(), (db, tx) => {
     admit(edit db, code, pin, codec.hex(token.hash), is_own_phone, tx.now)
-  })
+  }))
 
   match admission {
     :admitted(id) => {
@@ -101,17 +102,29 @@ fn make_room(edit db: State, slip_id: Str) {
   }
 }
 
-// The key of the visit that a call came from. An account's call is refused, since it has none.
-fn key_of(db: State, slip_id: Str, caller: callers.Actor<Text>) -> Text {
+// The key of the visit that a call came from. An account's call has none.
+fn key_of(db: State, slip_id: Str, caller: callers.Actor<Text>) -> Text? {
   keys = db.visits.all_with_key(it => it.slip_id, slip_id).keys()
   keys.first_where(key => caller.is_key_valid(hash => codec.hex(hash) == key))
-    else fail error.new(403)
+}
+
+pub data Holding { drawing_id: Text, label: Text, is_own_phone: Bool }
+
+// The slip that this browser is signed in to, if any.
+export query mine(user: User?, db: State) -> Holding? by anyone {
+  holder = try user
+  held = try db.slips.get(holder.id)
+  visit = try db.visits.get(try key_of(db, holder.id, holder.actor()))
+  Holding { drawing_id: held.drawing_id, label: held.label(), is_own_phone: visit.is_own_phone }
 }
 
 // What the page's `Server.sign_out` calls. The library's own route knows only accounts.
 pub fn sign_out(caller: http.SignedIn<Text>, request: http.Request) -> http.Response {
   if not database.state().slips.has(caller.id) { return members.log_out(request, caller, database) }
   actor = callers.caller(caller)
-  database.change(caller, (db, _) => db.visits.remove(key_of(db, caller.id, actor)))
+  database.change(caller, (db, _) => {
+    if key_of(db, caller.id, actor) is some(key) { db.visits.remove(key) }
+  })
+
   http.empty(204).cookie(cookie_name(), "", 0)
 }

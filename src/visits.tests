@@ -1,5 +1,6 @@
 import json
 import tasks
+import test_tabs { BrowserTab, css, open_tab }
 import server/scenarios { TestClient, anonymous, as_user, kill, start, wait }
 import ../share/paper { Paper }
 import ./account { signed_in }
@@ -159,5 +160,133 @@ test "a slip's sign-in takes the place of an account's in the browser, over http
     as_slip = anonymous().post_call(Server.visits.sign_in(made.code, "0482", false))
     expect as_slip.header("set-cookie").cut('=').0 == as_account.header("set-cookie").cut('=').0
     expect is_signed_in(anonymous().with_login(as_slip))
+  })
+}
+
+// ## The hall's tablet
+
+fn type_code(tab: BrowserTab, code: Str) {
+  tab.click("I have a slip")
+  tab.type("Code on your slip", code)
+  tab.click("Continue")
+}
+
+pub fn use_slip(tab: BrowserTab, made: Paper, pin: Str = "0482", is_own_phone: Bool = false) {
+  type_code(tab, made.code)
+  tab.type(css(".pin"), pin)
+  if is_own_phone { tab.click("This is my own phone") }
+  tab.click("Sign in")
+}
+
+pub fn shows_only_sign_in(tab: BrowserTab) -> Bool {
+  tab.is_visible("I have a slip") and tab.count(css(".ticket, .slip-bar, dialog")) == 0
+}
+
+test "a holder chooses a PIN, picks and presses Done, and the next person finds nothing"
+    with test_tabs {
+  play(() => {
+    fair = Fair()
+    (_, made, tab) = (fair.guest("ann", 5), fair.slip("Gran", 3), open_tab("/"))
+    type_code(tab, "{made.code.first_bytes(4)} {made.code[4..]}".lower_ascii())
+    for pin in ["482", "48a1"] {
+      tab.type("Choose a four-digit PIN", pin)
+      tab.click("Sign in")
+      expect tab.is_visible("Enter four digits.")
+    }
+
+    tab.type("Choose a four-digit PIN", "0482")
+    tab.click("Sign in")
+    expect tab.address() == "/drawings/{fair.id}"
+      and tab.has_text(css(".slip-bar"), "Gran (slip 6)")
+    for name in ["Bike", "Bike", "Books"] { tab.click("Drop an entry in {name}") }
+    tab.drag(css(".favorite", showing: "Books"), css(".favorite", showing: "Bike"))
+    expect tab.texts(css(".favorite .name")) == ["Books", "Bike"]
+
+    tab.click("Prize Baskets")  // so that her picks are a step back in the history
+    tab.click("Done")
+    expect shows_only_sign_in(tab)
+    tab.back()
+    expect shows_only_sign_in(tab) and tab.address() == "/drawings/{fair.id}"
+    tab.reload()
+    expect shows_only_sign_in(tab)
+    tab.click("I have a slip")
+    expect tab.value("Code on your slip") == ""
+
+    kill()
+    start([])
+    phone = open_tab("/", browser: "phone")
+    use_slip(phone, made)
+    expect phone.texts(css(".prize .ticket")) == ["#6", "#7", "#8"]
+    expect phone.texts(css(".stepper output")) == ["2", "1", "0"]
+    expect phone.texts(css(".favorite .name")) == ["Books", "Bike"]
+  })
+}
+
+test "whoever saw the code is asked for its PIN, and a stop doesn't close the tablet to others"
+    with test_tabs {
+  play(() => {
+    fair = Fair()
+    (_, made, other) = (fair.guest("ann", 5), fair.slip("Gran", 3), fair.slip("Gran", 2))
+    (_, tab) = (holder_of(made), open_tab("/"))
+    type_code(tab, "AAAAA-AAAAA")
+    expect tab.is_visible("No slip has that code. Check it and try again.")
+    tab.click("Back")
+    type_code(tab, made.code)
+    expect not tab.is_visible("Choose a four-digit PIN")
+    for i, pin in ["1111", "2222", "3333", "4444", "5555", "0482"] {
+      wait(1s)
+      tab.type("Your PIN", pin)
+      tab.click("Sign in")
+      expect tab.is_visible(if i < 4 { wrong } else { stopped("15 minutes") })
+    }
+
+    tab.click("Back")
+    use_slip(tab, other)
+    expect tab.texts(css(".ticket")) == ["#9", "#10"]
+    tab.click("Done")
+    account.sign_in_by_form(tab, "ann", "a-password")
+    expect tab.is_visible("Account menu") and not tab.is_visible("Done")
+  })
+}
+
+test "after a lost reply, a new PIN works at the next press, and a wrong one counts once"
+    with test_tabs {
+  play(() => {
+    (made, tab) = (Fair().slip("Gran", 3), open_tab("/"))
+    tab.set_network(:lost_reply(1))
+    use_slip(tab, made)
+    wait(40s)
+    tab.click("Sign in")
+    tab.click("Done")
+
+    tab.set_network(:lost_reply(1))
+    use_slip(tab, made, "9999")
+    wait(40s)
+    for _ in 0..3 { expect refusal(made.code, "9999") == wrong }
+    expect refusal(made.code, "9999") == stopped("15 minutes")
+  })
+}
+
+test "a holder lands on their drawing, wherever the tablet was left" with test_tabs {
+  play(() => {
+    fair = Fair()
+    tab = open_tab(each("/people", "/account", "/drawings/gone", "/board/{fair.id}"))
+    use_slip(tab, fair.slip("Gran", 1))
+    expect tab.address() == "/drawings/{fair.id}" and tab.texts(css(".ticket")) == ["#1"]
+    tab.click("Prize Baskets")
+    expect tab.address() == "/drawings/{fair.id}" and not tab.is_visible("Account menu")
+  })
+}
+
+test "Done is in view at either end of a long page" with test_tabs {
+  play(() => {
+    (fair, tab) = (Fair(), open_tab("/"))
+    use_slip(tab, fair.slip("WONDERFUL ".repeat(10), 3))
+    tab.resize(360, 560)
+    for distance in [0.0, 2000.0] {
+      tab.scroll_by(css("main"), 0.0, distance)
+      done = tab.bounding_box("Done")
+      expect 0.0 <= done.y <= 560.0 - done.height and done.x + done.width <= 360.0
+    }
   })
 }

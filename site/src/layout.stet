@@ -6,16 +6,21 @@ import widgets/dialog
 import widgets/menus
 import widgets/toasts
 import ../../src/account
+import ../../src/visits
 import ./sign_in { SignInAgain }
+import ./slip_visit { SlipBar }
 
 // Goes around every screen, including the sign-in form.
 pub view Layout(children: view()) {
+  live holding = await Server.visits.mine()
+
   <title>"Prize Baskets"</title>
   if Server.session_ended { <SignInAgain/> }
 
   // An invisible screen keeps its typing and its scroll position.
   <div class.signed-out={Server.session_ended}>
     children()
+    if @holding is some(holding) { <SlipBar holding={holding}/> }
     <dialog.ConfirmDialog/>
     <toasts.ToastList/>
   </div>
@@ -24,10 +29,11 @@ pub view Layout(children: view()) {
   if Server.session_ended { <title>"Sign in again"</title> }
 }
 
-// Goes around the screens that need an account.
+// Goes around the screens that need an account or a slip.
 pub view Shell(children: view()) in Layout {
   live name = await Server.account.my_name()
   live is_volunteer = await Server.account.is_volunteer()
+  live holding = await Server.visits.mine()
   live section = router.segments().first() else "drawings"
 
   task live { await Server.follow_changes() }
@@ -45,7 +51,7 @@ pub view Shell(children: view()) in Layout {
           </a>
         </nav>
       }
-      <div class="row end"><AccountMenu name={@name}/></div>
+      if @holding is none { <div class="row end"><AccountMenu name={@name}/></div> }
     </header>
     <main class="flow">children()</main>
   </div>

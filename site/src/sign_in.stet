@@ -3,17 +3,22 @@ import calls
 import ../../share/joining { anyone_may_join }
 import ../../src/account
 import ./layout { Field }
+import ./slip_visit { SlipSignIn }
+
+type Way = account | joining | slip
 
 pub view SignInForm() {
-  var is_joining = false
+  var way = Way.account
 
   <div class="card stack sign-in awning">
     <hgroup>
       <h1>"Prize Baskets"</h1>
       <p>"Drop your entries in the baskets you'd love to win. It's all for a good cause."</p>
     </hgroup>
-    if @is_joining {
+    if @way is :joining {
       <JoinForm/>
+    } else if @way is :slip {
+      <SlipSignIn/>
     } else {
       <form on.submit={await Server.account.sign_in(form)}>
         <Field label="Email" name="email" type="email" required autocomplete="username"/>
@@ -29,10 +34,13 @@ pub view SignInForm() {
         <a href="/forgot-password" rel="external">"Forgot your password?"</a>
       </form>
     }
-    if anyone_may_join {
-      <button on.click={@is_joining = not @is_joining}>
-        if @is_joining { "Back" } else { "Create an account" }
-      </button>
+    if @way is :account {
+      <button on.click={@way = :slip}>"I have a slip"</button>
+      if anyone_may_join {
+        <button on.click={@way = :joining}>"Create an account"</button>
+      }
+    } else {
+      <button on.click={@way = :account}>"Back"</button>
     }
   </div>
 }
