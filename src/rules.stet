@@ -1,6 +1,7 @@
 // The tests that `State.rules` makes of every change. Each compares the saved data before the
 // change with the data after it, and looks only at the rows that differ.
 import server/private_rows { Private }
+import ../share/paper { idle_limit }
 import ../share/picks { Picks }
 import ./outcome { Outcome }
 import ./records { Batch }
@@ -209,6 +210,20 @@ pub fn pins_are_set_once(before: State, after: State, user_id: Str) -> Bool {
 pub fn visits_begin_at_sign_in(before: State, after: State, user_id: Str) -> Bool {
   after.visits.all_changes(before.visits, (_, was, is_now) => {
     visit = is_now else return true
-    was is none and user_id == "" and after.latches.has(visit.slip_id)
+    if was is some(earlier) {
+      return earlier == slip.Visit { ..visit, ends_at: earlier.ends_at }
+    }
+
+    user_id == "" and after.latches.has(visit.slip_id)
+  })
+}
+
+// A visit that has ended stays so, and one on a shared device never has over two minutes left.
+pub fn visits_last_only_while_used(before: State, after: State, user_id: Str, now: Moment) -> Bool {
+  after.visits.all_changes(before.visits, (_, was, is_now) => {
+    visit = is_now else return true
+    (visit.is_own_phone or visit.ends_at <= now + idle_limit)
+      and (was is none
+        or (visit.slip_id == user_id and was is some(earlier) and now < earlier.ends_at))
   })
 }

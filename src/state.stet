@@ -226,6 +226,12 @@ pub State is saved_state.Stored {
       rules.visits_begin_at_sign_in(before, after, tx.user_id),
     )
     proved require kept_visits
+
+    kept_idle_limit = tx.keeps_rule(
+      "a visit on a shared device lasts only while its holder uses it",
+      rules.visits_last_only_while_used(before, after, tx.user_id, tx.now),
+    )
+    proved require kept_idle_limit
   }
 }
 

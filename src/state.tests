@@ -534,3 +534,21 @@ test "a visit begins only by signing in, once the slip has a PIN" {
   expect is_allowed(user_id, latched, db => begin_visit(edit db)) == (user_id == visitor)
   expect not is_allowed(user_id, slip_state(), db => begin_visit(edit db))
 }
+
+test "only its holder puts off a visit's end, while it lasts and by two minutes at most" {
+  (user_id, now) = (each("gran", "val", visitor), Moment.epoch() + each(119s, 120s))
+  time_left = each(120s, 121s)
+  expect is_allowed(user_id, visited_state(), now, db => {
+    _ = db.visits.update("key", it => { it.ends_at = now + time_left })
+  }) == (user_id == "gran" and now < Moment.epoch() + 2m and time_left <= 2m)
+}
+
+test "a visit never moves to another slip, or becomes a phone's" {
+  expect not is_allowed("gran", visited_state(), db => {
+    _ = db.visits.update("key", it => { it.is_own_phone = true })
+  })
+
+  expect not is_allowed("pop", visited_state(), db => {
+    _ = db.visits.update("key", it => { it.slip_id = "pop" })
+  })
+}

@@ -3,8 +3,9 @@
 import calls
 import codec
 import side_effects
+import time
 import server/auth
-import server/backend { Session, User }
+import server/backend { Session, Tx, User }
 import server/http
 import server/members
 import server/rules as callers
@@ -106,6 +107,19 @@ fn make_room(edit db: State, slip_id: Str) {
 fn key_of(db: State, slip_id: Str, caller: callers.Actor<Text>) -> Text? {
   keys = db.visits.all_with_key(it => it.slip_id, slip_id).keys()
   keys.first_where(key => caller.is_key_valid(hash => codec.hex(hash) == key))
+}
+
+pub type TimeAgo = time.Milliseconds where 0s <= it
+
+// The page reports a touch this way. Nothing else puts off a visit's end, so a screen that's only
+// following other people's changes doesn't.
+export mutation touch(user: User, edit db: State, edit tx: Tx, ago: TimeAgo) {
+  run in background
+
+  key = key_of(db, user.id, user.actor()) else return
+  var visit = db.live_visit(key, tx.now) else return
+  visit.ends_at = max(visit.ends_at, tx.now - ago + idle_limit)
+  db.visits.put(key, visit)
 }
 
 pub data Holding { drawing_id: Text, label: Text, is_own_phone: Bool }

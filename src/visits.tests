@@ -290,3 +290,91 @@ test "Done is in view at either end of a long page" with test_tabs {
     }
   })
 }
+
+// ## Walking away
+
+test "the server ends a visit two minutes after its last touch, whatever else is sent" {
+  play(() => {
+    fair = Fair()
+    made = fair.slip("Gran", 3)
+    (tablet, other_tablet) =
+      (holder_of(made, is_own_phone: false), holder_of(made, is_own_phone: false))
+    phone = holder_of(made)
+    wait(100s)
+    for device in [tablet, phone] { device.send(Server.visits.touch(10s)) }
+    wait(109s)
+    expect is_signed_in(tablet) and not is_signed_in(other_tablet)
+    wait(1s)
+    expect tablet.send(fair.drop([1], "Bike")) fails e and e.kind is :signed_out
+    expect tablet.send(Server.visits.touch(0s)) fails e and e.kind is :signed_out
+    wait(10m)
+    expect is_signed_in(phone)
+  })
+}
+
+test "the tablet signs out two minutes after a touch, though others are busy" with test_tabs {
+  play(() => {
+    fair = Fair()
+    (ann, made, tab) = (fair.guest("ann", 12), fair.slip("Gran", 3), open_tab("/"))
+    use_slip(tab, made)
+    for n in 1..=11 {
+      wait(10s)
+      ann.send(fair.drop([n], "Bike"))
+    }
+
+    wait(8s)
+    expect tab.is_visible("Done")
+    wait(2s)
+    expect shows_only_sign_in(tab)
+  })
+}
+
+test "any touch keeps a holder signed in, in any of their tabs" with test_tabs {
+  play(() => {
+    (fair, tab) = (Fair(), open_tab("/"))
+    use_slip(tab, fair.slip("Gran", 3))
+    _ = open_tab("/")
+    for pause in [110s, 5s, 118s, 118s] {
+      wait(pause)
+      tab.click(css(".wallet h2"))
+    }
+
+    tab.click("Drop an entry in Bike")
+    wait(119s)
+    expect tab.texts(css(".prize .ticket")) == ["#1"]
+    wait(2s)
+    expect shows_only_sign_in(tab)
+  })
+}
+
+test "a tablet that has lost its network still hides the picks" with test_tabs {
+  play(() => {
+    (fair, tab) = (Fair(), open_tab("/"))
+    use_slip(tab, fair.slip("Gran", 3))
+    tab.set_network(:offline)
+    wait(121s)
+    expect not tab.screen().contains("Gran") and not tab.screen().contains("#1")
+  })
+}
+
+test "a holder's own phone stays signed in, and so does an account" with test_tabs {
+  play(() => {
+    fair = Fair()
+    (ann, phone) = (fair.guest("ann", 5).open_tab("/drawings/{fair.id}"), open_tab("/"))
+    use_slip(phone, fair.slip("Gran", 3), is_own_phone: true)
+    wait(10m)
+    for tab in [ann, phone] { tab.click("Drop an entry in Bike") }
+    for tab in [ann, phone] { tab.reload() }
+    expect [ann, phone].map(tab => tab.texts(css(".prize .ticket"))) == [["#1"], ["#6"]]
+  })
+}
+
+test "a code that's typed and left is gone after two minutes" with test_tabs {
+  play(() => {
+    (made, tab) = (Fair().slip("Gran", 3), open_tab("/"))
+    type_code(tab, made.code)
+    wait(2m)
+    tab.click("I have a slip")
+    expect tab.value("Code on your slip") == "" and not tab.screen().contains(made.code)
+  })
+}

@@ -14,13 +14,19 @@ import ./slip_visit { SlipBar }
 pub view Layout(children: view()) {
   live holding = await Server.visits.mine()
 
+  // A slip's holder isn't asked to sign in again, which would keep their screen for the next
+  // person.
+  var first_holding = @holding
+
   <title>"Prize Baskets"</title>
-  if Server.session_ended { <SignInAgain/> }
+  if Server.session_ended and @first_holding is none { <SignInAgain/> }
 
   // An invisible screen keeps its typing and its scroll position.
   <div class.signed-out={Server.session_ended}>
     children()
-    if @holding is some(holding) { <SlipBar holding={holding}/> }
+    if @first_holding is some(held) {
+      <SlipBar holding={held} has_ended={@holding is none or Server.session_ended}/>
+    }
     <dialog.ConfirmDialog/>
     <toasts.ToastList/>
   </div>

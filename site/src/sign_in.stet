@@ -18,7 +18,7 @@ pub view SignInForm() {
     if @way is :joining {
       <JoinForm/>
     } else if @way is :slip {
-      <SlipSignIn/>
+      <SlipSignIn on.leave={@way = :account}/>
     } else {
       <form on.submit={await Server.account.sign_in(form)}>
         <Field label="Email" name="email" type="email" required autocomplete="username"/>

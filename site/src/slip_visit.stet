@@ -1,11 +1,14 @@
 // Signing in to a slip, and what its holder has on every screen. The device may be shared.
 import router
 import ../../src/visits { Holding, Pin }
+import ./idle { IdleTimer }
 import ./layout { Field }
 
 data Slip { code: Text, has_pin: Bool }
 
-pub view SlipSignIn() {
+// `on.leave` clears the form, so that the next person can't choose the PIN for a code that was
+// left.
+pub view SlipSignIn(on.leave) {
   var typed: Slip? = none
 
   fn look_up(code: Text) {
@@ -13,6 +16,7 @@ pub view SlipSignIn() {
     @typed = Slip { code, has_pin }
   }
 
+  <IdleTimer on.idle={on.leave()}/>
   if @typed is some(slip) {
     <PinForm slip={slip}/>
   } else {
@@ -55,7 +59,27 @@ view PinForm(slip: Slip) {
   </form>
 }
 
-pub view SlipBar(holding: Holding) {
+// The server ends a visit by itself too, so it's told of touches.
+pub view SlipBar(holding: Holding, has_ended: Bool) {
+  var unreported: Moment? = none
+
+  task report_touches {
+    loop {
+      await until @unreported is not none
+      touched_at = @unreported.take() else never
+
+      // The next touch tries again, and a visit that has ended is signed out below.
+      await Server.visits.touch(max(Clock.now() - touched_at, 0s)) catch _ {}
+      await sleep(10s)
+    }
+  }
+
+  task leave_at_the_end {
+    run while has_ended
+
+    Server.sign_out("/")
+  }
+
   task stay_in_the_drawing {
     restart on router.url
 
@@ -64,6 +88,9 @@ pub view SlipBar(holding: Holding) {
     }
   }
 
+  if not holding.is_own_phone {
+    <IdleTimer on.idle={Server.sign_out("/")} on.touch={@unreported = value}/>
+  }
   <aside class="slip-bar" aria-label="Your slip">
     <strong>{holding.label}</strong>
     <button class="primary" on.click={Server.sign_out("/")}>"Done"</button>
