@@ -12,3 +12,6 @@ pub const cannot_hand_over = "This is your own prize, so another volunteer has t
 pub const terms_are_locked =
   "The baskets are locked, so the prizes and the win limit can't change. "
     + "Reopen the baskets first, by moving or clearing the lock time in Settings."
+
+pub const cannot_replace =
+  "You have entries in this drawing, so a volunteer with no entries has to replace a slip."

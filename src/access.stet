@@ -59,9 +59,17 @@ pub fn batch(db: State, _staff: Staff, drawing_id: Str, first: Int) -> Batch {
     else fail calls.not_found("Those entries were never given out.")
 }
 
-// These come with their ids, oldest first.
+// Those that haven't been replaced. They come with their ids, oldest first.
 pub fn slips(db: State, _staff: Staff, drawing_id: Str) -> List<(Text, Slip)> {
-  db.slips.all_with_key(it => it.drawing, drawing_id).to_list()
+  db.slips.all_with_key(it => it.drawing, drawing_id).to_list().filter(it => not it.1.is_replaced)
+}
+
+pub fn working_slip(db: State, _staff: Staff, drawing_id: Str, id: Str) -> Slip {
+  found = db.slips.get(id) else fail calls.not_found("That slip was never made.")
+  if found.drawing_id != drawing_id { fail calls.invalid("That slip is for another drawing.") }
+
+  if found.is_replaced { fail calls.invalid("That slip has already been replaced.") }
+  found
 }
 
 // What one volunteer may do to the guests of one drawing. It depends on nobody's picks.

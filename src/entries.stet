@@ -46,7 +46,7 @@ export query is_playing(staff: Staff, db: State, drawing_id: Text) -> Bool {
 }
 
 export mutation give(
-  _staff: Staff,
+  staff: Staff,
   edit db: State,
   edit tx: Tx,
   drawing_id: Text,
@@ -54,11 +54,8 @@ export mutation give(
   count: BatchSize,
 ) -> Receipt {
   access.check_open(db, drawing_id, tx.now)
-  if db.slips.get(guest_id) is some(holder) {
-    if holder.drawing_id != drawing_id {
-      fail calls.invalid("That slip is for another drawing.", field: "guest_id")
-    }
-
+  if db.slips.has(guest_id) {
+    _ = access.working_slip(db, staff, drawing_id, guest_id)
     held = db.count_held(drawing_id, guest_id)
     if held > slip.max_entries - count {
       why: Text = "A slip can have at most {slip.max_entries} entries, and this one has {held}."

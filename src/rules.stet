@@ -180,11 +180,11 @@ pub fn nobody_hands_over_their_own(before: State, after: State, user_id: Str) ->
   })
 }
 
-// So nobody can reset a code.
+// So nobody can reset a code, or bring back a slip that was replaced.
 pub fn slips_stay_as_made(before: State, after: State) -> Bool {
   after.slips.all_changes(before.slips, (id, was, is_now) => {
     made = is_now else return false
-    if was is not none { return was == made }
+    if was is not none { return was == slip.Slip { ..made, is_replaced: false } }
     key = (made.drawing_id, made.number)
     not before.batches.has(key) and after.batches.get(key)?.guest_id == id
   })
@@ -195,7 +195,18 @@ pub fn slips_may_take_their_entries(before: State, after: State) -> Bool {
     if was is not none { return true }
     batch = is_now else return true
     holder = after.slips.get(batch.guest_id) else return true
-    holder.drawing_id == key.0 and after.count_held(key.0, batch.guest_id) <= slip.max_entries
+    holder.drawing_id == key.0
+      and not holder.is_replaced
+      and after.count_held(key.0, batch.guest_id) <= slip.max_entries
+  })
+}
+
+// All that can happen to a slip is that it's replaced, so any change to one counts.
+pub fn replacing_keeps_the_total(before: State, after: State) -> Bool {
+  after.slips.all_changes(before.slips, (id, was, _) => {
+    lost = was else return true
+    not after.is_playing(lost.drawing_id, id)
+      and after.batches.total_change(before.batches, batch => batch.unvoided()) == 0
   })
 }
 

@@ -8,7 +8,13 @@ import ./state { UserName }
 pub const max_entries = 500
 
 // `number` is that of its first entry.
-pub data Slip { drawing_id: Text, number: Int, name: UserName, code_hash: Text }
+pub data Slip {
+  drawing_id: Text,
+  number: Int,
+  name: UserName,
+  code_hash: Text,
+  is_replaced: Bool = false,
+}
 
 // Names may repeat, so this is what people are shown.
 pub fn Slip.label(self) -> Text { "{@name} (slip {@number})" }

@@ -1,13 +1,16 @@
-// Making paper slips, for guests who have no account.
+// Making paper slips for guests who have no account, and replacing those that are lost.
+import calls
 import json
 import settings
 import sha256
 import client/new_token
 import server/backend { ShownOnce, Staff, Tx }
 import ../share/paper { Paper }
+import ../share/refusals
 import ./access
 import ./account { UserName }
 import ./entries { BatchSize }
+import ./records { Batch }
 import ./slip { Slip }
 import ./state { State }
 
@@ -38,6 +41,42 @@ export mutation make(
 ) -> ShownOnce {
   access.check_open(db, drawing_id, tx.now)
   shown_once(add_slip(edit db, edit tx, drawing_id, name, count))
+}
+
+export mutation replace(
+  staff: Staff,
+  edit db: State,
+  edit tx: Tx,
+  drawing_id: Text,
+  slip_id: Text,
+) -> ShownOnce {
+  access.check_open(db, drawing_id, tx.now)
+  lost = access.working_slip(db, staff, drawing_id, slip_id)
+  if access.powers(db, tx.user_id, drawing_id).is_playing {
+    fail calls.forbidden(refusals.cannot_replace)
+  }
+
+  count = void_remaining(edit db, drawing_id, slip_id, tx.user_id)
+  if count == 0 {
+    fail calls.invalid("All of that slip's entries have been voided.")
+  }
+
+  db.slips.put(slip_id, Slip { ..lost, is_replaced: true })
+  size = BatchSize.of(count) else panic("a slip never has more entries than fit in a batch")
+  shown_once(add_slip(edit db, edit tx, drawing_id, lost.name, size))
+}
+
+// Returns how many entries it voided.
+fn void_remaining(edit db: State, drawing_id: Text, slip_id: Text, volunteer_id: Text) -> Int {
+  var count = 0
+  for key in db.batches.all_with_key(it => it.drawing_and_guest, (drawing_id, slip_id)).keys() {
+    batch = db.batches.get(key) else never
+    if batch.voided_by is not none { continue }
+    db.batches.put(key, Batch { ..batch, voided_by: volunteer_id })
+    count += batch.count
+  }
+
+  count
 }
 
 fn add_slip(

@@ -3,9 +3,11 @@ import test_tabs { BrowserTab, css }
 import server/scenarios { checkpoint, wait }
 import ./account { signed_in }
 import ./drawings { Settings }
-import ./fair { Fair }
+import ./fair { Fair, paper_in }
 import ./main { play }
-import ./people
+import ./choosing
+import ./people { id_of, invited }
+import ./visits { holder_of, is_signed_in, refusal }
 
 with scenarios
 
@@ -97,6 +99,108 @@ test "a slip is made once, even if the server crashes or its disk fails" {
     _ = simulate(() => same_call.post_call(making))
     expect same_call.send(making) == same_call.send(making)
     expect fair.record() == ["Gran (slip 1): 3 from #1 by val"]
+  })
+}
+
+// ## Replacing a slip
+
+test "replacing a slip voids its entries, stops it, and gives as many to a new one" {
+  play(() => {
+    (fair, (olga, _)) = (Fair(), invited("olga", :organizer))
+    (_, lost, _) = (fair.guest("ann", 5), fair.slip("Gran", 3), fair.slip("Gran", 2))
+    (gran, id) = (holder_of(lost), fair.slip_id(lost))
+    _ = fair.val.send(Server.entries.give(fair.id, id, 4))
+    gran.send(fair.drop([6, 11], "Bike"))
+
+    made = paper_in(olga.send(Server.slips.replace(fair.id, id)))
+    expect made is Paper { guest: "Gran (slip 15)", first: 15, last: 21, .. }
+    record = fair.record()
+    expect record == [
+      "ann: 5 from #1 by val",
+      "Gran (slip 6): 3 from #6 by val, voided by olga",
+      "Gran (slip 9): 2 from #9 by val",
+      "Gran (slip 6): 4 from #11 by val, voided by olga",
+      "Gran (slip 15): 7 from #15 by olga",
+    ]
+
+    expect not is_signed_in(gran)
+    expect refusal(lost.code, "0482")
+      == "This slip was replaced. Use the new one, or ask a volunteer."
+    expect olga.send(Server.entries.give(fair.id, id, 1)) fails e and e.message.contains("replaced")
+    expect olga.send(Server.slips.replace(fair.id, id)) fails e and e.message.contains("replaced")
+    expect fair.record() == record
+
+    expect not gran.send(Server.visits.has_pin(made.code))
+    hand = holder_of(made, "1234").send(Server.choosing.hand(fair.id))
+    expect hand.numbers == [15, 16, 17, 18, 19, 20, 21]
+    expect hand.picks.placed.size == 0 and hand.picks.ranking.is_empty()
+  })
+}
+
+test "entries that were already voided aren't replaced, and keep their record" {
+  play(() => {
+    (fair, olga) = (Fair(), signed_in("admin"))
+    id = fair.slip_id(fair.slip("Gran", 3))
+    fair.val.send(Server.entries.void(fair.id, 1))
+    expect olga.send(Server.slips.replace(fair.id, id)) fails e and e.message.contains("voided")
+    for count in [499, 1] { _ = fair.val.send(Server.entries.give(fair.id, id, count)) }
+    expect paper_in(olga.send(Server.slips.replace(fair.id, id)))
+      is Paper { first: 504, last: 1003, .. }
+    expect fair.record()[0] == "Gran (slip 1): 3 from #1 by val, voided by val"
+  })
+}
+
+test "replacing takes open baskets, and a volunteer who isn't playing" {
+  play(() => {
+    (fair, olga) = (Fair(locks_at: Clock.now() + 1h), signed_in("admin"))
+    made = fair.slip("Gran", 2)
+    (gran, replacing) = (holder_of(made), Server.slips.replace(fair.id, fair.slip_id(made)))
+    _ = olga.send(Server.entries.give(fair.id, id_of(olga, "val"), 1))
+    expect fair.slip("Pop", 1).first == 4
+    expect fair.val.send(replacing) fails e and e.message == refusals.cannot_replace
+    expect gran.send(replacing) fails e and e.kind is :forbidden
+
+    // Val isn't playing in the other drawing, but the slip isn't in it.
+    fall = fair.val.send(Server.drawings.create(Settings { name: "Fall" }))
+    expect fair.val.send(Server.slips.replace(fall, fair.slip_id(made))) fails e
+      and e.message.contains("another drawing")
+
+    wait(1h)
+    expect olga.send(replacing) fails e and e.message.contains("locked")
+    expect gran.send(Server.choosing.hand(fair.id)).numbers == [1, 2]
+  })
+}
+
+test "of two volunteers who replace a slip at once, one does, and a late sign-in doesn't last" {
+  play(() => {
+    fair = Fair()
+    (lost, volunteers) = (fair.slip("Gran", 3), [copy fair.val, signed_in("admin")])
+    replacing = Server.slips.replace(fair.id, fair.slip_id(lost))
+    simulate(only: [], () => {
+      replies = tasks.map_index(3, i => if i < 2 {
+        volunteers[i].post_call(replacing)
+      } else {
+        scenarios.anonymous().post_call(Server.visits.sign_in(lost.code, "0482", true))
+      })
+
+      expect replies[..2].map(it => it.status()).sorted() == [200, 400]
+      expect fair.val.send(Server.slips.list(fair.id)).map(it => (copy it.label, it.entry_count))
+        == [("Gran (slip 4)", 3)]
+      if replies[2].status() == 200 {
+        expect not is_signed_in(scenarios.anonymous().with_login(replies[2]))
+      }
+    })
+  })
+}
+
+test "a crash or a failed disk leaves the old slip or the new one, and never both" {
+  play(() => {
+    fair = Fair()
+    lost = fair.slip("Gran", 3)
+    (gran, replacing) = (holder_of(lost), Server.slips.replace(fair.id, fair.slip_id(lost)))
+    _ = simulate(() => fair.val.post_call(replacing))
+    [working] = fair.val.send(Server.slips.list(fair.id)) else panic("there should be one slip")
+    expect working.entry_count == 3 and is_signed_in(gran) == (working.label == lost.guest)
   })
 }
 

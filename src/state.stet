@@ -204,16 +204,22 @@ pub State is saved_state.Stored {
     proved require kept_witness
 
     kept_slips = tx.keeps_rule(
-      "a slip is made with its first entries, and then stays as it was made",
+      "a slip is made with its first entries, and can then only be replaced",
       rules.slips_stay_as_made(before, after),
     )
     proved require kept_slips
 
     kept_slip_entries = tx.keeps_rule(
-      "a slip is given entries only in its own drawing, and up to its limit",
+      "a slip is given entries only in its own drawing, up to its limit, until it's replaced",
       rules.slips_may_take_their_entries(before, after),
     )
     proved require kept_slip_entries
+
+    kept_total = tx.keeps_rule(
+      "replacing a slip voids all its entries, and gives out as many",
+      rules.replacing_keeps_the_total(before, after),
+    )
+    proved require kept_total
 
     kept_pins = tx.keeps_rule(
       "a PIN is chosen by signing in, and is never reset",
@@ -251,7 +257,7 @@ pub fn State.is_open(self, drawing_id: Str, now: Moment) -> Bool {
 // A visit that still signs its browser in.
 pub fn State.live_visit(self, key: Str, now: Moment) -> Visit? {
   visit = try @visits.get(key)
-  if now < visit.ends_at { visit } else { none }
+  if now < visit.ends_at and @slips.get(visit.slip_id)?.is_replaced == false { visit } else { none }
 }
 
 pub fn State.prize_ids(self, drawing_id: Str) -> List<Text> {

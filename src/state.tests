@@ -552,3 +552,33 @@ test "a visit never moves to another slip, or becomes a phone's" {
     _ = db.visits.update("key", it => { it.slip_id = "pop" })
   })
 }
+
+fn replace_slip(edit db: State, count: Int = 2, voids: Bool = true) {
+  _ = db.slips.update("gran", it => { it.is_replaced = true })
+  if voids { void(edit db, 7) }
+  db.slips.put("new", Slip { drawing_id: "fair", number: 9, name: "Gran", code_hash: "new" })
+  give(edit db, "new", first: 9, count: count)
+}
+
+test "replacing a slip neither makes entries nor loses any, and leaves it none" {
+  count = each(1, 2, 3)
+  expect is_allowed("val", slip_state(), db => replace_slip(edit db, count: count)) == (count == 2)
+  expect not is_allowed("val", slip_state(), db => replace_slip(edit db, voids: false))
+
+  // The total is right here, but at Ann's cost.
+  expect not is_allowed("val", slip_state(), db => {
+    replace_slip(edit db, count: 3, voids: false)
+    void(edit db, 1)
+  })
+}
+
+test "a replaced slip signs nobody in, gets no entries and never comes back" {
+  var replaced = visited_state()
+  expect replaced.live_visit("key", Moment.epoch()) is not none
+  replace_slip(edit replaced)
+  expect replaced.live_visit("key", Moment.epoch()) is none
+  expect not is_allowed("val", replaced, db => give(edit db, "gran", first: 11))
+  expect not is_allowed("val", replaced, db => {
+    _ = db.slips.update("gran", it => { it.is_replaced = false })
+  })
+}

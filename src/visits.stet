@@ -35,8 +35,15 @@ pub fn identify(request: backend.Credentials) -> backend.Identity {
 }
 
 fn slip_with_code(db: State, code: Str) -> Text {
-  (id, _) = db.slips.find(it => it.code_hash, slip.hash_of(code))
+  (id, found) = db.slips.find(it => it.code_hash, slip.hash_of(code))
     else fail calls.invalid("No slip has that code. Check it and try again.", field: "code")
+  if found.is_replaced {
+    fail calls.invalid(
+      "This slip was replaced. Use the new one, or ask a volunteer.",
+      field: "code",
+    )
+  }
+
   id
 }
 
@@ -124,10 +131,12 @@ export mutation touch(user: User, edit db: State, edit tx: Tx, ago: TimeAgo) {
 
 pub data Holding { drawing_id: Text, label: Text, is_own_phone: Bool }
 
-// The slip that this browser is signed in to, if any.
+// The slip that this browser is signed in to, if any. A page that follows this hears at once that
+// it's been replaced, where the server would take up to 30 seconds to cut it off.
 export query mine(user: User?, db: State) -> Holding? by anyone {
   holder = try user
   held = try db.slips.get(holder.id)
+  if held.is_replaced { return none }
   visit = try db.visits.get(try key_of(db, holder.id, holder.actor()))
   Holding { drawing_id: held.drawing_id, label: held.label(), is_own_phone: visit.is_own_phone }
 }
