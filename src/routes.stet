@@ -46,7 +46,7 @@ pub fn add(edit router: backend.Router) {
 // Says who sent each request. A cookie that has no account's session in it may have a slip's.
 pub fn identify(request: backend.Credentials) -> backend.Identity {
   member = backend.identify(request, database.members())
-  if member is not :expired { return member }
+  if member is not (:expired | :unknown) { return member }
   holder = visits.identify(request)
   if holder is :known(_) { holder } else { member }
 }

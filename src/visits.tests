@@ -378,3 +378,26 @@ test "a code that's typed and left is gone after two minutes" with test_tabs {
     expect tab.value("Code on your slip") == "" and not tab.screen().contains(made.code)
   })
 }
+
+type Leaving = done | done_offline | walking_away
+
+test "however one holder leaves the tablet, the next can sign in" with test_tabs {
+  play(() => {
+    (fair, tab) = (Fair(), open_tab("/"))
+    use_slip(tab, fair.slip("Gran", 1))
+    match each(Leaving.all) {
+      :done => tab.click("Done")
+      :done_offline => {
+        tab.set_network(:offline)
+        tab.click("Done")
+        tab.set_network(:ok)
+        tab.visit("/drawings/{fair.id}")
+      }
+      :walking_away => wait(2m)
+    }
+
+    expect test_tabs.becomes_true(5s, () => shows_only_sign_in(tab))
+    use_slip(tab, fair.slip("Pop", 1))
+    expect tab.texts(css(".ticket")) == ["#2"] and tab.has_text(css(".slip-bar"), "Pop (slip 2)")
+  })
+}
