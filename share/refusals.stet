@@ -15,3 +15,5 @@ pub const terms_are_locked =
 
 pub const cannot_replace =
   "You have entries in this drawing, so a volunteer with no entries has to replace a slip."
+
+pub const already_replaced = "That slip has already been replaced."

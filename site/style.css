@@ -191,6 +191,8 @@ form [role=status]:empty { position: absolute }
   .board .prize > .picture svg { display: none }
 }
 
+.slip-forms { --column-width: 32rem }
+
 /* A paper slip, which is all that's printed while it's shown. */
 .slip-dialog { width: 30rem }
 .slip-dialog[open] { display: grid; gap: 1rem }

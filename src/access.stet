@@ -68,7 +68,7 @@ pub fn working_slip(db: State, _staff: Staff, drawing_id: Str, id: Str) -> Slip 
   found = db.slips.get(id) else fail calls.not_found("That slip was never made.")
   if found.drawing_id != drawing_id { fail calls.invalid("That slip is for another drawing.") }
 
-  if found.is_replaced { fail calls.invalid("That slip has already been replaced.") }
+  if found.is_replaced { fail calls.invalid(refusals.already_replaced) }
   found
 }
 

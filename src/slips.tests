@@ -266,3 +266,43 @@ test "a slip is printed alone" with test_tabs {
     expect not ["table", "form", "button", ".alert", "h1"].any(other => tab.is_visible(css(other)))
   })
 }
+
+test "a replacement warns the volunteer, shows the new slip, and signs out the old one's screen"
+    with test_tabs {
+  play(() => {
+    fair = Fair()
+    (lost, _) = (fair.slip("Gran", 3), fair.slip("Gran", 2))
+    (tab, phone) = (fair.open("entries"), test_tabs.open_tab("/", browser: "phone"))
+    visits.use_slip(phone, lost, is_own_phone: true)
+    phone.click("Drop an entry in Bike")
+
+    tab.type("Slip to replace", "Gran (slip 1)")
+    tab.click("Replace")
+    expect tab.has_text(css("dialog"), "This voids its 3 entries")
+    expect tab.has_text(css("dialog"), "the guest will have to choose again")
+    tab.click("Replace it")
+    expect tab.texts(css(".slip :is(h2, strong)"))[..2] == ["Gran (slip 6)", "#6–8"]
+    expect tab.texts(css(".stats dd")) == ["5", "2", "3"]
+    expect test_tabs.becomes_true(1s, () => visits.shows_only_sign_in(phone))
+
+    visits.use_slip(phone, Paper { ..lost, code: tab.texts(css(".slip .code"))[0] }, "1234")
+    expect phone.texts(css(".wallet .ticket")) == ["#6", "#7", "#8"]
+  })
+}
+
+test "the screen says why a slip can't be made or replaced" with test_tabs {
+  play(() => {
+    (fair, olga) = (Fair(locks_at: Clock.now() + 1m), signed_in("admin"))
+    _ = olga.send(Server.entries.give(fair.id, id_of(olga, "val"), 1))
+    tab = fair.open("entries")
+    make_by_form(tab, "Gran", "3")
+    expect tab.is_visible(refusals.cannot_replace)
+      and not tab.is_visible(css("button", text: "Replace"))
+
+    // A slip that's still being copied stays.
+    wait(65s)
+    expect tab.is_visible(css(".slip .code"))
+    tab.click("Close")
+    expect tab.count(css("form")) == 0 and tab.has_text(css(".alert"), "slips made or replaced")
+  })
+}

@@ -12,7 +12,7 @@ import ../../src/people { Person }
 import ../../src/slips { ListedSlip }
 import ./drawing_layout { DrawingLayout }
 import ./layout { Field }
-import ./slip_forms { MakeSlipForm, SlipDialog }
+import ./slip_forms { MakeSlipForm, ReplaceSlipForm, SlipDialog }
 import ./wording { entry_count, number_range }
 
 view EntriesScreen(id: Text) at "/drawings/{id}/entries" in DrawingLayout {
@@ -20,6 +20,7 @@ view EntriesScreen(id: Text) at "/drawings/{id}/entries" in DrawingLayout {
   live batches = await Server.entries.list(id)
   live everyone = await Server.people.list()
   live listed_slips = await Server.slips.list(id)
+  live is_playing = await Server.entries.is_playing(id)
   live site_address = await Server.slips.site_address()
   var new_slip: Paper? = none
   live valid = @batches.filter(batch => batch.voided_by is none)
@@ -27,9 +28,21 @@ view EntriesScreen(id: Text) at "/drawings/{id}/entries" in DrawingLayout {
 
   if @drawing.phase is :open {
     <GiveForm drawing_id={id} everyone={@everyone} listed_slips={@listed_slips}/>
-    <MakeSlipForm drawing_id={id} on.made={@new_slip = value}/>
+    <div class="columns slip-forms">
+      <MakeSlipForm drawing_id={id} on.made={@new_slip = value}/>
+      if not @listed_slips.is_empty() {
+        <ReplaceSlipForm
+          drawing_id={id}
+          listed_slips={@listed_slips}
+          is_playing={@is_playing}
+          on.made={@new_slip = value}
+        />
+      }
+    </div>
   } else {
-    <p class="alert">"Entries can only be given while the baskets are open."</p>
+    <p class="alert">
+      "Entries can only be given, and slips made or replaced, while the baskets are open."
+    </p>
   }
   <dl class="stats">
     <div><dt>"Entries with guests"</dt><dd>{@in_play.with_commas()}</dd></div>
