@@ -369,13 +369,26 @@ test "a holder's own phone stays signed in, and so does an account" with test_ta
   })
 }
 
-test "a code that's typed and left is gone after two minutes" with test_tabs {
+test "a code or a PIN that's typed and left is gone after two minutes, a reload or Back"
+    with test_tabs {
   play(() => {
     (made, tab) = (Fair().slip("Gran", 3), open_tab("/"))
-    type_code(tab, made.code)
-    wait(2m)
     tab.click("I have a slip")
-    expect tab.value("Code on your slip") == "" and not tab.screen().contains(made.code)
+    tab.type("Code on your slip", made.code)
+    if each(false, true) {
+      tab.click("Continue")
+      tab.type(css(".pin"), "0482")
+    }
+
+    match each(0..3) {
+      0 => wait(2m)
+      1 => tab.reload()
+      else => tab.click("Back")
+    }
+
+    tab.click("I have a slip")
+    expect tab.value("Code on your slip") == ""
+    expect not tab.screen().contains(made.code) and not tab.screen().contains("0482")
   })
 }
 

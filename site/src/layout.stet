@@ -57,7 +57,9 @@ pub view Shell(children: view()) in Layout {
           </a>
         </nav>
       }
-      if @holding is none { <div class="row end"><AccountMenu name={@name}/></div> }
+      <div class="row end">
+        if @holding is none { <AccountMenu name={@name}/> }
+      </div>
     </header>
     <main class="flow">children()</main>
   </div>
