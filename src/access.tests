@@ -11,6 +11,7 @@ import ./drawings
 import ./prizes
 import ./entries
 import ./visits { holder_of }
+import ./slips
 
 // This fails if a user can see or change what's another's, or use what's only for staff. It finds
 // each export by itself. If the app is meant to share
@@ -72,6 +73,30 @@ test "before the draw, nobody else can tell whether a guest has placed or ranked
     )
 
     use_a_slip(fair.val)
+    bike = fair.prize("Bike")
+    _ = fair.val.send(Server.prizes.update(fair.id, bike.id, calls.Edit.of(bike.prize, bike.prize)))
+  })
+}
+
+// Replacing the slip tells them nothing either.
+test "nor can the volunteer who made a slip, and knows its code, tell what its holder has picked"
+    with scenarios {
+  set_time_limit(5m)
+  two_worlds.run(play, worlds => {
+    fair = Fair()
+    (made, other) = (fair.slip("Gran", 3), holder_of(fair.slip("Gran", 2)))
+    gran = holder_of(made)
+    other.send(fair.drop([4], "Bike"))
+    _ = worlds.secretly(owner: gran, outsiders: [other, copy fair.val], () => {
+      gran.send(fair.drop([1, 2], "Bike"))
+      gran.post_call(fair.drop([3], "Cake"))
+    })
+
+    _ = gran.send(Server.choosing.hand(fair.id))
+    use_a_slip(fair.val)
+    expect fair.val.send(Server.visits.has_pin(made.code))
+    expect fair.val.post_call(Server.visits.sign_in(made.code, "9999", false)).status() == 400
+    _ = fair.val.send(Server.slips.replace(fair.id, fair.slip_id(made)))
     bike = fair.prize("Bike")
     _ = fair.val.send(Server.prizes.update(fair.id, bike.id, calls.Edit.of(bike.prize, bike.prize)))
   })
@@ -195,6 +220,7 @@ fn set_up_users(name: Str) -> Customer {
   made = fair.slip("{name}'s gran", 1)
   gran = holder_of(made)
   _ = gran.send(Server.visits.has_pin(made.code))
+  _ = gran.send(Server.visits.mine())
   gran.send(fair.drop([made.first], "Bike"))
   Customer {
     people: [user, gran],

@@ -10,7 +10,7 @@ import ./outcome { Outcome }
 import ./prizes { Prize }
 import ./state { State }
 
-pub data Drawn { key entry: Int, name: Text }
+pub data Drawn { key entry: Int, name: Text, is_slip: Bool }
 
 // `passed_by` is a volunteer's name, or none if it was the win limit that moved the prize on.
 pub data Skipped { guest: Drawn, passed_by: Text? }
@@ -99,7 +99,11 @@ fn desk_row(db: State, drawing_id: Str, basket: Basket, powers: Powers) -> DeskR
 }
 
 fn named(db: State, place: Place) -> Drawn {
-  Drawn { entry: place.entry, name: account.name_of(db, place.guest_id) }
+  Drawn {
+    entry: place.entry,
+    name: account.name_of(db, place.guest_id),
+    is_slip: db.slips.has(place.guest_id),
+  }
 }
 
 // The guest that a prize is waiting for, if this is their winning number.

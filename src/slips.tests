@@ -306,3 +306,47 @@ test "the screen says why a slip can't be made or replaced" with test_tabs {
     expect tab.count(css("form")) == 0 and tab.has_text(css(".alert"), "slips made or replaced")
   })
 }
+
+// ## The draw
+
+test "two slips with one name each win within their own limit, and only the desk sees names"
+    with test_tabs {
+  play(() => {
+    (fair, olga) = (Fair(locks_at: Clock.now() + 1m), signed_in("admin"))
+    (ann, lost, nine) = (fair.guest("ann", 5), fair.slip("Gran", 3), fair.slip("Gran", 2))
+    _ = fair.val.send(Server.entries.give(fair.id, fair.slip_id(lost), 4))
+    holder_of(lost).send(fair.drop([6, 7, 8], "Cake"))
+    fifteen = paper_in(olga.send(Server.slips.replace(fair.id, fair.slip_id(lost))))
+    gran = holder_of(fifteen)
+    gran.send(fair.drop([15], "Bike"))
+    gran.send(fair.drop([16], "Books"))
+    gran.send(Server.choosing.rank(fair.id, fair.prize("Books").id, fair.prize("Bike").id))
+    holder_of(nine).send(fair.drop([9], "Bike"))
+    expect gran.send(fair.drop([10], "Bike")) fails e and e.kind is :forbidden
+
+    wait(1m)
+    expect gran.send(fair.drop([17], "Bike")) fails e and e.message.contains("locked")
+    fair.val.send(fair.closing())
+
+    desk = fair.open("draw")
+    expect desk.texts(css(".holder strong")) == ["Gran (slip 9)", "Gran (slip 15)"]
+    desk.click("Hand over Books")
+    expect desk.has_text(css("dialog"), "Hand Books to Gran (slip 15)?")
+    expect desk.has_text(css("dialog"), "either their slip or their screen")
+
+    tablet = test_tabs.open_tab("/", browser: "tablet")
+    for (made, prize, number) in [(fifteen, "Books", 16), (nine, "Bike", 9)] {
+      visits.use_slip(tablet, made)
+      expect tablet.texts(css(".win h3")) == [prize]
+      expect tablet.has_text(css(".win"), "Your #{number} won")
+      tablet.click("Done")
+    }
+
+    for tab in [ann.open_tab("/drawings/{fair.id}"), ann.open_tab("/board/{fair.id}")] {
+      expect tab.texts(css(".winning .ticket")) == ["#9", "#16"]
+      expect tab.texts(css(".winning small"))
+        == ["Winning number, out of 2 entries", "Winning number, out of 1 entry", "No winner"]
+      expect not tab.received_text().contains("Gran")
+    }
+  })
+}

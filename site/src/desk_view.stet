@@ -118,10 +118,16 @@ view DeskButtons(drawing_id: Text, row: DeskRow, holder: Drawn) {
   action collect(named: Drawn) {
     skip if running
 
-    words = winners_proof(named.entry)
+    screen: Text = "Their screen should show “{winners_proof(named.entry)}”."
+    evidence: Text = if named.is_slip {
+      "Ask to see either their slip or their screen. {screen} If the slip is lost, go by name."
+    } else {
+      screen
+    }
+
     is_sure = await dialog.confirm(
       "Hand {row.prize.name} to {named.name}?",
-      detail: "Their screen should show “{words}”. A collected prize is never taken back.",
+      detail: "{evidence} A collected prize is never taken back.",
       accept: "Mark collected",
     )
     if is_sure {
