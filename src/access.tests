@@ -87,7 +87,7 @@ test "nor can the volunteer who made a slip, and knows its code, tell what its h
     (made, other) = (fair.slip("Gran", 3), holder_of(fair.slip("Gran", 2)))
     gran = holder_of(made)
     other.send(fair.drop([4], "Bike"))
-    _ = worlds.secretly(owner: gran, outsiders: [other, copy fair.val], () => {
+    _ = worlds.secretly(owner: gran, outsiders: [copy fair.val, other], () => {
       gran.send(fair.drop([1, 2], "Bike"))
       gran.post_call(fair.drop([3], "Cake"))
     })

@@ -54,26 +54,34 @@ export mutation give(
   count: BatchSize,
 ) -> Receipt {
   access.check_open(db, drawing_id, tx.now)
+  if guest_id == tx.user_id {
+    fail calls.invalid("Ask another volunteer to give you your entries.", field: "guest_id")
+  }
+
   if db.slips.has(guest_id) {
     _ = access.working_slip(db, staff, drawing_id, guest_id)
-    held = db.count_held(drawing_id, guest_id)
-    if held > slip.max_entries - count {
-      why: Text = "A slip can have at most {slip.max_entries} entries, and this one has {held}."
-      fail calls.invalid(why, field: "count")
-    }
   } else if tx.members.get(guest_id)?.disabled != false {
     fail calls.invalid("That guest's account has been disabled or removed.", field: "guest_id")
   }
 
   first = add_batch(edit db, tx, drawing_id, guest_id, count)
+
+  // A refusal saves nothing, so this can count the new entries with the rest.
+  if db.slips.has(guest_id) {
+    held = db.count_held(drawing_id, guest_id)
+    if held > slip.max_entries {
+      why: Text =
+        "A slip can have at most {slip.max_entries} entries, and this one has {held - count}."
+      fail calls.invalid(why, field: "count")
+    }
+  }
+
   Receipt { guest: account.name_of(db, guest_id), first, last: first + count - 1 }
 }
 
 // Gives a guest the drawing's next numbers, and returns the first of them.
 pub fn add_batch(edit db: State, tx: Tx, drawing_id: Str, guest_id: Text, count: BatchSize) -> Int {
-  if guest_id == tx.user_id {
-    fail calls.invalid("Ask another volunteer to give you your entries.", field: "guest_id")
-  }
+  require guest_id != tx.user_id
 
   var drawing = access.drawing(db, drawing_id)
   first = drawing.last_number + 1

@@ -50,6 +50,31 @@ export mutation replace(
   drawing_id: Text,
   slip_id: Text,
 ) -> ShownOnce {
+  // So a refusal says nothing of whether the slip has been used.
+  claim succeeds
+    == ((old db).is_open(drawing_id, old tx.now)
+      and not (old db).is_playing(drawing_id, old tx.user_id)
+      and (old db).slips.row(slip_id) is some(lost)
+      and lost.drawing_id == drawing_id
+      and not lost.is_replaced
+      and (old db).is_playing(drawing_id, slip_id))
+
+  // The old slip stops, and the drawing's next numbers go to a new one with its name.
+  claim if succeeds {
+    first = ((old db).drawings.row(drawing_id)?.last_number else 0) + 1
+    db.slips.row(slip_id)?.is_replaced == true
+      and db.batches.row((drawing_id, first)) is some(batch)
+      and (old db).slips.row(batch.guest_id) is none
+      and db.slips.row(batch.guest_id)?.name == (old db).slips.row(slip_id)?.name
+  }
+
+  // Nobody else's entries change.
+  claim every key: (Text, Int) {
+    if (old db).batches.row(key) is some(batch) and batch.guest_id != slip_id {
+      db.batches.row(key) == batch
+    }
+  }
+
   access.check_open(db, drawing_id, tx.now)
   lost = access.working_slip(db, staff, drawing_id, slip_id)
   if access.powers(db, tx.user_id, drawing_id).is_playing {
@@ -68,10 +93,40 @@ export mutation replace(
 
 // Returns how many entries it voided.
 fn void_remaining(edit db: State, drawing_id: Text, slip_id: Text, volunteer_id: Text) -> Int {
+  claim identical(db, State { ..old db, batches: db.batches })
+  claim db.batches.sum_change((old db).batches, batch => batch.unvoided()) == -result
+  claim result >= 0 and (result > 0) == (old db).is_playing(drawing_id, slip_id)
+  claim every key: (Text, Int) {
+    if (old db).batches.row(key) is some(batch)
+        and key.0 == drawing_id
+        and batch.guest_id == slip_id
+        and batch.voided_by is none {
+      db.batches.row(key) == Batch { ..batch, voided_by: volunteer_id }
+    } else {
+      db.batches.row(key) == (old db).batches.row(key)
+    }
+  }
+
   var count = 0
-  for key in db.batches.all_with_key(it => it.drawing_and_guest, (drawing_id, slip_id)).keys() {
+  keys = db.batches.all_with_key(it => it.drawing_and_guest, (drawing_id, slip_id)).keys()
+  for done, key in keys {
+    invariant count >= 0
+    invariant if count > 0 { (old db).is_playing(drawing_id, slip_id) }
+    invariant count > 0
+      or every other in keys[..done] { (old db).batches.row(other)?.voided_by is not none }
+    invariant every other: (Text, Int) {
+      if keys[..done].has(other)
+          and (old db).batches.row(other) is some(was)
+          and was.voided_by is none {
+        db.batches.row(other) == Batch { ..was, voided_by: volunteer_id }
+      } else {
+        db.batches.row(other) == (old db).batches.row(other)
+      }
+    }
+
     batch = db.batches.get(key) else never
     if batch.voided_by is not none { continue }
+    prove (old db).holds(drawing_id, slip_id, batch.first)
     db.batches.put(key, Batch { ..batch, voided_by: volunteer_id })
     count += batch.count
   }
@@ -90,6 +145,7 @@ fn add_slip(
   number = entries.add_batch(edit db, tx, drawing_id, id, count)
   made = Slip { drawing_id, number, name, code_hash: slip.hash_of(code) }
   db.slips.insert(id, made)
+  if db.count_held(drawing_id, id) != count { panic("a new id has no other entries") }
   Paper { guest: made.label(), first: number, last: number + count - 1, code }
 }
 

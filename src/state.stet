@@ -256,6 +256,13 @@ pub fn State.is_open(self, drawing_id: Str, now: Moment) -> Bool {
 
 // A visit that still signs its browser in.
 pub fn State.live_visit(self, key: Str, now: Moment) -> Visit? {
+  claim (result is not none)
+    == (@visits.row(key) is some(saved)
+      and now < saved.ends_at
+      and @slips.row(saved.slip_id)?.is_replaced == false)
+
+  claim result is none or result == @visits.row(key)
+
   visit = try @visits.get(key)
   if now < visit.ends_at and @slips.get(visit.slip_id)?.is_replaced == false { visit } else { none }
 }
@@ -286,7 +293,7 @@ pub fn State.batches_of(self, drawing_id: Str, guest_id: Str) -> List<Batch> {
 
 // How many unvoided entries a guest has.
 pub fn State.count_held(self, drawing_id: Str, guest_id: Str) -> Int {
-  @batches_of(drawing_id, guest_id).sum(batch => batch.unvoided())
+  @numbers_held(drawing_id, guest_id).size
 }
 
 // Whether this entry was given to the guest, and hasn't been voided.

@@ -89,6 +89,28 @@ fn admit(
   is_own_phone: Bool,
   now: Moment,
 ) -> Admission {
+  // Whoever gets in gave that slip's code, and its PIN if it had one, and it wasn't stopped.
+  claim if succeeds and result is :admitted(id) {
+    (old db).slips.row(id) is some(found)
+      and found.code_hash == slip.hash_of(code)
+      and not found.is_replaced
+      and db.latches.row(id)?.pin_hash == slip.pin_hash_of(code, pin)
+      and if (old db).latches.row(id) is some(latch) {
+        latch.pin_hash == slip.pin_hash_of(code, pin) and latch.wait_left(now) is none
+      }
+  }
+
+  // No visit begins but theirs, and none is altered.
+  claim every other: Text {
+    if db.visits.row(other) is some(visit) and (old db).visits.row(other) != visit {
+      succeeds
+        and other == key
+        and result == :admitted(visit.slip_id)
+        and (old db).visits.row(key) is none
+        and (visit.is_own_phone or visit.ends_at == now + idle_limit)
+    }
+  }
+
   slip_id = slip_with_code(db, code)
   pin_hash = slip.pin_hash_of(code, pin)
   var latch = db.latches.get(slip_id) else Latch { pin_hash }
@@ -96,8 +118,9 @@ fn admit(
   db.latches.put(slip_id, latch)
   if not is_open { return :stopped(latch.wait_left(now) else return :wrong_pin) }
 
-  make_room(edit db, slip_id)
   ends_at = now + (if is_own_phone { lifetime } else { idle_limit })
+  if db.visits.has(key) { panic("a new token has no visit") }
+  make_room(edit db, slip_id)
   db.visits.insert(key, Visit { slip_id, is_own_phone, ends_at })
   :admitted(slip_id)
 }
