@@ -3,6 +3,8 @@
 
 It has as many prizes as a drawing may, fewer guests than prizes, and every guest in every basket.
 That's the hardest kind of draw, since many of the lists have to be read to their ends.
+
+A second drawing has many paper slips, each with as many entries as a slip may.
 """
 import http.client
 import json
@@ -15,6 +17,7 @@ from concurrent.futures import ThreadPoolExecutor
 from pathlib import Path
 
 PRIZES, GUESTS, PASSWORD = 200, 100, "a-long-password"
+SLIPS, SLIP_ENTRIES = 500, 500
 LOG = Path("server.log")
 
 
@@ -83,6 +86,47 @@ def fill_baskets(admin):
     return drawing
 
 
+def timed(person, export, **arguments):
+    began = time.monotonic()
+    result = person.call(export, **arguments)
+    print(f"{export} took {time.monotonic() - began:.2f} s.")
+    return result
+
+
+def run_slips(admin):
+    drawing = admin.call("drawings/create", settings={"name": "Fete"})
+    prize = admin.call("prizes/add", drawing_id=drawing, prize={"name": "Bike"})
+
+    def take_part(_):
+        paper = json.loads(admin.call("slips/make", drawing_id=drawing, name="G" * 100, count=SLIP_ENTRIES))
+        holder = Person()
+        holder.call("visits/sign_in", code=paper["code"], pin="0482", is_own_phone=False)
+        holder.call("choosing/move", drawing_id=drawing, numbers=list(range(paper["first"], paper["last"] + 1)), to=prize)
+        return paper["code"]
+
+    with ThreadPoolExecutor(4) as pool:
+        codes = list(pool.map(take_part, range(SLIPS)))
+
+    # The slowest slip to replace has each entry in a batch of its own.
+    codes.append(json.loads(admin.call("slips/make", drawing_id=drawing, name="Pop", count=1))["code"])
+    lost = timed(admin, "slips/list", drawing_id=drawing)[SLIPS]["id"]
+    for _ in range(SLIP_ENTRIES - 1):
+        admin.call("entries/give", drawing_id=drawing, guest_id=lost, count=1)
+    admin.call("entries/give", status=400, drawing_id=drawing, guest_id=lost, count=1)
+    codes.append(json.loads(timed(admin, "slips/replace", drawing_id=drawing, slip_id=lost))["code"])
+    record = timed(admin, "entries/list", drawing_id=drawing)
+    assert sum(batch["count"] for batch in record if not batch.get("voided_by")) == (SLIPS + 1) * SLIP_ENTRIES
+
+    timed(admin, "closing/close", drawing_id=drawing, settings=admin.call("drawings/one", id=drawing)["settings"])
+    [row] = admin.call("pickup/desk", drawing_id=drawing)
+    assert row["entry_count"] == SLIPS * SLIP_ENTRIES and row["holder"]["is_slip"]
+
+    files = [LOG, *(path for path in Path(os.environ.get("DATA", "data")).rglob("*") if path.is_file())]
+    written = b"".join(path.read_bytes() for path in files)
+    assert b"Pop" in written, "these should be the files that the server saves in"
+    assert not any(code.encode() in written for code in codes[-20:]), "no code is saved or logged"
+
+
 server = start_server()
 try:
     admin = signed_in("admin@example.com")
@@ -115,6 +159,8 @@ try:
     server.wait()
     server = start_server()
     assert signed_in("admin@example.com").call("pickup/desk", drawing_id=drawing) == before_crash
+
+    run_slips(admin)
 finally:
     server.kill()
     server.wait()
