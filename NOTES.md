@@ -80,6 +80,6 @@ A **slip** is one guest in one drawing, with its own win limit. It has no role, 
 - Disabling an account leaves its entries in the draw. Void them to take them out.
 - A slip's name has up to 100 characters, as an account's does. The case, spaces and hyphens of its code don't matter.
 - A PIN that isn't four digits is refused without counting as a wrong one. Tries during a stop don't lengthen it, five more are allowed after it, and screens that are already signed in stay so.
-- A slip's holder is kept on their own drawing's screen. On their own phone they stay signed in for 30 days, and on at most 20 devices, as an account does.
+- A slip's holder is kept on their own drawing's screen. On their own phone they stay signed in for 30 days. A slip is signed in on at most 20 devices at once, as an account is.
 - A code that's typed and then left for two minutes is cleared, so that the next person can't choose its PIN.
 - A slip whose entries have all been voided still signs in, and can be given more.

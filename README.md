@@ -4,16 +4,21 @@ A charity drawing for a school fundraiser. Volunteers list the prizes and give o
 
     ADMIN_EMAIL=you@example.com ADMIN_PASSWORD=… stet run --watch
 
-That serves it at http://127.0.0.1:8081, with you as the organizer, and prints the mail that it would send. It needs Node 22.15 or later. Guests create their own accounts, and you choose volunteers under People. Any organizer can demote or disable another.
+That serves it at http://127.0.0.1:8081, with you as the organizer, and prints the mail that it would send. It needs Node 22.15 or later. Guests create their own accounts or are handed a paper slip, and you choose volunteers under People. Only an organizer can disable or enable an account, and any organizer can demote or disable another.
 
-Volunteers may take part. While one has an entry in a drawing that isn't voided, they're *playing* in it, and can't void anyone else's entries, pass anyone else's prize or hand a prize to themselves. That rule and the win limit go by account, since the app can't know that two accounts are one person or one family. **Keep one volunteer out of the drawing,** so that someone can void mistakes and pass prizes on. An organizer can appoint one at any time.
+Volunteers may take part. While one has an entry in a drawing that isn't voided, they're *playing* in it, and can't void anyone else's entries, replace a slip, pass anyone else's prize or hand a prize to themselves. That rule and the win limit go by account, since the app can't know that two accounts are one person or one family. **Keep one volunteer out of the drawing,** so that someone can void mistakes, replace slips and pass prizes on. An organizer can appoint one at any time.
+
+## Paper slips
+For a guest with no email or phone, make a slip on a drawing's Entries screen, and print it or copy it by hand. Its holder presses “I have a slip” on the hall's tablet or any phone, types its code and chooses a PIN. Leave the tablet on the sign-in page: a slip is signed out after two minutes without a touch, but an account isn't. If a slip is lost or its PIN forgotten, replace it on the same screen while the baskets are open.
+
+**The app can't know who holds a slip.** One person could hold several, each with its own win limit. A volunteer could keep one, without counting as playing, or use its code first and choose its PIN. So a guest who is asked for a PIN that they never chose should have their slip replaced. The record says who made and replaced each one.
 
 ## What's proved
-The proofs take Stet's store and sign-in on trust. They say nothing of a call that panics, which saves nothing.
+The proofs take Stet's store and sign-in on trust. A guest is an account or a slip, so each rule about guests covers both. They say nothing of a call that panics, which saves nothing.
 
 ### Of every change to the saved data
 These cover any mutation that's added later, and are checked again on every save (`State.rules`). They're about this build's changes, and not about rows that another build saved.
-- Only volunteers change drawings, prizes, entries given and results. Entries never change hands, and nobody gives them to their own account.
+- Only volunteers change drawings, prizes, slips, entries given and results. Entries never change hands, and nobody gives them to their own account.
 - Entries are given only while the baskets are open. Giving or voiding them is recorded under the volunteer who did it.
 - No number is given out twice. It's proved too, though not checked on a save, that no two batches in a drawing ever overlap.
 - A guest changes only their own picks, and only before the lock time and the draw.
@@ -26,12 +31,20 @@ These cover any mutation that's added later, and are checked again on every save
 - A basket's list and size never change, its record of passes is only added to, and a collected prize is never taken back. A prize with no holder can't be collected or passed.
 - A pass or a pickup is recorded under the volunteer who made it.
 - Nobody who is playing in a drawing voids another account's entries in it, or passes another account's prize. Nobody hands a prize to their own account.
+- A slip is made together with its first entries, whose number it takes. Its name and its code never change, and one that's been replaced stays so.
+- A slip is given entries only in its own drawing, and none once it's replaced. It never has over 500 unvoided, which holds because each call counts them afterward.
+- Replacing a slip leaves it no unvoided entry, and doesn't change how many there are in all.
+- A PIN is never changed or cleared. No call by someone who is signed in, such as a volunteer, sets a PIN, clears the count of wrong ones or begins a slip's sign-in.
+- A sign-in on a shared device never has over two minutes left. Only that slip can extend it, and not once it has ended.
 
 ### Of today's code
 - A move is accepted just when the baskets are open, the entries are the guest's and are where they saw them, and any prize that they chose exists. Those entries then move, and their others don't. A basket that's new to them is ranked last, and no other rank changes. The entries, baskets and ranking that a guest is sent are the saved ones (src/choosing.stet).
 - A ranking that's accepted puts the prize where the guest asked, keeps the others in order, and moves no entry. Tidying a guest's picks drops only voided entries and removed prizes (share/picks.stet).
 - A pass records just one pass. If the next alternate has room, they get the prize and nothing else moves. Nobody but the guest who was passed ends up with fewer prizes, or with worse ones. A pickup marks that prize collected, and changes nothing else. Settling the winners always ends (src/outcome.stet). That the desk's mutations save those results is only tested.
 - Until the draw, voiding a valid batch is refused only if the volunteer is playing and it's someone else's. Passing a prize that's waiting for the number they saw is refused only for the same reason, so long as the drawn prizes are still listed, and handing it over only if it's their own (src/entries.stet, src/pickup.stet).
+- A sign-in to a slip is saved only for that slip's code, and for its PIN if it has one, and not while it's stopped or once it's replaced (src/visits.stet). The fifth wrong PIN in a row stops it for 15 minutes, and a right one starts the count again (src/slip.stet). Codes and PINs are compared by their hashes. Working those out, and saving the count, are only tested.
+- A saved sign-in counts only until its end, and only while its slip hasn't been replaced (`State.live_visit`). That each request's cookie is checked against it is only tested.
+- Replacing is accepted just when the baskets are open, the volunteer isn't playing, and the slip is in that drawing, hasn't been replaced and has an unvoided entry. So whether it's refused doesn't depend on anyone's picks. The drawing's next numbers go to a new slip with the same name, and nobody else's entries change (src/slips.stet).
 - A guest's results never call them an alternate for an uncollected prize once they've collected all that they may win, and say that they have no room only then (src/results.stet).
 - The draw's seed is 64 bits from the system's random source. That it reaches the shuffle is only tested.
 
@@ -45,7 +58,7 @@ src/privacy.stet proves these of three queries, refusals included, and of seven 
 
 The compiler checks that a saved row of picks, or a draw's lists, can be opened only by way of the five functions listed in src/main.stet.
 
-Two things aren't hidden. The server's log has the account behind each move, though not its basket. And anyone who is signed in can tell from the page's live updates when something was saved, though not what or by whom.
+Three things aren't hidden. The server's log has the account or slip behind each move, though not its basket. Whoever knows a slip's code can tell whether its PIN has been chosen. And anyone who is signed in can tell from the page's live updates when something was saved, though not what or by whom.
 
 ## What's only checked at run time
 - Only a volunteer can set someone else's name. That's checked on every save.
@@ -55,17 +68,20 @@ Two things aren't hidden. The server's log has the account behind each move, tho
 - No prize moves further than it has to, as it would if two winners swapped. The winners agree with a plain version over random evenings of passes and pickups.
 - In scenes that are played twice with a different secret, no route tells anyone else a guest's picks before the draw, or their ranking after it. None tells an entrant who else is on a list, or a guest another's name or address.
 - Other allowed calls succeed and refused ones say why, including with races, stale screens, lost replies and crashes.
-- The figures and lists on each screen. Only a prize's holder can show what the desk asks for, a guest is told of entries that they've lost, and the big screen's numbers fit a projector.
+- A slip's code is random, and isn't in the server's files or its log. The right code and PIN get in. A slip has no role or mail, isn't under People, and is printed alone.
+- “Done”, two minutes without a touch and a replacement each take a slip's screen back to the sign-in page, with nothing left for the next person. If the tablet is offline, it hides the screen at once, and the server is told when it's back.
+- Only an organizer disables or enables an account.
+- The figures and lists on each screen. Only a prize's holder has the screen that the desk asks for, a guest is told of entries that they've lost, and the big screen's numbers fit a projector and grow to fill it.
 - The screens say why in place of a button that a playing volunteer or locked baskets would have refused.
 - A draw is stopped if the settings have changed since the volunteer saw them, and its confirmation says when it's early.
-- A drawing of 200 prizes and 20,000 entries runs on the built server. Its draw takes about a second. That grows with the square of the guests in a basket: by hand, 600 guests who were each in all 200 took 3.7 s, and a request is stopped at 10 s.
+- A drawing of 200 prizes and 20,000 entries runs on the built server. Its draw takes about a second. That grows with the square of the guests in a basket: by hand, 600 guests who were each in all 200 took 3.7 s, and a request is stopped at 10 s. A drawing with 500 slips of 500 entries each runs there too.
 
 `stet prove --thorough` and `stet test --thorough --scripts` run all of that.
 
 ## Reading the code
-Start with src/state.stet, which has the tables and their rules, and src/access.stet, which says who may see what. The draw is in basket.stet, shuffle.stet and outcome.stet. The screens are in site/src/, and share/ has what both sides use.
+Start with src/state.stet, which has the tables and their rules, and src/access.stet, which says who may see what. The draw is in basket.stet, shuffle.stet and outcome.stet. Slips are made and replaced in slips.stet, and signed in to in visits.stet. The screens are in site/src/, and share/ has what both sides use.
 
-The page uses Stet's look, data tables, sortable list, combobox, dialogs, menus, tabs, toasts and icons. A drawing's sections are links and not the tabs widget, so that each has an address. The pickup desk has cards and not a data table, since each holds a history that unfolds. Prizes have themed pictures and not uploaded photos, since this copy of Stet has no extra/thumbnail to shrink a photo for guests' phones.
+The page uses Stet's look, data tables, sortable list, combobox, dialogs, menus, tabs, toasts and icons. A drawing's sections are links and not the tabs widget, so that each has an address. The pickup desk has cards and not a data table, since each holds a history that unfolds. A new slip is in a plain `<dialog>`, since the widget's closes at Escape, which would lose the code. Prizes have themed pictures and not uploaded photos, since this copy of Stet has no extra/thumbnail to shrink a photo for guests' phones.
 
 ## Putting it online
 Stet's pages are experimental.
@@ -75,4 +91,4 @@ For a hosting service, run `stet release --verify --target x86_64-linux-gnu` and
 - STET_BEHIND_PROXY=https says that a proxy in front of it handles TLS. With no proxy, as on a local network, set it to `none`. Passwords and cookies then travel unencrypted.
 - DATA is the folder that it saves in, which has to be on a disk that lasts. After the first start, set DATA_THERE=1, so that it won't start empty if that disk is missing. Back it up with `out/backup --from FOLDER --to NEW_FOLDER`, and never with cp.
 - ADMIN_EMAIL and ADMIN_PASSWORD add an organizer. Use an address that's yours, since its mail can reset the password. If no organizer can sign in, a new address adds another.
-- SMTP is the mail relay's HOST:PORT, and SMTP_LOGIN is user:password@HOST if it needs a login. MAIL_FROM is the sender's address, and SITE_URL is where a mail's links lead.
+- SMTP is the mail relay's HOST:PORT, and SMTP_LOGIN is user:password@HOST if it needs a login. MAIL_FROM is the sender's address, and SITE_URL is where a mail's links lead. It's also the address on each slip. Without it, a slip has the address that the volunteer's browser is at.
