@@ -95,7 +95,7 @@ test "nor can the volunteer who made a slip, and knows its code, tell what its h
     _ = gran.send(Server.choosing.hand(fair.id))
     use_a_slip(fair.val)
     expect fair.val.send(Server.visits.has_pin(made.code))
-    expect fair.val.post_call(Server.visits.sign_in(made.code, "9999", false)).status() == 400
+    expect fair.val.post_call(Server.visits.sign_in(made.code, "9999", false)).status() == 403
     _ = fair.val.send(Server.slips.replace(fair.id, fair.slip_id(made)))
     bike = fair.prize("Bike")
     _ = fair.val.send(Server.prizes.update(fair.id, bike.id, calls.Edit.of(bike.prize, bike.prize)))

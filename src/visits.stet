@@ -2,7 +2,6 @@
 // a password, and their sign-ins are kept here. Once one is in, it's a `User` like any guest.
 import calls
 import codec
-import side_effects
 import time
 import server/auth
 import server/backend { Session, Tx, User }
@@ -56,24 +55,20 @@ export query has_pin(db: State, code: Text) -> Bool by anyone {
 // would then send a wrong PIN again by itself, and have it counted twice.
 export mutation sign_in(edit session: Session, code: Text, pin: Pin, is_own_phone: Bool) by anyone {
   token = auth.new_token()
-
-  // Counting a wrong PIN would otherwise turn its refusal into "the server didn't answer".
-  admission = side_effects.ignore(() => database.change(callers.no_caller(), (db, tx) => {
+  admission = database.change(callers.no_caller(), (db, tx) => {
     admit(edit db, code, pin, codec.hex(token.hash), is_own_phone, tx.now)
-  }))
+  })
 
+  // After a save, the page would take `calls.invalid` to mean that the server hadn't answered.
   match admission {
     :admitted(id) => {
       session.response =
         backend.signed_in(id).token_cookie(cookie_name(), token, lifetime.ms() / 1000)
     }
-    :wrong_pin => fail calls.invalid("That isn't this slip's PIN.", field: "pin")
+    :wrong_pin => fail calls.forbidden("That isn't this slip's PIN.")
     :stopped(wait) => {
       minutes = wait.ms().ceil_div(60_000).with_noun("minute", "minutes")
-      fail calls.invalid(
-        "This slip has had too many wrong PINs. Try again in {minutes}.",
-        field: "pin",
-      )
+      fail calls.forbidden("This slip has had too many wrong PINs. Try again in {minutes}.")
     }
   }
 }
