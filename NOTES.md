@@ -1,23 +1,21 @@
 # Notes
 
 ## Open questions
-The rules below allow this, so the app does too.
-
-- **Should wrong PINs ever stop a slip for longer?** Someone who saw its code gets five guesses every 15 minutes, for as long as they like. That's about one chance in 120 over a four-hour evening, and one in three over a week. They can keep its holder from signing in that way too, and once the baskets are locked the slip can't be replaced.
+- **Should a prize that's given away count toward the win limit?** The ticket doesn't say, and nobody may exceed that limit, so it counts. A guest who is at the limit is refused, even if their own prize is still waiting. A guest who fills it with a leftover is skipped as an alternate from then on, even for a prize that they like better. If everyone in the room is at the limit, a leftover stays unclaimed.
 
 ## Rules that must always hold
 
 ### Who may see and do what
 - A **visitor** can only sign in with an account or a slip, create an account or reset a password.
 - A **guest** sees every drawing and its prizes, and their own entries and ranking. After the draw they see each basket's size and winning number, and their own place on its list. They never see another guest's name.
-- A **volunteer** also sets up drawings, lists prizes, invites guests, gives and voids entries, makes and replaces slips, closes a drawing, and marks each prize collected or passes it on. One who is playing may do less, as below.
+- A **volunteer** also sets up drawings, lists prizes, invites guests, gives and voids entries, makes and replaces slips, closes a drawing, marks each prize collected or passes it on, and gives away those that are unclaimed. One who is playing may do less, as below.
 - An **organizer** is a volunteer who also gives out roles, and disables and enables accounts.
 - Before the draw, the app tells nobody but you where your entries are, or whether you've used them. That goes for volunteers and organizers too, though not for whoever can read the server's log or disk.
 - After the draw, volunteers see who holds each prize, whom it has passed, and its next three alternates. Nobody is shown your ranking, though which prizes you keep says something about it.
 
 ### Volunteers who take part
 A volunteer or an organizer is **playing** in a drawing while they have an entry in it that isn't voided, used or not. This goes by account.
-- Nobody who is playing in a drawing voids another person's entries in it, replaces a slip, passes another person's prize, or hands a prize to themselves.
+- Nobody who is playing in a drawing voids another person's entries in it, replaces a slip, passes another person's prize, gives a prize away, or hands a prize to themselves.
 - They can do the rest: give entries, make slips, void their own entries, close the drawing, pass a prize of their own, and hand others their prizes. That's allowed even where it hinders a rival, since each step is on record.
 - Each refusal changes nothing, and says why and who can do it instead.
 - No refusal tells a volunteer where anyone's entries are, or how anyone ranked the prizes.
@@ -38,7 +36,7 @@ A **slip** is one guest in one drawing, with its own win limit. It has no role, 
 - It has entries only in its own drawing, and at most 500 that aren't voided.
 - Its code is ten random letters and digits, with none that look alike, and is shown once. Nobody can look up or reset a code or a PIN.
 - Its holder chooses a four-digit PIN when they first sign in. From then on nobody signs in to it without both its code and that PIN, not even the volunteer who made it.
-- Five wrong PINs in a row stop that slip's sign-ins for 15 minutes, and nobody else's.
+- Five wrong PINs in a row stop that slip's sign-ins for 15 minutes, and nobody else's. A stop never gets longer, since it shuts out the holder too.
 - “Done” is always in view, and signs its holder out. So do two minutes without a touch, unless they ticked “This is my own phone”. The next person finds nothing of theirs.
 - Replacing a slip voids its remaining entries and makes a new one, with the same name and as many entries, newly numbered and unused. That takes open baskets, a volunteer who isn't playing, and a slip with an unvoided entry.
 - Replacing never changes how many unvoided entries there are, and never leaves both slips working. The old one stops at once, on open screens too, and is never given entries or replaced again.
@@ -52,14 +50,23 @@ A **slip** is one guest in one drawing, with its own win limit. It has no role, 
 - A drawing is drawn once. After that, its prizes, its entries and its win limit don't change.
 - Each prize's list has just the guests who have an entry in its basket, each with their own rank for it.
 - Every entry in a basket has the same chance, whatever happens in the other baskets. An unused or voided entry never wins.
-- Nobody holds more prizes than the win limit, counting those that they've collected.
+- Nobody holds more prizes than the win limit, counting those that they've collected or been given.
 - A guest has one turn on each list. More entries give a better chance of an early place, which is that of their first entry out.
 - Anyone drawn too often keeps their favorites, and the rest pass down the lists.
 - Passing a prize never reshuffles its basket. It goes to the next alternate who can take it.
 - An alternate who is at the limit trades up by their ranking, without being asked, and the prize that they give up passes down its own list. A prize that they've collected stays theirs.
-- Lists only move down. A prize never comes back to someone it has passed, even if they have room again later.
-- Only a prize that has a holder can be collected, and a collected prize is never taken back.
+- Lists only move down. A list never brings a prize back to someone it has passed, even if they have room again later.
+- Only a prize that has a holder can be handed over, and a collected prize is never taken back.
 - Each pass and pickup is recorded under the volunteer who made it, and that record is never rewritten.
+
+### Giving prizes away
+A prize is **unclaimed** if nobody entered its basket or its list has run out, until it's given away.
+- Only an unclaimed prize is given away, and only once. It's collected at once, and never taken back.
+- The guest needs an unvoided entry in that drawing, used or not, and room under the win limit. They needn't have entered that basket, and it may have moved past them.
+- It has no winning number. Its list and its history stay as they were, and no other prize moves.
+- Each is recorded with its guest and its time, under the volunteer who gave it.
+- Volunteers see who got it, and no other guest is told. Its guest sees “Given to you”, and other guests and the big screen see “Given away”.
+- A refusal says why, and changes nothing.
 
 ## Other rules that a user would notice
 - A drawing may have a time at which its baskets lock. The draw itself waits for a volunteer, who can move that time until then. No entries are given while the baskets are locked.
@@ -73,12 +80,15 @@ A **slip** is one guest in one drawing, with its own win limit. It has no role, 
 - A playing volunteer's screens say why, and who can do it instead, in place of each button that would be refused. Before the draw, the closing screen tells them that passing prizes will need a volunteer with no entries, whom an organizer can appoint at any time.
 - A guest who has collected all that they may win is no longer told that they're an alternate. The desk still lists alternates who would be skipped, since leaving them out would give away rankings.
 - Before a hand-over, the desk asks to see “Your #12 won”, which only the holder's screen says, and only until they collect. If the winner is a slip, it asks for either that or the slip.
-- A prize whose list runs out stays unclaimed. Neither a pass nor a collection can be undone.
+- Neither a pass nor a collection can be undone.
+- To give a prize away, the desk offers the guests who have an unvoided entry, each account with its email address. A number finds only the slip that has just that number.
+- The desk's search finds a prize that was given away by its guest's name or its own, and by no number.
 - A drawing can be deleted only until its first entry is given, and can be closed only once it has a prize and an entry has been given.
 - A drawing has at most 200 prizes, a win limit is from 1 to 20, and a batch has at most 500 entries.
 - The big screen shows eight prizes at a time. In a window of 960 by 576 or more, they and their numbers grow to fill it, and it cuts long names short so that every number is in view.
 - Disabling an account leaves its entries in the draw. Void them to take them out.
 - A slip's name has up to 100 characters, as an account's does. The case, spaces and hyphens of its code don't matter.
+- “I have a slip” comes first on the sign-in page.
 - A PIN that isn't four digits is refused without counting as a wrong one. Tries during a stop don't lengthen it, five more are allowed after it, and screens that are already signed in stay so.
 - A slip's holder is kept on their own drawing's screen. On their own phone they stay signed in for 30 days. A slip is signed in on at most 20 devices at once, as an account is.
 - A code that's typed and then left for two minutes is cleared, so that the next person can't choose its PIN.
