@@ -13,6 +13,8 @@ For a guest with no email or phone, make a slip on a drawing's Entries screen, a
 
 **The app can't know who holds a slip.** One person could hold several, each with its own win limit. A volunteer could keep one, without counting as playing, or use its code first and choose its PIN. So a guest who is asked for a PIN that they never chose should have their slip replaced. The record says who made and replaced each one.
 
+**Someone who has seen a code can guess at its PIN,** five times every 15 minutes, for as long as they like. If the PIN is any of the 10,000, their chance is about 1 in 120 over a four-hour evening and 1 in 3 over a week, and they can try them all in three weeks. It's better for a PIN like 1234, and each sign-in by the holder gives them up to four more guesses. A stop stays at 15 minutes, since a longer one would shut out the holder too. Replace a slip whose code has been seen.
+
 ## What's proved
 The proofs take Stet's store and sign-in on trust. A guest is an account or a slip, so each rule about guests covers both. They say nothing of a call that panics, which saves nothing.
 
