@@ -7,7 +7,7 @@ import ./slip_visit { SlipSignIn }
 
 type Way = account | joining | slip
 
-pub view SignInForm() {
+pub view SignInForm(starts_at_email: Bool = false) {
   var way = Way.account
 
   <div class="card stack sign-in awning">
@@ -20,8 +20,16 @@ pub view SignInForm() {
     } else if @way is :slip {
       <SlipSignIn on.leave={@way = :account}/>
     } else {
+      <button on.click={@way = :slip}>"I have a slip"</button>
       <form on.submit={await Server.account.sign_in(form)}>
-        <Field label="Email" name="email" type="email" required autocomplete="username"/>
+        <Field
+          label="Email"
+          name="email"
+          type="email"
+          required
+          autocomplete="username"
+          autofocus={starts_at_email}
+        />
         <Field
           label="Password"
           name="password"
@@ -35,7 +43,6 @@ pub view SignInForm() {
       </form>
     }
     if @way is :account {
-      <button on.click={@way = :slip}>"I have a slip"</button>
       if anyone_may_join {
         <button on.click={@way = :joining}>"Create an account"</button>
       }
@@ -89,9 +96,8 @@ view JoinForm() {
 pub view SignInAgain() {
   // Escape does nothing, since there's no screen to go back to.
   <dialog aria-label="Sign in again" class="sign-in-again" on.cancel={}>
-    <SignInForm/>
-
-    // This follows the form so that it doesn't get the focus, where a typed space would press it.
+    // No button may get the focus, where a typed space would press it.
+    <SignInForm starts_at_email/>
     <div class="row">
       <p>"Your session has ended."</p>
       <button class="end" on.click={Nav.reload()}>"Continue as a visitor"</button>
