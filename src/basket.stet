@@ -7,7 +7,9 @@ pub data Place { guest_id: Text, entry: Int, rank: Int }
 // Why a prize moved on from a guest.
 pub type Exit = at_limit | passed(volunteer_id: Text)
 
-pub data Pickup { volunteer_id: Text, at: Moment }
+// `given_to` is the guest whom an unclaimed prize was given away to. It's none if the prize was
+// collected by its holder.
+pub data Pickup { volunteer_id: Text, at: Moment, given_to: Text? = none }
 
 // `line` is fixed by the shuffle. The prize moves down it by adding to `exits`, which has an item
 // for each place that it has left behind.
@@ -22,9 +24,15 @@ pub data Basket {
 // This is none once the list has run out.
 pub fn Basket.holder(self) -> read Place? { @line.get(@exits.size) }
 
-pub fn Basket.is_held_by(self, guest_id: Str) -> Bool {
-  @holder() is some(place) and place.guest_id == guest_id
+// The guest who has the prize, by its list or because it was given away to them.
+pub fn Basket.owner(self) -> Str? {
+  if @holder() is some(place) { return place.guest_id }
+  try @pickup?.given_to
 }
+
+pub fn Basket.is_held_by(self, guest_id: Str) -> Bool { @owner() == guest_id }
+
+pub fn Basket.is_unclaimed(self) -> Bool { @exits.size == @line.size and @pickup is none }
 
 pub fn Basket.is_waiting(self) -> Bool { @holder() is not none and @pickup is none }
 
@@ -34,7 +42,7 @@ pub fn Basket.is_waiting_for(self, guest_id: Str) -> Bool {
 
 // Whether a basket may go from `earlier` to this. Nothing changes once its prize is collected.
 // Until then its list stays the same, and its record of exits only grows, up to the list's end.
-// Only a prize that has a holder can be collected.
+// Only a prize that has a holder can be handed over, and only one that was unclaimed given away.
 pub fn Basket.follows(self, earlier: Basket) -> Bool {
   if self == earlier { return true }
 
@@ -46,5 +54,6 @@ pub fn Basket.follows(self, earlier: Basket) -> Bool {
     and @line == line
     and @exits.starts_with(exits)
     and @exits.size <= @line.size
-    and (@pickup is none or @holder() is not none)
+    and (@pickup is none
+      or if @pickup?.given_to is none { @holder() is not none } else { exits.size == line.size })
 }

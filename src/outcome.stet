@@ -15,12 +15,15 @@ pub fn is_within_limit(baskets: [Basket], limit: Int) -> Bool {
   // The saved rule and the code both count with `wins`, so this says it again without that.
   claim if result and limit >= 0 {
     every guest_id: Text {
-      baskets.count(basket => basket.line.get(basket.exits.size)?.guest_id == guest_id) <= limit
+      baskets.count(basket => match basket.line.get(basket.exits.size) {
+        some(place) => place.guest_id == guest_id
+        none => basket.pickup?.given_to == guest_id
+      }) <= limit
     }
   }
 
   baskets.all(basket => {
-    if basket.holder() is some(place) { wins(baskets, place.guest_id) <= limit } else { true }
+    if basket.owner() is some(guest_id) { wins(baskets, guest_id) <= limit } else { true }
   })
 }
 
@@ -39,9 +42,7 @@ pub fn all_follow(later: [Basket], earlier: [Basket]) -> Bool {
 // Counts a guest's prizes that they've collected, or that they ranked at `worst` or higher.
 fn wins_as_good(baskets: [Basket], guest_id: Str, worst: Int) -> Int {
   baskets.count(basket => {
-    basket.holder() is some(place)
-      and place.guest_id == guest_id
-      and (basket.pickup is not none or place.rank <= worst)
+    basket.is_held_by(guest_id) and (basket.pickup is not none or rank(basket) <= worst)
   })
 }
 
@@ -90,7 +91,7 @@ pub fn passes_only_from(later: [Basket], earlier: [Basket], guest_id: Str) -> Bo
 // Whether this guest has collected nothing since `earlier`.
 pub fn hands_nothing_to(later: [Basket], earlier: [Basket], guest_id: Str) -> Bool {
   later.size == earlier.size and every i, basket in later {
-    basket.pickup == earlier[i].pickup or basket.holder()?.guest_id != guest_id
+    basket.pickup == earlier[i].pickup or not basket.is_held_by(guest_id)
   }
 }
 
@@ -168,7 +169,7 @@ pub fn Outcome.after_pass(self, index: Size, volunteer_id: Str) -> Outcome {
 }
 
 pub fn Outcome.after_pickup(self, index: Size, pickup: Pickup) -> Outcome {
-  require index < @baskets.size and @baskets[index].is_waiting()
+  require index < @baskets.size and @baskets[index].is_waiting() and pickup.given_to is none
   claim result.win_limit == @win_limit and all_follow(result.baskets, @baskets)
 
   // The prize is marked as collected by its holder, and nothing else changes.
@@ -176,6 +177,29 @@ pub fn Outcome.after_pickup(self, index: Size, pickup: Pickup) -> Outcome {
 
   var baskets = copy @baskets
   baskets[index].pickup = pickup
+  Outcome { win_limit: @win_limit, baskets }
+}
+
+// Gives an unclaimed prize to a guest who has room for it.
+pub fn Outcome.after_gift(
+  self,
+  index: Size,
+  guest_id: Text,
+  volunteer_id: Text,
+  at: Moment,
+) -> Outcome {
+  require index < @baskets.size and @baskets[index].is_unclaimed()
+  require wins(@baskets, guest_id) < @win_limit
+  claim result.win_limit == @win_limit and all_follow(result.baskets, @baskets)
+
+  // The prize is marked as collected by that guest, and nothing else changes.
+  claim result.baskets == @baskets.with_item_at(index, Basket {
+    ..@baskets[index],
+    pickup: Pickup { volunteer_id, at, given_to: guest_id },
+  })
+
+  var baskets = copy @baskets
+  baskets[index].pickup = Pickup { volunteer_id, at, given_to: guest_id }
   Outcome { win_limit: @win_limit, baskets }
 }
 

@@ -39,14 +39,22 @@ test "a pass skips an alternate who is full of better prizes, and stops at one w
   expect passed.baskets[0].exits == [:passed("val"), :at_limit]
 }
 
+test "a prize that's given away takes up room, as one that's collected does" {
+  baskets: List<Basket> = [basket_of([("ann", 0), ("bo", 0), ("cy", 0)]), basket_of([])]
+  limit = each(1, 2)
+  given = Outcome(baskets, limit).after_gift(1, "bo", "val", Moment.epoch())
+  expect holders(given.after_pass(0, "val")) == [if limit == 1 { "cy" } else { "bo" }, "nobody"]
+}
+
 // A plain version, which works in rounds. In each, every guest turns down at once all the prizes
-// that don't fit behind those that they've collected or like better.
+// that don't fit behind those that they've been given, have collected or like better.
 fn settle_in_rounds(edit baskets: List<Basket>, limit: Int) {
   loop {
     before = copy baskets
     for edit basket in baskets {
       mine = copy (basket.line.get(basket.exits.size) else continue)
       ahead = before.count(other => {
+        if other.pickup?.given_to == mine.guest_id { return true }
         theirs = other.line.get(other.exits.size) else return false
         theirs.guest_id == mine.guest_id and (other.pickup is not none or theirs.rank < mine.rank)
       })
@@ -72,7 +80,7 @@ fn random_baskets(edit rng: random.Rng) -> List<Basket> {
   baskets
 }
 
-test "any evening of passes and pickups matches the plain version" (seed: Int) {
+test "any evening of passes, pickups and gifts matches the plain version" (seed: Int) {
   var rng = random.new(seed)
   limit = WinLimit.of(rng.between(1, 3)) else never
   var expected = random_baskets(edit rng)
@@ -82,8 +90,16 @@ test "any evening of passes and pickups matches the plain version" (seed: Int) {
     expect outcome.baskets == expected
 
     index = rng.below(6)
-    if expected[index].pickup is not none or expected[index].holder() is none { continue }
-    if rng.chance(0.3) {
+    if expected[index].pickup is not none { continue }
+    if expected[index].holder() is none {
+      guest_id: Text = ["ann", "bo", "cy", "di", "ed"][rng.below(5)]
+      count =
+        expected.count(it => it.holder()?.guest_id == guest_id or it.pickup?.given_to == guest_id)
+      expect wins(outcome.baskets, guest_id) == count
+      if count == limit { continue }
+      outcome = outcome.after_gift(index, guest_id, "val", pickup.at)
+      expected[index].pickup = Pickup { ..pickup, given_to: guest_id }
+    } else if rng.chance(0.3) {
       outcome = outcome.after_pickup(index, pickup)
       expected[index].pickup = pickup
     } else {

@@ -180,6 +180,19 @@ pub fn nobody_hands_over_their_own(before: State, after: State, user_id: Str) ->
   })
 }
 
+pub fn gifts_go_from_a_bystander_to_a_player(before: State, after: State, user_id: Str) -> Bool {
+  after.outcomes.all_changes(before.outcomes, (id, was, is_now) => {
+    earlier = opened(was else return true)
+    later = opened(is_now else return true)
+    later.baskets.size == earlier.baskets.size and every i, basket in later.baskets {
+      basket.pickup == earlier.baskets[i].pickup or match basket.pickup?.given_to {
+        some(guest_id) => before.is_playing(id, guest_id) and not before.is_playing(id, user_id)
+        none => true
+      }
+    }
+  })
+}
+
 // So nobody can reset a code, or bring back a slip that was replaced.
 pub fn slips_stay_as_made(before: State, after: State) -> Bool {
   after.slips.all_changes(before.slips, (id, was, is_now) => {

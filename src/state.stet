@@ -203,6 +203,12 @@ pub State is saved_state.Stored {
     )
     proved require kept_witness
 
+    kept_gifts = tx.keeps_rule(
+      "a prize is given away only to a guest with an entry, by a volunteer with none",
+      rules.gifts_go_from_a_bystander_to_a_player(before, after, tx.user_id),
+    )
+    proved require kept_gifts
+
     kept_slips = tx.keeps_rule(
       "a slip is made with its first entries, and can then only be replaced",
       rules.slips_stay_as_made(before, after),
