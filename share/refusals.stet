@@ -7,6 +7,9 @@ pub const cannot_void =
 pub const cannot_pass =
   "You have entries in this drawing, so a volunteer with no entries has to pass this prize on."
 
+pub const cannot_give_away =
+  "You have entries in this drawing, so a volunteer with no entries has to give this prize away."
+
 pub const cannot_hand_over = "This is your own prize, so another volunteer has to hand it over."
 
 pub const terms_are_locked =

@@ -154,6 +154,8 @@ test "after the draw, not even a volunteer can tell apart two rankings that win 
     fair.val.send(fair.closing())
     _ = fair.val.send(fair.passing("Pie"))
     fair.val.send(fair.collecting("Bike"))
+    expect fair.val.post_call(fair.giving("Cake", "ann")).contains("win limit")
+    fair.val.send(fair.giving("Cake", "bo"))
   })
 }
 

@@ -84,6 +84,13 @@ pub fn Fair.collecting(self, name: Str) -> ExportCall<()> {
   Server.pickup.collect(@id, row.prize_id, row.holder?.entry else panic("nobody holds it"))
 }
 
+// The call that gives a prize away, to a guest who has been given entries.
+pub fn Fair.giving(self, name: Str, guest: Str) -> ExportCall<()> {
+  batches = @val.send(Server.entries.list(@id))
+  batch = batches.first_where(it => it.guest == guest) else panic("they have no entries")
+  Server.pickup.give_away(@id, @prize(name).id, batch.guest_id)
+}
+
 // Ann (#1) and Bo (#3) both like the bike best, and may each win once. Ann also has #2 in the
 // books, and Bo has #4 in the cake.
 pub fn Fair.with_rivals() -> Fair {

@@ -1,4 +1,5 @@
-// The pickup desk, where volunteers hand each prize over or pass it to the next alternate.
+// The pickup desk, where volunteers hand each prize over, pass it to the next alternate, or give it
+// away once it's unclaimed.
 import calls
 import server/backend { Staff, Tx }
 import server/private_rows { Private }
@@ -15,7 +16,8 @@ pub data Drawn { key entry: Int, name: Text, is_slip: Bool }
 // `passed_by` is a volunteer's name, or none if it was the win limit that moved the prize on.
 pub data Skipped { guest: Drawn, passed_by: Text? }
 
-pub data Handover { volunteer: Text, at: Moment }
+// `given_to` is the guest's name, if the prize was given away.
+pub data Handover { volunteer: Text, at: Moment, given_to: Text? }
 
 // The last two fields say whether the volunteer who asked may act on the holder.
 pub data DeskRow {
@@ -55,6 +57,7 @@ pub spec fn DeskRow.shows(
     and @holder == named_at(db, line, exits.size)
     and @handover?.at == pickup?.at
     and @handover?.volunteer == pickup.map(it => account.name_of(db, it.volunteer_id))
+    and @handover?.given_to == pickup?.given_to.map(id => account.name_of(db, id))
     and @may_pass == (line.get(exits.size) is some(place) and powers.may_take_from(place.guest_id))
     and @may_hand_over
       == (line.get(exits.size) is some(place) and powers.may_hand_to(place.guest_id))
@@ -92,6 +95,7 @@ fn desk_row(db: State, drawing_id: Str, basket: Basket, powers: Powers) -> DeskR
     handover: pickup.map(it => Handover {
       volunteer: account.name_of(db, it.volunteer_id),
       at: it.at,
+      given_to: it.given_to.map(id => account.name_of(db, id)),
     }),
     may_pass: basket.holder() is some(place) and powers.may_take_from(place.guest_id),
     may_hand_over: basket.holder() is some(place) and powers.may_hand_to(place.guest_id),
@@ -189,6 +193,50 @@ fn moves_between(db: State, drawing_id: Str, earlier: Outcome, later: Outcome) -
   moved
 }
 
+export mutation give_away(
+  staff: Staff,
+  edit db: State,
+  edit tx: Tx,
+  drawing_id: Text,
+  prize_id: Text,
+  guest_id: Text,
+) {
+  drawn = outcome_of(db, staff, drawing_id)
+  index = unclaimed_basket(drawn, prize_id)
+  if access.powers(db, tx.user_id, drawing_id).is_playing {
+    fail calls.forbidden(refusals.cannot_give_away)
+  }
+
+  if not db.is_playing(drawing_id, guest_id) {
+    fail calls.invalid("That guest has no entries in this drawing, or they've all been voided.")
+  }
+
+  if outcome.wins(drawn.baskets, guest_id) >= drawn.win_limit {
+    fail calls.invalid("That guest already has as many prizes as the win limit allows.")
+  }
+
+  updated = drawn.after_gift(index, guest_id, tx.user_id, tx.now)
+  db.outcomes.put(drawing_id, Private(drawing_id, updated))
+}
+
+fn unclaimed_basket(drawn: Outcome, prize_id: Str) -> Size {
+  index = basket_index(drawn, prize_id)
+  if drawn.baskets[index].pickup is not none {
+    fail calls.invalid("That prize has gone. It has already been collected.")
+  }
+
+  if not drawn.baskets[index].is_unclaimed() {
+    fail calls.invalid("That prize is waiting for its winner, so it can't be given away.")
+  }
+
+  index
+}
+
+fn basket_index(drawn: Outcome, prize_id: Str) -> Size {
+  drawn.baskets.find_where(basket => basket.prize_id == prize_id)
+    else fail calls.not_found("That prize wasn't in the draw.")
+}
+
 fn outcome_of(db: State, staff: Staff, drawing_id: Str) -> Outcome {
   win_limit = access.drawing(db, drawing_id).settings.win_limit
   drawn = access.whole_outcome(db, staff, drawing_id)
@@ -209,8 +257,7 @@ fn waiting_basket(drawn: Outcome, prize_id: Str, entry: Int) -> Size {
       and found.pickup is none
       and found.holder()?.entry == entry)
 
-  index = drawn.baskets.find_where(basket => basket.prize_id == prize_id)
-    else fail calls.not_found("That prize wasn't in the draw.")
+  index = basket_index(drawn, prize_id)
   if drawn.baskets[index].pickup is not none {
     fail calls.invalid("That prize has already been collected.")
   }

@@ -1,0 +1,195 @@
+// Giving away the prizes that are left unclaimed.
+import calls { ExportCall }
+import tasks
+import server/scenarios { TestClient, kill, start }
+import ../share/refusals
+import ./account { signed_in }
+import ./drawings { Settings }
+import ./entries
+import ./fair { Fair }
+import ./main { play }
+import ./people { id_of, invited }
+import ./pickup
+import ./prizes { Prize }
+import ./visits { holder_of }
+
+with scenarios
+
+// Olga is an organizer, and like Val she has no entries.
+data Evening { fair: Fair, olga: TestClient, grans_phone: TestClient }
+
+// Ann has #1 and #2, Bo #3 and #4, Gran's slip #5 and #6, Pat #7, Ed #9 and Fay #10. Pat is a
+// volunteer, Cy's #8 is voided and Di has none. Only #1 is in the bike, and only #3 in the books.
+fn Evening.new(win_limit: Int = 1) -> Evening {
+  (fair, (olga, _)) = (Fair(win_limit: win_limit), invited("olga", :organizer))
+  for name in ["Kite", "Mug"] {
+    _ = fair.val.send(Server.prizes.add(fair.id, Prize { name }))
+  }
+
+  fair.guest("ann", 2).send(fair.drop([1], "Bike"))
+  fair.guest("bo", 2).send(fair.drop([3], "Books"))
+  grans_phone = holder_of(fair.slip("Gran", 2))
+  _ = fair.val.send(Server.entries.give(fair.id, invited("pat", :volunteer).1, 1))
+  for name in ["cy", "ed", "fay"] { _ = fair.guest(name, 1) }
+  fair.val.send(Server.entries.void(fair.id, 8))
+  _ = invited("di")
+  Evening { fair, olga, grans_phone }
+}
+
+fn Evening.drawn(win_limit: Int = 1) -> Evening {
+  evening = Evening(win_limit: win_limit)
+  evening.fair.val.send(evening.fair.closing())
+  evening
+}
+
+// A line for each prize, with who has it.
+fn summary(fair: Fair) -> List<Text> {
+  fair.val.send(Server.pickup.desk(fair.id)).map(row => {
+    name = row.holder?.name else row.handover?.given_to else "nobody"
+    "{row.prize.name}: {name}{row.handover.map(it => ", from {it.volunteer}") else ""}"
+  })
+}
+
+// Returns why the call was refused, and checks that it changed nothing.
+fn refusal(fair: Fair, caller: TestClient, call: ExportCall<()>) -> Text {
+  earlier = fair.val.send(Server.pickup.desk(fair.id))
+  caller.send(call) catch e {
+    expect fair.val.send(Server.pickup.desk(fair.id)) == earlier
+    return e.message
+  }
+
+  panic("it was accepted")
+}
+
+const gran = "Gran (slip 5)"
+const has_gone = "That prize has gone. It has already been collected."
+const at_limit = "That guest already has as many prizes as the win limit allows."
+
+test "nothing is given away before the draw, or while it's waiting for its winner" {
+  play(() => {
+    fair = Evening().fair
+    expect refusal(fair, fair.val, fair.giving("Cake", gran))
+      == "The winners haven't been drawn yet."
+    fair.val.send(fair.closing())
+    expect refusal(fair, fair.val, fair.giving("Bike", gran))
+      == "That prize is waiting for its winner, so it can't be given away."
+  })
+}
+
+test "the guest needs an unvoided entry in that drawing, and the volunteer mustn't have one" {
+  play(() => {
+    fair = Evening.drawn().fair
+    fall = Fair { ..fair, id: fair.val.send(Server.drawings.create(Settings { name: "Fall" })) }
+    pop_id = fall.slip_id(fall.slip("Pop", 1))
+    for guest_id in [id_of(fair.val, "cy"), id_of(fair.val, "di"), pop_id, id_of(fair.val, "val")] {
+      call = Server.pickup.give_away(fair.id, fair.prize("Kite").id, guest_id)
+      expect refusal(fair, fair.val, call)
+        == "That guest has no entries in this drawing, or they've all been voided."
+    }
+
+    for name in ["ed", "pat"] {
+      expect refusal(fair, signed_in("pat"), fair.giving("Kite", name)) == refusals.cannot_give_away
+    }
+
+    expect signed_in("ann").send(fair.giving("Kite", "ed")) fails e and e.kind is :forbidden
+    expect summary(fair)[3] == "Kite: nobody"
+
+    fair.val.send(fair.giving("Kite", "pat"))
+    expect summary(fair)[3] == "Kite: pat, from val"
+  })
+}
+
+test "a guest who was passed can be given the prize, and its history stays" {
+  play(() => {
+    Evening { fair, olga, .. } = Evening.drawn()
+    _ = fair.val.send(fair.passing("Books"))
+    passed = fair.row("Books")
+    olga.send(fair.giving("Books", "bo"))
+    books = fair.row("Books")
+    expect summary(fair)[1] == "Books: bo, from olga"
+    expect pickup.DeskRow { ..books, handover: none } == passed
+    expect books.skipped.map(it => (it.guest.name[..], it.guest.entry, it.passed_by == "val"))
+      == [("bo", 3, true)]
+  })
+}
+
+test "of two volunteers who give a prize away at the same moment, one is told that it has gone" {
+  play(() => {
+    Evening { fair, olga, .. } = Evening.drawn()
+    (givers, gifts) = ([olga, copy fair.val], ["ed", "fay"].map(name => fair.giving("Kite", name)))
+    simulate(only: [], () => {
+      replies = tasks.map_index(2, i => givers[i].post_call(gifts[i]))
+      expect replies.map(it => it.status()).sorted() == [200, 400]
+      is_eds = replies[0].status() == 200
+      expect replies[if is_eds { 1 } else { 0 }].contains(has_gone)
+      expect summary(fair)[3] == if is_eds { "Kite: ed, from olga" } else { "Kite: fay, from val" }
+    })
+  })
+}
+
+test "a prize that's given away stays so, and nothing that's collected is given away" {
+  play(() => {
+    Evening { fair, olga, .. } = Evening.drawn()
+    fair.val.send(fair.giving("Cake", gran))
+    _ = fair.val.send(fair.passing("Books"))
+    olga.send(fair.giving("Books", "bo"))
+    olga.send(fair.giving("Kite", "ed"))
+    fair.val.send(fair.collecting("Bike"))
+    for name in ["Cake", "Bike"] {
+      expect refusal(fair, olga, fair.giving(name, "fay")) == has_gone
+    }
+
+    (cake_id, collected) = (fair.prize("Cake").id, "That prize has already been collected.")
+    expect olga.send(Server.pickup.pass(fair.id, cake_id, 5)) fails e and e.message == collected
+    expect refusal(fair, olga, Server.pickup.collect(fair.id, cake_id, 5)) == collected
+
+    earlier = olga.send(Server.pickup.desk(fair.id))
+    kill()
+    start([])
+    expect olga.send(Server.pickup.desk(fair.id)) == earlier
+    expect summary(fair) == [
+      "Bike: ann, from val",
+      "Books: bo, from olga",
+      "Cake: Gran (slip 5), from val",
+      "Kite: ed, from olga",
+      "Mug: nobody",
+    ]
+  })
+}
+
+test "a gift is saved just once, even if the server crashes or its disk fails" {
+  play(() => {
+    fair = Fair()
+    _ = fair.guest("ann", 1)
+    fair.val.send(fair.closing())
+    (same_call, giving) =
+      (fair.val.with_header("idempotency-key", "a-gift"), fair.giving("Cake", "ann"))
+    _ = simulate(() => same_call.post_call(giving))
+    same_call.send(giving)
+    expect summary(fair) == ["Bike: nobody", "Books: nobody", "Cake: ann, from val"]
+  })
+}
+
+// ## The win limit
+
+test "nobody is given a prize beyond the win limit, whether theirs are waiting, collected or given" {
+  play(() => {
+    fair = Evening.drawn(win_limit: 2).fair
+    fair.val.send(fair.giving("Cake", "ann"))
+    expect refusal(fair, fair.val, fair.giving("Kite", "ann")) == at_limit
+    fair.val.send(fair.collecting("Bike"))
+    expect refusal(fair, fair.val, fair.giving("Kite", "ann")) == at_limit
+  })
+}
+
+test "a guest with room for one prize gets just one, when two are given at the same moment" {
+  play(() => {
+    Evening { fair, olga, .. } = Evening.drawn()
+    (givers, gifts) = ([olga, copy fair.val], ["Kite", "Mug"].map(name => fair.giving(name, "ed")))
+    simulate(only: [], () => {
+      replies = tasks.map_index(2, i => givers[i].post_call(gifts[i]))
+      expect replies.count(it => it.contains(at_limit)) == 1
+      expect summary(fair).count(line => line.contains(": ed")) == 1
+    })
+  })
+}
