@@ -191,6 +191,28 @@ test "after the draw, an entrant can't tell who else is on a list, or how many a
   })
 }
 
+test "no other guest can tell who a prize was given away to" with scenarios {
+  set_time_limit(5m)
+  two_worlds.run(play, worlds => {
+    fair = Fair()
+    (ann, _, _) = (fair.guest("ann", 2), fair.guest("bo", 1), fair.slip("Gran", 2))
+    ann.send(fair.drop([1], "Bike"))
+    ann.send(fair.drop([2], "Cake"))
+    fair.val.send(fair.closing())
+    _ = worlds.secretly_either(
+      owner: fair.val,
+      outsiders: [copy ann],
+      () => fair.val.post_call(fair.giving("Cake", "Gran (slip 4)")),
+      () => fair.val.post_call(fair.giving("Cake", "bo")),
+    )
+
+    expect fair.row("Cake").handover is not none
+    use_a_slip(ann)
+    bike = fair.prize("Bike")
+    _ = ann.post_call(Server.prizes.update(fair.id, bike.id, calls.Edit.of(bike.prize, bike.prize)))
+  })
+}
+
 // Has an outsider use a slip of their own, in another drawing.
 fn use_a_slip(outsider: TestClient) {
   val = signed_in("admin")

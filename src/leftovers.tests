@@ -1,7 +1,8 @@
 // Giving away the prizes that are left unclaimed.
 import calls { ExportCall }
 import tasks
-import server/scenarios { TestClient, kill, start }
+import test_tabs { css }
+import server/scenarios { TestClient, kill, start, wait }
 import ../share/refusals
 import ./account { signed_in }
 import ./drawings { Settings }
@@ -11,6 +12,7 @@ import ./main { play }
 import ./people { id_of, invited }
 import ./pickup
 import ./prizes { Prize }
+import ./results
 import ./visits { holder_of }
 
 with scenarios
@@ -117,12 +119,15 @@ test "of two volunteers who give a prize away at the same moment, one is told th
   play(() => {
     Evening { fair, olga, .. } = Evening.drawn()
     (givers, gifts) = ([olga, copy fair.val], ["ed", "fay"].map(name => fair.giving("Kite", name)))
+    guests = ["ed", "fay"].map(name => signed_in(name))
     simulate(only: [], () => {
       replies = tasks.map_index(2, i => givers[i].post_call(gifts[i]))
       expect replies.map(it => it.status()).sorted() == [200, 400]
       is_eds = replies[0].status() == 200
       expect replies[if is_eds { 1 } else { 0 }].contains(has_gone)
       expect summary(fair)[3] == if is_eds { "Kite: ed, from olga" } else { "Kite: fay, from val" }
+      kites = guests.map(guest => guest.send(Server.results.list(fair.id))[3].standing)
+      expect kites.map(it => it.luck is :given) == [is_eds, not is_eds]
     })
   })
 }
@@ -191,5 +196,62 @@ test "a guest with room for one prize gets just one, when two are given at the s
       expect replies.count(it => it.contains(at_limit)) == 1
       expect summary(fair).count(line => line.contains(": ed")) == 1
     })
+  })
+}
+
+test "an alternate who fills their limit with a leftover is told so, and is then skipped" {
+  play(() => {
+    fair = Fair()
+    for i, name in ["ann", "bo"] { fair.guest(name, 1).send(fair.drop([i + 1], "Bike")) }
+    fair.val.send(fair.closing())
+    next = copy fair.row("Bike").alternates[0].name
+    fair.val.send(fair.giving("Cake", next))
+    expect signed_in(next).send(Server.results.list(fair.id)).map(it => it.standing.luck)
+      == [:no_room, :not_entered, :given]
+
+    _ = fair.val.send(fair.passing("Bike"))
+    expect summary(fair) == ["Bike: nobody", "Books: nobody", "Cake: {next}, from val"]
+  })
+}
+
+// ## What guests see
+
+test "its guest sees “Given to you”, and other guests and the big screen see “Given away”"
+    with test_tabs {
+  play(() => {
+    Evening { fair, grans_phone, .. } = Evening.drawn()
+    (grans, anns) = (
+      grans_phone.open_tab("/drawings/{fair.id}"),
+      signed_in("ann").open_tab("/drawings/{fair.id}"),
+    )
+    board = fair.val.open_tab("/board/{fair.id}")
+    fair.val.send(fair.giving("Cake", gran))
+    wait(5s)
+    expect grans.texts(css(".win :is(h3, small, .ticket)")) == ["Cake", "Given to you"]
+    expect grans.texts(css(".prize .badge")) == ["Given to you"]
+    expect not grans.is_visible("Given away")
+    for tab in [anns, board] {
+      expect tab.texts(css(".winning small"))[2..] == ["Given away", "No winner", "No winner"]
+      expect tab.texts(css(".prize .ticket")) == ["#1", "#3"]
+      expect not tab.screen().contains("Gran") and not tab.is_visible("Given to you")
+    }
+  })
+}
+
+test "a guest who is given the prize that they missed no longer sees it as passed on from them"
+    with test_tabs {
+  play(() => {
+    Evening { fair, olga, .. } = Evening.drawn()
+    _ = fair.val.send(fair.passing("Books"))
+    tab = signed_in("bo").open_tab("/drawings/{fair.id}")
+    expect tab.texts(css(".prize .badge")) == ["Passed on from you"]
+    olga.send(fair.giving("Books", "bo"))
+    wait(5s)
+    expect tab.texts(css(".prize .badge")) == ["Given to you"]
+    expect tab.texts(css(".win :is(h3, small, .ticket)")) == ["Books", "Given to you"]
+
+    // The big screen says nothing about whoever is signed in.
+    tab.visit("/board/{fair.id}")
+    expect tab.is_visible("Given away") and not tab.is_visible("Given to you")
   })
 }

@@ -2,8 +2,8 @@
 import ./basket { Basket }
 
 // The first alternate is 1. One who has collected all that they may win has `no_room`, and will be
-// skipped if the prize gets that far.
-pub type Luck = not_entered | won | alternate(Int) | no_room | at_limit | passed
+// skipped if the prize gets that far. `given` is for the guest whom it was given away to.
+pub type Luck = not_entered | won | given | alternate(Int) | no_room | at_limit | passed
 
 pub data Standing {
   key prize_id: Text,
@@ -14,8 +14,9 @@ pub data Standing {
 }
 
 pub fn Standing.new(basket: Basket, guest_id: Str) -> Standing {
-  // A guest is told that they've won exactly when the prize is theirs.
-  claim (result.luck is :won) == basket.is_held_by(guest_id)
+  // A guest is told that they've won it, or been given it, exactly when the prize is theirs.
+  claim (result.luck is :won) == (basket.holder()?.guest_id == guest_id)
+  claim (result.luck is :given) == (basket.holder() is none and basket.pickup?.given_to == guest_id)
 
   Standing {
     prize_id: basket.prize_id,
@@ -33,7 +34,10 @@ pub fn Standing.with_no_room(self) -> Standing {
 }
 
 fn luck_of(basket: Basket, guest_id: Str) -> Luck {
-  if basket.is_held_by(guest_id) { return :won }
+  if basket.is_held_by(guest_id) {
+    return if basket.holder() is none { :given } else { :won }
+  }
+
   position = basket.line.find_where(place => place.guest_id == guest_id) else return :not_entered
   match basket.exits.get(position) {
     some(:at_limit) => :at_limit

@@ -6,7 +6,7 @@ import ./tickets { Ticket }
 import ./wording { entry_count, winners_proof }
 
 pub view Results(drawn: List<PrizeResult>) {
-  live won = drawn.filter(it => it.standing.luck is :won)
+  live won = drawn.filter(it => it.standing.luck is :won | :given)
   live hopes = drawn.count(it => it.standing.luck is :alternate(_) and not it.standing.is_collected)
 
   <div class="card stack verdict" class.lucky={not @won.is_empty()} role="status">
@@ -36,28 +36,26 @@ pub view Results(drawn: List<PrizeResult>) {
     for it in drawn key it.standing.prize_id {
       <PrizeCard prize={it.prize}>
         <LuckBadge standing={it.standing}/>
-        <WinningNumber standing={it.standing}/>
+        if it.standing.luck is not :given { <WinningNumber standing={it.standing}/> }
       </PrizeCard>
     }
   </div>
 }
 
 view Win(win: PrizeResult) {
-  number = win.standing.winning_entry else panic("a prize that's won has a winning entry")
-
   <div class="card beside win">
     <Picture theme={win.prize.theme}/>
     <div>
       <h3>{win.prize.name}</h3>
       <small class="muted">
-        if win.standing.is_collected {
-          "Collected. Enjoy!"
-        } else {
-          "{winners_proof(number)}. Show this at the pickup desk."
+        match win.standing.winning_entry {
+          none => "Given to you"
+          some(_) if win.standing.is_collected => "Collected. Enjoy!"
+          some(number) => "{winners_proof(number)}. Show this at the pickup desk."
         }
       </small>
     </div>
-    <Ticket number={number}/>
+    if win.standing.winning_entry is some(number) { <Ticket number={number}/> }
   </div>
 }
 
@@ -65,6 +63,7 @@ view LuckBadge(standing: Standing) {
   match standing.luck {
     :not_entered => return
     :won => <span class="badge success">"You won"</span>
+    :given => <span class="badge success">"Given to you"</span>
     :alternate(_) if standing.is_collected => <span class="badge">"Not this time"</span>
     :alternate(1) => <span class="badge warning">"You're next in line"</span>
     :alternate(place) => <span class="badge warning">"You're alternate {place}"</span>
@@ -86,7 +85,9 @@ pub view WinningNumber(standing: Standing) {
         }
       </small>
     } else {
-      <small class="muted">"No winner"</small>
+      <small class="muted">
+        {if standing.is_collected { "Given away" } else { "No winner" }}
+      </small>
     }
   </p>
 }
