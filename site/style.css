@@ -131,6 +131,7 @@ form [role=status]:empty { position: absolute }
 .desk-search { flex: 1 1 18rem }
 .desk-card { display: grid; gap: 0.75rem 1.5rem; align-items: center; padding: 1rem }
 .desk-card .line { display: grid; gap: 0.3rem }
+.give-away input { width: 100% }
 .holder { font-size: 1.1rem }
 .next, .history, .refusal { color: var(--muted-foreground); font-size: 0.8125rem }
 .history, .history summary { margin: 0; padding: 0; border: 0; min-height: 0; font-weight: 400 }

@@ -13,6 +13,7 @@ import ./people { id_of, invited }
 import ./pickup
 import ./prizes { Prize }
 import ./results
+import ./slips
 import ./visits { holder_of }
 
 with scenarios
@@ -253,5 +254,92 @@ test "a guest who is given the prize that they missed no longer sees it as passe
     // The big screen says nothing about whoever is signed in.
     tab.visit("/board/{fair.id}")
     expect tab.is_visible("Given away") and not tab.is_visible("Given to you")
+  })
+}
+
+// ## The desk
+
+test "a volunteer finds a slip by its number, gives it a prize, and finds that by the slip's name"
+    with test_tabs {
+  play(() => {
+    tab = Evening.drawn().fair.open("draw")
+    expect tab.texts(css(".desk-card button")) == ["Pass on", "Hand over", "Pass on", "Hand over"]
+    tab.click("Unclaimed (3)")
+    expect tab.texts(css(".desk-card :is(h3, button)"))
+      == ["Cake", "Give away", "Kite", "Give away", "Mug", "Give away"]
+
+    tab.click("Give away Cake")
+    tab.type("Guest", "5")
+    expect tab.texts(css("[role=option]")) == [gran]
+    tab.click(css("[role=option]"))
+    tab.click("Give it away")
+    expect tab.count(css("dialog")) == 0
+    expect tab.texts(css("[role=tab]")) == ["Waiting (2)", "Collected (1)", "Unclaimed (2)"]
+
+    tab.type("Find a winner", "Gran")
+    expect tab.texts(css("[role=tab]")) == ["Waiting (0)", "Collected (1)", "Unclaimed (0)"]
+    tab.click("Collected (1)")
+    expect tab.texts(css(".desk-card :is(h3, strong, .success, .ticket, button)"))
+      == ["Cake", gran, "Given away by val, Mar 1, 9:00 AM"]
+  })
+}
+
+test "the desk offers each guest with an unvoided entry once, and a number finds only that slip"
+    with test_tabs {
+  play(() => {
+    fair = Evening().fair
+    _ = fair.val.send(Server.entries.give(fair.id, id_of(fair.val, "ann"), 4))
+    _ = fair.val.send(Server.slips.replace(fair.id, fair.slip_id(fair.slip("Gran", 10))))
+    fair.val.send(fair.closing())
+    expect fair.val.send(Server.pickup.recipients(fair.id)).map(it => it.label) == [
+      "ann (ann@example.com)",
+      "bo (bo@example.com)",
+      gran,
+      "pat (pat@example.com)",
+      "ed (ed@example.com)",
+      "fay (fay@example.com)",
+      "Gran (slip 25)",
+    ]
+
+    tab = fair.open("draw")
+    tab.click("Unclaimed (3)")
+    tab.click("Give away Kite")
+    tab.type("Guest", "gran")
+    expect tab.texts(css("[role=option]")) == [gran, "Gran (slip 25)"]
+    tab.type("Guest", "5")
+    expect tab.texts(css("[role=option]")) == [gran]
+    tab.type("Guest", "cy")
+    expect tab.has_text(css("dialog"), "Nobody with an entry in this drawing")
+    tab.click("Cancel")
+    expect tab.count(css("dialog")) == 0 and summary(fair)[3] == "Kite: nobody"
+  })
+}
+
+test "a playing volunteer sees why in place of the button" with test_tabs {
+  play(() => {
+    fair = Evening.drawn().fair
+    tab = signed_in("pat").open_tab("/drawings/{fair.id}/draw")
+    tab.click("Unclaimed (3)")
+    expect tab.texts(css(".desk-card :is(.refusal, button)"))
+      == List.filled(3, Text(refusals.cannot_give_away))
+  })
+}
+
+test "a refusal is shown in the dialog, even once the prize has left the list behind it"
+    with test_tabs {
+  play(() => {
+    Evening { fair, olga, .. } = Evening.drawn()
+    tab = fair.open("draw")
+    tab.click("Unclaimed (3)")
+    tab.click("Give away Kite")
+    tab.type("Guest", "ann (ann@example.com)")
+    tab.click("Give it away")
+    expect tab.has_text(css("dialog"), at_limit)
+
+    tab.type("Guest", "fay (fay@example.com)")
+    olga.send(fair.giving("Kite", "ed"))
+    wait(5s)
+    tab.click("Give it away")
+    expect tab.has_text(css("dialog"), has_gone) and summary(fair)[3] == "Kite: ed, from olga"
   })
 }

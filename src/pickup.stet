@@ -9,7 +9,7 @@ import ./account
 import ./basket { Basket, Pickup, Place }
 import ./outcome { Outcome }
 import ./prizes { Prize }
-import ./state { State }
+import ./state { database, State }
 
 pub data Drawn { key entry: Int, name: Text, is_slip: Bool }
 
@@ -191,6 +191,23 @@ fn moves_between(db: State, drawing_id: Str, earlier: Outcome, later: Outcome) -
   }
 
   moved
+}
+
+// Names may repeat, so a label also has a slip's number or an account's address.
+pub data Recipient { key id: Text, label: Text, slip_number: Int? }
+
+// The guests who have an entry that isn't voided, in the order of their numbers.
+export query recipients(staff: Staff, drawing_id: Text) -> List<Recipient> {
+  (db, accounts) = (database.state(), database.members())
+  valid = access.batches(db, staff, drawing_id).filter(batch => batch.voided_by is none)
+  Set.of(valid.map(batch => batch.guest_id)).map(id => {
+    address = accounts.get(id).map(member => " ({member.name})") else ""
+    Recipient {
+      id,
+      label: "{account.name_of(db, id)}{address}",
+      slip_number: db.slips.get(id)?.number,
+    }
+  })
 }
 
 export mutation give_away(

@@ -7,6 +7,7 @@ import widgets/tabs
 import widgets/toasts
 import ../../share/refusals
 import ../../src/pickup { DeskRow, Drawn, Moved, Skipped }
+import ./give_away_dialog { GiveAwayDialog }
 import ./prize_parts { Picture }
 import ./tickets { Ticket }
 import ./wording { entry_count, winners_proof }
@@ -30,12 +31,18 @@ fn pile_of(row: DeskRow) -> Pile {
 // A number has to match exactly, so that a search for 12 doesn't bring up 120.
 fn is_match(row: DeskRow, search: Str) -> Bool {
   if search.replace("#", "").to_int() is some(number) { return row.holder?.entry == number }
-  text_search.contains("{row.prize.name} {row.holder?.name else ""}", search)
+  text_search.contains(
+    "{row.prize.name} {row.holder?.name else row.handover?.given_to else ""}",
+    search,
+  )
 }
 
-pub view Desk(drawing_id: Text, rows: List<DeskRow>) {
+pub view Desk(drawing_id: Text, rows: List<DeskRow>, is_playing: Bool) {
   var pile = Pile.waiting
   var search = ""
+
+  // This isn't kept in the prize's card, which goes if another volunteer gives it away first.
+  var leftover: DeskRow? = none
   live found = rows.filter(row => is_match(row, @search.trim()))
   live shown = @found.filter(row => pile_of(row) == @pile)
 
@@ -65,11 +72,21 @@ pub view Desk(drawing_id: Text, rows: List<DeskRow>) {
         {if @search.is_blank() { @pile.when_empty } else { "Nothing here matches that." }}
       </p>
     }
-    for row in @shown { <DeskCard drawing_id={drawing_id} row={row}/> }
+    for row in @shown {
+      <DeskCard
+        drawing_id={drawing_id}
+        row={row}
+        is_playing={is_playing}
+        on.give_away={@leftover = row}
+      />
+    }
   </tabs.Panel>
+  if @leftover is some(row) {
+    <GiveAwayDialog drawing_id={drawing_id} row={row} on.close={@leftover = none}/>
+  }
 }
 
-view DeskCard(drawing_id: Text, row: DeskRow) {
+view DeskCard(drawing_id: Text, row: DeskRow, is_playing: Bool, on.give_away) {
   <article class="card desk-card">
     <div class="beside">
       <Picture theme={row.prize.theme}/>
@@ -81,15 +98,26 @@ view DeskCard(drawing_id: Text, row: DeskRow) {
       if row.holder is some(holder) {
         <p class="beside holder"><Ticket number={holder.entry}/><strong>{holder.name}</strong></p>
         if row.handover is none { <small class="next">{next_up(row.alternates)}</small> }
+      } else if row.handover?.given_to is some(name) {
+        <p class="holder"><strong>{name}</strong></p>
       }
       if not row.skipped.is_empty() { <History skipped={row.skipped}/> }
     </div>
     if row.handover is some(handover) {
+      how = if handover.given_to is none { "Handed over" } else { "Given away" }
       <small class="success">
-        "Handed over by {handover.volunteer}, {locale.date_time(handover.at, :month_and_day)}"
+        "{how} by {handover.volunteer}, {locale.date_time(handover.at, :month_and_day)}"
       </small>
     } else if row.holder is some(holder) {
       <DeskButtons drawing_id={drawing_id} row={row} holder={holder}/>
+    } else if is_playing {
+      <small class="refusal">{refusals.cannot_give_away}</small>
+    } else {
+      <div class="row">
+        <button aria-label="Give away {row.prize.name}" on.click={on.give_away()}>
+          <Icon name={icons.gift}/>"Give away"
+        </button>
+      </div>
     }
   </article>
 }
@@ -146,7 +174,7 @@ view DeskButtons(drawing_id: Text, row: DeskRow, holder: Drawn) {
 
     is_sure = await dialog.confirm(
       "Pass {row.prize.name} on from {named.name}?",
-      detail: "{effect} {named.name} can't get it back.",
+      detail: "{effect} {named.name} can't get it back, unless it's left over and given away.",
       accept: "Pass it on",
       is_destructive: true,
     )

@@ -16,7 +16,7 @@ view DrawScreen(id: Text) at "/drawings/{id}/draw" in DrawingLayout {
   live is_playing = await Server.entries.is_playing(id)
 
   if @drawing.phase is :drawn {
-    <Desk drawing_id={id} rows={@rows}/>
+    <Desk drawing_id={id} rows={@rows} is_playing={@is_playing}/>
   } else {
     <Closing drawing={@drawing} is_playing={@is_playing}/>
   }
