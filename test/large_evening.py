@@ -3,6 +3,7 @@
 
 It has as many prizes as a drawing may, fewer guests than prizes, and every guest in every basket.
 That's the hardest kind of draw, since many of the lists have to be read to their ends.
+The prizes that are left over are given away to slips that entered no basket.
 
 A second drawing has many paper slips, each with as many entries as a slip may.
 """
@@ -83,6 +84,8 @@ def fill_baskets(admin):
 
     with ThreadPoolExecutor(4) as pool:
         list(pool.map(take_part, add_guests(admin)))
+    for _ in range(PRIZES - GUESTS):
+        admin.call("slips/make", drawing_id=drawing, name="Latecomer", count=1)
     return drawing
 
 
@@ -91,6 +94,25 @@ def timed(person, export, **arguments):
     result = person.call(export, **arguments)
     print(f"{export} took {time.monotonic() - began:.2f} s.")
     return result
+
+
+def give_away_leftovers(admin, drawing):
+    """Gives one to each slip, and none to the winners, who are at the limit."""
+    desk = admin.call("pickup/desk", drawing_id=drawing)
+    guests = timed(admin, "pickup/recipients", drawing_id=drawing)
+    winner = next(it for it in guests if it["label"].startswith(desk[0]["holder"]["name"] + " ("))
+    slips = [it for it in guests if it.get("slip_number")]
+    leftovers = [row for row in desk if not row.get("holder")][:len(slips)]
+    assert len(leftovers) == PRIZES - GUESTS
+    admin.call("pickup/give_away", status=400, drawing_id=drawing, prize_id=leftovers[0]["prize_id"], guest_id=winner["id"])
+    began = time.monotonic()
+    for row, slip in zip(leftovers, slips):
+        admin.call("pickup/give_away", drawing_id=drawing, prize_id=row["prize_id"], guest_id=slip["id"])
+    print(f"Giving {len(leftovers)} prizes away took {time.monotonic() - began:.2f} s.")
+
+    later = timed(admin, "pickup/desk", drawing_id=drawing)
+    assert [row["handover"]["given_to"] for row in later if row.get("handover")] == [it["label"] for it in slips]
+    assert [row | {"handover": None} for row in later] == [row | {"handover": None} for row in desk]
 
 
 def run_slips(admin):
@@ -120,6 +142,7 @@ def run_slips(admin):
     timed(admin, "closing/close", drawing_id=drawing, settings=admin.call("drawings/one", id=drawing)["settings"])
     [row] = admin.call("pickup/desk", drawing_id=drawing)
     assert row["entry_count"] == SLIPS * SLIP_ENTRIES and row["holder"]["is_slip"]
+    assert len(timed(admin, "pickup/recipients", drawing_id=drawing)) == SLIPS + 1
 
     files = [LOG, *(path for path in Path(os.environ.get("DATA", "data")).rglob("*") if path.is_file())]
     written = b"".join(path.read_bytes() for path in files)
@@ -153,6 +176,7 @@ try:
     assert admin.call("pickup/desk", drawing_id=drawing) == desk
 
     admin.call("pickup/pass", drawing_id=drawing, **own)
+    give_away_leftovers(admin, drawing)
     before_crash = admin.call("pickup/desk", drawing_id=drawing)
     assert before_crash[0]["holder"] == desk[0]["alternates"][0]
     server.kill()
