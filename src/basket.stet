@@ -32,7 +32,7 @@ pub fn Basket.owner(self) -> Str? {
 
 pub fn Basket.is_held_by(self, guest_id: Str) -> Bool { @owner() == guest_id }
 
-pub fn Basket.is_unclaimed(self) -> Bool { @exits.size == @line.size and @pickup is none }
+pub fn Basket.is_unclaimed(self) -> Bool { @holder() is none and @pickup is none }
 
 pub fn Basket.is_waiting(self) -> Bool { @holder() is not none and @pickup is none }
 
@@ -53,7 +53,9 @@ pub fn Basket.follows(self, earlier: Basket) -> Bool {
     and @entry_count == entry_count
     and @line == line
     and @exits.starts_with(exits)
-    and @exits.size <= @line.size
-    and (@pickup is none
-      or if @pickup?.given_to is none { @holder() is not none } else { exits.size == line.size })
+    and if @pickup?.given_to is none {
+      @exits.size <= @line.size and (@pickup is none or @holder() is not none)
+    } else {
+      earlier.is_unclaimed() and @exits.size == exits.size
+    }
 }

@@ -50,5 +50,15 @@ Draw is backend.Change {
 // otherwise draw on a copy of the data, and show who is in each basket.
 pub fn draw(edit db: State, drawing_id: Str, win_limit: WinLimit, seed: u64) {
   baskets = shuffle.shuffled_baskets(db.prize_ids(drawing_id), db.entrants(drawing_id), seed)
-  db.outcomes.insert(drawing_id, Private(drawing_id, Outcome(baskets, win_limit)))
+  drawn = Outcome(baskets, win_limit)
+
+  // Settling the winners changes no list.
+  prove every i, basket in drawn.baskets {
+    basket.prize_id == baskets[i].prize_id
+      and basket.entry_count == baskets[i].entry_count
+      and identical(basket.line, baskets[i].line)
+  }
+
+  prove shuffle.all_match_picks(drawn.baskets, db.prize_ids(drawing_id), db.entrants(drawing_id))
+  db.outcomes.insert(drawing_id, Private(drawing_id, drawn))
 }

@@ -95,6 +95,28 @@ pub fn hands_nothing_to(later: [Basket], earlier: [Basket], guest_id: Str) -> Bo
   }
 }
 
+// The guests who have been given a prize since `earlier`.
+pub fn recipients_since(later: [Basket], earlier: [Basket]) -> List<Text> {
+  claim every guest_id: Text {
+    result.has(guest_id) == any i, basket in later {
+      basket.pickup != earlier.get(i)?.pickup and basket.pickup?.given_to == guest_id
+    }
+  }
+
+  claim result.is_empty() == every i, basket in later {
+    basket.pickup == earlier.get(i)?.pickup or basket.pickup?.given_to is none
+  }
+
+  var guest_ids = List<Text>()
+  for i, basket in later {
+    if basket.pickup != earlier.get(i)?.pickup and basket.pickup?.given_to is some(guest_id) {
+      guest_ids.push(guest_id)
+    }
+  }
+
+  guest_ids
+}
+
 // Whether nothing has been passed or collected, and each prize is with the first guest on its list
 // who can take it.
 pub fn Outcome.is_newly_drawn(self, limit: Int) -> Bool {
@@ -128,6 +150,7 @@ pub fn Outcome.after_pass(self, index: Size, volunteer_id: Str) -> Outcome {
   require index < @baskets.size and @baskets[index].is_waiting()
   claim result.win_limit == @win_limit and all_follow(result.baskets, @baskets)
   claim result.baskets[index].exits.size > @baskets[index].exits.size
+  claim recipients_since(result.baskets, @baskets).is_empty()
 
   // It records this one pass, and whatever else moves is moved by the win limit.
   spec basket = @baskets[index]
@@ -171,6 +194,7 @@ pub fn Outcome.after_pass(self, index: Size, volunteer_id: Str) -> Outcome {
 pub fn Outcome.after_pickup(self, index: Size, pickup: Pickup) -> Outcome {
   require index < @baskets.size and @baskets[index].is_waiting() and pickup.given_to is none
   claim result.win_limit == @win_limit and all_follow(result.baskets, @baskets)
+  claim recipients_since(result.baskets, @baskets).is_empty()
 
   // The prize is marked as collected by its holder, and nothing else changes.
   claim result.baskets == @baskets.with_item_at(index, Basket { ..@baskets[index], pickup })

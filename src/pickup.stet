@@ -218,6 +218,28 @@ export mutation give_away(
   prize_id: Text,
   guest_id: Text,
 ) {
+  claim succeeds
+    == ((old db).drawings.row(drawing_id) is not none
+      and access.whole_outcome(old db, staff, drawing_id) is some(saved)
+      and saved.baskets.first_where(it => it.prize_id == prize_id) is some(basket)
+      and basket.exits.size >= basket.line.size
+      and basket.pickup is none
+      and not (old db).is_playing(drawing_id, old tx.user_id)
+      and (old db).is_playing(drawing_id, guest_id)
+      and outcome.wins(saved.baskets, guest_id) < saved.win_limit)
+
+  // That prize is saved as collected, with the guest, the volunteer and the time, and no list,
+  // history or other prize changes.
+  claim if succeeds {
+    access.whole_outcome(old db, staff, drawing_id) is some(earlier)
+      and access.whole_outcome(db, staff, drawing_id) is some(later)
+      and earlier.baskets.find_where(it => it.prize_id == prize_id) is some(i)
+      and later.baskets == earlier.baskets.with_item_at(i, Basket {
+        ..earlier.baskets[i],
+        pickup: Pickup { volunteer_id: old tx.user_id, at: old tx.now, given_to: guest_id },
+      })
+  }
+
   drawn = outcome_of(db, staff, drawing_id)
   index = unclaimed_basket(drawn, prize_id)
   if access.powers(db, tx.user_id, drawing_id).is_playing {

@@ -42,7 +42,8 @@ pub fn hand_hides_other_picks(
 }
 
 // All that a guest may know: the basket's size, its winning number, whether it's been collected,
-// and either why it left them or how far away it is.
+// whether it's theirs, and either why it left them or how far away it is. So who else it was given
+// away to may differ.
 spec fn are_alike_to_guest(a: Basket, b: Basket, guest_id: Str) -> Bool {
   a.prize_id == b.prize_id
     and a.entry_count == b.entry_count
@@ -151,6 +152,7 @@ pub type Attempt =
   | edit_settings(Edit<Settings>)
   | pass(prize_id: Text, entry: Int)
   | collect(prize_id: Text, entry: Int)
+  | give_away(prize_id: Text, guest_id: Text)
 
 // This drops the result, so its reply is only whether it was refused, and why.
 fn Attempt.make(self, staff: Staff, edit db: State, edit tx: Tx, id: Text) {
@@ -166,6 +168,8 @@ fn Attempt.make(self, staff: Staff, edit db: State, edit tx: Tx, id: Text) {
       _ = pickup.pass(staff, edit db, edit tx, id, prize_id, entry)
     }
     :collect(prize_id, entry) => pickup.collect(staff, edit db, edit tx, id, prize_id, entry)
+    :give_away(prize_id, guest_id) =>
+      pickup.give_away(staff, edit db, edit tx, id, prize_id, guest_id)
   }
 }
 
@@ -224,6 +228,50 @@ pub fn desk_refusals_hide_lists(
   prove was_playing == db.is_playing(id, tx.user_id)
   prove winner == pickup.winner(db, staff, id, prize_id, entry)
   second = reply(() => attempt.make(staff, edit db, edit tx, id))
+  prove (second is :sent(_)) == is_allowed
+  proof_only(identical(first, second))
+}
+
+// The same goes for giving a prize away, which also asks how many prizes its guest has.
+pub fn gift_refusals_hide_lists(
+  edit db: State,
+  staff: Staff,
+  edit tx: Tx,
+  id: Text,
+  prize_id: Text,
+  guest_id: Text,
+  a: Outcome,
+  b: Outcome,
+) -> ProofOnly<Bool> fails nothing {
+  proved require a.win_limit == b.win_limit and a.baskets.size == b.baskets.size
+  proved require every i, basket in a.baskets { are_alike_to_volunteer(basket, b.baskets[i]) }
+  claim result
+
+  prove a.baskets.find_where(it => it.prize_id == prize_id)
+    == b.baskets.find_where(it => it.prize_id == prize_id)
+  prove outcome.wins(a.baskets, guest_id) == outcome.wins(b.baskets, guest_id)
+
+  spec (is_giver_playing, is_guest_playing) =
+    (db.is_playing(id, tx.user_id), db.is_playing(id, guest_id))
+  spec is_allowed = db.drawings.row(id) is not none
+    and a.baskets.first_where(it => it.prize_id == prize_id) is some(basket)
+    and basket.is_unclaimed()
+    and not is_giver_playing
+    and is_guest_playing
+    and outcome.wins(a.baskets, guest_id) < a.win_limit
+  prove every i, basket in a.baskets { basket.is_unclaimed() == b.baskets[i].is_unclaimed() }
+
+  db.outcomes.put(id, Private(id, a))
+  prove identical(access.whole_outcome(db, staff, id), some(a))
+  prove is_giver_playing == db.is_playing(id, tx.user_id)
+  prove is_guest_playing == db.is_playing(id, guest_id)
+  first = reply(() => pickup.give_away(staff, edit db, edit tx, id, prize_id, guest_id))
+  prove (first is :sent(_)) == is_allowed
+  db.outcomes.put(id, Private(id, b))
+  prove identical(access.whole_outcome(db, staff, id), some(b))
+  prove is_giver_playing == db.is_playing(id, tx.user_id)
+  prove is_guest_playing == db.is_playing(id, guest_id)
+  second = reply(() => pickup.give_away(staff, edit db, edit tx, id, prize_id, guest_id))
   prove (second is :sent(_)) == is_allowed
   proof_only(identical(first, second))
 }

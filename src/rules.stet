@@ -184,12 +184,9 @@ pub fn gifts_go_from_a_bystander_to_a_player(before: State, after: State, user_i
   after.outcomes.all_changes(before.outcomes, (id, was, is_now) => {
     earlier = opened(was else return true)
     later = opened(is_now else return true)
-    later.baskets.size == earlier.baskets.size and every i, basket in later.baskets {
-      basket.pickup == earlier.baskets[i].pickup or match basket.pickup?.given_to {
-        some(guest_id) => before.is_playing(id, guest_id) and not before.is_playing(id, user_id)
-        none => true
-      }
-    }
+    outcome.recipients_since(later.baskets, earlier.baskets).all(guest_id => {
+      before.is_playing(id, guest_id) and not before.is_playing(id, user_id)
+    })
   })
 }
 
