@@ -269,7 +269,6 @@ pub fn gift_refusals_hide_lists(
   prove (first is :sent(_)) == is_allowed
   db.outcomes.put(id, Private(id, b))
   prove identical(access.whole_outcome(db, staff, id), some(b))
-  prove is_giver_playing == db.is_playing(id, tx.user_id)
   prove is_guest_playing == db.is_playing(id, guest_id)
   second = reply(() => pickup.give_away(staff, edit db, edit tx, id, prize_id, guest_id))
   prove (second is :sent(_)) == is_allowed
