@@ -1,12 +1,15 @@
 # Prize Baskets
 
-A charity drawing for a school fundraiser. Volunteers list the prizes and give out numbered entries. Guests privately drop theirs in the baskets that they want, and rank those prizes. At closing every basket is shuffled once, anyone drawn too often keeps their favorites, and the rest pass down the lists. Results appear on each guest's phone and on a big screen, and the pickup desk hands each prize over or passes it to the next alternate. NOTES.md has the rules and the open questions.
+A charity drawing for a school fundraiser. Volunteers list the prizes and give out numbered entries. Guests privately drop theirs in the baskets that they want, and rank those prizes. At closing every basket is shuffled once, anyone drawn too often keeps their favorites, and the rest pass down the lists. Results appear on each guest's phone and on a big screen, and the pickup desk hands each prize over, passes it to the next alternate, or gives it away if it's left unclaimed. NOTES.md has the rules and the open questions.
 
     ADMIN_EMAIL=you@example.com ADMIN_PASSWORD=… stet run --watch
 
 That serves it at http://127.0.0.1:8081, with you as the organizer, and prints the mail that it would send. It needs Node 22.15 or later. Guests create their own accounts or are handed a paper slip, and you choose volunteers under People. Only an organizer can disable or enable an account, and any organizer can demote or disable another.
 
-Volunteers may take part. While one has an entry in a drawing that isn't voided, they're *playing* in it, and can't void anyone else's entries, replace a slip, pass anyone else's prize or hand a prize to themselves. That rule and the win limit go by account, since the app can't know that two accounts are one person or one family. **Keep one volunteer out of the drawing,** so that someone can void mistakes, replace slips and pass prizes on. An organizer can appoint one at any time.
+Volunteers may take part. While one has an entry in a drawing that isn't voided, they're *playing* in it, and can't void anyone else's entries, replace a slip, pass anyone else's prize, give a prize away or hand a prize to themselves. That rule and the win limit go by account, since the app can't know that two accounts are one person or one family. **Keep one volunteer out of the drawing,** so that someone can void mistakes, replace slips, pass prizes on and give leftovers away. An organizer can appoint one at any time.
+
+## Leftover prizes
+If nobody entered a basket or its list runs out, its prize is under “Unclaimed” at the desk. Press “Give away”, find the guest by name or slip number, and confirm. They need an entry in that drawing that isn't voided, but needn't have used it. The prize is collected at once, and **counts toward their win limit,** so a guest who is already at the limit is refused.
 
 ## Paper slips
 For a guest with no email or phone, make a slip on a drawing's Entries screen, and print it or copy it by hand. Its holder presses “I have a slip” on the hall's tablet or any phone, types its code and chooses a PIN. Leave the tablet on the sign-in page: a slip is signed out after two minutes without a touch, but an account isn't. If a slip is lost or its PIN forgotten, replace it on the same screen while the baskets are open.
@@ -28,10 +31,11 @@ These cover any mutation that's added later, and are checked again on every save
 - A draw has one list for each prize. It has each guest with a valid entry in that basket, once, and nobody else. Each place has one of that guest's valid entries in that basket, and their own rank for the prize. So an unused or voided entry never wins. The order of a list is only tested.
 - The prizes and the win limit change only in a save that leaves the baskets open, or that deletes the drawing. Nothing says how long they then stay open.
 - From the draw on, the prizes, the entries and the win limit don't change.
-- Nobody holds more prizes than the win limit, counting collected ones.
-- A prize moves past a guest only if a volunteer passes it, or if that guest's limit is filled by prizes that they've collected or ranked at least as high. The draw itself passes and collects nothing.
-- A basket's list and size never change, its record of passes is only added to, and a collected prize is never taken back. A prize with no holder can't be collected or passed.
-- A pass or a pickup is recorded under the volunteer who made it.
+- Nobody holds more prizes than the win limit, counting those that they've collected or been given.
+- A prize moves past a guest only if a volunteer passes it, or if that guest's limit is filled by prizes that they've collected, been given or ranked at least as high. The draw itself passes and collects nothing.
+- A basket's list and size never change, its record of passes is only added to, and a collected prize is never taken back. A prize with no holder can't be handed over or passed.
+- Only an unclaimed prize is given away, and only once. Its list and its record of passes stay as they were, and it's never taken back. Its guest has an unvoided entry in that drawing, and the volunteer has none.
+- A pass, a pickup or a prize that's given away is recorded under the volunteer who did it.
 - Nobody who is playing in a drawing voids another account's entries in it, or passes another account's prize. Nobody hands a prize to their own account.
 - A slip is made together with its first entries, whose number it takes. Its name and its code never change, and one that's been replaced stays so.
 - A slip is given entries only in its own drawing, and none once it's replaced. It never has over 500 unvoided, which holds because each call counts them afterward.
@@ -42,21 +46,22 @@ These cover any mutation that's added later, and are checked again on every save
 ### Of today's code
 - A move is accepted just when the baskets are open, the entries are the guest's and are where they saw them, and any prize that they chose exists. Those entries then move, and their others don't. A basket that's new to them is ranked last, and no other rank changes. The entries, baskets and ranking that a guest is sent are the saved ones (src/choosing.stet).
 - A ranking that's accepted puts the prize where the guest asked, keeps the others in order, and moves no entry. Tidying a guest's picks drops only voided entries and removed prizes (share/picks.stet).
-- A pass records just one pass. If the next alternate has room, they get the prize and nothing else moves. Nobody but the guest who was passed ends up with fewer prizes, or with worse ones. A pickup marks that prize collected, and changes nothing else. Settling the winners always ends (src/outcome.stet). That the desk's mutations save those results is only tested.
+- A pass records just one pass. If the next alternate has room, they get the prize and nothing else moves. Nobody but the guest who was passed ends up with fewer prizes, or with worse ones. A pickup marks that prize collected, and changes nothing else. Settling the winners always ends (src/outcome.stet). That passing and handing over save those results is only tested.
 - Until the draw, voiding a valid batch is refused only if the volunteer is playing and it's someone else's. Passing a prize that's waiting for the number they saw is refused only for the same reason, so long as the drawn prizes are still listed, and handing it over only if it's their own (src/entries.stet, src/pickup.stet).
+- Giving a prize away is accepted just when it's unclaimed, the volunteer isn't playing, and the guest has an unvoided entry in that drawing and room under the win limit. It's then saved with that guest, the volunteer and the time, and no other prize changes (src/pickup.stet). Finding the guest is only tested.
 - A sign-in to a slip is saved only for that slip's code, and for its PIN if it has one, and not while it's stopped or once it's replaced (src/visits.stet). The fifth wrong PIN in a row stops it for 15 minutes, and a right one starts the count again (src/slip.stet). Codes and PINs are compared by their hashes. Working those out, and saving the count, are only tested.
 - A saved sign-in counts only until its end, and only while its slip hasn't been replaced (`State.live_visit`). That each request's cookie is checked against it is only tested.
 - Replacing is accepted just when the baskets are open, the volunteer isn't playing, and the slip is in that drawing, hasn't been replaced and has an unvoided entry. So whether it's refused doesn't depend on anyone's picks. The drawing's next numbers go to a new slip with the same name, and nobody else's entries change (src/slips.stet).
-- A guest's results never call them an alternate for an uncollected prize once they've collected all that they may win, and say that they have no room only then (src/results.stet).
+- A guest's results never call them an alternate for an uncollected prize once they've collected or been given all that they may win, and say that they have no room only then (src/results.stet).
 - The draw's seed is 64 bits from the system's random source. That it reaches the shuffle is only tested.
 
 ### Of privacy
-src/privacy.stet proves these of three queries, refusals included, and of seven mutations' refusals. It doesn't cover timing, other queries or mutations, or the reply to a mutation that's accepted.
+src/privacy.stet proves these of three queries, refusals included, and of eight mutations' refusals. It doesn't cover timing, other queries or mutations, or the reply to a mutation that's accepted.
 - A guest's hand doesn't depend on anyone else's picks.
-- From the lists, a guest's results give only each basket's size, its winning number, whether it's collected, and their own place.
+- From the lists, a guest's results give only each basket's size, its winning number, whether it's collected, their own place, and whether it was given to them. So they don't say who else a prize was given to.
 - The volunteers' desk doesn't depend on the ranks in the lists, or on anyone after the third alternate. Which prizes a guest keeps still says something about their ranking.
-- Whether a volunteer is refused, and why, doesn't depend on anyone's picks. That covers voiding, passing, handing over, changing the settings, and adding, editing or removing a prize.
-- Nor does the refusal of a pass or a hand-over depend on the ranks in the lists, or on anyone after the third alternate, so long as the drawn prizes are still listed.
+- Whether a volunteer is refused, and why, doesn't depend on anyone's picks. That covers voiding, passing, handing over, giving away, changing the settings, and adding, editing or removing a prize.
+- Nor does the refusal of a pass or a hand-over depend on the ranks in the lists, or on anyone after the third alternate, so long as the drawn prizes are still listed. The same goes for giving a prize away.
 
 The compiler checks that a saved row of picks, or a draw's lists, can be opened only by way of the five functions listed in src/main.stet.
 
@@ -67,8 +72,8 @@ Three things aren't hidden. The server's log has the account or slip behind each
 
 ## What's only tested
 - Every entry in a basket counts once and has the same chance, for first place and for the order of alternates. The baskets of one draw are shuffled independently.
-- No prize moves further than it has to, as it would if two winners swapped. The winners agree with a plain version over random evenings of passes and pickups.
-- In scenes that are played twice with a different secret, no route tells anyone else a guest's picks before the draw, or their ranking after it. None tells an entrant who else is on a list, or a guest another's name or address.
+- No prize moves further than it has to, as it would if two winners swapped. The winners agree with a plain version over random evenings of passes, pickups and prizes given away.
+- In scenes that are played twice with a different secret, no route tells anyone else a guest's picks before the draw, or their ranking after it. None tells an entrant who else is on a list, or a guest another's name or address, or who a prize was given away to.
 - Other allowed calls succeed and refused ones say why, including with races, stale screens, lost replies and crashes.
 - A slip's code is random, and isn't in the server's files or its log. The right code and PIN get in. A slip has no role or mail, isn't under People, and is printed alone.
 - “Done”, two minutes without a touch and a replacement each take a slip's screen back to the sign-in page, with nothing left for the next person. If the tablet is offline, it hides the screen at once, and the server is told when it's back.
@@ -76,12 +81,13 @@ Three things aren't hidden. The server's log has the account or slip behind each
 - The figures and lists on each screen. Only a prize's holder has the screen that the desk asks for, a guest is told of entries that they've lost, and the big screen's numbers fit a projector and grow to fill it.
 - The screens say why in place of a button that a playing volunteer or locked baskets would have refused.
 - A draw is stopped if the settings have changed since the volunteer saw them, and its confirmation says when it's early.
-- A drawing of 200 prizes and 20,000 entries runs on the built server. Its draw takes about a second. That grows with the square of the guests in a basket: by hand, 600 guests who were each in all 200 took 3.7 s, and a request is stopped at 10 s. A drawing with 500 slips of 500 entries each runs there too.
+- A drawing that was saved before prizes could be given away opens as it was, and its leftovers can be given.
+- A drawing of 200 prizes and 20,000 entries runs on the built server, which gives 100 of them away. Its draw takes about a second. That grows with the square of the guests in a basket: by hand, 600 guests who were each in all 200 took 3.7 s, and a request is stopped at 10 s. A drawing with 500 slips of 500 entries each runs there too.
 
 `stet prove --thorough` and `stet test --thorough --scripts` run all of that.
 
 ## Reading the code
-Start with src/state.stet, which has the tables and their rules, and src/access.stet, which says who may see what. The draw is in basket.stet, shuffle.stet and outcome.stet. Slips are made and replaced in slips.stet, and signed in to in visits.stet. The screens are in site/src/, and share/ has what both sides use.
+Start with src/state.stet, which has the tables and their rules, and src/access.stet, which says who may see what. The draw is in basket.stet, shuffle.stet and outcome.stet, and the desk in pickup.stet. Slips are made and replaced in slips.stet, and signed in to in visits.stet. The screens are in site/src/, and share/ has what both sides use.
 
 The page uses Stet's look, data tables, sortable list, combobox, dialogs, menus, tabs, toasts and icons. A drawing's sections are links and not the tabs widget, so that each has an address. The pickup desk has cards and not a data table, since each holds a history that unfolds. A new slip is in a plain `<dialog>`, since the widget's closes at Escape, which would lose the code. Prizes have themed pictures and not uploaded photos, since this copy of Stet has no extra/thumbnail to shrink a photo for guests' phones.
 
