@@ -19,51 +19,53 @@ For a guest with no email or phone, make a slip on a drawing's Entries screen, a
 **Someone who has seen a code can guess at its PIN,** five times every 15 minutes, for as long as they like. If the PIN is any of the 10,000, their chance is about 1 in 120 over a four-hour evening and 1 in 3 over a week, and they can try them all in three weeks. It's better for a PIN like 1234, and each sign-in by the holder gives them up to four more guesses. A stop stays at 15 minutes, since a longer one would shut out the holder too. Replace a slip whose code has been seen.
 
 ## What's proved
-The proofs take Stet's store and sign-in on trust. A guest is an account or a slip, so each rule about guests covers both. They say nothing of a call that panics, which saves nothing.
+The proofs are about the server, so what the screens show and send is only tested. They take Stet's store and sign-in on trust, and say nothing of a call that panics, which saves nothing. A guest is one account or one slip, so no rule here can tell that a volunteer has kept a slip, or that two guests are one person.
 
 ### Of every change to the saved data
 These cover any mutation that's added later, and are checked again on every save (`State.rules`). They're about this build's changes, and not about rows that another build saved.
 - Only volunteers change drawings, prizes, slips, entries given and results. Entries never change hands, and nobody gives them to their own account.
 - Entries are given only while the baskets are open. Giving or voiding them is recorded under the volunteer who did it.
-- No number is given out twice. It's proved too, though not checked on a save, that no two batches in a drawing ever overlap.
+- No entry number is given out twice in a drawing.
 - A guest changes only their own picks, and only before the lock time and the draw.
-- A guest places only entries that were given to them and aren't voided, in that drawing's baskets. An entry can't be in two baskets, since picks are a map from its number to one prize.
-- A draw has one list for each prize. It has each guest with a valid entry in that basket, once, and nobody else. Each place has one of that guest's valid entries in that basket, and their own rank for the prize. So an unused or voided entry never wins. The order of a list is only tested.
-- The prizes and the win limit change only in a save that leaves the baskets open, or that deletes the drawing. Nothing says how long they then stay open.
+- A guest places only entries that were given to them and aren't voided, in that drawing's baskets. An entry is never in two baskets.
+- Each prize's list has every guest with an unvoided entry in its basket, once, and nobody else. It has one of those entries for each guest, and their own rank for the prize. So an unused or voided entry never wins. That the list is fairly shuffled is only tested.
+- The prizes and the win limit change only while the baskets are open or being reopened, unless the drawing is deleted. Guests may still get no time to respond: any volunteer, even one who is playing, can change a prize and then draw at once.
 - From the draw on, the prizes, the entries and the win limit don't change.
 - Nobody holds more prizes than the win limit, counting those that they've collected or been given.
 - A prize moves past a guest only if a volunteer passes it, or if that guest's limit is filled by prizes that they've collected, been given or ranked at least as high. The draw itself passes and collects nothing.
 - A basket's list and size never change, its record of passes is only added to, and a collected prize is never taken back. A prize with no holder can't be handed over or passed.
 - Only an unclaimed prize is given away, and only once. Its list and its record of passes stay as they were, and it's never taken back. Its guest has an unvoided entry in that drawing, and the volunteer has none.
 - A pass, a pickup or a prize that's given away is recorded under the volunteer who did it.
-- Nobody who is playing in a drawing voids another account's entries in it, or passes another account's prize. Nobody hands a prize to their own account.
+- Nobody who is playing in a drawing voids another guest's entries in it, or passes another guest's prize. Nobody hands a prize to their own account.
 - A slip is made together with its first entries, whose number it takes. Its name and its code never change, and one that's been replaced stays so.
-- A slip is given entries only in its own drawing, and none once it's replaced. It never has over 500 unvoided, which holds because each call counts them afterward.
+- A slip is given entries only in its own drawing, and none once it's replaced. Its limit of 500 unvoided entries is checked on every call.
 - Replacing a slip leaves it no unvoided entry, and doesn't change how many there are in all.
-- A PIN is never changed or cleared. No call by someone who is signed in, such as a volunteer, sets a PIN, clears the count of wrong ones or begins a slip's sign-in.
-- A sign-in on a shared device never has over two minutes left. Only that slip can extend it, and not once it has ended.
+- A PIN is never changed or cleared. No save under a volunteer's or a guest's name sets a PIN, clears the count of wrong ones or signs in to a slip. But “I have a slip” saves under nobody's name, so anyone who has the code, even a volunteer who is signed in, can be the first to choose its PIN.
+- A slip's sign-in never has over two minutes left, unless it's marked as being on the holder's own phone. Only that slip can extend it, and not once it has ended. That the mark follows the “This is my own phone” box is only tested.
 
 ### Of today's code
+That giving entries, voiding, passing and handing over save just what was asked for is only tested. Whatever they save keeps the rules above.
 - A move is accepted just when the baskets are open, the entries are the guest's and are where they saw them, and any prize that they chose exists. Those entries then move, and their others don't. A basket that's new to them is ranked last, and no other rank changes. The entries, baskets and ranking that a guest is sent are the saved ones (src/choosing.stet).
-- A ranking that's accepted puts the prize where the guest asked, keeps the others in order, and moves no entry. Tidying a guest's picks drops only voided entries and removed prizes (share/picks.stet).
-- A pass records just one pass. If the next alternate has room, they get the prize and nothing else moves. Nobody but the guest who was passed ends up with fewer prizes, or with worse ones. A pickup marks that prize collected, and changes nothing else. Settling the winners always ends (src/outcome.stet). That passing and handing over save those results is only tested.
-- Until the draw, voiding a valid batch is refused only if the volunteer is playing and it's someone else's. Passing a prize that's waiting for the number they saw is refused only for the same reason, so long as the drawn prizes are still listed, and handing it over only if it's their own (src/entries.stet, src/pickup.stet).
+- A ranking that's accepted puts the prize where the guest asked, keeps the others in order, and moves no entry. When a guest changes their picks, the app drops only their voided entries and any removed prizes (share/picks.stet).
+- When a pass is worked out, only one guest is passed. If the next alternate has room, they get the prize and nothing else moves. Nobody else ends up with fewer prizes, or with worse ones. A pickup marks that prize collected, and changes nothing else. Working out the winners always ends (src/outcome.stet).
+- Until the draw, a volunteer can void any batch that isn't voided yet, unless they're playing and it's someone else's (src/entries.stet).
+- While a prize is waiting for the number that a volunteer saw, they can pass it, unless they're playing and it's someone else's. They can hand it over, unless it's their own (src/pickup.stet).
 - Giving a prize away is accepted just when it's unclaimed, the volunteer isn't playing, and the guest has an unvoided entry in that drawing and room under the win limit. It's then saved with that guest, the volunteer and the time, and no other prize changes (src/pickup.stet). Finding the guest is only tested.
 - A sign-in to a slip is saved only for that slip's code, and for its PIN if it has one, and not while it's stopped or once it's replaced (src/visits.stet). The fifth wrong PIN in a row stops it for 15 minutes, and a right one starts the count again (src/slip.stet). Codes and PINs are compared by their hashes. Working those out, and saving the count, are only tested.
-- A saved sign-in counts only until its end, and only while its slip hasn't been replaced (`State.live_visit`). That each request's cookie is checked against it is only tested.
+- A slip's sign-in works only until its time is up or the slip is replaced (`State.live_visit`). That each request's cookie is checked against it is only tested.
 - Replacing is accepted just when the baskets are open, the volunteer isn't playing, and the slip is in that drawing, hasn't been replaced and has an unvoided entry. So whether it's refused doesn't depend on anyone's picks. The drawing's next numbers go to a new slip with the same name, and nobody else's entries change (src/slips.stet).
-- A guest's results never call them an alternate for an uncollected prize once they've collected or been given all that they may win, and say that they have no room only then (src/results.stet).
-- The draw's seed is 64 bits from the system's random source. That it reaches the shuffle is only tested.
+- If a guest's results show that they've collected or been given all that they may win, they don't also call them an alternate for a prize that's waiting. Only then do they say “You've reached the win limit” (src/results.stet). That the results show the right winning numbers, places and pickups is only tested.
+- Each draw takes 64 fresh bits from the system's random source. That the shuffle uses them is only tested.
 
 ### Of privacy
-src/privacy.stet proves these of three queries, refusals included, and of eight mutations' refusals. It doesn't cover timing, other queries or mutations, or the reply to a mutation that's accepted.
-- A guest's hand doesn't depend on anyone else's picks.
+src/privacy.stet covers just the replies and refusals below, and not how long they take. That nothing else gives away a guest's picks is only tested.
+- The entries and ranking that a guest is sent don't depend on anyone else's picks.
 - From the lists, a guest's results give only each basket's size, its winning number, whether it's collected, their own place, and whether it was given to them. So they don't say who else a prize was given to.
 - The volunteers' desk doesn't depend on the ranks in the lists, or on anyone after the third alternate. Which prizes a guest keeps still says something about their ranking.
 - Whether a volunteer is refused, and why, doesn't depend on anyone's picks. That covers voiding, passing, handing over, giving away, changing the settings, and adding, editing or removing a prize.
-- Nor does the refusal of a pass or a hand-over depend on the ranks in the lists, or on anyone after the third alternate, so long as the drawn prizes are still listed. The same goes for giving a prize away.
+- Nor does a refusal to pass, hand over or give away a prize depend on the ranks in the lists, or on anyone after the third alternate.
 
-The compiler checks that a saved row of picks, or a draw's lists, can be opened only by way of the five functions listed in src/main.stet.
+The compiler checks that saved picks and a draw's lists are opened only through the five functions listed in src/main.stet. That doesn't stop new code from saying whether a guest has made any picks, or from showing a volunteer a whole list.
 
 Three things aren't hidden. The server's log has the account or slip behind each move, though not its basket. Whoever knows a slip's code can tell whether its PIN has been chosen. And anyone who is signed in can tell from the page's live updates when something was saved, though not what or by whom.
 
