@@ -26,3 +26,36 @@ The rules allow each of these, or README.md or NOTES.md names the gap. Each was 
 5. **Whoever has seen a slip's code can keep its holder out,** with five wrong PINs every 15 minutes. Once the baskets are locked the slip can't be replaced, so the holder can't sign in to see their results.
 6. **Inviting someone again renames them in the record.** Ivy was invited, never chose a password, and was given entries and a leftover. A volunteer invited her address again as “Someone else”, and the desk then said that “Someone else” had been given the prize.
 7. **An 800 by 600 projector hides winning numbers.** That's below the size that NOTES.md promises. With eight prizes, the numbers after the fourth were cut off or below the screen.
+
+## 2027-01-08, a second review, of fe37d71
+This looked where the first didn't, and found three bugs, all seen in the page. It found no wrong winner, leak of picks or panic. The first review's bug is still open, since no code has changed.
+
+### What was tried
+All of it was on the built server, by direct calls and in Chromium.
+- **Accounts:** withdrawing and re-inviting people of each role, a reset for a disabled account, two organizers demoting each other at once, a role that changes under an open screen, and restarts with an ADMIN_EMAIL that's taken.
+- **Hosting:** a mail relay that refuses, hangs or is down; 320 requests to join and 4,500 wrong codes from one address; plain HTTP under a local name, and the cookies behind an HTTPS proxy; a second server on the same data; and a 90-second outage, after which every open screen caught up. A data file with a changed bit was refused. One that was cut short lost its last saves, and the log said so.
+- **The page:** two saves on their way at once, leaving a screen during a save, two volunteers editing the settings, a half-typed lock time, one guest on two phones, dragging favorites by touch, Arabic names, markup in a prize's name, and phones and tablets from 360 wide.
+- **Size:** 500,000 entries among 200 prizes drew in 3 s, and 1,200 guests in all of 200 baskets in 5 s. With 5,000 guests the draw took under a second.
+
+### Bugs
+1. **A new slip's code can be lost without ever being shown, and the volunteer isn't told.**
+   - Input: “Gran (slip 1)” has three entries in the bike's basket. On the Entries screen, take the browser offline, replace her slip and confirm. While that waits, make a slip for Nan, and go back online. Restarting the server in place of going offline does the same.
+   - Right answer: both slips are shown. NOTES.md says that a code “is shown once”, and nobody can look it up afterward.
+   - What it did: it saved both, but showed only Nan's, with no notice. “Gran (slip 4)” never appeared, even after “Close”, and her old code was refused as replaced. So her entries were in no basket, on a slip that nobody could open. Replacing it again works, but only until the baskets lock.
+   - A code also goes unasked if the volunteer presses “Make slip” and then “Prizes” on a slow network. With 400 ms of latency, the slip showed for 0.8 s and closed by itself. Back or a reload while it's open loses it too, with no question.
+2. **A guest can be left untold that a prize with their entries was removed.**
+   - Input: Ann has nine entries, with five in the cake's basket. Her phone is offline for a few seconds, in which she taps + on the bike and a volunteer removes the cake. Then it reconnects. It's the same if her tap just takes 1.5 s to arrive.
+   - Right answer: “A prize was removed, so you have 5 entries back.” NOTES.md says that “their guests are told”.
+   - What it did: no screen of hers said so, before the draw or after it. The cake was gone and the count of unused entries was higher, and those five were left out of the draw.
+   - On a good network, a guest who has scrolled down a phone misses it too. The notice was about 1,000 pixels above the screen, and her next tap on any basket removed it for good.
+3. **On a phone or an upright tablet, the tally of unused entries is hidden behind the header.** This one is small.
+   - Input: open a drawing of 16 prizes as a guest with entries, at 360, 390, 768 or 820 wide, and scroll down.
+   - Right answer: the bar with “9 unused” and the link to “Your favorites” stays in view, as site/style.css says that it does.
+   - What it did: the header covered all of it, for an account and for a slip. The ranking comes after the last prize there, and that link is the only sign of it.
+
+### For the owner to decide
+These are in addition to the first review's. Each was tried, and the worst is first.
+1. **A playing organizer can shut a rival out.** Pat, an organizer with one entry, disabled Ann before she had placed her 500, closed the drawing, won the bike, and enabled Ann again. You allowed hindering a rival “since each is on record”, but no screen shows that Ann was ever disabled.
+2. **Guests with the same name look alike in the record.** Two accounts named “Sam Lee” differ only by their numbers in the table of entries, so a volunteer could void the wrong one's, which can't be undone. An account can also be named “Gran (slip 1)”, which reads just like that slip there and at the desk.
+3. **“Add all” can be undone only one entry at a time.** It doesn't ask first. A guest who puts 500 entries in the wrong basket needs 500 taps to get them back.
+4. **A volunteer can undo an organizer's disabling of an invited guest.** An organizer disabled Ivy, who had no password or entries yet. A volunteer withdrew her invitation and invited the address again, which made an account that wasn't disabled. NOTES.md leaves enabling to organizers.
