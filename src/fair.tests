@@ -17,9 +17,13 @@ import ./slips
 pub data Fair { id: Text, val: TestClient }
 
 pub fn Fair.new(win_limit: Int = 1, locks_at: Moment? = none) -> Fair {
+  Fair.with_prizes(["Bike", "Books", "Cake"], win_limit, locks_at)
+}
+
+pub fn Fair.with_prizes(names: [Str], win_limit: Int = 1, locks_at: Moment? = none) -> Fair {
   (val, _) = invited("val", :volunteer)
   id = val.send(Server.drawings.create(Settings { name: "Spring Fair", win_limit, locks_at }))
-  for name in ["Bike", "Books", "Cake"] { _ = val.send(Server.prizes.add(id, Prize { name })) }
+  for name in names { _ = val.send(Server.prizes.add(id, Prize { name })) }
   Fair { id, val }
 }
 

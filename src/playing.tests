@@ -1,5 +1,6 @@
 // What a volunteer may do in a drawing that they have entries in. Olga is an organizer, Val is a
 // volunteer and Ann is a guest.
+import calls { Edit, Seen }
 import tasks
 import test_tabs { css }
 import server/scenarios { TestClient, wait }
@@ -11,6 +12,7 @@ import ./main { play }
 import ./people { id_of, invited }
 import ./prizes { Prize }
 import ./pickup
+import ./roles
 
 with scenarios
 
@@ -136,6 +138,42 @@ test "a playing volunteer's pass never lands on a prize that has just left them"
     })
 
     expect fair.row("Bike").holder?.name == "ann"
+  })
+}
+
+const cannot_set_terms =
+  "You have entries in this drawing, so a volunteer with no entries has to change its prizes or "
+    + "its win limit."
+
+test "a playing volunteer can't change the prizes or the win limit, but can rename and close" {
+  role: roles.Role = each(:volunteer, :organizer)
+  play(() => {
+    (fair, (pat, _)) = (Fair.with_prizes(["Bike", "Mug", "Kite"]), invited("pat", role))
+    fair.guest("ann", 500).send(fair.drop(List.filled_by(500, i => i + 1), "Bike"))
+    give(fair, fair.val, "pat", 1)
+    pat.send(fair.drop([501], "Mug"))
+
+    (bike, settings, listing) =
+      (fair.prize("Bike"), fair.settings(), pat.send(Server.prizes.list(fair.id)))
+    higher = Settings { ..settings, name: "Gala", win_limit: 2 }
+    for reply in [
+      pat.post_call(Server.prizes.update(fair.id, bike.id, Edit.of(bike.prize, Prize {
+        name: "Mug",
+      }))),
+      pat.post_call(Server.prizes.remove(fair.id, Seen.of(bike))),
+      pat.post_call(Server.prizes.remove(fair.id, Seen.of(fair.prize("Kite")))),
+      pat.post_call(Server.prizes.add(fair.id, Prize { name: "Tea" })),
+      pat.post_call(Server.drawings.update(fair.id, Edit.of(settings, higher))),
+    ] {
+      expect reply.status() == 403 and reply.contains(cannot_set_terms)
+    }
+
+    expect fair.settings() == settings and pat.send(Server.prizes.list(fair.id)) == listing
+
+    renamed = Settings { ..settings, name: "Gala", note: "At eight.", locks_at: Clock.now() + 1h }
+    expect pat.send(Server.drawings.update(fair.id, Edit.of(settings, renamed))) == renamed
+    pat.send(fair.closing())
+    expect fair.row("Bike").holder?.name == "ann" and fair.row("Mug").holder?.name == "pat"
   })
 }
 
