@@ -163,6 +163,18 @@ pub fn players_void_only_their_own(before: State, after: State, user_id: Str) ->
   })
 }
 
+// `numbers_are_new` lets a drawing be deleted, with its prizes, only if nobody has an entry in it.
+pub fn players_leave_the_terms_alone(before: State, after: State, user_id: Str) -> Bool {
+  same_prizes = after.prizes.all_changes(before.prizes, (key, _, _) => {
+    not before.is_playing(key.0, user_id) or not after.drawings.has(key.0)
+  })
+
+  same_prizes and after.drawings.all_changes(before.drawings, (id, was, is_now) => {
+    if was is none or is_now is none { return true }
+    was?.settings.win_limit == is_now?.settings.win_limit or not before.is_playing(id, user_id)
+  })
+}
+
 pub fn players_pass_only_their_own(before: State, after: State, user_id: Str) -> Bool {
   after.outcomes.all_changes(before.outcomes, (id, was, is_now) => {
     earlier = opened(was else return true)

@@ -191,6 +191,12 @@ pub State is saved_state.Stored {
     )
     proved require kept_rivals_entries
 
+    kept_rivals_terms = tx.keeps_rule(
+      "a playing volunteer changes neither the prizes nor the win limit",
+      rules.players_leave_the_terms_alone(before, after, tx.user_id),
+    )
+    proved require kept_rivals_terms
+
     kept_rivals_prizes = tx.keeps_rule(
       "a playing volunteer passes only their own prizes",
       rules.players_pass_only_their_own(before, after, tx.user_id),

@@ -117,19 +117,23 @@ test "no entries are given once the baskets are locked" {
 
 type Term = new_prize | edited_prize | removed_prize | win_limit
 
+fn change(edit db: State, term: Term) {
+  match term {
+    :new_prize => db.prizes.put(("fair", "tea"), Prize { name: "Tea" })
+    :edited_prize => db.prizes.put(("fair", "bike"), Prize { name: "Bell" })
+    :removed_prize => db.prizes.remove(("fair", "bike"))
+    :win_limit => {
+      _ = db.drawings.update("fair", it => { it.settings.win_limit = 2 })
+    }
+  }
+}
+
 test "a change to the terms has to leave the baskets open, whatever it does to the lock time" {
   (term, now) = (each(Term.all), each(lock_time - 1ms, lock_time))
   locks_at: Moment? = each(none, some(lock_time - 1ms), some(lock_time), some(lock_time + 1ms))
   rule = broken_rule("val", now: now, db => {
     _ = db.drawings.update("fair", it => { it.settings.locks_at = locks_at })
-    match term {
-      :new_prize => db.prizes.put(("fair", "tea"), Prize { name: "Tea" })
-      :edited_prize => db.prizes.put(("fair", "bike"), Prize { name: "Bell" })
-      :removed_prize => db.prizes.remove(("fair", "bike"))
-      :win_limit => {
-        _ = db.drawings.update("fair", it => { it.settings.win_limit = 2 })
-      }
-    }
+    change(edit db, term)
   })
 
   if locks_at is some(time) and time <= now {
@@ -421,6 +425,19 @@ test "a volunteer voids another's entries only if they aren't playing" {
   stake = each(Stake.all)
   expect broken_rule("vic", state_with(stake), db => void(edit db, 1, "vic"))
     == if stake.is_playing() { "a playing volunteer voids only their own entries" } else { none }
+}
+
+test "a volunteer changes the prizes or the win limit only if they aren't playing" {
+  (stake, term) = (each(Stake.all), each(Term.all))
+  rule = "a playing volunteer changes neither the prizes nor the win limit"
+  expect broken_rule("vic", state_with(stake), db => change(edit db, term))
+    == if stake.is_playing() { rule } else { none }
+}
+
+test "a playing volunteer may change a drawing's other settings" {
+  expect is_allowed("vic", state_with(:in_a_basket), db => {
+    _ = db.drawings.update("fair", it => { it.settings = Settings { name: "Gala", note: "At 8." } })
+  })
 }
 
 test "a playing volunteer may give entries, and void their own" {
