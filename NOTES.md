@@ -15,8 +15,8 @@
 
 ### Volunteers who take part
 A volunteer or an organizer is **playing** in a drawing while they have an entry in it that isn't voided, used or not. This goes by account.
-- Nobody who is playing in a drawing voids another person's entries in it, replaces a slip, passes another person's prize, gives a prize away, or hands a prize to themselves.
-- They can do the rest: give entries, make slips, void their own entries, close the drawing, pass a prize of their own, and hand others their prizes. That's allowed even where it hinders a rival, since each step is on record.
+- Nobody who is playing in a drawing voids another person's entries in it, replaces a slip, adds, edits or removes its prizes, changes its win limit, passes another person's prize, gives a prize away, or hands a prize to themselves.
+- They can do the rest: give entries, make slips, void their own entries, change the drawing's other settings, close it, pass a prize of their own, and hand others their prizes. That's allowed even where it hinders a rival. The screens show who gave or voided entries, made a slip, and passed or handed over a prize, but not who changed the settings or closed the drawing.
 - Each refusal changes nothing, and says why and who can do it instead.
 - No refusal tells a volunteer where anyone's entries are, or how anyone ranked the prizes.
 - Passes and pickups that are already on record stand, whoever made them.
@@ -77,7 +77,7 @@ A prize is **unclaimed** if nobody entered its basket or its list has run out, u
 - If a prize is removed, the entries in its basket become unused, and their guests are told. A guest who tries to rank another prize above it is asked to try again, and their ranking stays as it was.
 - Until the draw, a volunteer can void a whole batch, even while its entries are in baskets. Refusing would tell them that the entries had been used.
 - A voided batch stays in the volunteers' record, its guest is told, and its numbers aren't used again.
-- A playing volunteer's screens say why, and who can do it instead, in place of each button that would be refused. Before the draw, the closing screen tells them that passing prizes will need a volunteer with no entries, whom an organizer can appoint at any time.
+- A playing volunteer's screens say why, and who can do it instead, in place of each button that would be refused. So does the settings form, and a prize's form that was already open, which keeps what was typed. If the baskets are locked too, a change is refused for playing, and the screens give both reasons. Before the draw, the closing screen tells them that passing prizes will need a volunteer with no entries, whom an organizer can appoint at any time.
 - A guest who has collected all that they may win is no longer told that they're an alternate. The desk still lists alternates who would be skipped, since leaving them out would give away rankings.
 - Before a hand-over, the desk asks to see “Your #12 won”, which only the holder's screen says, and only until they collect. If the winner is a slip, it asks for either that or the slip.
 - Neither a pass nor a collection can be undone.

@@ -6,7 +6,7 @@ A charity drawing for a school fundraiser. Volunteers list the prizes and give o
 
 That serves it at http://127.0.0.1:8081, with you as the organizer, and prints the mail that it would send. It needs Node 22.15 or later. Guests create their own accounts or are handed a paper slip, and you choose volunteers under People. Only an organizer can disable or enable an account, and any organizer can demote or disable another.
 
-Volunteers may take part. While one has an entry in a drawing that isn't voided, they're *playing* in it, and can't void anyone else's entries, replace a slip, pass anyone else's prize, give a prize away or hand a prize to themselves. That rule and the win limit go by account, since the app can't know that two accounts are one person or one family. **Keep one volunteer out of the drawing,** so that someone can void mistakes, replace slips, pass prizes on and give leftovers away. An organizer can appoint one at any time.
+Volunteers may take part. While one has an entry in a drawing that isn't voided, they're *playing* in it, and can't change its prizes or its win limit, void anyone else's entries, replace a slip, pass anyone else's prize, give a prize away or hand a prize to themselves. That rule and the win limit go by account, since the app can't know that two accounts are one person or one family. **Keep one volunteer out of the drawing,** so that someone can change the prizes, void mistakes, replace slips, pass prizes on and give leftovers away. An organizer can appoint one at any time.
 
 ## Leftover prizes
 If nobody entered a basket or its list runs out, its prize is under “Unclaimed” at the desk. Press “Give away”, find the guest by name or slip number, and confirm. They need an entry in that drawing that isn't voided, but needn't have used it. The prize is collected at once, and **counts toward their win limit,** so a guest who is already at the limit is refused.
@@ -29,7 +29,8 @@ These cover any mutation that's added later, and are checked again on every save
 - A guest changes only their own picks, and only before the lock time and the draw.
 - A guest places only entries that were given to them and aren't voided, in that drawing's baskets. An entry is never in two baskets.
 - Each prize's list has every guest with an unvoided entry in its basket, once, and nobody else. It has one of those entries for each guest, and their own rank for the prize. So an unused or voided entry never wins. That the list is fairly shuffled is only tested.
-- The prizes and the win limit change only while the baskets are open or being reopened, unless the drawing is deleted. Guests may still get no time to respond: any volunteer, even one who is playing, can change a prize and then draw at once.
+- The prizes and the win limit change only while the baskets are open or being reopened, unless the drawing is deleted.
+- Nobody who is playing in a drawing adds, edits or removes its prizes, or changes its win limit.
 - From the draw on, the prizes, the entries and the win limit don't change.
 - Nobody holds more prizes than the win limit, counting those that they've collected or been given.
 - A prize moves past a guest only if a volunteer passes it, or if that guest's limit is filled by prizes that they've collected, been given or ranked at least as high. The draw itself passes and collects nothing.

@@ -10,6 +10,10 @@ pub const cannot_pass =
 pub const cannot_give_away =
   "You have entries in this drawing, so a volunteer with no entries has to give this prize away."
 
+pub const cannot_set_terms =
+  "You have entries in this drawing, so a volunteer with no entries has to change its prizes or "
+    + "its win limit."
+
 pub const cannot_hand_over = "This is your own prize, so another volunteer has to hand it over."
 
 pub const terms_are_locked =

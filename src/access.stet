@@ -7,6 +7,7 @@ import ../share/picks { Picks }
 import ../share/refusals
 import ./outcome { Outcome }
 import ./records { Batch, Drawing, Prize }
+import ./roles { Role }
 import ./slip { Slip }
 import ./standing { Standing }
 import ./state { State }
@@ -35,10 +36,19 @@ pub fn check_open(db: State, drawing_id: Str, now: Moment) {
   }
 }
 
-// The prizes and the win limit change only while guests can still move their entries.
-pub fn check_terms_may_change(db: State, drawing_id: Str, now: Moment) {
+// The prizes and the win limit are changed only by a volunteer who has nothing to gain, and only
+// while guests can still move their entries.
+pub fn check_terms_may_change(db: State, volunteer_id: Str, drawing_id: Str, now: Moment) {
   check_not_drawn(db, drawing_id)
+
+  // This comes before the lock, so that nobody reopens the baskets only to be refused again.
+  if db.is_playing(drawing_id, volunteer_id) { fail calls.forbidden(refusals.cannot_set_terms) }
   if not db.is_open(drawing_id, now) { fail calls.invalid(refusals.terms_are_locked) }
+}
+
+// Whether they're a volunteer who isn't playing. The baskets have to be open too.
+pub fn may_set_terms(db: State, user: User, drawing_id: Str) -> Bool {
+  user.role >= Role.volunteer.rank() and not db.is_playing(drawing_id, user.id)
 }
 
 // Everyone who is signed in may see the prizes. They come with their ids, in the order of listing.

@@ -9,9 +9,15 @@ pub type Settings = records.Settings
 
 pub type Phase = open | locked | drawn
 
-pub data Overview { key id: Text, settings: Settings, phase: Phase, has_entries: Bool }
+pub data Overview {
+  key id: Text,
+  settings: Settings,
+  phase: Phase,
+  has_entries: Bool,
+  may_set_terms: Bool,
+}
 
-fn overview(db: State, id: Str, drawing: Drawing, now: Moment) -> Overview {
+fn overview(db: State, user: User, id: Str, drawing: Drawing, now: Moment) -> Overview {
   phase: Phase = if db.is_open(id, now) {
     :open
   } else if db.outcomes.has(id) {
@@ -20,15 +26,21 @@ fn overview(db: State, id: Str, drawing: Drawing, now: Moment) -> Overview {
     :locked
   }
 
-  Overview { id, settings: drawing.settings, phase, has_entries: drawing.last_number > 0 }
+  Overview {
+    id,
+    settings: drawing.settings,
+    phase,
+    has_entries: drawing.last_number > 0,
+    may_set_terms: access.may_set_terms(db, user, id),
+  }
 }
 
 export query list(user: User, db: State, now: Now) -> List<Overview> {
-  access.drawings(db, user).map(((id, drawing)) => overview(db, id, drawing, now))
+  access.drawings(db, user).map(((id, drawing)) => overview(db, user, id, drawing, now))
 }
 
-export query one(_user: User, db: State, now: Now, id: Text) -> Overview {
-  overview(db, id, access.drawing(db, id), now)
+export query one(user: User, db: State, now: Now, id: Text) -> Overview {
+  overview(db, user, id, access.drawing(db, id), now)
 }
 
 export mutation create(_staff: Staff, edit db: State, edit tx: Tx, settings: Settings) -> Text {
@@ -57,7 +69,7 @@ export mutation update(
   db.drawings.put(id, drawing)
 
   // This comes last, since the same save may have reopened the baskets. A refusal saves nothing.
-  if is_new_limit { access.check_terms_may_change(db, id, tx.now) }
+  if is_new_limit { access.check_terms_may_change(db, tx.user_id, id, tx.now) }
   settings
 }
 

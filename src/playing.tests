@@ -177,7 +177,79 @@ test "a playing volunteer can't change the prizes or the win limit, but can rena
   })
 }
 
+test "a prize that races a volunteer's first entry is listed just if it was accepted" {
+  play(() => {
+    (fair, (pat, pat_id)) = (Fair(), invited("pat", :volunteer))
+    (giving, adding) =
+      (Server.entries.give(fair.id, pat_id, 1), Server.prizes.add(fair.id, Prize { name: "Tea" }))
+    statuses = simulate(only: [], () => tasks.map_index(2, i => {
+      if i == 0 { fair.val.post_call(giving).status() } else { pat.post_call(adding).status() }
+    }))
+
+    expect (statuses, pat.send(Server.prizes.list(fair.id)).size) is ([200, 200], 4)
+      | ([200, 403], 3)
+  })
+}
+
 // ## Through the page
+
+test "the prizes screen and the settings say why a playing volunteer can't change the terms"
+    with test_tabs {
+  play(() => {
+    fair = Fair()
+    give(fair, signed_in("admin"), "val", 1)
+    tab = fair.open("prizes")
+    expect tab.texts(css(".alert")) == [cannot_set_terms]
+    expect not tab.is_visible("Add a prize") and tab.count(css(".prize button")) == 0
+
+    for (person, buttons) in [(signed_in("admin"), 6), (fair.guest("ann", 1), 0)] {
+      other = person.open_tab("/drawings/{fair.id}/prizes")
+      expect other.count(css(".alert")) == 0 and other.count(css(".prize button")) == buttons
+    }
+
+    tab.click("Settings")
+    expect tab.texts(css("dialog .alert")) == [cannot_set_terms]
+    tab.type("Name", "Gala")
+    tab.type("Most prizes one guest can win", "2")
+    tab.click("Save")
+    expect tab.texts(css("[role=alert]")).any(it => it.contains(cannot_set_terms))
+    tab.type("Most prizes one guest can win", "1")
+    tab.click("Save")
+    expect tab.texts(css("h1")) == ["Gala"] and tab.is_visible("Up to 1 win per guest")
+
+    // After the draw, no other volunteer could change them either.
+    fair.val.send(fair.closing())
+    wait(5s)
+    expect tab.count(css(".alert")) == 0
+  })
+}
+
+test "a prize's form is refused once its volunteer has an entry, and works when that's voided"
+    with test_tabs {
+  role: roles.Role = each(:volunteer, :organizer)
+  play(() => {
+    (fair, (pat, _)) = (Fair(), invited("pat", role))
+    tab = pat.open_tab("/drawings/{fair.id}/prizes")
+    tab.click("Edit Bike")
+    tab.type("Name", "Trike")
+    give(fair, fair.val, "pat", 1)
+    wait(5s)
+    tab.click("Save prize")
+    expect tab.texts(css("[role=alert]")).any(it => it.contains(cannot_set_terms))
+    expect tab.value("Name") == "Trike" and tab.texts(css(".prize h3")) == ["Bike", "Books", "Cake"]
+
+    fall = pat.send(Server.drawings.create(Settings { name: "Fall" }))
+    (tea, pie) = (Prize { name: "Tea" }, Prize { name: "Pie" })
+    tea_id = pat.send(Server.prizes.add(fall, tea))
+    expect pat.send(Server.prizes.update(fall, tea_id, Edit.of(tea, pie))) == pie
+
+    pat.send(Server.entries.void(fair.id, 1))
+    wait(5s)
+    tab.click("Save prize")
+    expect tab.texts(css(".prize h3")) == ["Trike", "Books", "Cake"]
+    expect tab.is_visible("Add a prize") and tab.count(css(".alert")) == 0
+  })
+}
 
 test "the desk says why in place of the one button that would be refused" with test_tabs {
   play(() => {

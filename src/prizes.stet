@@ -25,7 +25,7 @@ export mutation add(
   drawing_id: Text,
   prize: Prize,
 ) -> Text {
-  access.check_terms_may_change(db, drawing_id, tx.now)
+  access.check_terms_may_change(db, tx.user_id, drawing_id, tx.now)
   if db.prizes.count_under(drawing_id) >= max_prizes {
     fail calls.invalid("A drawing can have at most {max_prizes} prizes.")
   }
@@ -44,7 +44,7 @@ export mutation update(
   id: Text,
   change: Edit<Prize>,
 ) -> Prize {
-  access.check_terms_may_change(db, drawing_id, tx.now)
+  access.check_terms_may_change(db, tx.user_id, drawing_id, tx.now)
   prize = change.over(access.prize(db, drawing_id, id))
   db.prizes.put((drawing_id, id), prize)
   prize
@@ -58,7 +58,7 @@ export mutation remove(
   drawing_id: Text,
   seen: Seen<ListedPrize>,
 ) {
-  access.check_terms_may_change(db, drawing_id, tx.now)
+  access.check_terms_may_change(db, tx.user_id, drawing_id, tx.now)
   id = seen.value.id
   seen.check_unchanged(ListedPrize { id, prize: access.prize(db, drawing_id, id) })
   db.prizes.remove((drawing_id, id))

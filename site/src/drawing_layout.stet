@@ -5,7 +5,7 @@ import router
 import widgets/dialog
 import ../../src/account
 import ../../src/drawings { Overview }
-import ./drawing_parts { DrawingFacts, LockedTerms, PhaseBadge, SettingsFields }
+import ./drawing_parts { DrawingFacts, PhaseBadge, SettingsFields, TermsRefusals }
 import ./layout { Shell }
 
 pub view DrawingLayout(id: Text, children: view()) at "/drawings/{id}" in Shell {
@@ -73,7 +73,7 @@ view SettingsDialog(drawing: Overview, on.close) {
       }
     >
       <h2>"Drawing settings"</h2>
-      <LockedTerms phase={drawing.phase}/>
+      <TermsRefusals drawing={drawing}/>
       <SettingsFields settings={edit @draft}/>
       <footer>
         if not drawing.has_entries {

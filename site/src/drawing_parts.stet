@@ -27,8 +27,11 @@ pub view DrawingFacts(drawing: Overview) {
 }
 
 // Goes wherever a volunteer could begin to change the prizes or the win limit.
-pub view LockedTerms(phase: Phase) {
-  if phase is :locked { <p class="alert">{refusals.terms_are_locked}</p> }
+pub view TermsRefusals(drawing: Overview) {
+  if drawing.phase is not :drawn and not drawing.may_set_terms {
+    <p class="alert">{refusals.cannot_set_terms}</p>
+  }
+  if drawing.phase is :locked { <p class="alert">{refusals.terms_are_locked}</p> }
 }
 
 pub view SettingsFields(edit settings: Draft<Settings>) {

@@ -5,10 +5,10 @@ import icons { Icon }
 import widgets/dialog
 import ../../share/themes { Theme }
 import ../../src/account
-import ../../src/drawings { Phase }
+import ../../src/drawings { Overview }
 import ../../src/prizes { ListedPrize, Prize }
 import ./drawing_layout { DrawingLayout }
-import ./drawing_parts { LockedTerms }
+import ./drawing_parts { TermsRefusals }
 import ./layout { Field }
 import ./prize_parts { PrizeCard }
 
@@ -16,37 +16,39 @@ view PrizesScreen(id: Text) at "/drawings/{id}/prizes" in DrawingLayout {
   live listing = await Server.prizes.list(id)
   live is_volunteer = await Server.account.is_volunteer()
   live drawing = await Server.drawings.one(id)
-  live phase = @drawing.phase
   var is_adding = false
 
   <header>
     <h2>{@listing.size.with_noun("prize", "prizes")}</h2>
-    if @is_volunteer and @phase is :open {
+    if may_edit(@drawing) {
       <button class="primary" on.click={@is_adding = true}>
         <Icon name={icons.plus}/>"Add a prize"
       </button>
     }
   </header>
-  if @is_volunteer { <LockedTerms phase={@phase}/> }
+  if @is_volunteer { <TermsRefusals drawing={@drawing}/> }
   if @listing.is_empty() {
     <p class="empty">"Each prize that's listed here gets a basket for guests' entries."</p>
   }
   <div class="tiles">
     for listed in @listing {
       <PrizeCard prize={listed.prize}>
-        if @is_volunteer and @phase is not :drawn {
-          <PrizeButtons drawing_id={id} listed={listed} phase={@phase}/>
+        if @is_volunteer and @drawing.phase is not :drawn {
+          <PrizeButtons drawing={@drawing} listed={listed}/>
         }
       </PrizeCard>
     }
   </div>
   if @is_adding {
-    <NewPrizeDialog drawing_id={id} phase={@phase} on.close={@is_adding = false}/>
+    <NewPrizeDialog drawing={@drawing} on.close={@is_adding = false}/>
   }
 }
 
-// The buttons go when the baskets lock, but a form that's open stays, with what was typed in it.
-view PrizeButtons(drawing_id: Text, listed: ListedPrize, phase: Phase) {
+fn may_edit(drawing: Overview) -> Bool { drawing.may_set_terms and drawing.phase is :open }
+
+// The buttons go when the baskets lock or the volunteer is given an entry, but a form that's open
+// stays, with what was typed in it.
+view PrizeButtons(drawing: Overview, listed: ListedPrize) {
   live decision = calls.deciding_on(listed)
   var is_editing = false
 
@@ -59,10 +61,10 @@ view PrizeButtons(drawing_id: Text, listed: ListedPrize, phase: Phase) {
       accept: "Remove prize",
       is_destructive: true,
     )
-    if is_sure { await Server.prizes.remove(drawing_id, @decision.seen) }
+    if is_sure { await Server.prizes.remove(drawing.id, @decision.seen) }
   }
 
-  if phase is :open {
+  if may_edit(drawing) {
     <div class="row">
       <button class="small" aria-label="Edit {listed.prize.name}" on.click={@is_editing = true}>
         "Edit"
@@ -73,35 +75,30 @@ view PrizeButtons(drawing_id: Text, listed: ListedPrize, phase: Phase) {
     </div>
   }
   if @is_editing {
-    <EditPrizeDialog
-      drawing_id={drawing_id}
-      listed={listed}
-      phase={phase}
-      on.close={@is_editing = false}
-    />
+    <EditPrizeDialog drawing={drawing} listed={listed} on.close={@is_editing = false}/>
   }
 }
 
-view NewPrizeDialog(drawing_id: Text, phase: Phase, on.close) {
+view NewPrizeDialog(drawing: Overview, on.close) {
   var draft = Draft<Prize>.blank()
 
   <dialog.Dialog aria-label="New prize" on.close={on.close()}>
     <form
       edits={edit @draft}
-      key={drawing_id}
+      key={drawing.id}
       on.submit={
-        _ = await Server.prizes.add(drawing_id, form)
+        _ = await Server.prizes.add(drawing.id, form)
         on.close()
       }
     >
       <h2>"New prize"</h2>
-      <LockedTerms phase={phase}/>
+      <TermsRefusals drawing={drawing}/>
       <PrizeFields prize={edit @draft} on.cancel={on.close()}/>
     </form>
   </dialog.Dialog>
 }
 
-view EditPrizeDialog(drawing_id: Text, listed: ListedPrize, phase: Phase, on.close) {
+view EditPrizeDialog(drawing: Overview, listed: ListedPrize, on.close) {
   var draft = Draft.of(listed.prize)
 
   <dialog.Dialog aria-label="Edit prize" on.close={on.close()}>
@@ -109,12 +106,12 @@ view EditPrizeDialog(drawing_id: Text, listed: ListedPrize, phase: Phase, on.clo
       edits={edit @draft}
       key={listed.id}
       on.submit={
-        await Server.prizes.update(drawing_id, listed.id, form)
+        await Server.prizes.update(drawing.id, listed.id, form)
         on.close()
       }
     >
       <h2>"Edit prize"</h2>
-      <LockedTerms phase={phase}/>
+      <TermsRefusals drawing={drawing}/>
       <p class="muted">"Entries stay in this basket. To offer something else, add a new prize."</p>
       <PrizeFields prize={edit @draft} on.cancel={on.close()}/>
     </form>
