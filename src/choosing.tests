@@ -1,5 +1,5 @@
 import tasks
-import test_tabs { css }
+import test_tabs { BrowserTab, css }
 import server/scenarios { kill, start, wait }
 import ./drawings
 import ./entries
@@ -170,5 +170,72 @@ test "a guest is told when a prize is removed or their entries are voided" with 
     fair.val.send(Server.entries.void(fair.id, 1))
     wait(5s)
     expect tab.texts(css(".alert")) == ["A volunteer voided 3 of your entries."]
+  })
+}
+
+// ## Entries that come back
+
+fn back(count: Int) -> List<Text> { ["A prize was removed, so you have {count} entries back."] }
+
+test "a guest is told of entries that came back until she has placed them" with test_tabs {
+  play(() => {
+    fair = Fair()
+    ann = fair.guest("ann", 9)
+    ann.send(fair.drop([1, 2, 3, 4, 5], "Cake"))
+    tab = ann.open_tab("/drawings/{fair.id}")
+    tab.set_network(:offline)
+    tab.click("Drop an entry in Bike")
+    fair.remove("Cake")
+    tab.set_network(:ok)
+    wait(10s)
+    expect tab.texts(css(".prize .ticket")) == ["#6"] and tab.count(css(".wallet .ticket")) == 8
+    expect tab.texts(css(".alert")) == back(5)
+
+    tab.reload()
+    expect tab.texts(css(".alert")) == back(5)
+    kill()
+    start([])
+    tab.reload()
+    expect tab.texts(css(".alert")) == back(5)
+
+    tab.click("Drop an entry in Books")
+    expect tab.texts(css(".prize .ticket")) == ["#6", "#1"] and tab.texts(css(".alert")) == back(4)
+    tab.click("Take an entry out of Books")
+    expect tab.texts(css(".prize .ticket")) == ["#6"] and tab.texts(css(".alert")) == back(4)
+
+    fair.val.send(fair.closing())
+    wait(5s)
+    expect tab.texts(css(".alert"))
+      == ["A prize was removed, which left 4 entries of yours out of the draw."]
+  })
+}
+
+// Whether all of something is in the window, below the header and above any bar at its foot.
+fn is_in_view(tab: BrowserTab, target: Str, width: Int, height: Int) -> Bool {
+  (box, header) = (tab.bounding_box(target), tab.bounding_box(css(".shell > header")))
+  bars = tab.bounding_boxes(css(".shell > header, .shell > header nav, .slip-bar"))
+  foot = bars.map(bar => bar.y).first_where(y => y > F64(height) / 2.0) else F64(height)
+  max(header.y + header.height, 0.0) <= box.y + 0.5
+    and box.y + box.height <= foot + 0.5
+    and 0.0 <= box.x <= F64(width) - box.width
+}
+
+test "a guest who has scrolled down a phone sees that a prize was removed, and nobody else does"
+    with test_tabs {
+  play(() => {
+    fair = Fair.with_many_prizes()
+    (ann, bo) = (fair.guest("ann", 9), fair.guest("bo", 2))
+    ann.send(fair.drop([1, 2, 3, 4, 5], "Cake"))
+    bo.send(fair.drop([10], "Prize 2"))
+    (tab, bos) = (ann.open_tab("/drawings/{fair.id}"), bo.open_tab("/drawings/{fair.id}"))
+    tab.resize(390, 800)
+    tab.hover("Drop an entry in Prize 16")
+    fair.remove("Cake")
+    wait(3s)
+    expect tab.texts(css(".alert")) == back(5) and is_in_view(tab, css(".alert"), 390, 800)
+    expect bos.count(css(".prize")) == 15 and bos.count(css(".alert")) == 0
+
+    tab.click("Add all 9 to Prize 16")
+    expect tab.count(css(".alert")) == 0
   })
 }

@@ -69,6 +69,16 @@ pub fn Fair.drop(self, numbers: [Int], name: Str) -> ExportCall<()> {
   Server.choosing.move(@id, numbers, none, @prize(name).id)
 }
 
+// Has Val remove a prize.
+pub fn Fair.remove(self, name: Str) { @val.send(Server.prizes.remove(@id, Seen.of(@prize(name)))) }
+
+// A drawing that's too long for any screen. Its prizes are the cake, and "Prize 2" to "Prize 16".
+pub fn Fair.with_many_prizes() -> Fair {
+  fair = Fair.with_prizes(["Cake"])
+  for n in 2..=16 { _ = fair.val.send(Server.prizes.add(fair.id, Prize { name: "Prize {n}" })) }
+  fair
+}
+
 // The call that closes the drawing.
 pub fn Fair.closing(self) -> ExportCall<()> { Server.closing.close(@id, Seen.of(@settings())) }
 
