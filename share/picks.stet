@@ -57,6 +57,11 @@ pub fn Picks.entries_in(self, numbers: [Int], prize_id: Text?) -> List<Int> {
   numbers.filter(number => @placed.get(number) == prize_id)
 }
 
+// Whether an entry was in the basket of a prize that has been removed, and hasn't been placed since.
+pub fn Picks.has_come_back(self, number: Int, prize_ids: [Text]) -> Bool {
+  @placed.get(number) is some(prize_id) and not prize_ids.has(prize_id)
+}
+
 // Forgets the entries that have been voided and the prizes that have been removed.
 pub fn Picks.limit_to(edit self, numbers: [Int], prize_ids: [Text]) {
   claim every number, prize_id in @placed { numbers.has(number) and prize_ids.has(prize_id) }

@@ -34,10 +34,15 @@ export query hand(user: User, db: State, drawing_id: Text) -> Hand {
   }
 
   claim if succeeds { result.picks.ranking == ranking_of(db, user, drawing_id) }
+  claim if succeeds {
+    saved = access.own_picks(db, user, drawing_id)
+    result.returned
+      == result.numbers.count(number => saved.has_come_back(number, db.prize_ids(drawing_id)))
+  }
 
   (numbers, prize_ids) = (db.numbers_held(drawing_id, user.id), db.prize_ids(drawing_id))
   var picks = access.own_picks(db, user, drawing_id)
-  returned = picks.placed.count((number, id) => numbers.has(number) and not prize_ids.has(id))
+  returned = numbers.count(number => picks.has_come_back(number, prize_ids))
   picks.limit_to(numbers, prize_ids)
   given = db.batches_of(drawing_id, user.id).sum(batch => batch.count)
   Hand { voided: given - numbers.size, numbers, picks, returned }

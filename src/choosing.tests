@@ -1,11 +1,14 @@
+import random
 import tasks
 import test_tabs { BrowserTab, css }
-import server/scenarios { kill, start, wait }
+import server/scenarios { TestClient, kill, start, wait }
 import ./drawings
 import ./entries
 import ./fair { Fair }
 import ./main { play }
+import ./people
 import ./prizes
+import ./visits
 
 with scenarios
 
@@ -210,6 +213,73 @@ test "a guest is told of entries that came back until she has placed them" with 
   })
 }
 
+// Where the plain model below has an entry.
+type Spot = unused | came_back | voided | basket(Text)
+
+test "whatever happens, each guest is told of just their own entries that came back" {
+  seed = each(0..4)
+  play(() => {
+    var rng = random.new(u64(seed)), names: List<Text> = ["Bike", "Books", "Cake"]
+    var spots = List.filled(12, Spot.unused)  // Ann has #1 to #6, and Bo has #7 to #12.
+    fair = Fair()
+    guests = ["ann", "bo"].map(name => {
+      (guest, id) = people.invited(name)
+      for _ in 0..3 { _ = fair.val.send(Server.entries.give(fair.id, id, 2)) }
+      guest
+    })
+
+    for step in 0..60 {
+      (i, k) = (rng.below(12), rng.below(3))
+      (guest, prize_id) = (guests[i / 6], fair.prize(names[k]).id)
+      from: Text? = if spots[i] is :basket(id) { id } else { none }
+      match rng.below(20) {
+        _ if spots[i] is :voided => continue
+        0 => {
+          fair.val.send(Server.entries.void(fair.id, i / 2 * 2 + 1))
+          spots[i / 2 * 2..i / 2 * 2 + 2].fill(:voided)
+        }
+        1..=4 => {
+          fair.remove(names[k])
+          names[k] = "Prize {step}"
+          _ = fair.val.send(Server.prizes.add(fair.id, prizes.Prize { name: names[k] }))
+          for edit spot in spots {
+            if spot == :basket(prize_id) { spot = :came_back }
+          }
+        }
+        5..=7 => guest.send(Server.choosing.rank(fair.id, from else continue, none))
+        8..=11 => {
+          guest.send(Server.choosing.move(fair.id, [i + 1], from, none))
+          if from is not none { spots[i] = :unused }
+        }
+        else => {
+          guest.send(Server.choosing.move(fair.id, [i + 1], from, prize_id))
+          spots[i] = :basket(prize_id)
+        }
+      }
+
+      expect guests.map(it => it.send(Server.choosing.hand(fair.id)).returned)
+        == [spots[..6].count(it => it is :came_back), spots[6..].count(it => it is :came_back)]
+    }
+  })
+}
+
+// Each has different bars around their screen.
+type Player = account | slip | volunteer
+
+// Gives someone the next `count` entries, and opens their baskets.
+fn open_as(fair: Fair, player: Player, count: Int) -> (TestClient, BrowserTab) {
+  if player is :slip {
+    (made, tab) = (fair.slip("Gran", count), test_tabs.open_tab("/", browser: "phone"))
+    visits.use_slip(tab, made, is_own_phone: true)
+    return (visits.holder_of(made), tab)
+  }
+
+  (guest, id) = people.invited("ann", if player is :volunteer { :volunteer } else { :guest })
+  _ = fair.val.send(Server.entries.give(fair.id, id, count))
+  tab = guest.open_tab("/drawings/{fair.id}")
+  (guest, tab)
+}
+
 // Whether all of something is in the window, below the header and above any bar at its foot.
 fn is_in_view(tab: BrowserTab, target: Str, width: Int, height: Int) -> Bool {
   (box, header) = (tab.bounding_box(target), tab.bounding_box(css(".shell > header")))
@@ -218,6 +288,26 @@ fn is_in_view(tab: BrowserTab, target: Str, width: Int, height: Int) -> Bool {
   max(header.y + header.height, 0.0) <= box.y + 0.5
     and box.y + box.height <= foot + 0.5
     and 0.0 <= box.x <= F64(width) - box.width
+}
+
+test "the notice is in view from the top of the page to its end, in any window" with test_tabs {
+  play(() => {
+    fair = Fair.with_many_prizes()
+    was = fair.settings()
+    wordy = drawings.Settings { ..was, name: "WONDERFUL ".repeat(8), note: "Welcome. ".repeat(44) }
+    _ = fair.val.send(Server.drawings.update(fair.id, calls.Edit.of(was, wordy)))
+    (guest, tab) = open_as(fair, each(Player.all), 9)
+    guest.send(fair.drop([1, 2], "Cake"))
+    fair.remove("Cake")
+    tab.reload()
+    for (width, height) in [(360, 640), (800, 360), (820, 1180), (1280, 800)] {
+      tab.resize(width, height)
+      for distance in [-9000.0, 300.0, 600.0, 9000.0] {
+        tab.scroll_by(css(".shell > header"), 0.0, distance)
+        expect is_in_view(tab, css(".alert"), width, height)
+      }
+    }
+  })
 }
 
 test "a guest who has scrolled down a phone sees that a prize was removed, and nobody else does"

@@ -83,6 +83,23 @@ pub fn places_own_entries(db: State, drawing_id: Str, guest_id: Str, chosen: Pic
   chosen.placed.all((number, prize_id) => held.has(number) and prize_ids.has(prize_id))
 }
 
+// A guest's notice counts the entries that have come back. So all that takes one off it is being
+// placed or voided, and nothing that the guest does puts one on it.
+pub fn entries_stay_back_until_placed(before: State, after: State) -> Bool {
+  after.picks.all_changes(before.picks, (key, was, is_now) => {
+    (earlier, later, prize_ids) = (picks_in(was), picks_in(is_now), before.prize_ids(key.0))
+    before.numbers_held(key.0, key.1).all(number => {
+      later.has_come_back(number, prize_ids)
+        == (earlier.has_come_back(number, prize_ids) and not later.placed.has(number))
+    })
+  })
+}
+
+fn picks_in(row: Private<Picks>?) -> Picks {
+  stored = row else return Picks {}
+  stored.read(private_rows.read_as(stored.owner)) else never
+}
+
 // This covers the change that makes the draw too, so what's drawn from is what stays on record.
 pub fn terms_are_fixed_by_the_draw(before: State, after: State) -> Bool {
   after.prizes.all_changes(before.prizes, (key, _, _) => not after.outcomes.has(key.0))

@@ -127,6 +127,12 @@ pub State is saved_state.Stored {
       tx.keeps_rule("a guest places only their own entries, in real baskets", only_own_entries)
     proved require kept_own_entries
 
+    kept_notice = tx.keeps_rule(
+      "a guest is told of entries that came back, until they've placed them",
+      rules.entries_stay_back_until_placed(before, after),
+    )
+    proved require kept_notice
+
     kept_terms = tx.keeps_rule(
       "after the draw, the prizes, the entries and the win limit don't change",
       rules.terms_are_fixed_by_the_draw(before, after),

@@ -180,6 +180,20 @@ test "a guest places only their own entries, in real baskets" {
   expect not is_allowed("bo", voided, db => place(edit db, "bo", 4))
 }
 
+const notice_rule = "a guest is told of entries that came back, until they've placed them"
+
+test "an entry that came back is forgotten only once it's placed or voided" {
+  var db = sample_state()
+  place(edit db, "ann", 1, "cake")
+  db.prizes.remove(("fair", "cake"))
+  expect is_allowed("ann", db, it => place(edit it, "ann", 1))
+  expect broken_rule("ann", db, it => place(edit it, "ann", 2)) == notice_rule
+
+  give(edit db, "ann")
+  void(edit db, 1)
+  expect is_allowed("ann", db, it => place(edit it, "ann", 7))
+}
+
 // ## The draw
 
 // Ann has #1 in the bike and #2 in the cake, in that order of liking, and her #3 is unused. Bo has
