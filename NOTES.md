@@ -27,6 +27,7 @@ A volunteer or an organizer is **playing** in a drawing while they have an entry
 - Only volunteers give or void entries, under their own names, and nobody gives entries to their own account.
 - You can move only your own entries, and change only your own ranking.
 - Nobody moves an entry or changes a ranking once the baskets are locked or drawn.
+- A guest whose entries come back from a removed prize is told until they've placed them, and nobody else is told.
 
 ### Paper slips
 A **slip** is one guest in one drawing, with its own win limit. It has no role, gets no mail, and isn't listed under People.
@@ -74,7 +75,7 @@ A prize is **unclaimed** if nobody entered its basket or its list has run out, u
 - A drawing may be closed before its lock time. The confirmation then gives the time that guests were shown, and says that this closes the baskets early.
 - If someone else changes a drawing's settings while a volunteer is about to close it, the draw is stopped, and they can press again.
 - A basket that you enter for the first time goes to the bottom of your ranking. One that you empty and fill again keeps its place.
-- If a prize is removed, the entries in its basket become unused, and their guests are told. A guest who tries to rank another prize above it is asked to try again, and their ranking stays as it was.
+- If a prize is removed, the entries in its basket become unused. Their guest's notice counts those that aren't voided and haven't been placed since, even if they were taken out again. While the baskets are open it's in view wherever the guest has scrolled, and after that it says that they were left out of the draw. A guest who tries to rank another prize above it is asked to try again, and their ranking stays as it was.
 - Until the draw, a volunteer can void a whole batch, even while its entries are in baskets. Refusing would tell them that the entries had been used.
 - A voided batch stays in the volunteers' record, its guest is told, and its numbers aren't used again.
 - A playing volunteer's screens say why, and who can do it instead, in place of each button that would be refused. So does the settings form, and a prize's form that was already open, which keeps what was typed. If the baskets are locked too, a change is refused for playing, and the screens give both reasons. Before the draw, the closing screen tells them that passing prizes will need a volunteer with no entries, whom an organizer can appoint at any time.

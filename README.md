@@ -28,6 +28,7 @@ These cover any mutation that's added later, and are checked again on every save
 - No entry number is given out twice in a drawing.
 - A guest changes only their own picks, and only before the lock time and the draw.
 - A guest places only entries that were given to them and aren't voided, in that drawing's baskets. An entry is never in two baskets.
+- An unvoided entry that has come back from a removed prize counts as such until its guest places it, and nothing that they do makes another count.
 - Each prize's list has every guest with an unvoided entry in its basket, once, and nobody else. It has one of those entries for each guest, and their own rank for the prize. So an unused or voided entry never wins. That the list is fairly shuffled is only tested.
 - The prizes and the win limit change only while the baskets are open or being reopened, unless the drawing is deleted.
 - Nobody who is playing in a drawing adds, edits or removes its prizes, or changes its win limit.
@@ -46,7 +47,7 @@ These cover any mutation that's added later, and are checked again on every save
 
 ### Of today's code
 That giving entries, voiding, passing and handing over save just what was asked for is only tested. Whatever they save keeps the rules above.
-- A move is accepted just when the baskets are open, the entries are the guest's and are where they saw them, and any prize that they chose exists. Those entries then move, and their others don't. A basket that's new to them is ranked last, and no other rank changes. The entries, baskets and ranking that a guest is sent are the saved ones (src/choosing.stet).
+- A move is accepted just when the baskets are open, the entries are the guest's and are where they saw them, and any prize that they chose exists. Those entries then move, and their others don't. A basket that's new to them is ranked last, and no other rank changes. The entries, baskets and ranking that a guest is sent are the saved ones, with the number of their own unvoided entries that have come back (src/choosing.stet). Showing that notice is only tested.
 - A ranking that's accepted puts the prize where the guest asked, keeps the others in order, and moves no entry. When a guest changes their picks, the app drops only their voided entries and any removed prizes (share/picks.stet).
 - When a pass is worked out, only one guest is passed. If the next alternate has room, they get the prize and nothing else moves. Nobody else ends up with fewer prizes, or with worse ones. A pickup marks that prize collected, and changes nothing else. Working out the winners always ends (src/outcome.stet).
 - Until the draw, a volunteer can void any batch that isn't voided yet, unless they're playing and it's someone else's (src/entries.stet).
@@ -60,7 +61,7 @@ That giving entries, voiding, passing and handing over save just what was asked 
 
 ### Of privacy
 src/privacy.stet covers just the replies and refusals below, and not how long they take. That nothing else gives away a guest's picks is only tested.
-- The entries and ranking that a guest is sent don't depend on anyone else's picks.
+- The entries, the ranking and the count of entries that came back, which a guest is sent, don't depend on anyone else's picks.
 - From the lists, a guest's results give only each basket's size, its winning number, whether it's collected, their own place, and whether it was given to them. So they don't say who else a prize was given to.
 - The volunteers' desk doesn't depend on the ranks in the lists, or on anyone after the third alternate. Which prizes a guest keeps still says something about their ranking.
 - Whether a volunteer is refused, and why, doesn't depend on anyone's picks. That covers voiding, passing, handing over, giving away, changing the settings, and adding, editing or removing a prize.
@@ -76,7 +77,7 @@ Three things aren't hidden. The server's log has the account or slip behind each
 ## What's only tested
 - Every entry in a basket counts once and has the same chance, for first place and for the order of alternates. The baskets of one draw are shuffled independently.
 - No prize moves further than it has to, as it would if two winners swapped. The winners agree with a plain version over random evenings of passes, pickups and prizes given away.
-- In scenes that are played twice with a different secret, no route tells anyone else a guest's picks before the draw, or their ranking after it. None tells an entrant who else is on a list, or a guest another's name or address, or who a prize was given away to.
+- In scenes that are played twice with a different secret, no route tells anyone else a guest's picks before the draw, whose entries came back from a removed prize, or their ranking after it. None tells an entrant who else is on a list, or a guest another's name or address, or who a prize was given away to.
 - Other allowed calls succeed and refused ones say why, including with races, stale screens, lost replies and crashes.
 - A slip's code is random, and isn't in the server's files or its log. The right code and PIN get in. A slip has no role or mail, isn't under People, and is printed alone.
 - “Done”, two minutes without a touch and a replacement each take a slip's screen back to the sign-in page, with nothing left for the next person. If the tablet is offline, it hides the screen at once, and the server is told when it's back.

@@ -3,8 +3,13 @@
 import json { Json }
 
 // `placed` gives the prize's id for each entry number that's in a basket. Since it's a map, an
-// entry can't be in two. `ranking` has prizes' ids, with the favorite first.
-pub data Picks { placed: Map<Int, Text> = Map(), ranking: List<Text> = [] }
+// entry can't be in two. `ranking` has prizes' ids, with the favorite first. `returned` has the
+// entries that `limit_to` took out of a removed prize's basket, until they're placed again.
+pub data Picks {
+  placed: Map<Int, Text> = Map(),
+  ranking: List<Text> = [],
+  returned: Set<Int> = Set(),
+}
 
 // A guest is sent the whole of their own.
 pub Picks is Json
@@ -22,8 +27,14 @@ pub fn Picks.move(edit self, numbers: [Int], to: Text?) {
     @ranking == old @ranking
   }
 
+  claim every number: Int {
+    @returned.has(number)
+      == ((old @returned).has(number) and (to is none or not numbers.has(number)))
+  }
+
   if to is some(prize_id) {
     for number in numbers { @placed[number] = prize_id }
+    @returned.retain(number => not numbers.has(number))
     if not @ranking.has(prize_id) { @ranking.push(prize_id) }
   } else {
     @placed.retain((number, _) => not numbers.has(number))
@@ -33,7 +44,7 @@ pub fn Picks.move(edit self, numbers: [Int], to: Text?) {
 // Ranks a prize just above another, or else last.
 pub fn Picks.rank(edit self, prize_id: Text, above: Text?) {
   // No entry moves, and the other prizes stay in their order.
-  claim identical(@placed, old @placed)
+  claim identical(@placed, old @placed) and identical(@returned, old @returned)
   claim @ranking.filter(id => id != prize_id) == (old @ranking).filter(id => id != prize_id)
 
   claim @ranking.count_of(prize_id) == 1
@@ -57,12 +68,18 @@ pub fn Picks.entries_in(self, numbers: [Int], prize_id: Text?) -> List<Int> {
   numbers.filter(number => @placed.get(number) == prize_id)
 }
 
-// Whether an entry was in the basket of a prize that has been removed, and hasn't been placed since.
+// Whether an entry was in the basket of a prize that has been removed, and hasn't been placed
+// since.
 pub fn Picks.has_come_back(self, number: Int, prize_ids: [Text]) -> Bool {
-  @placed.get(number) is some(prize_id) and not prize_ids.has(prize_id)
+  if @placed.get(number) is some(prize_id) {
+    not prize_ids.has(prize_id)
+  } else {
+    @returned.has(number)
+  }
 }
 
-// Forgets the entries that have been voided and the prizes that have been removed.
+// Forgets the entries that have been voided and the prizes that have been removed, but not
+// which entries came back.
 pub fn Picks.limit_to(edit self, numbers: [Int], prize_ids: [Text]) {
   claim every number, prize_id in @placed { numbers.has(number) and prize_ids.has(prize_id) }
 
@@ -73,7 +90,11 @@ pub fn Picks.limit_to(edit self, numbers: [Int], prize_ids: [Text]) {
 
   claim every number, prize_id in @placed { (old @placed).get(number) == prize_id }
   claim @ranking == (old @ranking).filter(prize_id => prize_ids.has(prize_id))
+  claim every number: Int {
+    @returned.has(number) == (numbers.has(number) and (old self).has_come_back(number, prize_ids))
+  }
 
+  @returned = Set.of(numbers.filter(number => @has_come_back(number, prize_ids)))
   @placed.retain((number, prize_id) => numbers.has(number) and prize_ids.has(prize_id))
   @ranking.retain(prize_id => prize_ids.has(prize_id))
 }

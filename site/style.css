@@ -99,6 +99,12 @@ form [role=status]:empty { position: absolute }
 .favorite { display: flex; align-items: center; gap: 0.6rem; overflow-wrap: anywhere }
 .favorite b { flex: none; color: var(--primary-text) }
 
+/* This stays just below the look's header, which is 3.25rem high. */
+.pinned { position: sticky; top: 3.25rem; z-index: 2; border-radius: var(--radius); background: var(--background) }
+.pinned > p { margin: 0 }
+/* A long banner would push the notice off a small screen, or behind a bar at its foot. */
+.pinned:has(.alert) { bottom: 9rem }
+
 /* On a narrow screen the wallet scrolls away, so a tally of the unused entries stays in view. */
 .tally {
   position: sticky; top: 0; z-index: 1; order: -1; display: flex; justify-content: space-between;

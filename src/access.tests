@@ -78,6 +78,27 @@ test "before the draw, nobody else can tell whether a guest has placed or ranked
   })
 }
 
+test "nobody else can tell whose entries came back from a removed prize" with scenarios {
+  set_time_limit(5m)
+  two_worlds.run(play, worlds => {
+    fair = Fair()
+    (ann, bo) = (fair.guest("ann", 3), fair.guest("bo", 3))
+    bo.send(fair.drop([4], "Bike"))
+    _ = worlds.secretly_either(
+      owner: ann,
+      outsiders: [bo, copy fair.val],
+      () => ann.post_call(fair.drop([1, 2], "Cake")),
+      () => ann.post_call(fair.drop([1, 2], "Books")),
+    )
+
+    fair.remove("Cake")
+    ann.send(fair.drop([3], "Bike"))
+    use_a_slip(fair.val)
+    bike = fair.prize("Bike")
+    _ = fair.val.send(Server.prizes.update(fair.id, bike.id, calls.Edit.of(bike.prize, bike.prize)))
+  })
+}
+
 // Replacing the slip tells them nothing either.
 test "nor can the volunteer who made a slip, and knows its code, tell what its holder has picked"
     with scenarios {

@@ -8,7 +8,7 @@ import ./access
 import ./rules
 import ./state { State }
 
-// `returned` counts the entries that were in the basket of a prize that has been removed.
+// `returned` counts the entries that came back from a removed prize, and haven't been placed since.
 pub data Hand { numbers: List<Int>, picks: Picks, voided: Int, returned: Int }
 
 // The prize whose basket has this entry of the user's. It's none if the entry is unused or voided,
@@ -25,6 +25,18 @@ spec fn ranking_of(db: State, user: User, drawing_id: Str) -> [Text] {
   saved.filter(prize_id => db.prizes.row((drawing_id, prize_id)) is not none)
 }
 
+// Whether this unvoided entry of the user's was in the basket of a prize that has been removed, and
+// hasn't been placed since.
+spec fn has_come_back(db: State, user: User, drawing_id: Str, number: Int) -> Bool {
+  saved = access.own_picks(db, user, drawing_id)
+  db.holds(drawing_id, user.id, number)
+    and if saved.placed.get(number) is some(prize_id) {
+      db.prizes.row((drawing_id, prize_id)) is none
+    } else {
+      saved.returned.has(number)
+    }
+}
+
 export query hand(user: User, db: State, drawing_id: Text) -> Hand {
   claim if succeeds {
     every number: Int {
@@ -35,9 +47,7 @@ export query hand(user: User, db: State, drawing_id: Text) -> Hand {
 
   claim if succeeds { result.picks.ranking == ranking_of(db, user, drawing_id) }
   claim if succeeds {
-    saved = access.own_picks(db, user, drawing_id)
-    result.returned
-      == result.numbers.count(number => saved.has_come_back(number, db.prize_ids(drawing_id)))
+    result.returned == result.numbers.count(number => has_come_back(db, user, drawing_id, number))
   }
 
   (numbers, prize_ids) = (db.numbers_held(drawing_id, user.id), db.prize_ids(drawing_id))
@@ -176,6 +186,10 @@ fn current_picks(db: State, user: User, drawing_id: Str) -> Picks {
 
   claim result.ranking == ranking_of(db, user, drawing_id)
 
+  claim every number: Int {
+    result.returned.has(number) == has_come_back(db, user, drawing_id, number)
+  }
+
   var picks = access.own_picks(db, user, drawing_id)
   picks.limit_to(db.numbers_held(drawing_id, user.id), db.prize_ids(drawing_id))
   picks
@@ -188,5 +202,12 @@ spec fn saved_own_picks(before: State, after: State, user: User, drawing_id: Tex
     and every number, prize_id in access.own_picks(after, user, drawing_id).placed {
       before.holds(drawing_id, user.id, number)
         and before.prizes.row((drawing_id, prize_id)) is not none
+    }
+    and every number: Int {
+      if before.holds(drawing_id, user.id, number) {
+        saved = access.own_picks(after, user, drawing_id)
+        saved.returned.has(number)
+          == (has_come_back(before, user, drawing_id, number) and not saved.placed.has(number))
+      }
     }
 }

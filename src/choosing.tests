@@ -291,6 +291,7 @@ fn is_in_view(tab: BrowserTab, target: Str, width: Int, height: Int) -> Bool {
 }
 
 test "the notice is in view from the top of the page to its end, in any window" with test_tabs {
+  set_time_limit(2m)
   play(() => {
     fair = Fair.with_many_prizes()
     was = fair.settings()

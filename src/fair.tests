@@ -75,7 +75,10 @@ pub fn Fair.remove(self, name: Str) { @val.send(Server.prizes.remove(@id, Seen.o
 // A drawing that's too long for any screen. Its prizes are the cake, and "Prize 2" to "Prize 16".
 pub fn Fair.with_many_prizes() -> Fair {
   fair = Fair.with_prizes(["Cake"])
-  for n in 2..=16 { _ = fair.val.send(Server.prizes.add(fair.id, Prize { name: "Prize {n}" })) }
+  for n in 2..=16 {
+    _ = fair.val.send(Server.prizes.add(fair.id, Prize { name: "Prize {n}" }))
+  }
+
   fair
 }
 

@@ -87,7 +87,8 @@ pub fn places_own_entries(db: State, drawing_id: Str, guest_id: Str, chosen: Pic
 // placed or voided, and nothing that the guest does puts one on it.
 pub fn entries_stay_back_until_placed(before: State, after: State) -> Bool {
   after.picks.all_changes(before.picks, (key, was, is_now) => {
-    (earlier, later, prize_ids) = (picks_in(was), picks_in(is_now), before.prize_ids(key.0))
+    (earlier, later) = (picks_of(key.1, was), picks_of(key.1, is_now))
+    prize_ids = before.prize_ids(key.0)
     before.numbers_held(key.0, key.1).all(number => {
       later.has_come_back(number, prize_ids)
         == (earlier.has_come_back(number, prize_ids) and not later.placed.has(number))
@@ -95,9 +96,9 @@ pub fn entries_stay_back_until_placed(before: State, after: State) -> Bool {
   })
 }
 
-fn picks_in(row: Private<Picks>?) -> Picks {
+fn picks_of(guest_id: Str, row: Private<Picks>?) -> Picks {
   stored = row else return Picks {}
-  stored.read(private_rows.read_as(stored.owner)) else never
+  stored.read(private_rows.read_as(guest_id)) else Picks {}
 }
 
 // This covers the change that makes the draw too, so what's drawn from is what stays on record.

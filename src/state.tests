@@ -182,12 +182,20 @@ test "a guest places only their own entries, in real baskets" {
 
 const notice_rule = "a guest is told of entries that came back, until they've placed them"
 
+fn mark_as_back(edit db: State, numbers: [Int]) {
+  db.picks.put(("fair", "ann"), Private("ann", Picks { returned: Set.of(numbers) }))
+}
+
 test "an entry that came back is forgotten only once it's placed or voided" {
   var db = sample_state()
   place(edit db, "ann", 1, "cake")
   db.prizes.remove(("fair", "cake"))
   expect is_allowed("ann", db, it => place(edit it, "ann", 1))
   expect broken_rule("ann", db, it => place(edit it, "ann", 2)) == notice_rule
+
+  // Nor can an entry that was never in that basket be said to have come back.
+  expect is_allowed("ann", db, it => mark_as_back(edit it, [1]))
+  expect broken_rule("ann", db, it => mark_as_back(edit it, [1, 2])) == notice_rule
 
   give(edit db, "ann")
   void(edit db, 1)

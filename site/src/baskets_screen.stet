@@ -26,13 +26,9 @@ view Notices(phase: Phase, hand: Hand) {
   if phase is :locked {
     <p class="alert">"The baskets are locked. Your results will appear here after the draw."</p>
   }
-  if hand.returned > 0 {
+  if hand.returned > 0 and phase is not :open {
     <p class="alert warning">
-      if phase is :open {
-        "A prize was removed, so you have {entry_count(hand.returned)} back."
-      } else {
-        "A prize was removed, which left {entry_count(hand.returned)} of yours out of the draw."
-      }
+      "A prize was removed, which left {entry_count(hand.returned)} of yours out of the draw."
     </p>
   }
   if hand.voided > 0 {

@@ -6,6 +6,7 @@ import ../../src/drawings { Overview }
 import ../../src/prizes { ListedPrize }
 import ./prize_parts { Picture, PrizeCard }
 import ./tickets { Tickets }
+import ./wording { entry_count }
 
 pub view Choosing(drawing: Overview, listing: List<ListedPrize>, hand: Hand) {
   // This includes the calls that are on their way, so that quick taps each take a different entry.
@@ -29,6 +30,13 @@ pub view Choosing(drawing: Overview, listing: List<ListedPrize>, hand: Hand) {
     .filter(id => @chosen.placed.any((_, prize_id) => prize_id == id))
     .filter_map(id => listing.first_where(listed => listed.id == id))
 
+  if hand.returned > 0 and drawing.phase is :open {
+    <div class="pinned">
+      <p class="alert warning">
+        "A prize was removed, so you have {entry_count(hand.returned)} back."
+      </p>
+    </div>
+  }
   <div class="choosing">
     <Wallet total={hand.numbers.size} unused={@unused}/>
     <div class="tiles">
