@@ -330,3 +330,15 @@ test "a guest who has scrolled down a phone sees that a prize was removed, and n
     expect tab.count(css(".alert")) == 0
   })
 }
+
+// ## The tally
+
+test "the tally isn't hidden behind a phone's header" with test_tabs {
+  play(() => {
+    (_, tab) = open_as(Fair.with_many_prizes(), :account, 9)
+    tab.resize(390, 800)
+    tab.scroll_by(css("main"), 0.0, 1500.0)
+    expect tab.texts(css(".tally > *")) == ["9 unused", "Your favorites"]
+    expect is_in_view(tab, css(".tally"), 390, 800)
+  })
+}
