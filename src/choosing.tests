@@ -342,3 +342,49 @@ test "the tally isn't hidden behind a phone's header" with test_tabs {
     expect is_in_view(tab, css(".tally"), 390, 800)
   })
 }
+
+test "on any phone or upright tablet, the tally stays in view, and leads to an uncovered ranking"
+    with test_tabs {
+  set_time_limit(2m)
+  (player, has_notice) = (each(Player.all), each(false, true))
+  play(() => {
+    fair = Fair.with_many_prizes()
+    (guest, tab) = open_as(fair, player, 9 + 15)
+
+    // The ranking is long, so that the link can bring it all the way up to the bars.
+    for n in 2..=16 { guest.send(fair.drop([8 + n], "Prize {n}")) }
+    if has_notice {
+      guest.send(fair.drop([1, 2, 3, 4, 5], "Cake"))
+      fair.remove("Cake")
+    }
+
+    tab.reload()
+    expect tab.texts(css(".alert")) == if has_notice { back(5) } else { [] }
+    for (width, height) in [(360, 640), (390, 800), (768, 1024), (820, 1180)] {
+      tab.resize(width, height)
+      for distance in [-9000.0, 9000.0, -1500.0] {
+        tab.scroll_by(css(".shell > header"), 0.0, distance)
+        expect tab.texts(css(".tally > *")) == ["9 unused", "Your favorites"]
+        expect is_in_view(tab, css(".tally"), width, height)
+        if has_notice {
+          expect is_in_view(tab, css(".alert"), width, height)
+          expect is_above(tab, css(".alert"), css(".tally"))
+        }
+
+        if player is :slip {
+          done = tab.bounding_box("Done")
+          expect 0.0 <= done.y <= F64(height) - done.height
+        }
+      }
+
+      tab.click(css(".tally a"))
+      expect is_in_view(tab, css(".ranking h2"), width, height)
+      expect is_above(tab, css(".tally"), css(".ranking h2"))
+    }
+  })
+}
+
+fn is_above(tab: BrowserTab, upper: Str, lower: Str) -> Bool {
+  box = tab.bounding_box(upper)
+  box.y + box.height <= tab.bounding_box(lower).y + 0.5
+}
