@@ -74,6 +74,7 @@ A prize is **unclaimed** if nobody entered its basket or its list has run out, u
 - While the baskets are locked, the prizes screen and the settings form say that they must be reopened first. A form that was already open says so too, and keeps what was typed.
 - A drawing may be closed before its lock time. The confirmation then gives the time that guests were shown, and says that this closes the baskets early.
 - If someone else changes a drawing's settings while a volunteer is about to close it, the draw is stopped, and they can press again.
+- On a phone or an upright tablet, a bar with the count of unused entries and a link to “Your favorites” stays in view below the header.
 - A basket that you enter for the first time goes to the bottom of your ranking. One that you empty and fill again keeps its place.
 - If a prize is removed, the entries in its basket become unused. Their guest's notice counts those that aren't voided and haven't been placed since, even if they were taken out again. While the baskets are open it's in view wherever the guest has scrolled, and after that it says that they were left out of the draw. A guest who tries to rank another prize above it is asked to try again, and their ranking stays as it was.
 - Until the draw, a volunteer can void a whole batch, even while its entries are in baskets. Refusing would tell them that the entries had been used.

@@ -100,26 +100,26 @@ form [role=status]:empty { position: absolute }
 .favorite b { flex: none; color: var(--primary-text) }
 
 /* This stays just below the look's header, which is 3.25rem high. */
-.pinned { position: sticky; top: 3.25rem; z-index: 2; border-radius: var(--radius); background: var(--background) }
-.pinned > p { margin: 0 }
+.pinned { position: sticky; top: 3.25rem; z-index: 1; display: grid; gap: 0.25rem; background: var(--background) }
+.pinned > p { max-width: none; margin: 0 }
 /* A long banner would push the notice off a small screen, or behind a bar at its foot. */
 .pinned:has(.alert) { bottom: 9rem }
 
 /* On a narrow screen the wallet scrolls away, so a tally of the unused entries stays in view. */
 .tally {
-  position: sticky; top: 0; z-index: 1; order: -1; display: flex; justify-content: space-between;
+  display: flex; justify-content: space-between;
   padding: 0.6rem 1rem; border-radius: var(--radius); color: var(--ticket-ink); background: var(--ticket);
 }
 .tally a { color: inherit }
-.wallet { order: -2 }
 .wallet [role=status] { min-height: 2lh }
 .ranking { scroll-margin-top: 7rem }
+main:has(.pinned .alert) .ranking { scroll-margin-top: 12rem }
 
 @media (min-width: 56rem) {
   .choosing { grid-template: auto 1fr / minmax(0, 1fr) 20rem; align-items: start }
   .choosing > .tiles { grid-area: 1 / 1 / 3 }
   .choosing .wallet .tickets { flex-wrap: wrap; height: auto }
-  .tally { display: none }
+  .tally, .pinned:not(:has(.alert)) { display: none }
 }
 
 /* On a phone the picture goes beside the words, so that more baskets fit on the screen. */

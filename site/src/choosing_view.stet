@@ -30,10 +30,16 @@ pub view Choosing(drawing: Overview, listing: List<ListedPrize>, hand: Hand) {
     .filter(id => @chosen.placed.any((_, prize_id) => prize_id == id))
     .filter_map(id => listing.first_where(listed => listed.id == id))
 
-  if hand.returned > 0 and drawing.phase is :open {
+  if not hand.numbers.is_empty() {
     <div class="pinned">
-      <p class="alert warning">
-        "A prize was removed, so you have {entry_count(hand.returned)} back."
+      if hand.returned > 0 and drawing.phase is :open {
+        <p class="alert warning">
+          "A prize was removed, so you have {entry_count(hand.returned)} back."
+        </p>
+      }
+      <p class="tally">
+        <strong>"{@unused.size} unused"</strong>
+        <a href="#favorites">"Your favorites"</a>
       </p>
     </div>
   }
@@ -52,12 +58,6 @@ pub view Choosing(drawing: Overview, listing: List<ListedPrize>, hand: Hand) {
       }
     </div>
     <Ranking drawing={drawing} favorites={@favorites}/>
-    if not hand.numbers.is_empty() {
-      <p class="tally">
-        <strong>"{@unused.size} unused"</strong>
-        <a href="#favorites">"Your favorites"</a>
-      </p>
-    }
   </div>
 }
 
