@@ -1,6 +1,6 @@
 import tasks
 import test_tabs { BrowserTab, css }
-import server/scenarios { checkpoint, wait }
+import server/scenarios { checkpoint, kill, start, wait }
 import ./account { signed_in }
 import ./drawings { Settings }
 import ./fair { Fair, paper_in }
@@ -304,6 +304,71 @@ test "the screen says why a slip can't be made or replaced" with test_tabs {
     expect tab.is_visible(css(".slip .code"))
     tab.click("Close")
     expect tab.count(css("form")) == 0 and tab.has_text(css(".alert"), "slips made or replaced")
+  })
+}
+
+// ## Seeing every code
+
+fn replace_by_form(tab: BrowserTab, label: Str) {
+  tab.type("Slip to replace", label)
+  tab.click("Replace")
+  tab.click("Replace it")
+}
+
+// Reads the one slip that's showing, and closes it. This returns its guest and entries, and its
+// code.
+fn close_slip(tab: BrowserTab) -> (Text, Text) {
+  [code] = tab.texts(css(".slip .code")) else panic("there should be one slip")
+  heading = tab.texts(css(".slip :is(h2, strong)"))[..2].join(" ")
+  tab.click("Close")
+  wait(1s)
+  (heading, code)
+}
+
+test "two slips that wait out an outage are both shown, each until it's closed" with test_tabs {
+  is_restart = each(false, true)
+  play(() => {
+    fair = Fair()
+    (lost, tab) = (fair.slip("Gran", 3), fair.open("entries"))
+    if is_restart { kill() } else { tab.set_network(:offline) }
+    replace_by_form(tab, "Gran (slip 1)")
+    make_by_form(tab, "Nan", "10")
+    if is_restart { start([]) } else { tab.set_network(:ok) }
+    wait(1m)
+
+    for (expected, count) in [("Gran (slip 4) #4–6", 3), ("Nan (slip 7) #7–16", 10)] {
+      (heading, code) = close_slip(tab)
+      expect heading == expected
+      expect holder_of(Paper { ..lost, code }).send(Server.choosing.hand(fair.id)).numbers.size
+        == count
+    }
+
+    expect tab.count(css(".slip")) == 0 and refusal(lost.code, "0482")?.contains("replaced") == true
+  })
+}
+
+test "a link asks first while a slip is on its way, and nothing asks once it's closed"
+    with test_tabs {
+  play(() => {
+    fair = Fair()
+    tab = fair.open("prizes")
+    tab.click("Entries")
+    tab.set_network(:late_request(1s))
+    make_by_form(tab, "Gran", "3")
+    tab.click("Prizes")
+    wait(10s)
+    expect tab.browser_messages().size == 1
+    tab.back()
+    expect tab.browser_messages().size == 2 and tab.address() == "/drawings/{fair.id}/entries"
+
+    (heading, code) = close_slip(tab)
+    expect heading == "Gran (slip 1) #1–3"
+    tab.back()
+    expect tab.address() == "/drawings/{fair.id}/prizes"
+    tab.forward()
+    expect not tab.screen().contains(code)
+    tab.reload()
+    expect tab.browser_messages().size == 2 and not tab.screen().contains(code)
   })
 }
 
