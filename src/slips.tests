@@ -1,4 +1,5 @@
 import tasks
+import test_server { NetworkMode }
 import test_tabs { BrowserTab, css }
 import server/scenarios { checkpoint, kill, start, wait }
 import ./account { signed_in }
@@ -369,6 +370,77 @@ test "a link asks first while a slip is on its way, and nothing asks once it's c
     expect not tab.screen().contains(code)
     tab.reload()
     expect tab.browser_messages().size == 2 and not tab.screen().contains(code)
+  })
+}
+
+// What may happen between a volunteer's press and their closing the slip.
+type Upset =
+  | link
+  | link_just_before
+  | back
+  | sign_out
+  | reload
+  | escape
+  | baskets_lock
+  | given_an_entry
+  | role_is_lost
+  | long_outage
+
+test "whatever happens meanwhile, a slip that's saved is shown, unless its volunteer agrees to leave"
+    with test_tabs {
+  set_time_limit(3m)
+  (upset, is_replacing) = (each(Upset.all), each(false, true))
+  network: NetworkMode = each(:ok, :late_request(3s), :late_reply(3s), :lost_reply(1))
+  play(() => {
+    (fair, olga) = (Fair(), signed_in("admin"))
+    (lost, tab) = (fair.slip("Gran", 3), fair.open("draw"))
+    tab.click("Entries")
+    if upset is :link_just_before {
+      tab.set_network(:late_reply(2s), only: "prizes/list")
+      tab.click("Prizes")
+    }
+
+    tab.set_network(network)
+    if is_replacing { replace_by_form(tab, lost.guest) } else { make_by_form(tab, "Gran", "3") }
+    is_covered = tab.count(css(".slip")) > 0
+    match upset {
+      :link_just_before => {}
+      :link => if not is_covered { tab.click("Prizes") }
+      :back => tab.back()
+      :sign_out => if not is_covered {
+        tab.click("Account menu")
+        tab.click("Sign out")
+      }
+      :reload => {
+        tab.reload()
+        expect tab.browser_messages() == ["Leave site?"]
+        return
+      }
+      :escape => for _ in 0..3 { tab.press("escape") }
+      :baskets_lock => {
+        was = fair.settings()
+        soon = Settings { ..was, locks_at: Clock.now() + 1s }
+        _ = olga.send(Server.drawings.update(fair.id, calls.Edit.of(was, soon)))
+      }
+      :given_an_entry => {
+        _ = olga.send(Server.entries.give(fair.id, id_of(olga, "val"), 1))
+      }
+      :role_is_lost => olga.send(Server.people.set_role(id_of(olga, "val"), :guest))
+      :long_outage => {
+        tab.set_network(:offline)
+        wait(2m)
+        tab.set_network(:ok)
+      }
+    }
+
+    wait(40s)
+    for saved in olga.send(Server.slips.list(fair.id)) {
+      if saved.label == lost.guest { continue }
+      (heading, code) = close_slip(tab)
+      expect heading.starts_with(saved.label) and refusal(code, "0482") is none
+    }
+
+    expect tab.count(css(".slip")) == 0
   })
 }
 
