@@ -36,6 +36,7 @@ A **slip** is one guest in one drawing, with its own win limit. It has no role, 
 - The rules for giving entries apply to making one, and a refusal leaves no slip behind and uses up no number.
 - It has entries only in its own drawing, and at most 500 that aren't voided.
 - Its code is ten random letters and digits, with none that look alike, and is shown once. Nobody can look up or reset a code or a PIN.
+- Every new slip's code is shown to the volunteer who made it, unless they were asked and chose to leave.
 - Its holder chooses a four-digit PIN when they first sign in. From then on nobody signs in to it without both its code and that PIN, not even the volunteer who made it.
 - Five wrong PINs in a row stop that slip's sign-ins for 15 minutes, and nobody else's. A stop never gets longer, since it shuts out the holder too.
 - “Done” is always in view, and signs its holder out. So do two minutes without a touch, unless they ticked “This is my own phone”. The next person finds nothing of theirs.
@@ -90,6 +91,7 @@ A prize is **unclaimed** if nobody entered its basket or its list has run out, u
 - The big screen shows eight prizes at a time. In a window of 960 by 576 or more, they and their numbers grow to fill it, and it cuts long names short so that every number is in view.
 - Disabling an account leaves its entries in the draw. Void them to take them out.
 - A slip's name has up to 100 characters, as an account's does. The case, spaces and hyphens of its code don't matter.
+- Slips that are made or replaced are shown one at a time, oldest first, each until it's closed. While one is open or on its way, a link, Back, signing out, a reload and closing the tab all ask first. If the volunteer goes on to another of the app's screens, it's shown there.
 - “I have a slip” comes first on the sign-in page.
 - A PIN that isn't four digits is refused without counting as a wrong one. Tries during a stop don't lengthen it, five more are allowed after it, and screens that are already signed in stay so.
 - A slip's holder is kept on their own drawing's screen. On their own phone they stay signed in for 30 days. A slip is signed in on at most 20 devices at once, as an account is.

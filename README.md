@@ -80,6 +80,7 @@ Three things aren't hidden. The server's log has the account or slip behind each
 - In scenes that are played twice with a different secret, no route tells anyone else a guest's picks before the draw, whose entries came back from a removed prize, or their ranking after it. None tells an entrant who else is on a list, or a guest another's name or address, or who a prize was given away to.
 - Other allowed calls succeed and refused ones say why, including with races, stale screens, lost replies and crashes.
 - A slip's code is random, and isn't in the server's files or its log. The right code and PIN get in. A slip has no role or mail, isn't under People, and is printed alone.
+- Each slip that's saved is shown until it's closed, through outages, restarts and changes of screen, and leaving the page asks first.
 - “Done”, two minutes without a touch and a replacement each take a slip's screen back to the sign-in page, with nothing left for the next person. If the tablet is offline, it hides the screen at once, and the server is told when it's back.
 - Only an organizer disables or enables an account.
 - The figures and lists on each screen. Only a prize's holder has the screen that the desk asks for, a guest is told of entries that they've lost, and the big screen's numbers fit a projector and grow to fill it.

@@ -312,7 +312,7 @@ test "the screen says why a slip can't be made or replaced" with test_tabs {
 
 fn replace_by_form(tab: BrowserTab, label: Str) {
   tab.type("Slip to replace", label)
-  tab.click("Replace")
+  tab.press_in("Replace", "enter")
   tab.click("Replace it")
 }
 
@@ -335,7 +335,7 @@ test "two slips that wait out an outage are both shown, each until it's closed" 
     replace_by_form(tab, "Gran (slip 1)")
     make_by_form(tab, "Nan", "10")
     if is_restart { start([]) } else { tab.set_network(:ok) }
-    wait(1m)
+    wait(20s)
 
     for (expected, count) in [("Gran (slip 4) #4–6", 3), ("Nan (slip 7) #7–16", 10)] {
       (heading, code) = close_slip(tab)
@@ -373,10 +373,45 @@ test "a link asks first while a slip is on its way, and nothing asks once it's c
   })
 }
 
+test "neither Escape nor a double click closes a slip that hasn't been seen" with test_tabs {
+  play(() => {
+    fair = Fair()
+    (_, tab) = (fair.slip("Gran", 3), fair.open("entries"))
+    tab.set_network(:offline)
+    make_by_form(tab, "Nan", "10")
+    replace_by_form(tab, "Gran (slip 1)")
+    tab.set_network(:ok)
+    wait(10s)
+    for _ in 0..3 { tab.press("escape") }
+
+    // This needs Chromium, which by itself would close a dialog at the second Escape.
+    expect tab.bounding_box(css(".slip")).height > 0.0
+      and tab.texts(css(".slip h2")) == ["Nan (slip 4)"]
+    tab.double_click("Close")
+    expect tab.texts(css(".slip h2")) == ["Gran (slip 14)"]
+  })
+}
+
+test "a slip that's open is still there after a session ends and its volunteer signs in again"
+    with test_tabs {
+  play(() => {
+    fair = Fair()
+    tab = fair.open("entries")
+    make_by_form(tab, "Gran", "3")
+    codes = tab.texts(css(".slip .code"))
+    expect fair.val.post("/_calls/sign_out", "").status() == 204
+    expect test_tabs.becomes_true(2m, () => tab.is_visible("Your session has ended."))
+    account.sign_in_by_form(tab, "val", "a-password")
+    expect codes.size == 1 and tab.texts(css(".slip .code")) == codes
+    expect close_slip(tab).0 == "Gran (slip 1) #1–3"
+  })
+}
+
 // What may happen between a volunteer's press and their closing the slip.
 type Upset =
   | link
   | link_just_before
+  | link_anyway
   | back
   | sign_out
   | reload
@@ -395,6 +430,7 @@ test "whatever happens meanwhile, a slip that's saved is shown, unless its volun
     (fair, olga) = (Fair(), signed_in("admin"))
     (lost, tab) = (fair.slip("Gran", 3), fair.open("draw"))
     tab.click("Entries")
+    tab.set_allowed(:dialogs, upset is :link_anyway)
     if upset is :link_just_before {
       tab.set_network(:late_reply(2s), only: "prizes/list")
       tab.click("Prizes")
@@ -405,7 +441,7 @@ test "whatever happens meanwhile, a slip that's saved is shown, unless its volun
     is_covered = tab.count(css(".slip")) > 0
     match upset {
       :link_just_before => {}
-      :link => if not is_covered { tab.click("Prizes") }
+      :link | :link_anyway => if not is_covered { tab.click("Prizes") }
       :back => tab.back()
       :sign_out => if not is_covered {
         tab.click("Account menu")
@@ -413,7 +449,9 @@ test "whatever happens meanwhile, a slip that's saved is shown, unless its volun
       }
       :reload => {
         tab.reload()
+        wait(5s)
         expect tab.browser_messages() == ["Leave site?"]
+        expect tab.count(css(".slip")) == 0
         return
       }
       :escape => for _ in 0..3 { tab.press("escape") }
@@ -428,12 +466,19 @@ test "whatever happens meanwhile, a slip that's saved is shown, unless its volun
       :role_is_lost => olga.send(Server.people.set_role(id_of(olga, "val"), :guest))
       :long_outage => {
         tab.set_network(:offline)
-        wait(2m)
+        wait(45s)
         tab.set_network(:ok)
       }
     }
 
-    wait(40s)
+    wait(10s)
+
+    // The page asks again for a reply that hasn't come, and only a volunteer is given a code.
+    if upset is :role_is_lost and network is :late_reply(_) | :lost_reply(_) {
+      expect tab.has_text(css("body"), "An earlier try may have been saved, so please check.")
+      return
+    }
+
     for saved in olga.send(Server.slips.list(fair.id)) {
       if saved.label == lost.guest { continue }
       (heading, code) = close_slip(tab)

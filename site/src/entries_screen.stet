@@ -12,7 +12,8 @@ import ../../src/people { Person }
 import ../../src/slips { ListedSlip }
 import ./drawing_layout { DrawingLayout }
 import ./layout { Field }
-import ./slip_forms { MakeSlipForm, ReplaceSlipForm, SlipDialog }
+import ./new_slips
+import ./slip_forms { MakeSlipForm, ReplaceSlipForm }
 import ./wording { entry_count, number_range }
 
 view EntriesScreen(id: Text) at "/drawings/{id}/entries" in DrawingLayout {
@@ -22,20 +23,21 @@ view EntriesScreen(id: Text) at "/drawings/{id}/entries" in DrawingLayout {
   live listed_slips = await Server.slips.list(id)
   live is_playing = await Server.entries.is_playing(id)
   live site_address = await Server.slips.site_address()
-  var new_slip: Paper? = none
   live valid = @batches.filter(batch => batch.voided_by is none)
   live in_play = @valid.sum(batch => batch.count)
+
+  fn show_slip(made: Paper) { new_slips.show(made, @drawing.settings.name, @site_address) }
 
   if @drawing.phase is :open {
     <GiveForm drawing_id={id} everyone={@everyone} listed_slips={@listed_slips}/>
     <div class="columns slip-forms">
-      <MakeSlipForm drawing_id={id} on.made={@new_slip = value}/>
+      <MakeSlipForm drawing_id={id} on.made={show_slip(value)}/>
       if not @listed_slips.is_empty() {
         <ReplaceSlipForm
           drawing_id={id}
           listed_slips={@listed_slips}
           is_playing={@is_playing}
-          on.made={@new_slip = value}
+          on.made={show_slip(value)}
         />
       }
     </div>
@@ -53,14 +55,6 @@ view EntriesScreen(id: Text) at "/drawings/{id}/entries" in DrawingLayout {
     <p class="alert">{refusals.cannot_void}</p>
   }
   <BatchTable drawing={@drawing} batches={@batches}/>
-  if @new_slip is some(made) {
-    <SlipDialog
-      drawing_name={@drawing.settings.name}
-      made={made}
-      site_address={@site_address}
-      on.close={@new_slip = none}
-    />
-  }
 }
 
 view GiveForm(drawing_id: Text, everyone: List<Person>, listed_slips: List<ListedSlip>) {

@@ -7,6 +7,7 @@ import widgets/menus
 import widgets/toasts
 import ../../src/account
 import ../../src/visits
+import ./new_slips { NewSlips }
 import ./sign_in { SignInAgain }
 import ./slip_visit { SlipBar }
 
@@ -27,6 +28,7 @@ pub view Layout(children: view()) {
     if @first_holding is some(held) {
       <SlipBar holding={held} has_ended={@holding is none or Server.session_ended}/>
     }
+    <NewSlips/>
     <dialog.ConfirmDialog/>
     <toasts.ToastList/>
   </div>

@@ -1,7 +1,5 @@
-// Where volunteers make or replace a paper slip, and the slip itself.
-import browser
+// Where volunteers make or replace a paper slip.
 import calls
-import icons { Icon }
 import json
 import text_search
 import widgets/combobox
@@ -10,7 +8,7 @@ import ../../share/paper { Paper }
 import ../../share/refusals
 import ../../src/slips { ListedSlip }
 import ./layout { Field }
-import ./wording { entry_count, number_range }
+import ./wording { entry_count }
 
 pub view MakeSlipForm(drawing_id: Text, on.made: Paper) {
   <form
@@ -91,30 +89,4 @@ pub view ReplaceSlipForm(
     }
     <small class="muted">"For a lost slip or a forgotten PIN. Nobody can look either up."</small>
   </form>
-}
-
-pub view SlipDialog(drawing_name: Text, made: Paper, site_address: Text?, on.close) {
-  var origin = window.location.origin
-
-  // Escape does nothing, since the code would be lost.
-  <dialog aria-label="New slip" class="slip-dialog" on.cancel={}>
-    <article class="slip stack">
-      <hgroup><p>{drawing_name}</p><h2>{made.guest}</h2></hgroup>
-      <p>"Your entries: " <strong>{number_range(made.first, made.last)}</strong></p>
-      <p class="code">"{made.code.first_bytes(5)}-{made.code[5..]}"</p>
-      <p>
-        "Go to " <strong>{(site_address else @origin).trim_end_chars(ascii_set("/"))}</strong>
-        ", press “I have a slip”, type this code and choose a PIN. Keep this slip to collect a prize."
-      </p>
-    </article>
-    <p class="alert warning">
-      "Print this slip or copy it by hand now. Its code is never shown again."
-    </p>
-    <footer>
-      <button on.click={on.close()}>"Close"</button>
-      <button class="primary" autofocus on.click={Window.print()}>
-        <Icon name={icons.printer}/>"Print"
-      </button>
-    </footer>
-  </dialog>
 }
