@@ -157,6 +157,31 @@ test "a prize that moves while a volunteer is confirming isn't passed twice" wit
   })
 }
 
+test "a number finds a prize that has it in its name, and the one that it won" with test_tabs {
+  play(() => {
+    fair = Fair.with_prizes(["1984", "$50 voucher", "Bike"])
+    fair.guest("ann", 50).send(fair.drop([50], "Bike"))
+    _ = fair.slip("Gran", 1)
+    fair.val.send(fair.closing())
+    tab = fair.open("draw")
+    tab.type("Find a winner", "1984")
+    expect tab.texts(css("[role=tab]")) == ["Waiting (0)", "Collected (0)", "Unclaimed (1)"]
+    fair.val.send(fair.giving("1984", "Gran (slip 51)"))
+    wait(5s)
+    expect tab.texts(css("[role=tab]")) == ["Waiting (0)", "Collected (1)", "Unclaimed (0)"]
+
+    tab.type("Find a winner", "50")
+    expect tab.texts(css("[role=tab]")) == ["Waiting (1)", "Collected (0)", "Unclaimed (1)"]
+    tab.type("Find a winner", "#50")
+    expect tab.texts(css("[role=tab]")) == ["Waiting (1)", "Collected (0)", "Unclaimed (0)"]
+    expect tab.texts(css(".desk-card h3")) == ["Bike"]
+    for search in ["5", "198", "51", "#1984"] {
+      tab.type("Find a winner", search)
+      expect tab.texts(css("[role=tab]")) == ["Waiting (0)", "Collected (0)", "Unclaimed (0)"]
+    }
+  })
+}
+
 test "a search for a number finds only that number" with test_tabs {
   play(() => {
     fair = Fair(win_limit: 2)
