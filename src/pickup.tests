@@ -6,6 +6,7 @@ import ./fair { Fair }
 import ./main { play }
 import ./choosing
 import ./entries
+import ./visits
 
 with scenarios
 
@@ -178,6 +179,37 @@ test "a number finds a prize that has it in its name, and the one that it won" w
     for search in ["5", "198", "51", "#1984"] {
       tab.type("Find a winner", search)
       expect tab.texts(css("[role=tab]")) == ["Waiting (0)", "Collected (0)", "Unclaimed (0)"]
+    }
+  })
+}
+
+test "a number finds just the names that have all of it, whatever is beside it" with test_tabs {
+  gap = each(" ", "$", " #", "é", "-")
+  play(() => {
+    // These are often inside one another, and the last is too large for an Int.
+    numbers = ["1", "11", "111", "5", "50", "05", "1984", "19841984198419841984"]
+    var names = List<(Text, Text)>()
+    for i, first in numbers {
+      for step in [1, 3] { names.push((first, numbers[(i + step) % numbers.size])) }
+    }
+
+    fair = Fair.with_prizes(["Bike"])
+    for (first, second) in names {
+      _ = fair.val.send(Server.prizes.add(fair.id, prizes.Prize { name: "{first}{gap}{second}" }))
+    }
+
+    // The bike's winner has every number in her name, and wins with #11.
+    visits.holder_of(fair.slip(numbers.join(" "), 11)).send(fair.drop([11], "Bike"))
+    fair.val.send(fair.closing())
+    tab = fair.open("draw")
+    tab.click("Unclaimed (16)")
+    for number in numbers {
+      named = names.filter(it => it.0 == number or it.1 == number).map(it => "{it.0}{gap}{it.1}")
+      for prefix in ["", "#"] {
+        tab.type("Find a winner", "{prefix}{number}")
+        expect tab.texts(css(".desk-card h3")) == if prefix == "" { named } else { [] }
+        expect tab.is_visible(if number == "11" { "Waiting (1)" } else { "Waiting (0)" })
+      }
     }
   })
 }
