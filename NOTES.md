@@ -85,7 +85,7 @@ A prize is **unclaimed** if nobody entered its basket or its list has run out, u
 - Before a hand-over, the desk asks to see “Your #12 won”, which only the holder's screen says, and only until they collect. If the winner is a slip, it asks for either that or the slip.
 - Neither a pass nor a collection can be undone.
 - To give a prize away, the desk offers the guests who have an unvoided entry, each account with its email address. A number finds only the slip that has just that number.
-- The desk's search finds a prize that was given away by its guest's name or its own, and by no number.
+- In the desk's search, a number finds the prize that's held with that winning number, and any prize whose name has those digits with no other digit next to them. With “#” in front it finds only the winning number, and it's never matched against guests' names. A prize that was given away has no winning number, and is found by its guest's name or its own.
 - A drawing can be deleted only until its first entry is given, and can be closed only once it has a prize and an entry has been given.
 - A drawing has at most 200 prizes, a win limit is from 1 to 20, and a batch has at most 500 entries.
 - The big screen shows eight prizes at a time. In a window of 960 by 576 or more, they and their numbers grow to fill it, and it cuts long names short so that every number is in view.

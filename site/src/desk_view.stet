@@ -30,11 +30,24 @@ fn pile_of(row: DeskRow) -> Pile {
 
 // A number has to match exactly, so that a search for 12 doesn't bring up 120.
 fn is_match(row: DeskRow, search: Str) -> Bool {
-  if search.replace("#", "").to_int() is some(number) { return row.holder?.entry == number }
+  typed = search.replace("#", "")
+  is_named = not search.starts_with("#") and has_number(row.prize.name, typed)
+  if typed.to_int() is some(number) { return row.holder?.entry == number or is_named }
+
+  // This is too long to be an entry's number.
+  if not typed.is_empty() and typed.bytes.all(c => c.is_digit()) { return is_named }
   text_search.contains(
     "{row.prize.name} {row.holder?.name else row.handover?.given_to else ""}",
     search,
   )
+}
+
+// Whether a name has this number, with no other digit next to it.
+fn has_number(name: Str, number: Str) -> Bool {
+  text_search.find_all(name, number).any(span => {
+    neighbors = [name.bytes[..span.start].last(), name.bytes.get(span.end)]
+    not neighbors.any(byte => byte is some('0'..='9'))
+  })
 }
 
 pub view Desk(drawing_id: Text, rows: List<DeskRow>, is_playing: Bool) {
