@@ -5,7 +5,8 @@ It has as many prizes as a drawing may, fewer guests than prizes, and every gues
 That's the hardest kind of draw, since many of the lists have to be read to their ends.
 The prizes that are left over are given away to slips that entered no basket.
 
-A second drawing has many paper slips, each with as many entries as a slip may.
+A second drawing has many paper slips, each with as many entries as a slip may. In a third, one guest
+gets all of the evening's entries back from a removed prize.
 """
 import http.client
 import json
@@ -150,6 +151,24 @@ def run_slips(admin):
     assert not any(code.encode() in written for code in codes[-20:]), "no code is saved or logged"
 
 
+def return_entries(admin, account):
+    drawing = admin.call("drawings/create", settings={"name": "Bazaar"})
+    prizes = [admin.call("prizes/add", drawing_id=drawing, prize={"name": f"Prize {n}"}) for n in range(PRIZES)]
+    count = PRIZES * GUESTS
+    for _ in range(count // 500):
+        admin.call("entries/give", drawing_id=drawing, guest_id=account["id"], count=500)
+    player = signed_in(account["email"])
+    timed(player, "choosing/move", drawing_id=drawing, numbers=list(range(2, count + 1)), to=prizes[-1])
+
+    last = admin.call("prizes/list", drawing_id=drawing)[-1]
+    timed(player, "prizes/remove", status=403, drawing_id=drawing, seen=last)
+    timed(admin, "prizes/remove", drawing_id=drawing, seen=last)
+    for numbers, left in [([1], count - 1), ([2], count - 2), (range(3, count + 1), 0)]:
+        timed(player, "choosing/move", drawing_id=drawing, numbers=list(numbers), to=prizes[0])
+        timed(player, "choosing/rank", drawing_id=drawing, prize_id=prizes[0])
+        assert timed(player, "choosing/hand", drawing_id=drawing)["returned"] == left
+
+
 server = start_server()
 try:
     admin = signed_in("admin@example.com")
@@ -185,6 +204,7 @@ try:
     assert signed_in("admin@example.com").call("pickup/desk", drawing_id=drawing) == before_crash
 
     run_slips(admin)
+    return_entries(admin, account)
 finally:
     server.kill()
     server.wait()
