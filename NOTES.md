@@ -1,7 +1,7 @@
 # Notes
 
 ## Open questions
-- **Should a prize that's given away count toward the win limit?** The ticket doesn't say, and nobody may exceed that limit, so it counts. A guest who is at the limit is refused, even if their own prize is still waiting. A guest who fills it with a leftover is skipped as an alternate from then on, even for a prize that they like better. If everyone in the room is at the limit, a leftover stays unclaimed.
+None.
 
 ## Rules that must always hold
 
@@ -19,7 +19,7 @@ A volunteer or an organizer is **playing** in a drawing while they have an entry
 - They can do the rest: give entries, make slips, void their own entries, change the drawing's other settings, close it, pass a prize of their own, and hand others their prizes. That's allowed even where it hinders a rival. The screens show who gave or voided entries, made a slip, and passed or handed over a prize, but not who changed the settings or closed the drawing.
 - Each refusal changes nothing, and says why and who can do it instead.
 - No refusal tells a volunteer where anyone's entries are, or how anyone ranked the prizes.
-- Passes and pickups that are already on record stand, whoever made them.
+- Passes and pickups that have already been made stand, whoever made them.
 
 ### Entries
 - Every entry is unused or in exactly one basket.
@@ -65,6 +65,7 @@ A **slip** is one guest in one drawing, with its own win limit. It has no role, 
 A prize is **unclaimed** if nobody entered its basket or its list has run out, until it's given away.
 - Only an unclaimed prize is given away, and only once. It's collected at once, and never taken back.
 - The guest needs an unvoided entry in that drawing, used or not, and room under the win limit. They needn't have entered that basket, and it may have moved past them.
+- It counts toward its guest's win limit. So a guest who is at the limit is refused, even if their own prize is still waiting, and one who fills it with a leftover is skipped as an alternate from then on. If everyone is at the limit, a leftover stays unclaimed.
 - It has no winning number. Its list and its history stay as they were, and no other prize moves.
 - Each is recorded with its guest and its time, under the volunteer who gave it.
 - Volunteers see who got it, and no other guest is told. Its guest sees “Given to you”, and other guests and the big screen see “Given away”.

@@ -1,6 +1,6 @@
 # Prize Baskets
 
-A charity drawing for a school fundraiser. Volunteers list the prizes and give out numbered entries. Guests privately drop theirs in the baskets that they want, and rank those prizes. At closing every basket is shuffled once, anyone drawn too often keeps their favorites, and the rest pass down the lists. Results appear on each guest's phone and on a big screen, and the pickup desk hands each prize over, passes it to the next alternate, or gives it away if it's left unclaimed. NOTES.md has the rules and the open questions.
+A charity drawing for a school fundraiser. Volunteers list the prizes and give out numbered entries. Guests privately drop theirs in the baskets that they want, and rank those prizes. At closing every basket is shuffled once, anyone drawn too often keeps their favorites, and the rest pass down the lists. Results appear on each guest's phone and on a big screen, and the pickup desk hands each prize over, passes it to the next alternate, or gives it away if it's left unclaimed. NOTES.md has the rules.
 
     ADMIN_EMAIL=you@example.com ADMIN_PASSWORD=… stet run --watch
 
@@ -17,6 +17,21 @@ For a guest with no email or phone, make a slip on a drawing's Entries screen, a
 **The app can't know who holds a slip.** One person could hold several, each with its own win limit. A volunteer could keep one, without counting as playing, or use its code first and choose its PIN. So a guest who is asked for a PIN that they never chose should have their slip replaced. The record says who made and replaced each one.
 
 **Someone who has seen a code can guess at its PIN,** five times every 15 minutes, for as long as they like. If the PIN is any of the 10,000, their chance is about 1 in 120 over a four-hour evening and 1 in 3 over a week, and they can try them all in three weeks. It's better for a PIN like 1234, and each sign-in by the holder gives them up to four more guesses. A stop stays at 15 minutes, since a longer one would shut out the holder too. Replace a slip whose code has been seen.
+
+## Known limits
+These stay as they are, along with those of paper slips above. REVIEWS.md has an example of most.
+- No screen shows who changed a prize or the settings, or who closed a drawing. A volunteer who isn't playing can change a prize and draw at once, so guests may get no time to respond.
+- A playing organizer can disable a rival, draw, and enable them again, and no screen shows it.
+- A volunteer who keeps a slip doesn't count as playing.
+- A leftover can use up the win limit of a guest who is in line for something better, and the desk doesn't warn of that.
+- Picks made on an offline tablet are lost if the holder presses “Done” and it stays offline. The next person gets the notice.
+- Whoever has seen a slip's code can keep its holder out with wrong PINs, and it can't be replaced once the baskets are locked.
+- Inviting someone again before they've chosen a password renames them in the record.
+- A volunteer can undo the disabling of an invited guest, by withdrawing the invitation and sending another.
+- Guests with the same name look alike in the record and at the desk, and an account can be named like a slip.
+- “Add all” doesn't ask first, and is undone one entry at a time.
+- A projector smaller than 960 by 576, such as 800 by 600, can cut off winning numbers.
+- A new slip's code can still be lost if a phone's browser reloads without asking, or if the volunteer's session or role ends before the reply arrives. Replace that slip.
 
 ## What's proved
 The proofs are about the server, so what the screens show and send is only tested. They take Stet's store and sign-in on trust, and say nothing of a call that panics, which saves nothing. A guest is one account or one slip, so no rule here can tell that a volunteer has kept a slip, or that two guests are one person.
@@ -83,16 +98,16 @@ Three things aren't hidden. The server's log has the account or slip behind each
 - Each slip that's saved is shown until it's closed, through outages, restarts and changes of screen, and leaving the page asks first.
 - “Done”, two minutes without a touch and a replacement each take a slip's screen back to the sign-in page, with nothing left for the next person. If the tablet is offline, it hides the screen at once, and the server is told when it's back.
 - Only an organizer disables or enables an account.
-- The figures and lists on each screen. Only a prize's holder has the screen that the desk asks for, a guest is told of entries that they've lost, and the big screen's numbers fit a projector and grow to fill it.
+- The figures and lists on each screen. Only a prize's holder has the screen that the desk asks for, a guest is told of entries that they've lost, the tally and the notice of a removed prize stay in view, the desk's search finds what it should, and the big screen's numbers fit a projector and grow to fill it.
 - The screens say why in place of a button that a playing volunteer or locked baskets would have refused.
 - A draw is stopped if the settings have changed since the volunteer saw them, and its confirmation says when it's early.
 - A drawing that was saved before prizes could be given away opens as it was, and its leftovers can be given.
-- A drawing of 200 prizes and 20,000 entries runs on the built server, which gives 100 of them away. Its draw takes about a second. That grows with the square of the guests in a basket: by hand, 600 guests who were each in all 200 took 3.7 s, and a request is stopped at 10 s. A drawing with 500 slips of 500 entries each runs there too.
+- A drawing of 200 prizes and 20,000 entries runs on the built server, which gives 100 of them away. Its draw takes about a second. That grows with the square of the guests in a basket: by hand, 600 guests who were each in all 200 took 3.7 s, and a request is stopped at 10 s. A drawing with 500 slips of 500 entries each runs there too, and so does one where a guest gets 20,000 entries back.
 
 `stet prove --thorough` and `stet test --thorough --scripts` run all of that.
 
 ## Reading the code
-Start with src/state.stet, which has the tables and their rules, and src/access.stet, which says who may see what. The draw is in basket.stet, shuffle.stet and outcome.stet, and the desk in pickup.stet. Slips are made and replaced in slips.stet, and signed in to in visits.stet. The screens are in site/src/, and share/ has what both sides use.
+Start with src/state.stet, which has the tables and their rules, and src/access.stet, which says who may see what. The draw is in basket.stet, shuffle.stet and outcome.stet, and the desk in pickup.stet. Slips are made and replaced in slips.stet, and signed in to in visits.stet. The screens are in site/src/, where new_slips.stet holds each new code until it's been seen, and share/ has what both sides use.
 
 The page uses Stet's look, data tables, sortable list, combobox, dialogs, menus, tabs, toasts and icons. A drawing's sections are links and not the tabs widget, so that each has an address. The pickup desk has cards and not a data table, since each holds a history that unfolds. A new slip is in a plain `<dialog>`, since the widget's closes at Escape, which would lose the code. Prizes have themed pictures and not uploaded photos, since this copy of Stet has no extra/thumbnail to shrink a photo for guests' phones.
 
