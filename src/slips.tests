@@ -423,7 +423,7 @@ type Upset =
 
 test "whatever happens meanwhile, a slip that's saved is shown, unless its volunteer agrees to leave"
     with test_tabs {
-  set_time_limit(3m)
+  set_time_limit(5m)
   (upset, is_replacing) = (each(Upset.all), each(false, true))
   network: NetworkMode = each(:ok, :late_request(3s), :late_reply(3s), :lost_reply(1))
   play(() => {

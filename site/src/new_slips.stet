@@ -23,7 +23,9 @@ pub view NewSlips() {
   task ask_before_leaving {
     run while @on_their_way > 0 or not @waiting.is_empty()
 
-    await router.ask_before_leaving("You haven't finished with a new slip, and its code could be lost. Leave anyway?")
+    await router.ask_before_leaving(
+      "You haven't finished with a new slip, and its code could be lost. Leave anyway?"
+    )
   }
 
   if @waiting.first() is some(slip) {
