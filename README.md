@@ -19,7 +19,7 @@ For a guest with no email or phone, make a slip on a drawing's Entries screen, a
 **Someone who has seen a code can guess at its PIN,** five times every 15 minutes, for as long as they like. If the PIN is any of the 10,000, their chance is about 1 in 120 over a four-hour evening and 1 in 3 over a week, and they can try them all in three weeks. It's better for a PIN like 1234, and each sign-in by the holder gives them up to four more guesses. A stop stays at 15 minutes, since a longer one would shut out the holder too. Replace a slip whose code has been seen.
 
 ## Known limits
-These stay as they are, along with those of paper slips above. REVIEWS.md has an example of most.
+These stay as they are, along with those of paper slips above.
 - No screen shows who changed a prize or the settings, or who closed a drawing. A volunteer who isn't playing can change a prize and draw at once, so guests may get no time to respond.
 - A playing organizer can disable a rival, draw, and enable them again, and no screen shows it.
 - A volunteer who keeps a slip doesn't count as playing.
