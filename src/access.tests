@@ -129,7 +129,7 @@ test "nor can a volunteer who is playing, from what they're refused once the bas
   two_worlds.run(play, worlds => {
     (fair, admin) = (Fair(locks_at: Clock.now() + 1m), signed_in("admin"))
     ann = fair.guest("ann", 3)
-    _ = admin.send(Server.entries.give(fair.id, id_of(admin, "val"), 1))
+    fair.give("val", 1, giver: admin)
     fair.val.send(fair.drop([4], "Bike"))
     _ = worlds.secretly(owner: ann, outsiders: [copy fair.val], () => {
       ann.send(fair.drop([1, 2], "Bike"))
@@ -145,7 +145,7 @@ test "nor can a volunteer who is playing, from what they're refused once the bas
       fair.val.post_call(
         Server.prizes.update(fair.id, cake.id, calls.Edit.of(cake.prize, cake.prize))
       ),
-      fair.val.post_call(Server.prizes.remove(fair.id, calls.Seen.of(cake))),
+      fair.val.post_call(fair.removing("Cake")),
     ] {
       expect reply.contains("You have entries") or reply.contains("Reopen the baskets")
     }
@@ -158,7 +158,7 @@ test "after the draw, not even a volunteer can tell apart two rankings that win 
   set_time_limit(5m)
   two_worlds.run(play, worlds => {
     fair = Fair(win_limit: 2)
-    _ = fair.val.send(Server.prizes.add(fair.id, prizes.Prize { name: "Pie" }))
+    fair.add("Pie")
     (ann, bo) = (fair.guest("ann", 4), fair.guest("bo", 9))
     for i, name in ["Bike", "Books", "Cake", "Pie"] { ann.send(fair.drop([i + 1], name)) }
     bo.send(fair.drop(List.filled_by(9, i => i + 5), "Pie"))
@@ -175,8 +175,8 @@ test "after the draw, not even a volunteer can tell apart two rankings that win 
     fair.val.send(fair.closing())
     _ = fair.val.send(fair.passing("Pie"))
     fair.val.send(fair.collecting("Bike"))
-    expect fair.val.post_call(fair.giving("Cake", "ann")).contains("win limit")
-    fair.val.send(fair.giving("Cake", "bo"))
+    expect fair.val.post_call(fair.giving_away("Cake", "ann")).contains("win limit")
+    fair.val.send(fair.giving_away("Cake", "bo"))
   })
 }
 
@@ -223,8 +223,8 @@ test "no other guest can tell who a prize was given away to" with scenarios {
     _ = worlds.secretly_either(
       owner: fair.val,
       outsiders: [copy ann],
-      () => fair.val.post_call(fair.giving("Cake", "Gran (slip 4)")),
-      () => fair.val.post_call(fair.giving("Cake", "bo")),
+      () => fair.val.post_call(fair.giving_away("Cake", "Gran (slip 4)")),
+      () => fair.val.post_call(fair.giving_away("Cake", "bo")),
     )
 
     expect fair.row("Cake").handover is not none
@@ -236,16 +236,14 @@ test "no other guest can tell who a prize was given away to" with scenarios {
 
 // Has an outsider use a slip of their own, in another drawing.
 fn use_a_slip(outsider: TestClient) {
-  val = signed_in("admin")
-  id = val.send(Server.drawings.create(drawings.Settings { name: "Gala" }))
-  code = Fair { id, val }.slip("Pop", 1).code
+  code = Fair.run_by(signed_in("admin"), drawings.Settings { name: "Gala" }).slip("Pop", 1).code
   _ = outsider.send(Server.visits.has_pin(code))
   outsider.send(Server.visits.sign_in(code, "9999", false))
 }
 
 // Gives a guest an entry for each of these prizes, which they drop in its basket.
 fn enter(fair: Fair, guest: TestClient, guest_id: Str, names: [Str]) {
-  given = fair.val.send(Server.entries.give(fair.id, guest_id, names.size))
+  given = fair.val.send(fair.giving(guest_id, names.size))
   for i, name in names { guest.send(fair.drop([given.first + i], name)) }
 }
 
@@ -281,15 +279,13 @@ fn set_up_users(name: Str) -> Customer {
 }
 
 fn take_part(guest: TestClient, name: Str, volunteer: TestClient) -> Fair {
-  id = volunteer.send(Server.drawings.create(drawings.Settings { name: "Fair" }))
-  bike = prizes.Prize { name: "Bike" }
-  prize_id = volunteer.send(Server.prizes.add(id, bike))
-  _ = volunteer.send(Server.prizes.update(id, prize_id, calls.Edit.of(bike, bike)))
-  _ = volunteer.send(Server.entries.give(id, id_of(volunteer, name), 2))
-  cake_id = volunteer.send(Server.prizes.add(id, prizes.Prize { name: "Cake" }))
-  guest.send(Server.choosing.move(id, [1], none, prize_id))
-  guest.send(Server.choosing.move(id, [2], none, cake_id))
-  guest.send(Server.choosing.rank(id, prize_id, none))
-  guest.send(Server.choosing.rank(id, prize_id, cake_id))
-  Fair { id, val: volunteer }
+  fair = Fair.run_by(volunteer, drawings.Settings { name: "Fair" }, prizes: ["Bike", "Cake"])
+  (bike, cake) = (fair.prize("Bike"), fair.prize("Cake"))
+  _ = volunteer.send(Server.prizes.update(fair.id, bike.id, calls.Edit.of(bike.prize, bike.prize)))
+  fair.give(name, 2)
+  guest.send(fair.drop([1], "Bike"))
+  guest.send(fair.drop([2], "Cake"))
+  guest.send(Server.choosing.rank(fair.id, bike.id, none))
+  guest.send(Server.choosing.rank(fair.id, bike.id, cake.id))
+  fair
 }

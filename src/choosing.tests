@@ -2,12 +2,10 @@ import random
 import tasks
 import test_tabs { BrowserTab, css }
 import server/scenarios { TestClient, kill, start, wait }
-import ./drawings
 import ./entries
 import ./fair { Fair }
 import ./main { play }
 import ./people
-import ./prizes
 import ./visits
 
 with scenarios
@@ -63,9 +61,7 @@ test "locked baskets open again if a volunteer moves the lock time" {
     fair = Fair(locks_at: Clock.now() + 1h)
     ann = fair.guest("ann", 1)
     wait(1h)
-    was = fair.val.send(Server.drawings.one(fair.id)).settings
-    later = drawings.Settings { ..was, locks_at: Clock.now() + 1h }
-    _ = fair.val.send(Server.drawings.update(fair.id, calls.Edit.of(was, later)))
+    _ = fair.val.send(fair.saving(it => { it.locks_at = Clock.now() + 1h }))
     expect ann.send(fair.drop([1], "Bike")) succeeds
   })
 }
@@ -76,7 +72,7 @@ test "a removed prize's entries can be used again, and voided ones can't" {
     ann = fair.guest("ann", 2)
     into_bike = fair.drop([1, 2], "Bike")
     ann.send(into_bike)
-    fair.val.send(Server.prizes.remove(fair.id, calls.Seen.of(fair.prize("Bike"))))
+    fair.remove("Bike")
     expect ann.send(into_bike) fails e and e.message == "That prize has been removed."
     ann.send(fair.drop([1], "Cake"))
 
@@ -92,7 +88,7 @@ test "a prize that's dragged above one that has just been removed doesn't fall t
     (ann, names) = (fair.guest("ann", 3), ["Bike", "Books", "Cake"])
     for i, name in names { ann.send(fair.drop([i + 1], name)) }
     [bike, books, cake] = names.map(name => fair.prize(name)) else never
-    fair.val.send(Server.prizes.remove(fair.id, calls.Seen.of(bike)))
+    fair.remove("Bike")
 
     reply = ann.post_call(Server.choosing.rank(fair.id, books.id, each(bike.id, books.id)))
     expect ann.send(Server.choosing.hand(fair.id)).picks.ranking == [books.id, cake.id]
@@ -166,7 +162,7 @@ test "a guest is told when a prize is removed or their entries are voided" with 
     ann = fair.guest("ann", 3)
     ann.send(fair.drop([1, 2], "Bike"))
     tab = ann.open_tab("/drawings/{fair.id}")
-    fair.val.send(Server.prizes.remove(fair.id, calls.Seen.of(fair.prize("Bike"))))
+    fair.remove("Bike")
     wait(5s)
     expect tab.texts(css(".alert")) == ["A prize was removed, so you have 2 entries back."]
     expect tab.texts(css(".wallet .ticket")) == ["#1", "#2", "#3"]
@@ -224,7 +220,7 @@ test "whatever happens, each guest is told of just their own entries that came b
     fair = Fair()
     guests = ["ann", "bo"].map(name => {
       (guest, id) = people.invited(name)
-      for _ in 0..3 { _ = fair.val.send(Server.entries.give(fair.id, id, 2)) }
+      for _ in 0..3 { _ = fair.val.send(fair.giving(id, 2)) }
       guest
     })
 
@@ -241,7 +237,7 @@ test "whatever happens, each guest is told of just their own entries that came b
         1..=4 => {
           fair.remove(names[k])
           names[k] = "Prize {step}"
-          _ = fair.val.send(Server.prizes.add(fair.id, prizes.Prize { name: names[k] }))
+          fair.add(names[k])
           for edit spot in spots {
             if spot == :basket(prize_id) { spot = :came_back }
           }
@@ -275,7 +271,7 @@ fn open_as(fair: Fair, player: Player, count: Int) -> (TestClient, BrowserTab) {
   }
 
   (guest, id) = people.invited("ann", if player is :volunteer { :volunteer } else { :guest })
-  _ = fair.val.send(Server.entries.give(fair.id, id, count))
+  _ = fair.val.send(fair.giving(id, count))
   tab = guest.open_tab("/drawings/{fair.id}")
   (guest, tab)
 }
@@ -294,9 +290,11 @@ test "the notice is in view from the top of the page to its end, in any window" 
   set_time_limit(2m)
   play(() => {
     fair = Fair.with_many_prizes()
-    was = fair.settings()
-    wordy = drawings.Settings { ..was, name: "WONDERFUL ".repeat(8), note: "Welcome. ".repeat(44) }
-    _ = fair.val.send(Server.drawings.update(fair.id, calls.Edit.of(was, wordy)))
+    _ = fair.val.send(fair.saving(it => {
+      it.name = "WONDERFUL ".repeat(8)
+      it.note = "Welcome. ".repeat(44)
+    }))
+
     (guest, tab) = open_as(fair, each(Player.all), 9)
     guest.send(fair.drop([1, 2], "Cake"))
     fair.remove("Cake")

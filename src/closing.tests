@@ -55,35 +55,33 @@ test "after the draw, only a drawing's name and note can change" {
     fair.val.send(fair.closing())
 
     (val, id) = (copy fair.val, fair.id)
-    was = val.send(Server.drawings.one(id)).settings
     for reply in [
       ann.post_call(fair.drop([2], "Bike")),
       ann.post_call(Server.choosing.rank(id, bike.id, none)),
       val.post_call(fair.closing()),
-      val.post_call(Server.entries.give(id, people.id_of(val, "ann"), 1)),
+      val.post_call(fair.giving(people.id_of(val, "ann"), 1)),
       val.post_call(Server.entries.void(id, 1)),
       val.post_call(Server.prizes.add(id, bike.prize)),
       val.post_call(Server.prizes.update(id, bike.id, Edit.of(bike.prize, bike.prize))),
-      val.post_call(Server.prizes.remove(id, Seen.of(bike))),
-      val.post_call(Server.drawings.update(id, Edit.of(was, Settings { ..was, win_limit: 2 }))),
+      val.post_call(fair.removing("Bike")),
+      val.post_call(fair.saving(it => { it.win_limit = 2 })),
       val.post_call(Server.drawings.delete(id)),
     ] {
       expect reply.status() == 400 and reply.contains("already been drawn")
     }
 
-    noted = Settings { ..was, note: "Collect from the office." }
-    expect val.send(Server.drawings.update(id, Edit.of(was, noted))) == noted
+    noted = Settings { ..fair.settings(), note: "Collect from the office." }
+    expect val.send(fair.saving(it => { it = noted })) == noted
   })
 }
 
 test "drawings that are set up alike are shuffled differently" {
   play(() => {
-    (val, (ann, ann_id)) = (signed_in("admin"), people.invited("ann"))
+    (val, (ann, _)) = (signed_in("admin"), people.invited("ann"))
     var winners = Set<Int>()
     for _ in 0..5 {
-      fair = Fair { id: val.send(Server.drawings.create(Settings { name: "Fair" })), val }
-      _ = val.send(Server.prizes.add(fair.id, prizes.Prize { name: "Bike" }))
-      _ = val.send(Server.entries.give(fair.id, ann_id, 100))
+      fair = Fair.run_by(val, Settings { name: "Fair" }, prizes: ["Bike"])
+      fair.give("ann", 100)
       ann.send(fair.drop(List.filled_by(100, i => i + 1), "Bike"))
       val.send(fair.closing())
       winners.add(fair.row("Bike").holder?.entry else never)
@@ -112,9 +110,7 @@ test "a draw is stopped if another volunteer has just given the guests more time
     tab = fair.open("draw")
     tab.click("Close and draw")
 
-    was = fair.val.send(Server.drawings.one(fair.id)).settings
-    later = Settings { ..was, locks_at: Clock.now() + 1h }
-    _ = signed_in("admin").send(Server.drawings.update(fair.id, Edit.of(was, later)))
+    _ = signed_in("admin").send(fair.saving(it => { it.locks_at = Clock.now() + 1h }))
     scenarios.wait(5s)
     tab.click("Draw the winners")
     expect fair.val.send(Server.drawings.one(fair.id)).phase == :open
@@ -127,10 +123,9 @@ test "any change to the settings stops a draw once, whether or not the page has 
   play(() => {
     fair = Fair()
     (_, admin, tab) = (fair.guest("ann", 1), signed_in("admin"), fair.open("draw"))
-    was = admin.send(Server.drawings.one(fair.id)).settings
 
     // A new setting won't compile until it's listed here.
-    Settings { name, note, win_limit, locks_at } = was
+    Settings { name, note, win_limit, locks_at } = fair.settings()
     changed = Settings {
       name: if field == 0 { "Next year's fair" } else { name },
       note: if field == 1 { "The draw has been put off." } else { note },
@@ -144,7 +139,7 @@ test "any change to the settings stops a draw once, whether or not the page has 
       tab.click("Draw the winners")
     }
 
-    _ = admin.send(Server.drawings.update(fair.id, Edit.of(was, changed)))
+    _ = admin.send(fair.saving(it => { it = changed }))
     scenarios.wait(5s)
     if not is_behind { tab.click("Draw the winners") }
     expect admin.send(Server.drawings.one(fair.id)).phase == :open

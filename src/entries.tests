@@ -33,22 +33,20 @@ test "entries are refused, with the reason, for the wrong people and after the l
   play(() => {
     (fair, (ann, ann_id), (_, bo_id)) =
       (Fair(locks_at: Clock.now() + 1h), invited("ann"), invited("bo"))
-    expect ann.send(Server.entries.give(fair.id, bo_id, 5)) fails e and e.kind is :forbidden
-    expect fair.val.send(Server.entries.give(fair.id, id_of(fair.val, "val"), 5)) fails e
+    expect ann.send(fair.giving(bo_id, 5)) fails e and e.kind is :forbidden
+    expect fair.val.send(fair.giving(id_of(fair.val, "val"), 5)) fails e
       and e.message.contains("Ask another volunteer")
     signed_in("admin").send(Server.people.set_disabled(bo_id, true))
     for id in [bo_id, "nobody"] {
-      expect fair.val.send(Server.entries.give(fair.id, id, 5)) fails e
-        and e.message.contains("disabled or removed")
+      expect fair.val.send(fair.giving(id, 5)) fails e and e.message.contains("disabled or removed")
     }
 
-    _ = fair.val.send(Server.entries.give(fair.id, ann_id, 5))
+    _ = fair.val.send(fair.giving(ann_id, 5))
     expect ann.send(Server.entries.void(fair.id, 1)) fails e and e.kind is :forbidden
     expect fair.val.send(Server.drawings.delete(fair.id)) fails e
       and e.message.contains("Entries have been given")
     wait(1h)
-    expect fair.val.send(Server.entries.give(fair.id, ann_id, 5)) fails e
-      and e.message.contains("locked")
+    expect fair.val.send(fair.giving(ann_id, 5)) fails e and e.message.contains("locked")
   })
 }
 
@@ -57,7 +55,7 @@ test "volunteers who give entries at the same moment never share a number" {
     (fair, (_, ann_id)) = (Fair(), invited("ann"))
     volunteers = [copy fair.val, signed_in("admin"), invited("vic", :volunteer).0]
     simulate(only: [], () => {
-      given = tasks.map_index(3, i => volunteers[i].send(Server.entries.give(fair.id, ann_id, 5)))
+      given = tasks.map_index(3, i => volunteers[i].send(fair.giving(ann_id, 5)))
       expect given.map(it => (it.first, it.last)).sorted() == [(1, 5), (6, 10), (11, 15)]
     })
   })
@@ -67,8 +65,8 @@ test "a batch is given once, even if the server crashes or its disk fails" {
   play(() => {
     (fair, (_, ann_id)) = (Fair(), invited("ann"))
     same_call = fair.val.with_header("idempotency-key", "first-batch")
-    _ = simulate(() => same_call.post_call(Server.entries.give(fair.id, ann_id, 5)))
-    expect same_call.send(Server.entries.give(fair.id, ann_id, 5)).last == 5
+    _ = simulate(() => same_call.post_call(fair.giving(ann_id, 5)))
+    expect same_call.send(fair.giving(ann_id, 5)).last == 5
     expect fair.val.send(Server.entries.list(fair.id)).size == 1
   })
 }

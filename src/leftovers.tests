@@ -11,7 +11,6 @@ import ./fair { Fair }
 import ./main { play }
 import ./people { id_of, invited }
 import ./pickup
-import ./prizes { Prize }
 import ./results
 import ./slips
 import ./visits { holder_of }
@@ -25,14 +24,12 @@ data Evening { fair: Fair, olga: TestClient, grans_phone: TestClient }
 // volunteer, Cy's #8 is voided and Di has none. Only #1 is in the bike, and only #3 in the books.
 fn Evening.new(win_limit: Int = 1) -> Evening {
   (fair, (olga, _)) = (Fair(win_limit: win_limit), invited("olga", :organizer))
-  for name in ["Kite", "Mug"] {
-    _ = fair.val.send(Server.prizes.add(fair.id, Prize { name }))
-  }
+  for name in ["Kite", "Mug"] { fair.add(name) }
 
   fair.guest("ann", 2).send(fair.drop([1], "Bike"))
   fair.guest("bo", 2).send(fair.drop([3], "Books"))
   grans_phone = holder_of(fair.slip("Gran", 2))
-  _ = fair.val.send(Server.entries.give(fair.id, invited("pat", :volunteer).1, 1))
+  _ = fair.val.send(fair.giving(invited("pat", :volunteer).1, 1))
   for name in ["cy", "ed", "fay"] { _ = fair.guest(name, 1) }
   fair.val.send(Server.entries.void(fair.id, 8))
   _ = invited("di")
@@ -71,10 +68,10 @@ const at_limit = "That guest already has as many prizes as the win limit allows.
 test "nothing is given away before the draw, or while it's waiting for its winner" {
   play(() => {
     fair = Evening().fair
-    expect refusal(fair, fair.val, fair.giving("Cake", gran))
+    expect refusal(fair, fair.val, fair.giving_away("Cake", gran))
       == "The winners haven't been drawn yet."
     fair.val.send(fair.closing())
-    expect refusal(fair, fair.val, fair.giving("Bike", gran))
+    expect refusal(fair, fair.val, fair.giving_away("Bike", gran))
       == "That prize is waiting for its winner, so it can't be given away."
   })
 }
@@ -82,7 +79,7 @@ test "nothing is given away before the draw, or while it's waiting for its winne
 test "the guest needs an unvoided entry in that drawing, and the volunteer mustn't have one" {
   play(() => {
     fair = Evening.drawn().fair
-    fall = Fair { ..fair, id: fair.val.send(Server.drawings.create(Settings { name: "Fall" })) }
+    fall = Fair.run_by(fair.val, Settings { name: "Fall" })
     pop_id = fall.slip_id(fall.slip("Pop", 1))
     for guest_id in [id_of(fair.val, "cy"), id_of(fair.val, "di"), pop_id, id_of(fair.val, "val")] {
       call = Server.pickup.give_away(fair.id, fair.prize("Kite").id, guest_id)
@@ -91,13 +88,14 @@ test "the guest needs an unvoided entry in that drawing, and the volunteer mustn
     }
 
     for name in ["ed", "pat"] {
-      expect refusal(fair, signed_in("pat"), fair.giving("Kite", name)) == refusals.cannot_give_away
+      expect refusal(fair, signed_in("pat"), fair.giving_away("Kite", name))
+        == refusals.cannot_give_away
     }
 
-    expect signed_in("ann").send(fair.giving("Kite", "ed")) fails e and e.kind is :forbidden
+    expect signed_in("ann").send(fair.giving_away("Kite", "ed")) fails e and e.kind is :forbidden
     expect summary(fair)[3] == "Kite: nobody"
 
-    fair.val.send(fair.giving("Kite", "pat"))
+    fair.val.send(fair.giving_away("Kite", "pat"))
     expect summary(fair)[3] == "Kite: pat, from val"
   })
 }
@@ -107,7 +105,7 @@ test "a guest who was passed can be given the prize, and its history stays" {
     Evening { fair, olga, .. } = Evening.drawn()
     _ = fair.val.send(fair.passing("Books"))
     passed = fair.row("Books")
-    olga.send(fair.giving("Books", "bo"))
+    olga.send(fair.giving_away("Books", "bo"))
     books = fair.row("Books")
     expect summary(fair)[1] == "Books: bo, from olga"
     expect pickup.DeskRow { ..books, handover: none } == passed
@@ -119,7 +117,8 @@ test "a guest who was passed can be given the prize, and its history stays" {
 test "of two volunteers who give a prize away at the same moment, one is told that it has gone" {
   play(() => {
     Evening { fair, olga, .. } = Evening.drawn()
-    (givers, gifts) = ([olga, copy fair.val], ["ed", "fay"].map(name => fair.giving("Kite", name)))
+    (givers, gifts) =
+      ([olga, copy fair.val], ["ed", "fay"].map(name => fair.giving_away("Kite", name)))
     guests = ["ed", "fay"].map(name => signed_in(name))
     simulate(only: [], () => {
       replies = tasks.map_index(2, i => givers[i].post_call(gifts[i]))
@@ -136,13 +135,13 @@ test "of two volunteers who give a prize away at the same moment, one is told th
 test "a prize that's given away stays so, and nothing that's collected is given away" {
   play(() => {
     Evening { fair, olga, .. } = Evening.drawn()
-    fair.val.send(fair.giving("Cake", gran))
+    fair.val.send(fair.giving_away("Cake", gran))
     _ = fair.val.send(fair.passing("Books"))
-    olga.send(fair.giving("Books", "bo"))
-    olga.send(fair.giving("Kite", "ed"))
+    olga.send(fair.giving_away("Books", "bo"))
+    olga.send(fair.giving_away("Kite", "ed"))
     fair.val.send(fair.collecting("Bike"))
     for name in ["Cake", "Bike"] {
-      expect refusal(fair, olga, fair.giving(name, "fay")) == has_gone
+      expect refusal(fair, olga, fair.giving_away(name, "fay")) == has_gone
     }
 
     (cake_id, collected) = (fair.prize("Cake").id, "That prize has already been collected.")
@@ -169,7 +168,7 @@ test "a gift is saved just once, even if the server crashes or its disk fails" {
     _ = fair.guest("ann", 1)
     fair.val.send(fair.closing())
     (same_call, giving) =
-      (fair.val.with_header("idempotency-key", "a-gift"), fair.giving("Cake", "ann"))
+      (fair.val.with_header("idempotency-key", "a-gift"), fair.giving_away("Cake", "ann"))
     _ = simulate(() => same_call.post_call(giving))
     same_call.send(giving)
     expect summary(fair) == ["Bike: nobody", "Books: nobody", "Cake: ann, from val"]
@@ -181,17 +180,18 @@ test "a gift is saved just once, even if the server crashes or its disk fails" {
 test "nobody is given a prize beyond the win limit, whether theirs are waiting, collected or given" {
   play(() => {
     fair = Evening.drawn(win_limit: 2).fair
-    fair.val.send(fair.giving("Cake", "ann"))
-    expect refusal(fair, fair.val, fair.giving("Kite", "ann")) == at_limit
+    fair.val.send(fair.giving_away("Cake", "ann"))
+    expect refusal(fair, fair.val, fair.giving_away("Kite", "ann")) == at_limit
     fair.val.send(fair.collecting("Bike"))
-    expect refusal(fair, fair.val, fair.giving("Kite", "ann")) == at_limit
+    expect refusal(fair, fair.val, fair.giving_away("Kite", "ann")) == at_limit
   })
 }
 
 test "a guest with room for one prize gets just one, when two are given at the same moment" {
   play(() => {
     Evening { fair, olga, .. } = Evening.drawn()
-    (givers, gifts) = ([olga, copy fair.val], ["Kite", "Mug"].map(name => fair.giving(name, "ed")))
+    (givers, gifts) =
+      ([olga, copy fair.val], ["Kite", "Mug"].map(name => fair.giving_away(name, "ed")))
     simulate(only: [], () => {
       replies = tasks.map_index(2, i => givers[i].post_call(gifts[i]))
       expect replies.count(it => it.contains(at_limit)) == 1
@@ -206,7 +206,7 @@ test "an alternate who fills their limit with a leftover is told so, and is then
     for i, name in ["ann", "bo"] { fair.guest(name, 1).send(fair.drop([i + 1], "Bike")) }
     fair.val.send(fair.closing())
     next = copy fair.row("Bike").alternates[0].name
-    fair.val.send(fair.giving("Cake", next))
+    fair.val.send(fair.giving_away("Cake", next))
     expect signed_in(next).send(Server.results.list(fair.id)).map(it => it.standing.luck)
       == [:no_room, :not_entered, :given]
 
@@ -226,7 +226,7 @@ test "its guest sees “Given to you”, and other guests and the big screen see
       signed_in("ann").open_tab("/drawings/{fair.id}"),
     )
     board = fair.val.open_tab("/board/{fair.id}")
-    fair.val.send(fair.giving("Cake", gran))
+    fair.val.send(fair.giving_away("Cake", gran))
     wait(5s)
     expect grans.texts(css(".win :is(h3, small, .ticket)")) == ["Cake", "Given to you"]
     expect grans.texts(css(".prize .badge")) == ["Given to you"]
@@ -246,7 +246,7 @@ test "a guest who is given the prize that they missed no longer sees it as passe
     _ = fair.val.send(fair.passing("Books"))
     tab = signed_in("bo").open_tab("/drawings/{fair.id}")
     expect tab.texts(css(".prize .badge")) == ["Passed on from you"]
-    olga.send(fair.giving("Books", "bo"))
+    olga.send(fair.giving_away("Books", "bo"))
     wait(5s)
     expect tab.texts(css(".prize .badge")) == ["Given to you"]
     expect tab.texts(css(".win :is(h3, small, .ticket)")) == ["Books", "Given to you"]
@@ -288,7 +288,7 @@ test "the desk offers each guest with an unvoided entry once, and a number finds
     with test_tabs {
   play(() => {
     fair = Evening().fair
-    _ = fair.val.send(Server.entries.give(fair.id, id_of(fair.val, "ann"), 4))
+    fair.give("ann", 4)
     _ = fair.val.send(Server.slips.replace(fair.id, fair.slip_id(fair.slip("Gran", 10))))
     fair.val.send(fair.closing())
     expect fair.val.send(Server.pickup.recipients(fair.id)).map(it => it.label) == [
@@ -337,7 +337,7 @@ test "a refusal is shown in the dialog, even once the prize has left the list be
     expect tab.has_text(css("dialog"), at_limit)
 
     tab.type("Guest", "fay (fay@example.com)")
-    olga.send(fair.giving("Kite", "ed"))
+    olga.send(fair.giving_away("Kite", "ed"))
     wait(5s)
     tab.click("Give it away")
     expect tab.has_text(css("dialog"), has_gone) and summary(fair)[3] == "Kite: ed, from olga"

@@ -14,13 +14,6 @@ with scenarios
 
 const advice = "Reopen the baskets first, by moving or clearing the lock time"
 
-fn saving(fair: Fair, alter: fn(edit Settings)) -> calls.ExportCall<Settings> {
-  was = fair.settings()
-  var settings = copy was
-  alter(edit settings)
-  Server.drawings.update(fair.id, Edit.of(was, settings))
-}
-
 // Ann has #1 and #2, and the lock time has passed. This returns Olga and then Ann.
 fn locked_fair() -> (Fair, TestClient, TestClient) {
   (fair, (olga, _)) = (Fair(locks_at: Clock.now() + 1m), invited("olga", :organizer))
@@ -38,9 +31,9 @@ test "while the baskets are locked, the prizes and the win limit don't change" {
     for reply in [
       olga.post_call(Server.prizes.add(fair.id, Prize { name: "Tea" })),
       olga.post_call(Server.prizes.update(fair.id, bike.id, bell)),
-      olga.post_call(Server.prizes.remove(fair.id, Seen.of(fair.prize("Books")))),
-      olga.post_call(saving(fair, it => { it.win_limit = 2 })),
-      olga.post_call(saving(fair, it => { it = Settings { ..it, name: "Gala", win_limit: 2 } })),
+      olga.post_call(fair.removing("Books")),
+      olga.post_call(fair.saving(it => { it.win_limit = 2 })),
+      olga.post_call(fair.saving(it => { it = Settings { ..it, name: "Gala", win_limit: 2 } })),
     ] {
       expect reply.status() == 400
       expect reply.contains(advice)
@@ -53,7 +46,7 @@ test "while the baskets are locked, the prizes and the win limit don't change" {
 test "a locked drawing's name and note can change, and its entries can be voided" {
   play(() => {
     (fair, olga, _) = locked_fair()
-    _ = olga.send(saving(fair, it => { it = Settings { ..it, name: "Gala", note: "At eight." } }))
+    _ = olga.send(fair.saving(it => { it = Settings { ..it, name: "Gala", note: "At eight." } }))
     olga.send(Server.entries.void(fair.id, 1))
     expect fair.settings().name == "Gala" and fair.settings().note == "At eight."
     expect olga.send(Server.entries.list(fair.id)).map(it => it.voided_by) == [some("olga")]
@@ -65,7 +58,7 @@ test "one save can reopen the baskets and change the limit, and guests can then 
   play(() => {
     (fair, olga, ann) = locked_fair()
     locks_at: Moment? = if is_cleared { none } else { Clock.now() + 10m }
-    _ = olga.send(saving(fair, it => { it = Settings { ..it, win_limit: 2, locks_at } }))
+    _ = olga.send(fair.saving(it => { it = Settings { ..it, win_limit: 2, locks_at } }))
     expect fair.settings().win_limit == 2
     _ = olga.send(Server.prizes.add(fair.id, Prize { name: "Tea" }))
     expect ann.send(fair.drop([1], "Tea")) succeeds
@@ -76,7 +69,7 @@ test "a lock time that's moved, but is still past, doesn't let the limit change"
   play(() => {
     (fair, olga, _) = locked_fair()
     (settings, locks_at) = (fair.settings(), Clock.now())
-    expect olga.send(saving(fair, it => { it = Settings { ..it, win_limit: 2, locks_at } })) fails e
+    expect olga.send(fair.saving(it => { it = Settings { ..it, win_limit: 2, locks_at } })) fails e
       and e.message == "That time has already passed."
     expect fair.settings() == settings
   })
@@ -85,10 +78,8 @@ test "a lock time that's moved, but is still past, doesn't let the limit change"
 test "a prize that races the reopening is listed just if it was accepted" {
   play(() => {
     (fair, olga, _) = locked_fair()
-    (reopening, adding) = (
-      saving(fair, it => { it.locks_at = none }),
-      Server.prizes.add(fair.id, Prize { name: "Tea" }),
-    )
+    (reopening, adding) =
+      (fair.saving(it => { it.locks_at = none }), Server.prizes.add(fair.id, Prize { name: "Tea" }))
     statuses = simulate(only: [], () => tasks.map_index(2, i => {
       if i == 0 { olga.post_call(reopening).status() } else { fair.val.post_call(adding).status() }
     }))

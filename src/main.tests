@@ -1,4 +1,5 @@
-// Scenes run the real main on a simulated network, disk and clock. items.tests has examples.
+// Scenes run the real main on a simulated network, disk and clock. Most begin with the drawing that
+// fair.tests sets up.
 import server/scenarios
 import ./account { joined }  // so that stet eval has it
 

@@ -1,7 +1,6 @@
 import test_tabs { open_tab }
 import server/scenarios { TestClient, anonymous, checkpoint }
 import ./account { mailed_code, signed_in }
-import ./entries
 import ./fair { Fair }
 import ./main { play }
 import ./people
@@ -89,7 +88,7 @@ test "an invitation can be withdrawn only until its guest has been given entries
       fair.val.send(Server.people.invite(name, "{name}@example.com", :guest))
     }
 
-    _ = fair.val.send(Server.entries.give(fair.id, id_of(fair.val, "ann"), 5))
+    fair.give("ann", 5)
     fair.val.send(Server.people.withdraw(id_of(fair.val, "bo")))
     expect fair.val.send(Server.people.withdraw(id_of(fair.val, "ann"))) fails e
       and e.message.contains("stay on record")

@@ -167,7 +167,7 @@ test "a number finds a prize that has it in its name, and the one that it won" w
     tab = fair.open("draw")
     tab.type("Find a winner", "1984")
     expect tab.texts(css("[role=tab]")) == ["Waiting (0)", "Collected (0)", "Unclaimed (1)"]
-    fair.val.send(fair.giving("1984", "Gran (slip 51)"))
+    fair.val.send(fair.giving_away("1984", "Gran (slip 51)"))
     wait(5s)
     expect tab.texts(css("[role=tab]")) == ["Waiting (0)", "Collected (1)", "Unclaimed (0)"]
 
@@ -194,9 +194,7 @@ test "a number finds just the names that have all of it, whatever is beside it" 
     }
 
     fair = Fair.with_prizes(["Bike"])
-    for (first, second) in names {
-      _ = fair.val.send(Server.prizes.add(fair.id, prizes.Prize { name: "{first}{gap}{second}" }))
-    }
+    for (first, second) in names { fair.add("{first}{gap}{second}") }
 
     // The bike's winner has every number in her name, and wins with #11.
     visits.holder_of(fair.slip(numbers.join(" "), 11)).send(fair.drop([11], "Bike"))

@@ -16,15 +16,11 @@ import ./roles
 
 with scenarios
 
-fn give(fair: Fair, giver: TestClient, name: Str, count: Int) {
-  _ = giver.send(Server.entries.give(fair.id, id_of(giver, name), count))
-}
-
 // Ann has #1 to #500 in the bike's basket, and Val has #501 there. Val draws, and Ann is first.
 fn long_odds() -> (Fair, TestClient) {
   (fair, (olga, _)) = (Fair(), invited("olga", :organizer))
   fair.guest("ann", 500).send(fair.drop(List.filled_by(500, i => i + 1), "Bike"))
-  give(fair, olga, "val", 1)
+  fair.give("val", 1, giver: olga)
   fair.val.send(fair.drop([501], "Bike"))
   fair.val.send(fair.closing())
   expect fair.row("Bike").holder?.name == "ann"
@@ -71,7 +67,7 @@ test "a playing volunteer can't void a guest's entries until they've voided thei
   play(() => {
     (fair, (olga, _)) = (Fair(), invited("olga", :organizer))
     _ = fair.guest("ann", 5)
-    give(fair, olga, "val", 1)
+    fair.give("val", 1, giver: olga)
     expect fair.val.send(Server.entries.void(fair.id, 1)) fails e
       and e.kind is :forbidden
       and e.message.contains("You have entries")
@@ -85,12 +81,9 @@ test "a playing volunteer can't void a guest's entries until they've voided thei
 
 // Ann wins the bike, and each of `players` has an entry that they haven't used.
 fn won_by_ann(name: Str, players: [Str]) -> Fair {
-  admin = signed_in("admin")
-  id = admin.send(Server.drawings.create(Settings { name }))
-  fair = Fair { id, val: signed_in("val") }
-  _ = admin.send(Server.prizes.add(id, Prize { name: "Bike" }))
-  give(fair, admin, "ann", 1)
-  for player in players { give(fair, admin, player, 1) }
+  fair = Fair.run_by(signed_in("val"), Settings { name }, prizes: ["Bike"])
+  fair.give("ann", 1)
+  for player in players { fair.give(player, 1, giver: signed_in("admin")) }
   signed_in("ann").send(fair.drop([1], "Bike"))
   fair.val.send(fair.closing())
   fair
@@ -124,7 +117,7 @@ test "after the draw, a playing organizer can appoint a volunteer to pass prizes
 test "a playing volunteer's pass never lands on a prize that has just left them" {
   play(() => {
     (fair, (olga, _)) = (Fair(), invited("olga", :organizer))
-    give(fair, olga, "val", 500)
+    fair.give("val", 500, giver: olga)
     fair.val.send(fair.drop(List.filled_by(500, i => i + 1), "Bike"))
     fair.guest("ann", 1).send(fair.drop([501], "Bike"))
     fair.val.send(fair.closing())
@@ -150,20 +143,19 @@ test "a playing volunteer can't change the prizes or the win limit, but can rena
   play(() => {
     (fair, (pat, _)) = (Fair.with_prizes(["Bike", "Mug", "Kite"]), invited("pat", role))
     fair.guest("ann", 500).send(fair.drop(List.filled_by(500, i => i + 1), "Bike"))
-    give(fair, fair.val, "pat", 1)
+    fair.give("pat", 1)
     pat.send(fair.drop([501], "Mug"))
 
     (bike, settings, listing) =
       (fair.prize("Bike"), fair.settings(), pat.send(Server.prizes.list(fair.id)))
-    higher = Settings { ..settings, name: "Gala", win_limit: 2 }
     for reply in [
       pat.post_call(Server.prizes.update(fair.id, bike.id, Edit.of(bike.prize, Prize {
         name: "Mug",
       }))),
-      pat.post_call(Server.prizes.remove(fair.id, Seen.of(bike))),
-      pat.post_call(Server.prizes.remove(fair.id, Seen.of(fair.prize("Kite")))),
+      pat.post_call(fair.removing("Bike")),
+      pat.post_call(fair.removing("Kite")),
       pat.post_call(Server.prizes.add(fair.id, Prize { name: "Tea" })),
-      pat.post_call(Server.drawings.update(fair.id, Edit.of(settings, higher))),
+      pat.post_call(fair.saving(it => { it = Settings { ..it, name: "Gala", win_limit: 2 } })),
     ] {
       expect reply.status() == 403 and reply.contains(cannot_set_terms)
     }
@@ -171,7 +163,7 @@ test "a playing volunteer can't change the prizes or the win limit, but can rena
     expect fair.settings() == settings and pat.send(Server.prizes.list(fair.id)) == listing
 
     renamed = Settings { ..settings, name: "Gala", note: "At eight.", locks_at: Clock.now() + 1h }
-    expect pat.send(Server.drawings.update(fair.id, Edit.of(settings, renamed))) == renamed
+    expect pat.send(fair.saving(it => { it = renamed })) == renamed
     pat.send(fair.closing())
     expect fair.row("Bike").holder?.name == "ann" and fair.row("Mug").holder?.name == "pat"
   })
@@ -180,8 +172,7 @@ test "a playing volunteer can't change the prizes or the win limit, but can rena
 test "a prize that races a volunteer's first entry is listed just if it was accepted" {
   play(() => {
     (fair, (pat, pat_id)) = (Fair(), invited("pat", :volunteer))
-    (giving, adding) =
-      (Server.entries.give(fair.id, pat_id, 1), Server.prizes.add(fair.id, Prize { name: "Tea" }))
+    (giving, adding) = (fair.giving(pat_id, 1), Server.prizes.add(fair.id, Prize { name: "Tea" }))
     statuses = simulate(only: [], () => tasks.map_index(2, i => {
       if i == 0 { fair.val.post_call(giving).status() } else { pat.post_call(adding).status() }
     }))
@@ -197,7 +188,7 @@ test "the prizes screen and the settings say why a playing volunteer can't chang
     with test_tabs {
   play(() => {
     fair = Fair()
-    give(fair, signed_in("admin"), "val", 1)
+    fair.give("val", 1, giver: signed_in("admin"))
     tab = fair.open("prizes")
     expect tab.texts(css(".alert")) == [cannot_set_terms]
     expect not tab.is_visible("Add a prize") and tab.count(css(".prize button")) == 0
@@ -232,16 +223,15 @@ test "a prize's form is refused once its volunteer has an entry, and works when 
     tab = pat.open_tab("/drawings/{fair.id}/prizes")
     tab.click("Edit Bike")
     tab.type("Name", "Trike")
-    give(fair, fair.val, "pat", 1)
+    fair.give("pat", 1)
     wait(5s)
     tab.click("Save prize")
     expect tab.texts(css("[role=alert]")).any(it => it.contains(cannot_set_terms))
     expect tab.value("Name") == "Trike" and tab.texts(css(".prize h3")) == ["Bike", "Books", "Cake"]
 
-    fall = pat.send(Server.drawings.create(Settings { name: "Fall" }))
-    (tea, pie) = (Prize { name: "Tea" }, Prize { name: "Pie" })
-    tea_id = pat.send(Server.prizes.add(fall, tea))
-    expect pat.send(Server.prizes.update(fall, tea_id, Edit.of(tea, pie))) == pie
+    fall = Fair.run_by(pat, Settings { name: "Fall" }, prizes: ["Tea"])
+    (tea, pie) = (fall.prize("Tea"), Prize { name: "Pie" })
+    expect pat.send(Server.prizes.update(fall.id, tea.id, Edit.of(tea.prize, pie))) == pie
 
     pat.send(Server.entries.void(fair.id, 1))
     wait(5s)
@@ -287,7 +277,7 @@ test "the front table and the closing screen warn a volunteer just while they're
   play(() => {
     fair = Fair()
     _ = fair.guest("ann", 5)
-    give(fair, signed_in("admin"), "val", 1)
+    fair.give("val", 1, giver: signed_in("admin"))
     (table, closing) = (fair.open("entries"), fair.open("draw"))
     expect table.texts(css("tbody tr > :last-child")) == ["Void", "Ask a volunteer with no entries"]
     expect table.texts(css(".alert")) == [

@@ -45,9 +45,7 @@ test "a drawing takes 200 prizes, and no more" {
   set_time_limit(2m)
   play(() => {
     fair = Fair()
-    for n in 4..=200 {
-      _ = fair.val.send(Server.prizes.add(fair.id, Prize { name: "Prize {n}" }))
-    }
+    for n in 4..=200 { fair.add("Prize {n}") }
 
     expect fair.val.send(Server.prizes.add(fair.id, Prize { name: "One more" })) fails e
       and e.message == "A drawing can have at most 200 prizes."

@@ -73,9 +73,7 @@ test "the big screen shows the winning numbers, with those still waiting first" 
 test "the big screen takes a long list of prizes a page at a time" with test_tabs {
   play(() => {
     fair = Fair()
-    for n in 4..=9 {
-      _ = fair.val.send(Server.prizes.add(fair.id, Prize { name: "Prize {n}" }))
-    }
+    for n in 4..=9 { fair.add("Prize {n}") }
 
     tab = fair.val.open_tab("/board/{fair.id}")
     expect tab.count(css("h3")) == 8 and tab.is_visible("Page 1 of 2")
@@ -118,13 +116,11 @@ test "in every phase, a guest is told just what volunteers have taken out of the
   play(() => {
     fair = Fair(locks_at: Clock.now() + 1m)
     ann = fair.guest("ann", 3)
-    _ = fair.val.send(Server.entries.give(fair.id, id_of(fair.val, "ann"), 2))
+    fair.give("ann", 2)
     ann.send(fair.drop([1, 2, 3], "Bike"))
     ann.send(fair.drop([4, 5], "Cake"))
     if is_voided { fair.val.send(Server.entries.void(fair.id, 1)) }
-    if is_removed {
-      fair.val.send(Server.prizes.remove(fair.id, Seen.of(fair.prize("Cake"))))
-    }
+    if is_removed { fair.remove("Cake") }
 
     if phase is not :open { wait(1m) }
     if phase is :drawn { fair.val.send(fair.closing()) }
@@ -153,16 +149,16 @@ test "a guest who has collected all that they may win isn't told that they're ne
 
 // Opens the big screen after a draw in which one guest has won `count` of these prizes.
 fn board_of_winners(title: Text, prize: Prize, count: Int = 9) -> BrowserTab {
-  val = signed_in("admin")
-  id = val.send(Server.drawings.create(Settings { name: title, win_limit: 20 }))
-  ann = Fair { id, val }.guest("ann", 500)
+  fair = Fair.run_by(signed_in("admin"), Settings { name: title, win_limit: 20 })
+  ann = fair.guest("ann", 500)
   for n in 0..count {
-    prize_id = val.send(Server.prizes.add(id, prize))
-    ann.send(Server.choosing.move(id, List.filled_by(40, i => 100 + 40 * n + i), none, prize_id))
+    prize_id = fair.val.send(Server.prizes.add(fair.id, prize))
+    numbers = List.filled_by(40, i => 100 + 40 * n + i)
+    ann.send(Server.choosing.move(fair.id, numbers, none, prize_id))
   }
 
-  val.send(Fair { id, val }.closing())
-  val.open_tab("/board/{id}")
+  fair.val.send(fair.closing())
+  fair.val.open_tab("/board/{fair.id}")
 }
 
 test "a projector of 1024 by 768 shows the last winning number on a page" with test_tabs {

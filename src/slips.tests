@@ -62,21 +62,20 @@ test "a slip takes more entries in its own drawing, up to 500 that aren't voided
     fair = Fair()
     _ = fair.guest("ann", 5)
     (gran, _) = (fair.slip_id(fair.slip("Gran", 3)), fair.slip("Gran", 2))
-    expect fair.val.send(Server.entries.give(fair.id, gran, 4))
+    expect fair.val.send(fair.giving(gran, 4))
       == entries.Receipt { guest: "Gran (slip 6)", first: 11, last: 14 }
     expect fair.val.send(Server.slips.list(fair.id)).map(it => it.entry_count) == [7, 2]
 
-    fall = fair.val.send(Server.drawings.create(Settings { name: "Fall" }))
-    expect fair.val.send(Server.entries.give(fall, gran, 1)) fails e
-      and e.message.contains("another drawing")
-    expect fair.val.send(Server.slips.list(fall)).is_empty()
+    fall = Fair.run_by(fair.val, Settings { name: "Fall" })
+    expect fair.val.send(fall.giving(gran, 1)) fails e and e.message.contains("another drawing")
+    expect fair.val.send(Server.slips.list(fall.id)).is_empty()
 
-    expect fair.val.send(Server.entries.give(fair.id, gran, 494)) fails e
+    expect fair.val.send(fair.giving(gran, 494)) fails e
       and e.message.contains("at most 500 entries, and this one has 7")
-    expect fair.val.send(Server.entries.give(fair.id, gran, 493)).first == 15
+    expect fair.val.send(fair.giving(gran, 493)).first == 15
     fair.val.send(Server.entries.void(fair.id, 11))
-    expect fair.val.send(Server.entries.give(fair.id, gran, 5)) fails e and e.kind is :invalid
-    expect fair.val.send(Server.entries.give(fair.id, gran, 4)).first == 508
+    expect fair.val.send(fair.giving(gran, 5)) fails e and e.kind is :invalid
+    expect fair.val.send(fair.giving(gran, 4)).first == 508
   })
 }
 
@@ -85,7 +84,7 @@ test "volunteers who top up a slip at the same moment can't take it over the lim
     fair = Fair()
     (gran, volunteers) = (fair.slip_id(fair.slip("Gran", 3)), [copy fair.val, signed_in("admin")])
     simulate(only: [], () => {
-      giving = Server.entries.give(fair.id, gran, 300)
+      giving = fair.giving(gran, 300)
       replies = tasks.map_index(2, i => volunteers[i].post_call(giving))
       expect replies.map(it => it.status()).sorted() == [200, 400]
     })
@@ -110,7 +109,7 @@ test "replacing a slip voids its entries, stops it, and gives as many to a new o
     (fair, (olga, _)) = (Fair(), invited("olga", :organizer))
     (_, lost, _) = (fair.guest("ann", 5), fair.slip("Gran", 3), fair.slip("Gran", 2))
     (gran, id) = (holder_of(lost), fair.slip_id(lost))
-    _ = fair.val.send(Server.entries.give(fair.id, id, 4))
+    _ = fair.val.send(fair.giving(id, 4))
     gran.send(fair.drop([6, 11], "Bike"))
 
     made = paper_in(olga.send(Server.slips.replace(fair.id, id)))
@@ -127,7 +126,7 @@ test "replacing a slip voids its entries, stops it, and gives as many to a new o
     expect not is_signed_in(gran)
     expect refusal(lost.code, "0482")
       == "This slip was replaced. Use the new one, or ask a volunteer."
-    expect olga.send(Server.entries.give(fair.id, id, 1)) fails e and e.message.contains("replaced")
+    expect olga.send(fair.giving(id, 1)) fails e and e.message.contains("replaced")
     expect olga.send(Server.slips.replace(fair.id, id)) fails e and e.message.contains("replaced")
     expect fair.record() == record
 
@@ -144,7 +143,7 @@ test "entries that were already voided aren't replaced, and keep their record" {
     id = fair.slip_id(fair.slip("Gran", 3))
     fair.val.send(Server.entries.void(fair.id, 1))
     expect olga.send(Server.slips.replace(fair.id, id)) fails e and e.message.contains("voided")
-    for count in [499, 1] { _ = fair.val.send(Server.entries.give(fair.id, id, count)) }
+    for count in [499, 1] { _ = fair.val.send(fair.giving(id, count)) }
     expect paper_in(olga.send(Server.slips.replace(fair.id, id)))
       is Paper { first: 504, last: 1003, .. }
     expect fair.record()[0] == "Gran (slip 1): 3 from #1 by val, voided by val"
@@ -156,14 +155,14 @@ test "replacing takes open baskets, and a volunteer who isn't playing" {
     (fair, olga) = (Fair(locks_at: Clock.now() + 1h), signed_in("admin"))
     made = fair.slip("Gran", 2)
     (gran, replacing) = (holder_of(made), Server.slips.replace(fair.id, fair.slip_id(made)))
-    _ = olga.send(Server.entries.give(fair.id, id_of(olga, "val"), 1))
+    fair.give("val", 1, giver: olga)
     expect fair.slip("Pop", 1).first == 4
     expect fair.val.send(replacing) fails e and e.message == refusals.cannot_replace
     expect gran.send(replacing) fails e and e.kind is :forbidden
 
     // Val isn't playing in the other drawing, but the slip isn't in it.
-    fall = fair.val.send(Server.drawings.create(Settings { name: "Fall" }))
-    expect fair.val.send(Server.slips.replace(fall, fair.slip_id(made))) fails e
+    fall = Fair.run_by(fair.val, Settings { name: "Fall" })
+    expect fair.val.send(Server.slips.replace(fall.id, fair.slip_id(made))) fails e
       and e.message.contains("another drawing")
 
     wait(1h)
@@ -294,7 +293,7 @@ test "a replacement warns the volunteer, shows the new slip, and signs out the o
 test "the screen says why a slip can't be made or replaced" with test_tabs {
   play(() => {
     (fair, olga) = (Fair(locks_at: Clock.now() + 1m), signed_in("admin"))
-    _ = olga.send(Server.entries.give(fair.id, id_of(olga, "val"), 1))
+    fair.give("val", 1, giver: olga)
     tab = fair.open("entries")
     make_by_form(tab, "Gran", "3")
     expect tab.is_visible(refusals.cannot_replace)
@@ -456,13 +455,9 @@ test "whatever happens meanwhile, a slip that's saved is shown, unless its volun
       }
       :escape => for _ in 0..3 { tab.press("escape") }
       :baskets_lock => {
-        was = fair.settings()
-        soon = Settings { ..was, locks_at: Clock.now() + 1s }
-        _ = olga.send(Server.drawings.update(fair.id, calls.Edit.of(was, soon)))
+        _ = olga.send(fair.saving(it => { it.locks_at = Clock.now() + 1s }))
       }
-      :given_an_entry => {
-        _ = olga.send(Server.entries.give(fair.id, id_of(olga, "val"), 1))
-      }
+      :given_an_entry => fair.give("val", 1, giver: olga)
       :role_is_lost => olga.send(Server.people.set_role(id_of(olga, "val"), :guest))
       :long_outage => {
         tab.set_network(:offline)
@@ -496,7 +491,7 @@ test "two slips with one name each win within their own limit, and only the desk
   play(() => {
     (fair, olga) = (Fair(locks_at: Clock.now() + 1m), signed_in("admin"))
     (ann, lost, nine) = (fair.guest("ann", 5), fair.slip("Gran", 3), fair.slip("Gran", 2))
-    _ = fair.val.send(Server.entries.give(fair.id, fair.slip_id(lost), 4))
+    _ = fair.val.send(fair.giving(fair.slip_id(lost), 4))
     holder_of(lost).send(fair.drop([6, 7, 8], "Cake"))
     fifteen = paper_in(olga.send(Server.slips.replace(fair.id, fair.slip_id(lost))))
     gran = holder_of(fifteen)
