@@ -3,6 +3,7 @@ import test_tabs { BrowserTab, css, open_tab }
 import server/scenarios {
   Checkpoint, Reply, TestClient, anonymous, as_user, becomes_true, checkpoint, last_as_reply,
 }
+import ./in_view { is_in_window }
 import ./main { play }
 import ./people { invited }
 
@@ -88,7 +89,7 @@ test "on a small phone, “I have a slip” is above the email field and in view
     tab.resize(360, 640)
     slip = tab.bounding_boxes(css("button", text: "I have a slip"))[0]
     email = tab.bounding_boxes(css("[name=email]"))[0]
-    expect 0.0 <= slip.y and slip.y + slip.height <= min(email.y, 640.0)
+    expect is_in_window(slip, 360, 640) and slip.y + slip.height <= email.y
 
     // The hall's tablet would raise its keyboard.
     expect not tab.is_focused("Email")

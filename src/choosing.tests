@@ -4,6 +4,7 @@ import test_tabs { BrowserTab, css }
 import server/scenarios { TestClient, kill, start, wait }
 import ./entries
 import ./fair { Fair }
+import ./in_view { is_above, is_between_bars, is_in_window }
 import ./main { play }
 import ./people
 import ./visits
@@ -276,16 +277,6 @@ fn open_as(fair: Fair, player: Player, count: Int) -> (TestClient, BrowserTab) {
   (guest, tab)
 }
 
-// Whether all of something is in the window, below the header and above any bar at its foot.
-fn is_in_view(tab: BrowserTab, target: Str, width: Int, height: Int) -> Bool {
-  (box, header) = (tab.bounding_box(target), tab.bounding_box(css(".shell > header")))
-  bars = tab.bounding_boxes(css(".shell > header, .shell > header nav, .slip-bar"))
-  foot = bars.map(bar => bar.y).first_where(y => y > F64(height) / 2.0) else F64(height)
-  max(header.y + header.height, 0.0) <= box.y + 0.5
-    and box.y + box.height <= foot + 0.5
-    and 0.0 <= box.x <= F64(width) - box.width
-}
-
 test "the notice is in view from the top of the page to its end, in any window" with test_tabs {
   set_time_limit(2m)
   play(() => {
@@ -303,7 +294,7 @@ test "the notice is in view from the top of the page to its end, in any window" 
       tab.resize(width, height)
       for distance in [-9000.0, 300.0, 600.0, 9000.0] {
         tab.scroll_by(css(".shell > header"), 0.0, distance)
-        expect is_in_view(tab, css(".alert"), width, height)
+        expect is_between_bars(tab, css(".alert"), width, height)
       }
     }
   })
@@ -321,7 +312,7 @@ test "a guest who has scrolled down a phone sees that a prize was removed, and n
     tab.hover("Drop an entry in Prize 16")
     fair.remove("Cake")
     wait(3s)
-    expect tab.texts(css(".alert")) == back(5) and is_in_view(tab, css(".alert"), 390, 800)
+    expect tab.texts(css(".alert")) == back(5) and is_between_bars(tab, css(".alert"), 390, 800)
     expect bos.count(css(".prize")) == 15 and bos.count(css(".alert")) == 0
 
     tab.click("Add all 9 to Prize 16")
@@ -337,7 +328,7 @@ test "the tally isn't hidden behind a phone's header" with test_tabs {
     tab.resize(390, 800)
     tab.scroll_by(css("main"), 0.0, 1500.0)
     expect tab.texts(css(".tally > *")) == ["9 unused", "Your favorites"]
-    expect is_in_view(tab, css(".tally"), 390, 800)
+    expect is_between_bars(tab, css(".tally"), 390, 800)
   })
 }
 
@@ -363,26 +354,18 @@ test "on any phone or upright tablet, the tally stays in view, and leads to an u
       for distance in [-9000.0, 9000.0, -1500.0] {
         tab.scroll_by(css(".shell > header"), 0.0, distance)
         expect tab.texts(css(".tally > *")) == ["9 unused", "Your favorites"]
-        expect is_in_view(tab, css(".tally"), width, height)
+        expect is_between_bars(tab, css(".tally"), width, height)
         if has_notice {
-          expect is_in_view(tab, css(".alert"), width, height)
+          expect is_between_bars(tab, css(".alert"), width, height)
           expect is_above(tab, css(".alert"), css(".tally"))
         }
 
-        if player is :slip {
-          done = tab.bounding_box("Done")
-          expect 0.0 <= done.y <= F64(height) - done.height
-        }
+        if player is :slip { expect is_in_window(tab.bounding_box("Done"), width, height) }
       }
 
       tab.click(css(".tally a"))
-      expect is_in_view(tab, css(".ranking h2"), width, height)
+      expect is_between_bars(tab, css(".ranking h2"), width, height)
       expect is_above(tab, css(".tally"), css(".ranking h2"))
     }
   })
-}
-
-fn is_above(tab: BrowserTab, upper: Str, lower: Str) -> Bool {
-  box = tab.bounding_box(upper)
-  box.y + box.height <= tab.bounding_box(lower).y + 0.5
 }

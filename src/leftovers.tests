@@ -51,7 +51,7 @@ fn summary(fair: Fair) -> List<Text> {
 }
 
 // Returns why the call was refused, and checks that it changed nothing.
-fn refusal(fair: Fair, caller: TestClient, call: ExportCall<()>) -> Text {
+fn desk_refusal(fair: Fair, caller: TestClient, call: ExportCall<()>) -> Text {
   earlier = fair.val.send(Server.pickup.desk(fair.id))
   caller.send(call) catch e {
     expect fair.val.send(Server.pickup.desk(fair.id)) == earlier
@@ -68,10 +68,10 @@ const at_limit = "That guest already has as many prizes as the win limit allows.
 test "nothing is given away before the draw, or while it's waiting for its winner" {
   play(() => {
     fair = Evening().fair
-    expect refusal(fair, fair.val, fair.giving_away("Cake", gran))
+    expect desk_refusal(fair, fair.val, fair.giving_away("Cake", gran))
       == "The winners haven't been drawn yet."
     fair.val.send(fair.closing())
-    expect refusal(fair, fair.val, fair.giving_away("Bike", gran))
+    expect desk_refusal(fair, fair.val, fair.giving_away("Bike", gran))
       == "That prize is waiting for its winner, so it can't be given away."
   })
 }
@@ -83,12 +83,12 @@ test "the guest needs an unvoided entry in that drawing, and the volunteer mustn
     pop_id = fall.slip_id(fall.slip("Pop", 1))
     for guest_id in [id_of(fair.val, "cy"), id_of(fair.val, "di"), pop_id, id_of(fair.val, "val")] {
       call = Server.pickup.give_away(fair.id, fair.prize("Kite").id, guest_id)
-      expect refusal(fair, fair.val, call)
+      expect desk_refusal(fair, fair.val, call)
         == "That guest has no entries in this drawing, or they've all been voided."
     }
 
     for name in ["ed", "pat"] {
-      expect refusal(fair, signed_in("pat"), fair.giving_away("Kite", name))
+      expect desk_refusal(fair, signed_in("pat"), fair.giving_away("Kite", name))
         == refusals.cannot_give_away
     }
 
@@ -141,12 +141,12 @@ test "a prize that's given away stays so, and nothing that's collected is given 
     olga.send(fair.giving_away("Kite", "ed"))
     fair.val.send(fair.collecting("Bike"))
     for name in ["Cake", "Bike"] {
-      expect refusal(fair, olga, fair.giving_away(name, "fay")) == has_gone
+      expect desk_refusal(fair, olga, fair.giving_away(name, "fay")) == has_gone
     }
 
     (cake_id, collected) = (fair.prize("Cake").id, "That prize has already been collected.")
     expect olga.send(Server.pickup.pass(fair.id, cake_id, 5)) fails e and e.message == collected
-    expect refusal(fair, olga, Server.pickup.collect(fair.id, cake_id, 5)) == collected
+    expect desk_refusal(fair, olga, Server.pickup.collect(fair.id, cake_id, 5)) == collected
 
     earlier = olga.send(Server.pickup.desk(fair.id))
     kill()
@@ -181,9 +181,9 @@ test "nobody is given a prize beyond the win limit, whether theirs are waiting, 
   play(() => {
     fair = Evening.drawn(win_limit: 2).fair
     fair.val.send(fair.giving_away("Cake", "ann"))
-    expect refusal(fair, fair.val, fair.giving_away("Kite", "ann")) == at_limit
+    expect desk_refusal(fair, fair.val, fair.giving_away("Kite", "ann")) == at_limit
     fair.val.send(fair.collecting("Bike"))
-    expect refusal(fair, fair.val, fair.giving_away("Kite", "ann")) == at_limit
+    expect desk_refusal(fair, fair.val, fair.giving_away("Kite", "ann")) == at_limit
   })
 }
 

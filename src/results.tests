@@ -4,6 +4,7 @@ import server/scenarios { anonymous, wait }
 import ./account { joined, signed_in }
 import ./drawings { Phase, Settings }
 import ./fair { Fair }
+import ./in_view { is_in_window, is_inside }
 import ./main { play }
 import ./people { id_of }
 import ./entries
@@ -166,8 +167,7 @@ test "a projector of 1024 by 768 shows the last winning number on a page" with t
     name = "Family movie night with popcorn and a gift card"
     tab = board_of_winners("Spring Fair", Prize { name, donor: "The families of Room 12" })
     tab.resize(1024, 768)
-    last = tab.bounding_boxes(css(".ticket"))[7]
-    expect last.y + last.height <= 768.0
+    expect is_in_window(tab.bounding_boxes(css(".ticket"))[7], 1024, 768)
   })
 }
 
@@ -182,10 +182,9 @@ test "on any common projector, every winning number is in view, even with the lo
     for (width, height) in [(960, 576), (1024, 768), (1280, 600), (1366, 768), (1920, 1080)] {
       tab.resize(width, height)
       (cards, tickets) = (tab.bounding_boxes(css(".prize")), tab.bounding_boxes(css(".ticket")))
-      screen = BoundingBox { x: 0.0, y: 0.0, width: F64(width), height: F64(height) }
       expect tickets.size == min(count, 8)
       for i, card in cards {
-        expect is_inside(card, screen) and is_inside(tickets[i], card)
+        expect is_in_window(card, width, height) and is_inside(tickets[i], card)
       }
     }
   })
@@ -203,9 +202,4 @@ test "three prizes fill the big screen, and their numbers grow with it" with tes
       }
     }
   })
-}
-
-fn is_inside(inner: BoundingBox, outer: BoundingBox) -> Bool {
-  outer.x <= inner.x <= outer.x + outer.width - inner.width
-    and outer.y <= inner.y <= outer.y + outer.height - inner.height
 }

@@ -8,7 +8,7 @@ import ./fair { Fair, paper_in }
 import ./main { play }
 import ./choosing
 import ./people { id_of, invited }
-import ./visits { holder_of, is_signed_in, refusal }
+import ./visits { holder_of, is_signed_in, sign_in_refusal }
 
 with scenarios
 
@@ -124,7 +124,7 @@ test "replacing a slip voids its entries, stops it, and gives as many to a new o
     ]
 
     expect not is_signed_in(gran)
-    expect refusal(lost.code, "0482")
+    expect sign_in_refusal(lost.code, "0482")
       == "This slip was replaced. Use the new one, or ask a volunteer."
     expect olga.send(fair.giving(id, 1)) fails e and e.message.contains("replaced")
     expect olga.send(Server.slips.replace(fair.id, id)) fails e and e.message.contains("replaced")
@@ -343,7 +343,8 @@ test "two slips that wait out an outage are both shown, each until it's closed" 
         == count
     }
 
-    expect tab.count(css(".slip")) == 0 and refusal(lost.code, "0482")?.contains("replaced") == true
+    expect tab.count(css(".slip")) == 0
+      and sign_in_refusal(lost.code, "0482")?.contains("replaced") == true
   })
 }
 
@@ -477,7 +478,7 @@ test "whatever happens meanwhile, a slip that's saved is shown, unless its volun
     for saved in olga.send(Server.slips.list(fair.id)) {
       if saved.label == lost.guest { continue }
       (heading, code) = close_slip(tab)
-      expect heading.starts_with(saved.label) and refusal(code, "0482") is none
+      expect heading.starts_with(saved.label) and sign_in_refusal(code, "0482") is none
     }
 
     expect tab.count(css(".slip")) == 0

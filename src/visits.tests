@@ -6,6 +6,7 @@ import ../share/paper { Paper }
 import ./account { signed_in }
 import ./choosing
 import ./fair { Fair }
+import ./in_view { is_in_window }
 import ./main { play, play_with }
 import ./people
 import ./slips
@@ -20,7 +21,7 @@ pub fn holder_of(made: Paper, pin: Str = "0482", is_own_phone: Bool = true) -> T
 }
 
 // Why a sign-in is refused, or none if it isn't.
-pub fn refusal(code: Str, pin: Str) -> Text? {
+pub fn sign_in_refusal(code: Str, pin: Str) -> Text? {
   anonymous().send(Server.visits.sign_in(code, pin, false)) catch e { return e.message }
   none
 }
@@ -59,7 +60,7 @@ test "the first PIN becomes the slip's, and its picks and sign-ins outlast a res
 
     kill()
     start([])
-    expect refusal(made.code, "4820") == wrong
+    expect sign_in_refusal(made.code, "4820") == wrong
     for device in [gran, holder_of(made)] {
       expect device.send(Server.choosing.hand(fair.id)) == hand
     }
@@ -70,9 +71,9 @@ test "of two people who choose different PINs at the same moment, just one gets 
   play(() => {
     (code, pins) = (Fair().slip("Gran", 2).code, ["1111", "2222"])
     simulate(only: [], () => {
-      refusals = tasks.map_index(2, i => refusal(code, pins[i]))
+      refusals = tasks.map_index(2, i => sign_in_refusal(code, pins[i]))
       expect refusals.filter_map(it => copy it) == [wrong]
-      expect pins.map(pin => refusal(code, pin)) == refusals
+      expect pins.map(pin => sign_in_refusal(code, pin)) == refusals
     })
   })
 }
@@ -82,19 +83,19 @@ test "five wrong PINs in a row stop that slip for 15 minutes, and nobody else" {
     fair = Fair()
     (_, made, other) = (fair.guest("ann", 5), fair.slip("Gran", 3), fair.slip("Gran", 2))
     gran = holder_of(made)
-    for _ in 0..4 { expect refusal(made.code, "9999") == wrong }
-    expect refusal(made.code, "9999") == stopped("15 minutes")
-    expect refusal(made.code, "0482") == stopped("15 minutes")
+    for _ in 0..4 { expect sign_in_refusal(made.code, "9999") == wrong }
+    expect sign_in_refusal(made.code, "9999") == stopped("15 minutes")
+    expect sign_in_refusal(made.code, "0482") == stopped("15 minutes")
     expect [gran, holder_of(other), signed_in("ann")].all(is_signed_in)
 
     kill()
     start([])
     wait(14m + 50s)
-    expect refusal(made.code, each("0482", "9999")) == stopped("1 minute")
+    expect sign_in_refusal(made.code, each("0482", "9999")) == stopped("1 minute")
     wait(10s)
     for _ in 0..3 {
-      for _ in 0..4 { expect refusal(made.code, "9999") == wrong }
-      expect refusal(made.code, "0482") is none
+      for _ in 0..4 { expect sign_in_refusal(made.code, "9999") == wrong }
+      expect sign_in_refusal(made.code, "0482") is none
     }
   })
 }
@@ -104,7 +105,7 @@ test "guesses that are sent at the same moment still get only five tries" {
     made = Fair().slip("Gran", 3)
     _ = holder_of(made)
     simulate(only: [], () => {
-      refusals = tasks.map_index(7, i => refusal(made.code, "111{i}"))
+      refusals = tasks.map_index(7, i => sign_in_refusal(made.code, "111{i}"))
       expect refusals.count(it => it == wrong) == 4
       expect refusals.count(it => it == stopped("15 minutes")) == 3
     })
@@ -115,7 +116,7 @@ test "a code that was never made is refused" {
   play(() => {
     made = Fair().slip("Gran", 3)
     for code in ["", "-", "AAAAAAAAAA", made.code.first_bytes(9), "{made.code}A"] {
-      expect refusal(code, "0482") == "No slip has that code. Check it and try again."
+      expect sign_in_refusal(code, "0482") == "No slip has that code. Check it and try again."
     }
   })
 }
@@ -262,8 +263,8 @@ test "after a lost reply, a new PIN works at the next press, and a wrong one cou
     tab.set_network(:lost_reply(1))
     use_slip(tab, made, "9999")
     wait(40s)
-    for _ in 0..3 { expect refusal(made.code, "9999") == wrong }
-    expect refusal(made.code, "9999") == stopped("15 minutes")
+    for _ in 0..3 { expect sign_in_refusal(made.code, "9999") == wrong }
+    expect sign_in_refusal(made.code, "9999") == stopped("15 minutes")
   })
 }
 
@@ -285,8 +286,7 @@ test "Done is in view at either end of a long page" with test_tabs {
     tab.resize(360, 560)
     for distance in [0.0, 2000.0] {
       tab.scroll_by(css("main"), 0.0, distance)
-      done = tab.bounding_box("Done")
-      expect 0.0 <= done.y <= 560.0 - done.height and done.x + done.width <= 360.0
+      expect is_in_window(tab.bounding_box("Done"), 360, 560)
     }
   })
 }
