@@ -8,60 +8,17 @@ The prizes that are left over are given away to slips that entered no basket.
 A second drawing has many paper slips, each with as many entries as a slip may. In a third, one guest
 gets all of the evening's entries back from a removed prize.
 """
-import http.client
 import json
 import os
 import re
-import subprocess
 import time
-import uuid
 from concurrent.futures import ThreadPoolExecutor
 from pathlib import Path
 
-PRIZES, GUESTS, PASSWORD = 200, 100, "a-long-password"
+from client import ADMIN_EMAIL, LOG, PASSWORD, Person, Server, eventually, signed_in
+
+PRIZES, GUESTS = 200, 100
 SLIPS, SLIP_ENTRIES = 500, 500
-LOG = Path("server.log")
-
-
-class Person:
-    def __init__(self):
-        self.cookie = ""
-
-    def call(self, export, status=200, **arguments):
-        connection = http.client.HTTPConnection("127.0.0.1", int(os.environ["PORT"]), timeout=60)
-        connection.request("POST", f"/_calls/{export}", json.dumps(arguments), {
-            "content-type": "application/json",
-            "cookie": self.cookie,
-            "idempotency-key": str(uuid.uuid4()),
-            "origin": os.environ["URL"].rstrip("/"),
-        })
-        reply = connection.getresponse()
-        body = reply.read()
-        connection.close()
-        assert reply.status == status, (export, reply.status, body)
-        self.cookie = reply.getheader("set-cookie", self.cookie).split(";")[0]
-        return json.loads(body)
-
-
-def eventually(attempt):
-    for _ in range(600):
-        try:
-            return attempt()
-        except (ConnectionError, IndexError):
-            time.sleep(0.1)
-    return attempt()
-
-
-def start_server():
-    settings = {"ADMIN_EMAIL": "admin@example.com", "ADMIN_PASSWORD": PASSWORD, "SMTP": "log"}
-    log = LOG.open("a")
-    return subprocess.Popen([os.environ["PROGRAM"]], env=os.environ | settings, stdout=log, stderr=log)
-
-
-def signed_in(email):
-    person = Person()
-    eventually(lambda: person.call("account/sign_in", email=email, password=PASSWORD))
-    return person
 
 
 def add_guests(admin):
@@ -97,6 +54,47 @@ def timed(person, export, **arguments):
     return result
 
 
+def close(admin, drawing):
+    timed(admin, "closing/close", drawing_id=drawing, settings=admin.call("drawings/one", id=drawing)["settings"])
+
+
+def draw_one_prize_each(admin, drawing):
+    close(admin, drawing)
+    desk = admin.call("pickup/desk", drawing_id=drawing)
+    held = [row for row in desk if row.get("holder")]
+    assert all(row["entry_count"] == GUESTS for row in desk)
+    assert sorted(row["holder"]["name"] for row in held) == sorted(f"Guest {n}" for n in range(GUESTS))
+    assert held == desk[:GUESTS], "everyone ranked the prizes alike, so the favorites are the ones won"
+    return desk
+
+
+def appoint_winner(admin, row):
+    """Makes a prize's holder a volunteer, who is therefore playing, and returns their account."""
+    account = next(it for it in admin.call("people/list") if it["name"] == row["holder"]["name"])
+    admin.call("people/set_role", id=account["id"], role="volunteer")
+    return account
+
+
+def as_seen(row):
+    """The arguments that pass a prize or hand it over."""
+    return {"prize_id": row["prize_id"], "entry": row["holder"]["entry"]}
+
+
+def refuse_playing_volunteer(admin, account, drawing, desk):
+    """The volunteer holds the first prize, and can neither pass a rival's nor hand over their own."""
+    player = signed_in(account["email"])
+    own, rivals = desk[:2]
+    assert [row["prize_id"] for row in player.call("pickup/desk", drawing_id=drawing) if row["may_pass"]] == [own["prize_id"]]
+    player.call("pickup/pass", status=403, drawing_id=drawing, **as_seen(rivals))
+    player.call("pickup/collect", status=403, drawing_id=drawing, **as_seen(own))
+    assert admin.call("pickup/desk", drawing_id=drawing) == desk
+
+
+def pass_first_prize(admin, drawing, desk):
+    admin.call("pickup/pass", drawing_id=drawing, **as_seen(desk[0]))
+    assert admin.call("pickup/desk", drawing_id=drawing)[0]["holder"] == desk[0]["alternates"][0]
+
+
 def give_away_leftovers(admin, drawing):
     """Gives one to each slip, and none to the winners, who are at the limit."""
     desk = admin.call("pickup/desk", drawing_id=drawing)
@@ -114,6 +112,13 @@ def give_away_leftovers(admin, drawing):
     later = timed(admin, "pickup/desk", drawing_id=drawing)
     assert [row["handover"]["given_to"] for row in later if row.get("handover")] == [it["label"] for it in slips]
     assert [row | {"handover": None} for row in later] == [row | {"handover": None} for row in desk]
+
+
+def keep_desk_through_crash(server, admin, drawing):
+    desk = admin.call("pickup/desk", drawing_id=drawing)
+    server.kill()
+    server.start()
+    assert signed_in(ADMIN_EMAIL).call("pickup/desk", drawing_id=drawing) == desk
 
 
 def run_slips(admin):
@@ -140,7 +145,7 @@ def run_slips(admin):
     record = timed(admin, "entries/list", drawing_id=drawing)
     assert sum(batch["count"] for batch in record if not batch.get("voided_by")) == (SLIPS + 1) * SLIP_ENTRIES
 
-    timed(admin, "closing/close", drawing_id=drawing, settings=admin.call("drawings/one", id=drawing)["settings"])
+    close(admin, drawing)
     [row] = admin.call("pickup/desk", drawing_id=drawing)
     assert row["entry_count"] == SLIPS * SLIP_ENTRIES and row["holder"]["is_slip"]
     assert len(timed(admin, "pickup/recipients", drawing_id=drawing)) == SLIPS + 1
@@ -169,42 +174,15 @@ def return_entries(admin, account):
         assert timed(player, "choosing/hand", drawing_id=drawing)["returned"] == left
 
 
-server = start_server()
-try:
-    admin = signed_in("admin@example.com")
+with Server(ADMIN_EMAIL=ADMIN_EMAIL, ADMIN_PASSWORD=PASSWORD) as server:
+    admin = signed_in(ADMIN_EMAIL)
     drawing = fill_baskets(admin)
-    settings = admin.call("drawings/one", id=drawing)["settings"]
-    began = time.monotonic()
-    admin.call("closing/close", drawing_id=drawing, settings=settings)
-    print(f"The draw took {time.monotonic() - began:.2f} s.")
-
-    desk = admin.call("pickup/desk", drawing_id=drawing)
-    held = [row for row in desk if row.get("holder")]
-    assert all(row["entry_count"] == GUESTS for row in desk)
-    assert sorted(row["holder"]["name"] for row in held) == sorted(f"Guest {n}" for n in range(GUESTS))
-    assert held == desk[:GUESTS], "everyone ranked the prizes alike, so the favorites are the ones won"
-
-    # The first winner becomes a volunteer, and so is one who is playing.
-    account = next(it for it in admin.call("people/list") if it["name"] == desk[0]["holder"]["name"])
-    admin.call("people/set_role", id=account["id"], role="volunteer")
-    player = signed_in(account["email"])
-    own, rivals = ({"prize_id": row["prize_id"], "entry": row["holder"]["entry"]} for row in desk[:2])
-    assert [row["prize_id"] for row in player.call("pickup/desk", drawing_id=drawing) if row["may_pass"]] == [own["prize_id"]]
-    player.call("pickup/pass", status=403, drawing_id=drawing, **rivals)
-    player.call("pickup/collect", status=403, drawing_id=drawing, **own)
-    assert admin.call("pickup/desk", drawing_id=drawing) == desk
-
-    admin.call("pickup/pass", drawing_id=drawing, **own)
+    desk = draw_one_prize_each(admin, drawing)
+    account = appoint_winner(admin, desk[0])
+    refuse_playing_volunteer(admin, account, drawing, desk)
+    pass_first_prize(admin, drawing, desk)
     give_away_leftovers(admin, drawing)
-    before_crash = admin.call("pickup/desk", drawing_id=drawing)
-    assert before_crash[0]["holder"] == desk[0]["alternates"][0]
-    server.kill()
-    server.wait()
-    server = start_server()
-    assert signed_in("admin@example.com").call("pickup/desk", drawing_id=drawing) == before_crash
+    keep_desk_through_crash(server, admin, drawing)
 
     run_slips(admin)
     return_entries(admin, account)
-finally:
-    server.kill()
-    server.wait()
