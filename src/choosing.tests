@@ -120,6 +120,30 @@ test "a guest spreads their entries, and sees each one in just one place" with t
   })
 }
 
+test "a basket that's emptied and filled again keeps its place among the favorites" with test_tabs {
+  play(() => {
+    fair = Fair()
+    tab = fair.guest("ann", 3).open_tab("/drawings/{fair.id}")
+    for name in ["Bike", "Books", "Cake"] { tab.click("Drop an entry in {name}") }
+    tab.click("Take an entry out of Bike")
+    expect tab.texts(css(".favorite .name")) == ["Books", "Cake"]
+    tab.reload()
+    tab.click("Drop an entry in Bike")
+    expect tab.texts(css(".favorite .name")) == ["Bike", "Books", "Cake"]
+  })
+}
+
+test "a run of 21 entries shares a ticket, and 20 have one each" with test_tabs {
+  play(() => {
+    fair = Fair()
+    tab = fair.guest("ann", 21).open_tab("/drawings/{fair.id}")
+    expect tab.texts(css(".wallet .ticket")) == ["#1–21"]
+    tab.click("Drop an entry in Bike")
+    expect tab.texts(css(".prize .ticket")) == ["#1"]
+    expect tab.texts(css(".wallet .ticket")) == List.filled_by(20, i => "#{i + 2}")
+  })
+}
+
 test "quick taps on a slow network all count, and one that can't be saved goes back"
     with test_tabs {
   play(() => {
@@ -207,6 +231,39 @@ test "a guest is told of entries that came back until she has placed them" with 
     wait(5s)
     expect tab.texts(css(".alert"))
       == ["A prize was removed, which left 4 entries of yours out of the draw."]
+  })
+}
+
+test "the notice follows two removals, a voiding, the lock and a reopening" with test_tabs {
+  play(() => {
+    fair = Fair(locks_at: Clock.now() + 2m)
+    ann = fair.guest("ann", 3)
+    fair.give("ann", 2)
+    ann.send(fair.drop([1, 2], "Cake"))
+    ann.send(fair.drop([4], "Books"))
+    tab = ann.open_tab("/drawings/{fair.id}")
+    for (name, count) in [("Cake", 2), ("Books", 3)] {
+      fair.remove(name)
+      wait(5s)
+      expect tab.texts(css(".alert")) == back(count)
+    }
+
+    voided = "A volunteer voided 3 of your entries."
+    one_back = "A prize was removed, so you have 1 entry back."
+    fair.val.send(Server.entries.void(fair.id, 1))
+    wait(5s)
+    expect tab.texts(css(".alert")) == [voided, one_back]
+
+    wait(2m)
+    expect tab.texts(css(".alert")) == [
+      "The baskets are locked. Your results will appear here after the draw.",
+      "A prize was removed, which left 1 entry of yours out of the draw.",
+      voided,
+    ]
+
+    _ = fair.val.send(fair.saving(it => { it.locks_at = none }))
+    wait(5s)
+    expect tab.texts(css(".alert")) == [voided, one_back]
   })
 }
 

@@ -315,6 +315,33 @@ test "the desk offers each guest with an unvoided entry once, and a number finds
   })
 }
 
+test "a number offers just that slip for a prize, though it offers any that has it for replacing"
+    with test_tabs {
+  play(() => {
+    (fair, nan) = (Fair(), "Nan (slip 15)")
+    _ = (fair.guest("ann", 4), fair.slip("Gran", 10), fair.slip("Nan", 1))
+    table = fair.open("entries")
+    table.type("Slip to replace", "5")
+    expect table.texts(css("[role=option]")) == [gran, nan]
+
+    fair.val.send(fair.closing())
+    tab = fair.open("draw")
+    tab.click("Unclaimed (3)")
+    tab.click("Give away Bike")
+    for (search, offered) in [
+      ("5", gran),
+      ("#5", gran),
+      ("#15", nan),
+      ("1", ""),
+      ("#6", ""),
+      ("ann@", "ann (ann@example.com)"),
+    ] {
+      tab.type("Guest", search)
+      expect tab.texts(css("[role=option]")).join(", ") == offered
+    }
+  })
+}
+
 test "a playing volunteer sees why in place of the button" with test_tabs {
   play(() => {
     fair = Evening.drawn().fair

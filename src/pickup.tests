@@ -225,6 +225,30 @@ test "a search for a number finds only that number" with test_tabs {
   })
 }
 
+test "the desk searches by a number with “#”, by a bare number and by words" with test_tabs {
+  play(() => {
+    fair = Fair.with_prizes(["Agent 007", "Bike", "7 wonders"])
+    fair.guest("ann", 7).send(fair.drop([7], "Bike"))
+    fair.val.send(fair.closing())
+    (waiting, unclaimed) = (fair.open("draw"), fair.open("draw"))
+    unclaimed.click("Unclaimed (2)")
+    for (search, found) in [
+      ("7", "Bike, 7 wonders"),
+      (" 7 ", "Bike, 7 wonders"),
+      ("007", "Bike, Agent 007"),
+      ("#007", "Bike"),
+      ("07", "Bike"),
+      ("ANN", "Bike"),
+      ("7 wonders", "7 wonders"),
+      ("#", ""),
+    ] {
+      for tab in [waiting, unclaimed] { tab.type("Find a winner", search) }
+      expect [waiting, unclaimed].flat_map(tab => tab.texts(css(".desk-card h3"))).join(", ")
+        == found
+    }
+  })
+}
+
 // What the desk tells a volunteer to look for on a guest's phone, before they hand a prize over.
 fn proof_asked_for(fair: Fair, prize: Str) -> Text {
   desk = fair.open("draw")

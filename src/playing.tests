@@ -4,6 +4,7 @@ import calls { Edit, Seen }
 import tasks
 import test_tabs { css }
 import server/scenarios { TestClient, wait }
+import ../share/refusals
 import ./account { signed_in }
 import ./drawings { Settings }
 import ./entries
@@ -38,6 +39,28 @@ test "a playing volunteer can't pass a guest's prize, but can hand it to them" {
 
     fair.val.send(fair.collecting("Bike"))
     expect fair.row("Bike").handover?.volunteer == "val"
+  })
+}
+
+test "at the desk, what's wrong with the prize comes before a refusal for playing" {
+  play(() => {
+    (fair, (pat, _)) = (Fair(), invited("pat", :volunteer))
+    fair.give("pat", 1)
+    fair.guest("ann", 1).send(fair.drop([2], "Bike"))
+    fair.guest("bo", 1).send(fair.drop([3], "Books"))
+    fair.val.send(fair.closing())
+    fair.val.send(fair.collecting("Books"))
+    for (name, why) in [
+      ("Bike", "That prize is waiting for its winner, so it can't be given away."),
+      ("Books", "That prize has gone. It has already been collected."),
+      ("Cake", refusals.cannot_give_away),
+    ] {
+      expect pat.send(fair.giving_away(name, "ann")) fails e and e.message == why
+    }
+
+    expect pat.send(fair.passing("Books")) fails e
+      and e.message == "That prize has already been collected."
+    expect pat.send(fair.passing("Bike")) fails e and e.message == refusals.cannot_pass
   })
 }
 
@@ -212,6 +235,33 @@ test "the prizes screen and the settings say why a playing volunteer can't chang
     fair.val.send(fair.closing())
     wait(5s)
     expect tab.count(css(".alert")) == 0
+  })
+}
+
+test "once the baskets lock, playing is the first reason given, and only reopening is accepted"
+    with test_tabs {
+  play(() => {
+    (fair, (pat, _)) = (Fair(locks_at: Clock.now() + 1m), invited("pat", :volunteer))
+    fair.give("pat", 1)
+    ann = fair.guest("ann", 2)
+    wait(1m)
+    alerts = [pat, fair.val, ann].map(person => {
+      person.open_tab("/drawings/{fair.id}/prizes").texts(css(".alert"))
+    })
+
+    expect alerts[0] == [cannot_set_terms, refusals.terms_are_locked]
+    expect alerts[1] == [refusals.terms_are_locked] and alerts[2].is_empty()
+
+    expect pat.send(Server.prizes.add(fair.id, Prize { name: "Tea" })) fails e
+      and e.message == cannot_set_terms
+    expect pat.send(fair.saving(it => {
+      it = Settings { ..it, win_limit: 2, locks_at: none }
+    })) fails e and e.message == cannot_set_terms
+
+    expect pat.send(Server.drawings.one(fair.id)).phase == :locked
+
+    _ = pat.send(fair.saving(it => { it.locks_at = none }))
+    expect pat.send(Server.drawings.one(fair.id)).phase == :open
   })
 }
 
