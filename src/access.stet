@@ -36,19 +36,59 @@ pub fn check_open(db: State, drawing_id: Str, now: Moment) {
   }
 }
 
+// What a volunteer may be refused for having a stake in the drawing. `guest_id` is the guest who
+// has the entries or holds the prize, and the terms are the prizes and the win limit.
+pub type Act =
+  | void(guest_id: Str)
+  | pass(guest_id: Str)
+  | hand_over(guest_id: Str)
+  | give_away
+  | replace_slip
+  | set_terms
+
+// What one volunteer may do in one drawing. It depends on nobody's picks.
+pub type Powers { volunteer_id: Text, is_playing: Bool }
+
+pub fn powers(db: State, volunteer_id: Str, drawing_id: Str) -> Powers {
+  Powers { volunteer_id, is_playing: db.is_playing(drawing_id, volunteer_id) }
+}
+
+pub fn Powers.allows(self, act: Act) -> Bool {
+  match act {
+    :void(guest_id) | :pass(guest_id) => guest_id == @volunteer_id or not @is_playing
+    :hand_over(guest_id) => guest_id != @volunteer_id
+    :give_away | :replace_slip | :set_terms => not @is_playing
+  }
+}
+
+pub fn Powers.check(self, act: Act) {
+  if @allows(act) { return }
+  fail calls.forbidden(match act {
+    :void(_) => refusals.cannot_void
+    :pass(_) => refusals.cannot_pass
+    :hand_over(_) => refusals.cannot_hand_over
+    :give_away => refusals.cannot_give_away
+    :replace_slip => refusals.cannot_replace
+    :set_terms => refusals.cannot_set_terms
+  })
+}
+
 // The prizes and the win limit are changed only by a volunteer who has nothing to gain, and only
 // while guests can still move their entries.
 pub fn check_terms_may_change(db: State, volunteer_id: Str, drawing_id: Str, now: Moment) {
   check_not_drawn(db, drawing_id)
 
   // This comes before the lock, so that nobody reopens the baskets only to be refused again.
-  if db.is_playing(drawing_id, volunteer_id) { fail calls.forbidden(refusals.cannot_set_terms) }
+  powers(db, volunteer_id, drawing_id).check(:set_terms)
   if not db.is_open(drawing_id, now) { fail calls.invalid(refusals.terms_are_locked) }
 }
 
-// Whether they're a volunteer who isn't playing. The baskets have to be open too.
-pub fn may_set_terms(db: State, user: User, drawing_id: Str) -> Bool {
-  user.role >= Role.volunteer.rank() and not db.is_playing(drawing_id, user.id)
+// Who is looking at a drawing. A neutral volunteer is one who isn't playing in it.
+pub type Viewer = guest | neutral_volunteer | playing_volunteer
+
+pub fn viewer(db: State, user: User, drawing_id: Str) -> Viewer {
+  if user.role < Role.volunteer.rank() { return :guest }
+  if powers(db, user.id, drawing_id).is_playing { :playing_volunteer } else { :neutral_volunteer }
 }
 
 // Everyone who is signed in may see the prizes. They come with their ids, in the order of listing.
@@ -81,20 +121,6 @@ pub fn working_slip(db: State, _staff: Staff, drawing_id: Str, id: Str) -> Slip 
   if found.is_replaced { fail calls.invalid(refusals.already_replaced) }
   found
 }
-
-// What one volunteer may do to the guests of one drawing. It depends on nobody's picks.
-pub type Powers { volunteer_id: Text, pub readonly is_playing: Bool }
-
-pub fn powers(db: State, volunteer_id: Str, drawing_id: Str) -> Powers {
-  Powers { volunteer_id, is_playing: db.is_playing(drawing_id, volunteer_id) }
-}
-
-// Whether they may void this guest's entries, or pass a prize that this guest holds.
-pub fn Powers.may_take_from(self, guest_id: Str) -> Bool {
-  guest_id == @volunteer_id or not @is_playing
-}
-
-pub fn Powers.may_hand_to(self, guest_id: Str) -> Bool { guest_id != @volunteer_id }
 
 // This reads as the user, so it couldn't open another guest's row even if it were given one.
 pub fn own_picks(db: State, user: User, drawing_id: Str) -> Picks {

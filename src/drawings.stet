@@ -1,7 +1,7 @@
 // Listing drawings, and setting them up.
 import calls { Edit }
 import server/backend { Now, Staff, Tx, User }
-import ./access
+import ./access { Viewer }
 import ./records { Drawing }
 import ./state { State }
 
@@ -14,7 +14,7 @@ pub data Overview {
   settings: Settings,
   phase: Phase,
   has_entries: Bool,
-  may_set_terms: Bool,
+  viewer: Viewer,
 }
 
 fn overview(db: State, user: User, id: Str, drawing: Drawing, now: Moment) -> Overview {
@@ -31,7 +31,7 @@ fn overview(db: State, user: User, id: Str, drawing: Drawing, now: Moment) -> Ov
     settings: drawing.settings,
     phase,
     has_entries: drawing.last_number > 0,
-    may_set_terms: access.may_set_terms(db, user, id),
+    viewer: access.viewer(db, user, id),
   }
 }
 

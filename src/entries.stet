@@ -2,7 +2,6 @@
 import calls
 import fields
 import server/backend { Staff, Tx }
-import ../share/refusals
 import ./access
 import ./account
 import ./records { Batch }
@@ -37,12 +36,8 @@ export query list(staff: Staff, db: State, drawing_id: Text) -> List<GivenBatch>
     given_by: account.name_of(db, batch.given_by),
     given_at: batch.given_at,
     voided_by: batch.voided_by.map(id => account.name_of(db, id)),
-    may_void: powers.may_take_from(batch.guest_id),
+    may_void: powers.allows(:void(batch.guest_id)),
   })
-}
-
-export query is_playing(staff: Staff, db: State, drawing_id: Text) -> Bool {
-  access.powers(db, staff.id, drawing_id).is_playing
 }
 
 export mutation give(
@@ -107,10 +102,7 @@ export mutation void(staff: Staff, edit db: State, edit tx: Tx, drawing_id: Text
     fail calls.invalid("Those entries have already been voided.")
   }
 
-  if not access.powers(db, tx.user_id, drawing_id).may_take_from(batch.guest_id) {
-    fail calls.forbidden(refusals.cannot_void)
-  }
-
+  access.powers(db, tx.user_id, drawing_id).check(:void(batch.guest_id))
   batch.voided_by = tx.user_id
   db.batches.put((drawing_id, first), batch)
 }

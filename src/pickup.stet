@@ -3,7 +3,6 @@
 import calls
 import server/backend { Staff, Tx }
 import server/private_rows { Private }
-import ../share/refusals
 import ./access { Powers }
 import ./account
 import ./basket { Basket, Pickup, Place }
@@ -58,9 +57,9 @@ pub spec fn DeskRow.shows(
     and @handover?.at == pickup?.at
     and @handover?.volunteer == pickup.map(it => account.name_of(db, it.volunteer_id))
     and @handover?.given_to == pickup?.given_to.map(id => account.name_of(db, id))
-    and @may_pass == (line.get(exits.size) is some(place) and powers.may_take_from(place.guest_id))
+    and @may_pass == (line.get(exits.size) is some(place) and powers.allows(:pass(place.guest_id)))
     and @may_hand_over
-      == (line.get(exits.size) is some(place) and powers.may_hand_to(place.guest_id))
+      == (line.get(exits.size) is some(place) and powers.allows(:hand_over(place.guest_id)))
     and @alternates.size <= 3
     and @skipped.size == exits.size
     and (every i in 0..3 { @alternates.get(i) == named_at(db, line, exits.size + 1 + i) })
@@ -97,8 +96,8 @@ fn desk_row(db: State, drawing_id: Str, basket: Basket, powers: Powers) -> DeskR
       at: it.at,
       given_to: it.given_to.map(id => account.name_of(db, id)),
     }),
-    may_pass: basket.holder() is some(place) and powers.may_take_from(place.guest_id),
-    may_hand_over: basket.holder() is some(place) and powers.may_hand_to(place.guest_id),
+    may_pass: basket.holder() is some(place) and powers.allows(:pass(place.guest_id)),
+    may_hand_over: basket.holder() is some(place) and powers.allows(:hand_over(place.guest_id)),
   }
 }
 
@@ -134,9 +133,7 @@ export mutation collect(
   drawn = outcome_of(db, staff, drawing_id)
   index = waiting_basket(drawn, prize_id, entry)
   holder = drawn.baskets[index].holder() else never
-  if not access.powers(db, tx.user_id, drawing_id).may_hand_to(holder.guest_id) {
-    fail calls.forbidden(refusals.cannot_hand_over)
-  }
+  access.powers(db, tx.user_id, drawing_id).check(:hand_over(holder.guest_id))
 
   updated = drawn.after_pickup(index, Pickup { volunteer_id: tx.user_id, at: tx.now })
   db.outcomes.put(drawing_id, Private(drawing_id, updated))
@@ -167,9 +164,7 @@ export mutation pass(
   drawn = outcome_of(db, staff, drawing_id)
   index = waiting_basket(drawn, prize_id, entry)
   holder = drawn.baskets[index].holder() else never
-  if not access.powers(db, tx.user_id, drawing_id).may_take_from(holder.guest_id) {
-    fail calls.forbidden(refusals.cannot_pass)
-  }
+  access.powers(db, tx.user_id, drawing_id).check(:pass(holder.guest_id))
 
   updated = drawn.after_pass(index, tx.user_id)
   moved = moves_between(db, drawing_id, drawn, updated)
@@ -242,10 +237,7 @@ export mutation give_away(
 
   drawn = outcome_of(db, staff, drawing_id)
   index = unclaimed_basket(drawn, prize_id)
-  if access.powers(db, tx.user_id, drawing_id).is_playing {
-    fail calls.forbidden(refusals.cannot_give_away)
-  }
-
+  access.powers(db, tx.user_id, drawing_id).check(:give_away)
   if not db.is_playing(drawing_id, guest_id) {
     fail calls.invalid("That guest has no entries in this drawing, or they've all been voided.")
   }

@@ -343,3 +343,16 @@ test "the front table and the closing screen warn a volunteer just while they're
     expect table.count(css(".alert")) == 0 and closing.count(css(".alert")) == 0
   })
 }
+
+test "a guest is never told that they're playing, even in a form that they opened as a volunteer"
+    with test_tabs {
+  play(() => {
+    (fair, admin) = (Fair(), signed_in("admin"))
+    tab = fair.open("prizes")
+    tab.click("Settings")
+    admin.send(Server.people.set_role(people.id_of(admin, "val"), :guest))
+    wait(1m)
+    expect tab.is_visible("Drawing settings") and not tab.is_visible("Entries")
+    expect tab.texts(css(".alert")).is_empty()
+  })
+}

@@ -77,9 +77,7 @@ export mutation replace(
 
   access.check_open(db, drawing_id, tx.now)
   lost = access.working_slip(db, staff, drawing_id, slip_id)
-  if access.powers(db, tx.user_id, drawing_id).is_playing {
-    fail calls.forbidden(refusals.cannot_replace)
-  }
+  access.powers(db, tx.user_id, drawing_id).check(:replace_slip)
 
   count = void_remaining(edit db, drawing_id, slip_id, tx.user_id)
   if count == 0 {

@@ -5,7 +5,6 @@ import locale
 import widgets/dialog
 import ../../src/closing
 import ../../src/drawings { Overview }
-import ../../src/entries
 import ../../src/pickup
 import ./desk_view { Desk }
 import ./drawing_layout { DrawingLayout }
@@ -13,16 +12,15 @@ import ./drawing_layout { DrawingLayout }
 view DrawScreen(id: Text) at "/drawings/{id}/draw" in DrawingLayout {
   live drawing = await Server.drawings.one(id)
   live rows = await Server.pickup.desk(id)
-  live is_playing = await Server.entries.is_playing(id)
 
   if @drawing.phase is :drawn {
-    <Desk drawing_id={id} rows={@rows} is_playing={@is_playing}/>
+    <Desk drawing_id={id} rows={@rows} is_playing={@drawing.viewer is :playing_volunteer}/>
   } else {
-    <Closing drawing={@drawing} is_playing={@is_playing}/>
+    <Closing drawing={@drawing}/>
   }
 }
 
-view Closing(drawing: Overview, is_playing: Bool) {
+view Closing(drawing: Overview) {
   live limit = drawing.settings.win_limit.with_noun("prize", "prizes")
   live decision = calls.deciding_on(drawing.settings)
 
@@ -56,7 +54,7 @@ view Closing(drawing: Overview, is_playing: Bool) {
         <p>"Nobody gets more than {@limit}. The rest pass down the lists."</p>
       </li>
     </ol>
-    if is_playing {
+    if drawing.viewer is :playing_volunteer {
       <p class="alert">
         "You have entries in this drawing, so passing other people's prizes will need a volunteer "
         "with no entries. An organizer can appoint one at any time."

@@ -3,14 +3,13 @@ import editing { Draft }
 import icons { Icon }
 import router
 import widgets/dialog
-import ../../src/account
 import ../../src/drawings { Overview }
 import ./drawing_parts { DrawingFacts, PhaseBadge, SettingsFields, TermsRefusals }
 import ./layout { Shell }
 
 pub view DrawingLayout(id: Text, children: view()) at "/drawings/{id}" in Shell {
   live drawing = await Server.drawings.one(id)
-  live is_volunteer = await Server.account.is_volunteer()
+  live is_volunteer = @drawing.viewer is not :guest
   var is_editing = false
 
   <title>{@drawing.settings.name}</title>

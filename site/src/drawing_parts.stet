@@ -26,11 +26,12 @@ pub view DrawingFacts(drawing: Overview) {
   </ul>
 }
 
-// Goes wherever a volunteer could begin to change the prizes or the win limit.
+// Tells a volunteer why they can't change the prizes or the win limit, and goes wherever they could
+// begin to. After the draw nobody can, so there's nothing to explain.
 pub view TermsRefusals(drawing: Overview) {
-  if drawing.phase is not :drawn and not drawing.may_set_terms {
-    <p class="alert">{refusals.cannot_set_terms}</p>
-  }
+  if drawing.viewer is :guest or drawing.phase is :drawn { return }
+
+  if drawing.viewer is :playing_volunteer { <p class="alert">{refusals.cannot_set_terms}</p> }
   if drawing.phase is :locked { <p class="alert">{refusals.terms_are_locked}</p> }
 }
 

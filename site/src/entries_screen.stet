@@ -21,7 +21,6 @@ view EntriesScreen(id: Text) at "/drawings/{id}/entries" in DrawingLayout {
   live batches = await Server.entries.list(id)
   live everyone = await Server.people.list()
   live listed_slips = await Server.slips.list(id)
-  live is_playing = await Server.entries.is_playing(id)
   live site_address = await Server.slips.site_address()
   live valid = @batches.filter(batch => batch.voided_by is none)
   live in_play = @valid.sum(batch => batch.count)
@@ -36,7 +35,7 @@ view EntriesScreen(id: Text) at "/drawings/{id}/entries" in DrawingLayout {
         <ReplaceSlipForm
           drawing_id={id}
           listed_slips={@listed_slips}
-          is_playing={@is_playing}
+          is_playing={@drawing.viewer is :playing_volunteer}
           on.made={show_slip(value)}
         />
       }

@@ -4,7 +4,6 @@ import editing { Draft }
 import icons { Icon }
 import widgets/dialog
 import ../../share/themes { Theme }
-import ../../src/account
 import ../../src/drawings { Overview }
 import ../../src/prizes { ListedPrize, Prize }
 import ./drawing_layout { DrawingLayout }
@@ -14,7 +13,6 @@ import ./prize_parts { PrizeCard }
 
 view PrizesScreen(id: Text) at "/drawings/{id}/prizes" in DrawingLayout {
   live listing = await Server.prizes.list(id)
-  live is_volunteer = await Server.account.is_volunteer()
   live drawing = await Server.drawings.one(id)
   var is_adding = false
 
@@ -26,14 +24,14 @@ view PrizesScreen(id: Text) at "/drawings/{id}/prizes" in DrawingLayout {
       </button>
     }
   </header>
-  if @is_volunteer { <TermsRefusals drawing={@drawing}/> }
+  <TermsRefusals drawing={@drawing}/>
   if @listing.is_empty() {
     <p class="empty">"Each prize that's listed here gets a basket for guests' entries."</p>
   }
   <div class="tiles">
     for listed in @listing {
       <PrizeCard prize={listed.prize}>
-        if @is_volunteer and @drawing.phase is not :drawn {
+        if @drawing.viewer is not :guest and @drawing.phase is not :drawn {
           <PrizeButtons drawing={@drawing} listed={listed}/>
         }
       </PrizeCard>
@@ -44,7 +42,9 @@ view PrizesScreen(id: Text) at "/drawings/{id}/prizes" in DrawingLayout {
   }
 }
 
-fn may_edit(drawing: Overview) -> Bool { drawing.may_set_terms and drawing.phase is :open }
+fn may_edit(drawing: Overview) -> Bool {
+  drawing.viewer is :neutral_volunteer and drawing.phase is :open
+}
 
 // The buttons go when the baskets lock or the volunteer is given an entry, but a form that's open
 // stays, with what was typed in it.
