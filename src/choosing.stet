@@ -5,7 +5,6 @@ import server/backend { Tx, User }
 import server/private_rows { Private }
 import ../share/picks { Picks }
 import ./access
-import ./rules
 import ./state { State }
 
 // `returned` counts the entries that came back from a removed prize, and haven't been placed since.

@@ -9,7 +9,14 @@ import ../share/picks { Picks }
 import ./outcome { Outcome }
 import ./records { Batch, BatchIndexes, Drawing, Prize }
 import ./roles { Role }
-import ./rules
+import ./rules/desk_rules
+import ./rules/draw_rules
+import ./rules/entry_rules
+import ./rules/pick_rules
+import ./rules/playing_rules
+import ./rules/role_rules
+import ./rules/slip_rules
+import ./rules/term_rules
 import ./shuffle { Entrant }
 import ./slip { Latch, Slip, SlipIndexes, Visit, VisitIndexes }
 
@@ -66,196 +73,31 @@ pub State is saved_state.Stored {
     if @live_visit(key, now) is none { fail error.new(401) }
   }
 
-  // This runs after every change, and nothing is saved if a rule is broken. `stet prove` shows that
-  // no mutation breaks one that has a `proved require`.
+  // This runs after every change, and nothing is saved if a rule is broken. Each file in rules/
+  // begins with the list of its own, and `stet prove` shows that no mutation breaks one that has a
+  // `proved require`. A rule compares the data before the change with the data after it, and looks
+  // only at the rows that differ.
   fn rules(before: State, after: State, edit tx: saved_state.Tx) {
-    // A new table won't compile until it's listed here.
-    State { names, drawings, prizes, batches, picks, outcomes, slips, latches: _, visits: _ } =
-      after
-    is_volunteer = tx.role >= Role.volunteer.rank()
+    role_rules.enforce(before, after, edit tx)
+    entry_rules.enforce(before, after, edit tx)
+    pick_rules.enforce(before, after, edit tx)
+    term_rules.enforce(before, after, edit tx)
+    draw_rules.enforce(before, after, edit tx)
+    desk_rules.enforce(before, after, edit tx)
+    playing_rules.enforce(before, after, edit tx)
+    slip_rules.enforce(before, after, edit tx)
 
-    only_own_name = names.all_changes(before.names, (member_id, _, _) => member_id == tx.user_id)
-    tx.guard_rule("only a volunteer can set someone else's name", only_own_name or is_volunteer)
-
-    only_volunteers = drawings.all_changes(before.drawings, (_, _, _) => is_volunteer)
-      and prizes.all_changes(before.prizes, (_, _, _) => is_volunteer)
-      and batches.all_changes(before.batches, (_, _, _) => is_volunteer)
-      and outcomes.all_changes(before.outcomes, (_, _, _) => is_volunteer)
-      and slips.all_changes(before.slips, (_, _, _) => is_volunteer)
-    kept_only_volunteers = tx.keeps_rule("only volunteers run a drawing", only_volunteers)
-    proved require kept_only_volunteers
-
-    kept_numbers =
-      tx.keeps_rule("no number is given out twice", rules.numbers_are_new(before, after))
-    proved require kept_numbers
-
-    kept_batches = tx.keeps_rule(
-      "entries never change hands, and nobody gives them to themselves",
-      rules.entries_stay_with_their_guest(before, after, tx.user_id),
-    )
-    proved require kept_batches
-
-    kept_givers = tx.keeps_rule(
-      "entries are given and voided under the name of the volunteer who did it",
-      rules.batches_record_their_volunteer(before, after, tx.user_id),
-    )
-    proved require kept_givers
-
-    kept_lock = tx.keeps_rule(
-      "entries are given only while the baskets are open",
-      rules.entries_are_given_in_time(before, after, tx.now),
-    )
-    proved require kept_lock
-
+    // This is about every row, so it's proved and never run. The `if` lets off the tests that break
+    // a rule on purpose, as `keeps_rule` does for the others. It lets off no mutation, since
+    // package.stet forbids `skip_proof`.
+    //
+    // Keep a `proved require` in this function itself. Only then does the prover pass those in
+    // rules/ on to each mutation.
     if not tx.skips_proof {
-      proved require if rules.batches_are_apart(before) { rules.batches_are_apart(after) }
+      proved require if entry_rules.batches_are_apart(before) {
+        entry_rules.batches_are_apart(after)
+      }
     }
-
-    kept_own_picks = tx.keeps_rule(
-      "a guest changes only their own picks, and only while the baskets are open",
-      rules.picks_are_own_and_in_time(before, after, tx.user_id, tx.now),
-    )
-    proved require kept_own_picks
-
-    only_own_entries = picks.all_changes(before.picks, (key, _, row) => {
-      stored = row else return true
-      chosen = stored.read(private_rows.read_as(stored.owner)) else return false
-      rules.places_own_entries(before, key.0, stored.owner, chosen)
-    })
-
-    kept_own_entries =
-      tx.keeps_rule("a guest places only their own entries, in real baskets", only_own_entries)
-    proved require kept_own_entries
-
-    kept_notice = tx.keeps_rule(
-      "a guest is told of entries that came back, until they've placed them",
-      rules.entries_stay_back_until_placed(before, after),
-    )
-    proved require kept_notice
-
-    kept_terms = tx.keeps_rule(
-      "after the draw, the prizes, the entries and the win limit don't change",
-      rules.terms_are_fixed_by_the_draw(before, after),
-    )
-    proved require kept_terms
-
-    kept_locked_terms = tx.keeps_rule(
-      "the prizes and the win limit change only if guests can respond",
-      rules.terms_change_only_while_open(before, after, tx.now),
-    )
-    proved require kept_locked_terms
-
-    within_limit = outcomes.all_changes(before.outcomes, (id, _, row) => {
-      stored = row else return true
-      drawn = stored.read(private_rows.read_as(stored.owner)) else return false
-      drawings.get(id) is some(drawing)
-        and outcome.is_within_limit(drawn.baskets, drawing.settings.win_limit)
-    })
-
-    kept_limit = tx.keeps_rule("nobody exceeds the win limit", within_limit)
-    proved require kept_limit
-
-    kept_picks = tx.keeps_rule(
-      "a draw's lists come from the guests' picks",
-      rules.draws_match_the_picks(before, after),
-    )
-    proved require kept_picks
-
-    kept_start = tx.keeps_rule(
-      "at the draw, each prize goes to the first guest who can take it",
-      rules.draws_start_at_the_top(before, after),
-    )
-    proved require kept_start
-
-    only_onward = outcomes.all_changes(before.outcomes, (_, was, is_now) => {
-      old_row = was else return true
-      new_row = is_now else return false
-      earlier = old_row.read(private_rows.read_as(old_row.owner)) else return false
-      later = new_row.read(private_rows.read_as(new_row.owner)) else return false
-      outcome.all_follow(later.baskets, earlier.baskets)
-    })
-
-    kept_onward =
-      tx.keeps_rule("no basket is reshuffled, and no collected prize is taken back", only_onward)
-    proved require kept_onward
-
-    kept_turns = tx.keeps_rule(
-      "an alternate is skipped only if they can't take the prize",
-      rules.nobody_is_skipped_unfairly(before, after),
-    )
-    proved require kept_turns
-
-    kept_names = tx.keeps_rule(
-      "a pass or a pickup is recorded under the volunteer who made it",
-      rules.desk_records_its_volunteer(before, after, tx.user_id),
-    )
-    proved require kept_names
-
-    kept_rivals_entries = tx.keeps_rule(
-      "a playing volunteer voids only their own entries",
-      rules.players_void_only_their_own(before, after, tx.user_id),
-    )
-    proved require kept_rivals_entries
-
-    kept_rivals_terms = tx.keeps_rule(
-      "a playing volunteer changes neither the prizes nor the win limit",
-      rules.players_leave_the_terms_alone(before, after, tx.user_id),
-    )
-    proved require kept_rivals_terms
-
-    kept_rivals_prizes = tx.keeps_rule(
-      "a playing volunteer passes only their own prizes",
-      rules.players_pass_only_their_own(before, after, tx.user_id),
-    )
-    proved require kept_rivals_prizes
-
-    kept_witness = tx.keeps_rule(
-      "nobody hands a prize to themselves",
-      rules.nobody_hands_over_their_own(before, after, tx.user_id),
-    )
-    proved require kept_witness
-
-    kept_gifts = tx.keeps_rule(
-      "a prize is given away only to a guest with an entry, by a volunteer with none",
-      rules.gifts_go_from_a_bystander_to_a_player(before, after, tx.user_id),
-    )
-    proved require kept_gifts
-
-    kept_slips = tx.keeps_rule(
-      "a slip is made with its first entries, and can then only be replaced",
-      rules.slips_stay_as_made(before, after),
-    )
-    proved require kept_slips
-
-    kept_slip_entries = tx.keeps_rule(
-      "a slip is given entries only in its own drawing, up to its limit, until it's replaced",
-      rules.slips_may_take_their_entries(before, after),
-    )
-    proved require kept_slip_entries
-
-    kept_total = tx.keeps_rule(
-      "replacing a slip voids all its entries, and gives out as many",
-      rules.replacing_keeps_the_total(before, after),
-    )
-    proved require kept_total
-
-    kept_pins = tx.keeps_rule(
-      "a PIN is chosen by signing in, and is never reset",
-      rules.pins_are_set_once(before, after, tx.user_id),
-    )
-    proved require kept_pins
-
-    kept_visits = tx.keeps_rule(
-      "a visit begins only by signing in to a slip that has a PIN",
-      rules.visits_begin_at_sign_in(before, after, tx.user_id),
-    )
-    proved require kept_visits
-
-    kept_idle_limit = tx.keeps_rule(
-      "a visit on a shared device lasts only while its holder uses it",
-      rules.visits_last_only_while_used(before, after, tx.user_id, tx.now),
-    )
-    proved require kept_idle_limit
   }
 }
 
