@@ -21,16 +21,23 @@ pub data Basket {
   pickup: Pickup? = none,
 }
 
-// This is none once the list has run out.
+// The place on the list that has the prize. This is none once the list has run out, even if the
+// prize has since been given away.
 pub fn Basket.holder(self) -> read Place? { @line.get(@exits.size) }
 
-// The guest who has the prize, by its list or because it was given away to them.
+pub fn Basket.is_held_by(self, guest_id: Str) -> Bool { @holder()?.guest_id == guest_id }
+
+pub fn Basket.was_given_away_to(self, guest_id: Str) -> Bool {
+  @holder() is none and @pickup?.given_to == guest_id
+}
+
+// The guest who holds the prize or was given it, and whose win limit it counts toward.
 pub fn Basket.owner(self) -> Str? {
   if @holder() is some(place) { return place.guest_id }
   try @pickup?.given_to
 }
 
-pub fn Basket.is_held_by(self, guest_id: Str) -> Bool { @owner() == guest_id }
+pub fn Basket.is_owned_by(self, guest_id: Str) -> Bool { @owner() == guest_id }
 
 pub fn Basket.is_unclaimed(self) -> Bool { @holder() is none and @pickup is none }
 

@@ -8,7 +8,7 @@ pub data Outcome { win_limit: WinLimit, baskets: List<Basket> }
   where is_within_limit(baskets, win_limit)
 
 pub fn wins(baskets: [Basket], guest_id: Str) -> Int {
-  baskets.count(basket => basket.is_held_by(guest_id))
+  baskets.count(basket => basket.is_owned_by(guest_id))
 }
 
 pub fn is_within_limit(baskets: [Basket], limit: Int) -> Bool {
@@ -42,7 +42,7 @@ pub fn all_follow(later: [Basket], earlier: [Basket]) -> Bool {
 // Counts a guest's prizes that they've collected, or that they ranked at `worst` or higher.
 fn wins_as_good(baskets: [Basket], guest_id: Str, worst: Int) -> Int {
   baskets.count(basket => {
-    basket.is_held_by(guest_id) and (basket.pickup is not none or rank(basket) <= worst)
+    basket.is_owned_by(guest_id) and (basket.pickup is not none or rank(basket) <= worst)
   })
 }
 
@@ -91,11 +91,11 @@ pub fn passes_only_from(later: [Basket], earlier: [Basket], guest_id: Str) -> Bo
 // Whether this guest has collected nothing since `earlier`.
 pub fn hands_nothing_to(later: [Basket], earlier: [Basket], guest_id: Str) -> Bool {
   later.size == earlier.size and every i, basket in later {
-    basket.pickup == earlier[i].pickup or not basket.is_held_by(guest_id)
+    basket.pickup == earlier[i].pickup or not basket.is_owned_by(guest_id)
   }
 }
 
-// The guests who have been given a prize since `earlier`.
+// The guests to whom a prize has been given away since `earlier`.
 pub fn recipients_since(later: [Basket], earlier: [Basket]) -> List<Text> {
   claim every guest_id: Text {
     result.has(guest_id) == any i, basket in later {
@@ -145,7 +145,7 @@ pub fn Outcome.new(shuffled: [Basket], win_limit: WinLimit) -> Outcome {
   Outcome { win_limit, baskets }
 }
 
-// Takes an unclaimed prize from its holder, and offers it to the next on its list.
+// Takes a prize that's waiting from its holder, and offers it to the next on its list.
 pub fn Outcome.after_pass(self, index: Size, volunteer_id: Str) -> Outcome {
   require index < @baskets.size and @baskets[index].is_waiting()
   claim result.win_limit == @win_limit and all_follow(result.baskets, @baskets)
@@ -174,13 +174,13 @@ pub fn Outcome.after_pass(self, index: Size, volunteer_id: Str) -> Outcome {
 
   // Nobody else is left with fewer prizes.
   claim every guest_id: Text {
-    @baskets[index].is_held_by(guest_id)
+    @baskets[index].is_owned_by(guest_id)
       or wins(result.baskets, guest_id) >= wins(@baskets, guest_id)
   }
 
   // Nor with one that they like less.
   claim every guest_id: Text {
-    basket.is_held_by(guest_id) or every worst: Int {
+    basket.is_owned_by(guest_id) or every worst: Int {
       wins_as_good(result.baskets, guest_id, worst) >= wins_as_good(@baskets, guest_id, worst)
     }
   }
@@ -204,8 +204,8 @@ pub fn Outcome.after_pickup(self, index: Size, pickup: Pickup) -> Outcome {
   Outcome { win_limit: @win_limit, baskets }
 }
 
-// Gives an unclaimed prize to a guest who has room for it.
-pub fn Outcome.after_gift(
+// Gives an unclaimed prize away to a guest who has room for it.
+pub fn Outcome.after_give_away(
   self,
   index: Size,
   guest_id: Text,
@@ -228,7 +228,7 @@ pub fn Outcome.after_gift(
 }
 
 spec fn collected(baskets: [Basket], guest_id: Str) -> Int {
-  baskets.count(basket => basket.is_held_by(guest_id) and basket.pickup is not none)
+  baskets.count(basket => basket.is_owned_by(guest_id) and basket.pickup is not none)
 }
 
 // Every guest whom a prize has left behind since `earlier` has as many as they may win.

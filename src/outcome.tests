@@ -42,7 +42,7 @@ test "a pass skips an alternate who is full of better prizes, and stops at one w
 test "a prize that's given away takes up room, as one that's collected does" {
   baskets: List<Basket> = [basket_of([("ann", 0), ("bo", 0), ("cy", 0)]), basket_of([])]
   limit = each(1, 2)
-  given = Outcome(baskets, limit).after_gift(1, "bo", "val", Moment.epoch())
+  given = Outcome(baskets, limit).after_give_away(1, "bo", "val", Moment.epoch())
   expect holders(given.after_pass(0, "val")) == [if limit == 1 { "cy" } else { "bo" }, "nobody"]
 }
 
@@ -80,7 +80,7 @@ fn random_baskets(edit rng: random.Rng) -> List<Basket> {
   baskets
 }
 
-test "any evening of passes, pickups and gifts matches the plain version" (seed: Int) {
+test "any evening of passes, pickups and giving away matches the plain version" (seed: Int) {
   var rng = random.new(seed)
   limit = WinLimit.of(rng.between(1, 3)) else never
   var expected = random_baskets(edit rng)
@@ -97,7 +97,7 @@ test "any evening of passes, pickups and gifts matches the plain version" (seed:
         expected.count(it => it.holder()?.guest_id == guest_id or it.pickup?.given_to == guest_id)
       expect wins(outcome.baskets, guest_id) == count
       if count == limit { continue }
-      outcome = outcome.after_gift(index, guest_id, "val", pickup.at)
+      outcome = outcome.after_give_away(index, guest_id, "val", pickup.at)
       expected[index].pickup = Pickup { ..pickup, given_to: guest_id }
     } else if rng.chance(0.3) {
       outcome = outcome.after_pickup(index, pickup)

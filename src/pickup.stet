@@ -246,7 +246,7 @@ export mutation give_away(
     fail calls.invalid("That guest already has as many prizes as the win limit allows.")
   }
 
-  updated = drawn.after_gift(index, guest_id, tx.user_id, tx.now)
+  updated = drawn.after_give_away(index, guest_id, tx.user_id, tx.now)
   db.outcomes.put(drawing_id, Private(drawing_id, updated))
 }
 

@@ -49,7 +49,7 @@ spec fn are_alike_to_guest(a: Basket, b: Basket, guest_id: Str) -> Bool {
     and a.entry_count == b.entry_count
     and a.holder()?.entry == b.holder()?.entry
     and (a.pickup is none) == (b.pickup is none)
-    and a.is_held_by(guest_id) == b.is_held_by(guest_id)
+    and a.is_owned_by(guest_id) == b.is_owned_by(guest_id)
     and match (position(a, guest_id), position(b, guest_id)) {
       (none, none) => true
       (some(i), some(j)) => max(i - a.exits.size, -1) == max(j - b.exits.size, -1)
@@ -143,7 +143,9 @@ pub fn desk_hides_ranks_and_later_alternates(
   proof_only(identical(first, second))
 }
 
-// What a volunteer may be refused because they're playing, or because the baskets are locked.
+// The volunteers' calls whose refusals are compared below. Replacing a slip can be refused for
+// playing too, but isn't here, since the claim on `slips.replace` says just when it's accepted.
+// Nor are giving entries and making a slip, whose refusals are only tested.
 pub type Attempt =
   | void(first: Int)
   | add_prize(Prize)
@@ -233,7 +235,7 @@ pub fn desk_refusals_hide_lists(
 }
 
 // The same goes for giving a prize away, which also asks how many prizes its guest has.
-pub fn gift_refusals_hide_lists(
+pub fn give_away_refusals_hide_lists(
   edit db: State,
   staff: Staff,
   edit tx: Tx,

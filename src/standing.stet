@@ -34,9 +34,8 @@ pub fn Standing.with_no_room(self) -> Standing {
 }
 
 fn luck_of(basket: Basket, guest_id: Str) -> Luck {
-  if basket.is_held_by(guest_id) {
-    return if basket.holder() is none { :given } else { :won }
-  }
+  if basket.is_held_by(guest_id) { return :won }
+  if basket.was_given_away_to(guest_id) { return :given }
 
   position = basket.line.find_where(place => place.guest_id == guest_id) else return :not_entered
   match basket.exits.get(position) {

@@ -504,50 +504,51 @@ test "passes and pickups that an earlier build let a playing volunteer make stil
 
 // ## Giving prizes away
 
-fn given(basket: Basket, guest_id: Text, volunteer_id: Text = "val") -> Basket {
+fn given_away(basket: Basket, guest_id: Text, volunteer_id: Text = "val") -> Basket {
   Basket { ..basket, pickup: Pickup { volunteer_id, at: Moment.epoch(), given_to: guest_id } }
 }
 
 test "only an unclaimed prize is given away, with its list and history as they were" {
   (empty, waiting) = (basket_of("bike", []), basket_of("bike", ["ann"]))
   run_out = Basket { ..waiting, exits: [:passed("val")] }
-  expect may_become(empty, given(empty, "ann")) and may_become(run_out, given(run_out, "ann"))
-  expect not may_become(waiting, given(each(copy waiting, copy run_out), each("ann", "bo")))
-  expect not may_become(run_out, given(each(copy empty, copy waiting), "ann"))
+  expect may_become(empty, given_away(empty, "ann"))
+    and may_become(run_out, given_away(run_out, "ann"))
+  expect not may_become(waiting, given_away(each(copy waiting, copy run_out), each("ann", "bo")))
+  expect not may_become(run_out, given_away(each(copy empty, copy waiting), "ann"))
 }
 
 test "a prize is given away only once, and is never taken back" {
   empty = basket_of("bike", [])
-  expect not may_become(given(empty, "ann"), each(copy empty, given(empty, "bo")))
+  expect not may_become(given_away(empty, "ann"), each(copy empty, given_away(empty, "bo")))
 }
 
 test "nobody gives a prize away under another volunteer's name" {
   empty = basket_of("bike", [])
-  expect broken_at_desk(:no_entries, empty, given(empty, "ann", "val"))
+  expect broken_at_desk(:no_entries, empty, given_away(empty, "ann", "val"))
     == "a pass or a pickup is recorded under the volunteer who made it"
 }
 
 test "a prize is given away only by a volunteer who isn't playing, and to a guest who is" {
   (stake, empty) = (each(Stake.all), basket_of("bike", []))
   rule = "a prize is given away only to a guest with an entry, by a volunteer with none"
-  expect broken_at_desk(stake, empty, given(empty, "ann", "vic"))
+  expect broken_at_desk(stake, empty, given_away(empty, "ann", "vic"))
     == if stake.is_playing() { rule } else { none }
 
   var drawn = state_with(stake)
   set_baskets(edit drawn, [empty])
-  expect broken_rule("val", drawn, db => set_baskets(edit db, [given(empty, "vic")]))
+  expect broken_rule("val", drawn, db => set_baskets(edit db, [given_away(empty, "vic")]))
     == if stake.is_playing() { none } else { rule }
 }
 
 test "a prize that's given away counts toward the win limit" {
   cake = basket_of("cake", [])
-  bike = each(basket_of("bike", ["ann"]), given(basket_of("bike", []), "ann"))
+  bike = each(basket_of("bike", ["ann"]), given_away(basket_of("bike", []), "ann"))
   var drawn = sample_state()
   set_baskets(edit drawn, [bike, cake], win_limit: 2)  // The drawing's own limit is 1.
   expect broken_rule(
     "val",
     drawn,
-    db => set_baskets(edit db, [bike, given(cake, "ann")], win_limit: 2),
+    db => set_baskets(edit db, [bike, given_away(cake, "ann")], win_limit: 2),
   ) == "nobody exceeds the win limit"
 }
 

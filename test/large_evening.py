@@ -95,19 +95,19 @@ def pass_first_prize(admin, drawing, desk):
     assert admin.call("pickup/desk", drawing_id=drawing)[0]["holder"] == desk[0]["alternates"][0]
 
 
-def give_away_leftovers(admin, drawing):
+def give_away_unclaimed(admin, drawing):
     """Gives one to each slip, and none to the winners, who are at the limit."""
     desk = admin.call("pickup/desk", drawing_id=drawing)
     guests = timed(admin, "pickup/recipients", drawing_id=drawing)
     winner = next(it for it in guests if it["label"].startswith(desk[0]["holder"]["name"] + " ("))
     slips = [it for it in guests if it.get("slip_number")]
-    leftovers = [row for row in desk if not row.get("holder")][:len(slips)]
-    assert len(leftovers) == PRIZES - GUESTS
-    admin.call("pickup/give_away", status=400, drawing_id=drawing, prize_id=leftovers[0]["prize_id"], guest_id=winner["id"])
+    unclaimed = [row for row in desk if not row.get("holder")][:len(slips)]
+    assert len(unclaimed) == PRIZES - GUESTS
+    admin.call("pickup/give_away", status=400, drawing_id=drawing, prize_id=unclaimed[0]["prize_id"], guest_id=winner["id"])
     began = time.monotonic()
-    for row, slip in zip(leftovers, slips):
+    for row, slip in zip(unclaimed, slips):
         admin.call("pickup/give_away", drawing_id=drawing, prize_id=row["prize_id"], guest_id=slip["id"])
-    print(f"Giving {len(leftovers)} prizes away took {time.monotonic() - began:.2f} s.")
+    print(f"Giving {len(unclaimed)} prizes away took {time.monotonic() - began:.2f} s.")
 
     later = timed(admin, "pickup/desk", drawing_id=drawing)
     assert [row["handover"]["given_to"] for row in later if row.get("handover")] == [it["label"] for it in slips]
@@ -181,7 +181,7 @@ with Server(ADMIN_EMAIL=ADMIN_EMAIL, ADMIN_PASSWORD=PASSWORD) as server:
     account = appoint_winner(admin, desk[0])
     refuse_playing_volunteer(admin, account, drawing, desk)
     pass_first_prize(admin, drawing, desk)
-    give_away_leftovers(admin, drawing)
+    give_away_unclaimed(admin, drawing)
     keep_desk_through_crash(server, admin, drawing)
 
     run_slips(admin)

@@ -1,7 +1,7 @@
 #!/usr/bin/env python3
 """Opens a drawing that was drawn before prizes could be given away, and gives one away.
 
-The last build without that wrote before_leftovers.tar.gz. Ann has collected the bike, Bo was passed
+The last build without that wrote before_giving_away.tar.gz. Ann has collected the bike, Bo was passed
 for the books, the cake is waiting for Cy, nobody entered the kite, and Gran is on no list.
 """
 import subprocess
@@ -16,7 +16,7 @@ def summary(row):
     return row["prize"]["name"], holder.get("name"), holder.get("entry"), passes, row.get("handover")
 
 
-subprocess.run(["tar", "-xzf", Path(__file__).with_name("before_leftovers.tar.gz"), "--no-same-owner"], check=True)
+subprocess.run(["tar", "-xzf", Path(__file__).with_name("before_giving_away.tar.gz"), "--no-same-owner"], check=True)
 with Server(DATA="data", DATA_THERE="1"):
     admin = signed_in(ADMIN_EMAIL)
     [drawing] = [it["id"] for it in admin.call("drawings/list")]

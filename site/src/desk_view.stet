@@ -55,7 +55,7 @@ pub view Desk(drawing_id: Text, rows: List<DeskRow>, is_playing: Bool) {
   var search = ""
 
   // This isn't kept in the prize's card, which goes if another volunteer gives it away first.
-  var leftover: DeskRow? = none
+  var giving_away: DeskRow? = none
   live found = rows.filter(row => is_match(row, @search.trim()))
   live shown = @found.filter(row => pile_of(row) == @pile)
 
@@ -90,12 +90,12 @@ pub view Desk(drawing_id: Text, rows: List<DeskRow>, is_playing: Bool) {
         drawing_id={drawing_id}
         row={row}
         is_playing={is_playing}
-        on.give_away={@leftover = row}
+        on.give_away={@giving_away = row}
       />
     }
   </tabs.Panel>
-  if @leftover is some(row) {
-    <GiveAwayDialog drawing_id={drawing_id} row={row} on.close={@leftover = none}/>
+  if @giving_away is some(row) {
+    <GiveAwayDialog drawing_id={drawing_id} row={row} on.close={@giving_away = none}/>
   }
 }
 

@@ -30,11 +30,11 @@ pub fn enforce(before: State, after: State, edit tx: Tx) {
   )
   proved require kept_witness
 
-  kept_gifts = tx.keeps_rule(
+  kept_give_aways = tx.keeps_rule(
     "a prize is given away only to a guest with an entry, by a volunteer with none",
-    gifts_go_from_a_bystander_to_a_player(before, after, tx.user_id),
+    only_neutrals_give_away_to_players(before, after, tx.user_id),
   )
-  proved require kept_gifts
+  proved require kept_give_aways
 }
 
 // All that can happen to a batch is that it's voided, so any change to one counts.
@@ -70,7 +70,7 @@ fn nobody_hands_over_their_own(before: State, after: State, user_id: Str) -> Boo
   })
 }
 
-fn gifts_go_from_a_bystander_to_a_player(before: State, after: State, user_id: Str) -> Bool {
+fn only_neutrals_give_away_to_players(before: State, after: State, user_id: Str) -> Bool {
   all_outcome_edits(before, after, (id, earlier, later) => {
     outcome.recipients_since(later.baskets, earlier.baskets).all(guest_id => {
       before.is_playing(id, guest_id) and not before.is_playing(id, user_id)

@@ -117,11 +117,11 @@ test "a guest who was passed can be given the prize, and its history stays" {
 test "of two volunteers who give a prize away at the same moment, one is told that it has gone" {
   play(() => {
     Evening { fair, olga, .. } = Evening.drawn()
-    (givers, gifts) =
+    (volunteers, racing) =
       ([olga, copy fair.val], ["ed", "fay"].map(name => fair.giving_away("Kite", name)))
     guests = ["ed", "fay"].map(name => signed_in(name))
     simulate(only: [], () => {
-      replies = tasks.map_index(2, i => givers[i].post_call(gifts[i]))
+      replies = tasks.map_index(2, i => volunteers[i].post_call(racing[i]))
       expect replies.map(it => it.status()).sorted() == [200, 400]
       is_eds = replies[0].status() == 200
       expect replies[if is_eds { 1 } else { 0 }].contains(has_gone)
@@ -162,15 +162,15 @@ test "a prize that's given away stays so, and nothing that's collected is given 
   })
 }
 
-test "a gift is saved just once, even if the server crashes or its disk fails" {
+test "a prize is given away just once, even if the server crashes or its disk fails" {
   play(() => {
     fair = Fair()
     _ = fair.guest("ann", 1)
     fair.val.send(fair.closing())
-    (same_call, giving) =
-      (fair.val.with_header("idempotency-key", "a-gift"), fair.giving_away("Cake", "ann"))
-    _ = simulate(() => same_call.post_call(giving))
-    same_call.send(giving)
+    (same_call, giving_away) =
+      (fair.val.with_header("idempotency-key", "give-away"), fair.giving_away("Cake", "ann"))
+    _ = simulate(() => same_call.post_call(giving_away))
+    same_call.send(giving_away)
     expect summary(fair) == ["Bike: nobody", "Books: nobody", "Cake: ann, from val"]
   })
 }
@@ -190,17 +190,17 @@ test "nobody is given a prize beyond the win limit, whether theirs are waiting, 
 test "a guest with room for one prize gets just one, when two are given at the same moment" {
   play(() => {
     Evening { fair, olga, .. } = Evening.drawn()
-    (givers, gifts) =
+    (volunteers, racing) =
       ([olga, copy fair.val], ["Kite", "Mug"].map(name => fair.giving_away(name, "ed")))
     simulate(only: [], () => {
-      replies = tasks.map_index(2, i => givers[i].post_call(gifts[i]))
+      replies = tasks.map_index(2, i => volunteers[i].post_call(racing[i]))
       expect replies.count(it => it.contains(at_limit)) == 1
       expect summary(fair).count(line => line.contains(": ed")) == 1
     })
   })
 }
 
-test "an alternate who fills their limit with a leftover is told so, and is then skipped" {
+test "an alternate who is given a prize that fills their limit is told so, and is then skipped" {
   play(() => {
     fair = Fair()
     for i, name in ["ann", "bo"] { fair.guest(name, 1).send(fair.drop([i + 1], "Bike")) }
