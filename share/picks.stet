@@ -4,7 +4,7 @@ import json { Json }
 
 // `placed` gives the prize's id for each entry number that's in a basket. Since it's a map, an
 // entry can't be in two. `ranking` has prizes' ids, with the favorite first. `returned` has the
-// entries that `limit_to` took out of a removed prize's basket, until they're placed again.
+// entries that were taken out of a removed prize's basket, until they're placed again.
 pub data Picks {
   placed: Map<Int, Text> = Map(),
   ranking: List<Text> = [],
@@ -78,9 +78,9 @@ pub fn Picks.has_come_back(self, number: Int, prize_ids: [Text]) -> Bool {
   }
 }
 
-// Forgets the entries that have been voided and the prizes that have been removed, but not
-// which entries came back.
-pub fn Picks.limit_to(edit self, numbers: [Int], prize_ids: [Text]) {
+// Records in `returned` the entries that have come back. It then drops every entry that isn't in
+// `numbers`, and every prize that isn't in `prize_ids`.
+pub fn Picks.record_returns_and_prune(edit self, numbers: [Int], prize_ids: [Text]) {
   claim every number, prize_id in @placed { numbers.has(number) and prize_ids.has(prize_id) }
 
   // Nothing that's still good is lost, and nothing is added or moved.

@@ -7,8 +7,8 @@ import ../share/picks { Picks }
 import ./access
 import ./state { State }
 
-// `returned` counts the entries that came back from a removed prize, and haven't been placed since.
-pub data Hand { numbers: List<Int>, picks: Picks, voided: Int, returned: Int }
+// `numbers` are the guest's unvoided entries, and `voided` counts their others.
+pub data Hand { numbers: List<Int>, picks: Picks, voided: Int }
 
 // The prize whose basket has this entry of the user's. It's none if the entry is unused or voided,
 // or if that prize has been removed.
@@ -46,15 +46,14 @@ export query hand(user: User, db: State, drawing_id: Text) -> Hand {
 
   claim if succeeds { result.picks.ranking == ranking_of(db, user, drawing_id) }
   claim if succeeds {
-    result.returned == result.numbers.count(number => has_come_back(db, user, drawing_id, number))
+    every number: Int {
+      result.picks.returned.has(number) == has_come_back(db, user, drawing_id, number)
+    }
   }
 
-  (numbers, prize_ids) = (db.numbers_held(drawing_id, user.id), db.prize_ids(drawing_id))
-  var picks = access.own_picks(db, user, drawing_id)
-  returned = numbers.count(number => picks.has_come_back(number, prize_ids))
-  picks.limit_to(numbers, prize_ids)
+  numbers = db.numbers_held(drawing_id, user.id)
   given = db.batches_of(drawing_id, user.id).sum(batch => batch.count)
-  Hand { voided: given - numbers.size, numbers, picks, returned }
+  Hand { voided: given - numbers.size, numbers, picks: current_picks(db, user, drawing_id) }
 }
 
 // `from` and `to` are prizes' ids, or none for the unused entries. `from` is where the guest saw
@@ -173,7 +172,7 @@ fn check_rank(ranking: [Text], prize_id: Text, above: Text?) {
   }
 }
 
-// Volunteers never edit a guest's picks, so what they've voided or removed is dropped here.
+// Volunteers never edit a guest's picks, so this catches up with what they've voided or removed.
 fn current_picks(db: State, user: User, drawing_id: Str) -> Picks {
   claim every number: Int {
     result.placed.get(number) == basket_of(db, user, drawing_id, number)
@@ -190,7 +189,7 @@ fn current_picks(db: State, user: User, drawing_id: Str) -> Picks {
   }
 
   var picks = access.own_picks(db, user, drawing_id)
-  picks.limit_to(db.numbers_held(drawing_id, user.id), db.prize_ids(drawing_id))
+  picks.record_returns_and_prune(db.numbers_held(drawing_id, user.id), db.prize_ids(drawing_id))
   picks
 }
 

@@ -311,7 +311,7 @@ test "whatever happens, each guest is told of just their own entries that came b
         }
       }
 
-      expect guests.map(it => it.send(Server.choosing.hand(fair.id)).returned)
+      expect guests.map(it => it.send(Server.choosing.hand(fair.id)).picks.returned.size)
         == [spots[..6].count(it => it is :came_back), spots[6..].count(it => it is :came_back)]
     }
   })

@@ -171,7 +171,7 @@ def return_entries(admin, account):
     for numbers, left in [([1], count - 1), ([2], count - 2), (range(3, count + 1), 0)]:
         timed(player, "choosing/move", drawing_id=drawing, numbers=list(numbers), to=prizes[0])
         timed(player, "choosing/rank", drawing_id=drawing, prize_id=prizes[0])
-        assert timed(player, "choosing/hand", drawing_id=drawing)["returned"] == left
+        assert len(timed(player, "choosing/hand", drawing_id=drawing)["picks"]["returned"]) == left
 
 
 with Server(ADMIN_EMAIL=ADMIN_EMAIL, ADMIN_PASSWORD=PASSWORD) as server:

@@ -4,9 +4,9 @@ import extra/sortable { Sortable }
 import ../../src/choosing { Hand }
 import ../../src/drawings { Overview }
 import ../../src/prizes { ListedPrize }
+import ./notices { ReturnedNotice }
 import ./prize_parts { Picture, PrizeCard }
 import ./tickets { Tickets }
-import ./wording { entry_count }
 
 pub view Choosing(drawing: Overview, listing: List<ListedPrize>, hand: Hand) {
   // This includes the calls that are on their way, so that quick taps each take a different entry.
@@ -32,11 +32,8 @@ pub view Choosing(drawing: Overview, listing: List<ListedPrize>, hand: Hand) {
 
   if not hand.numbers.is_empty() {
     <div class="pinned">
-      if hand.returned > 0 and drawing.phase is :open {
-        <p class="alert warning">
-          "A prize was removed, so you have {entry_count(hand.returned)} back."
-        </p>
-      }
+      // In the other phases, `Notices` has this.
+      if drawing.phase is :open { <ReturnedNotice phase={drawing.phase} hand={hand}/> }
       <p class="tally">
         <strong>"{@unused.size} unused"</strong>
         <a href="#favorites">"Your favorites"</a>
