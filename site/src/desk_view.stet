@@ -1,12 +1,12 @@
 // The pickup desk lists who holds each prize, and who is next.
 import icons { Icon }
 import locale
-import text_search
 import widgets/dialog
 import widgets/tabs
 import widgets/toasts
 import ../../share/refusals
 import ../../src/pickup { DeskRow, Drawn, Moved, Skipped }
+import ./desk_search { Search }
 import ./give_away_dialog { GiveAwayDialog }
 import ./prize_parts { Picture }
 import ./tickets { Ticket }
@@ -28,25 +28,10 @@ fn pile_of(row: DeskRow) -> Pile {
   }
 }
 
-// A number has to match exactly, so that a search for 12 doesn't bring up 120.
-fn is_match(row: DeskRow, search: Str) -> Bool {
-  typed = search.replace("#", "")
-  is_named = not search.starts_with("#") and has_number(row.prize.name, typed)
-  if typed.to_int() is some(number) { return row.holder?.entry == number or is_named }
-
-  // This is too long to be an entry's number.
-  if not typed.is_empty() and typed.bytes.all(c => c.is_digit()) { return is_named }
-  text_search.contains(
-    "{row.prize.name} {row.holder?.name else row.handover?.given_to else ""}",
-    search,
-  )
-}
-
-// Whether a name has this number, with no other digit next to it.
-fn has_number(name: Str, number: Str) -> Bool {
-  text_search.find_all(name, number).any(span => {
-    neighbors = [name.bytes[..span.start].last(), name.bytes.get(span.end)]
-    not neighbors.any(byte => byte is some('0'..='9'))
+fn rows_found(rows: [DeskRow], search: Search) -> List<DeskRow> {
+  rows.filter(row => {
+    guest = row.holder?.name else row.handover?.given_to else ""
+    search.finds_prize(row.prize.name, guest, row.holder?.entry)
   })
 }
 
@@ -56,7 +41,7 @@ pub view Desk(drawing_id: Text, rows: List<DeskRow>, is_playing: Bool) {
 
   // This isn't kept in the prize's card, which goes if another volunteer gives it away first.
   var giving_away: DeskRow? = none
-  live found = rows.filter(row => is_match(row, @search.trim()))
+  live found = rows_found(rows, Search(@search))
   live shown = @found.filter(row => pile_of(row) == @pile)
 
   <div class="row">

@@ -1,24 +1,20 @@
 // Where a volunteer chooses the guest who gets an unclaimed prize.
-import text_search
 import widgets/combobox
 import widgets/dialog
 import widgets/toasts
 import ../../src/pickup { DeskRow, Recipient }
+import ./desk_search { Search }
 
-// A number has to match exactly, so that a search for slip 5 doesn't bring up slip 15.
-fn is_match(guest: Recipient, search: Str) -> Bool {
-  if search.replace("#", "").to_int() is some(number) { return guest.slip_number == number }
-  text_search.contains(guest.label, search)
+fn options_found(guests: [Recipient], search: Search) -> List<combobox.Option> {
+  guests
+    .filter(guest => search.finds_guest(guest.label, guest.slip_number))
+    .map(guest => combobox.Option { value: guest.id, label: guest.label })
 }
 
 pub view GiveAwayDialog(drawing_id: Text, row: DeskRow, on.close) {
   var search = ""
   live guests = Server.pickup.recipients(drawing_id)
-  live matches = @guests.map(
-    all => all
-      .filter(guest => is_match(guest, @search.trim()))
-      .map(guest => combobox.Option { value: guest.id, label: guest.label })
-  )
+  live matches = @guests.map(all => options_found(all, Search(@search)))
 
   <dialog.Dialog aria-label="Give a prize away" on.close={on.close()}>
     <form
