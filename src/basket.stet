@@ -44,7 +44,7 @@ pub fn Basket.is_unclaimed(self) -> Bool { @holder() is none and @pickup is none
 pub fn Basket.is_waiting(self) -> Bool { @holder() is not none and @pickup is none }
 
 pub fn Basket.is_waiting_for(self, guest_id: Str) -> Bool {
-  @is_held_by(guest_id) and @pickup is none
+  @is_owned_by(guest_id) and @pickup is none
 }
 
 // Whether a basket may go from `earlier` to this. Nothing changes once its prize is collected.
